@@ -4,7 +4,14 @@ pub module
 
 import ./src/conditions
 import ./src/records
+import ./src/rules as rule_lists
 
 pub type Record = records.Record
 pub type Test = conditions.Test
 pub type Condition = conditions.Condition
+pub type Action = rule_lists.Action
+pub type Rule = rule_lists.Rule
+
+// Returns the record as the rules leave it. Each rule reads the record as it arrived, and is
+// skipped if an earlier one has changed one of its fields.
+pub fn apply(rules: [Rule], record: Record) -> Record { rule_lists.apply(rules, record) }

@@ -1,4 +1,6 @@
+import ./conditions { Condition }
 import ./records { Record }
+import ./rules { Rule }
 
 // Reads a record that's written as "city=Leeds|fax=".
 pub fn record(text: Str) -> Record {
@@ -9,4 +11,11 @@ pub fn record(text: Str) -> Record {
   }
 
   fields
+}
+
+pub fn equals(field: Str, value: Str) -> Condition { Condition { field, test: :equals(value) } }
+
+// Returns the rule that replaces one value of a field with another.
+pub fn lookup(field: Str, from: Str, to: Str) -> Rule {
+  Rule { when: [equals(field, from)], action: :replace(field, to) }
 }

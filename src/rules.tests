@@ -1,0 +1,58 @@
+import ./helpers { equals, lookup, record }
+
+test "each kind of action is carried out, and other fields are left alone" {
+  rules = [
+    lookup("country", "UK", "GB"),
+    Rule { when: [], action: :clear("fax") },
+    Rule { when: [], action: :swap("phone", "email") },
+  ]
+
+  expect apply(rules, record("country=UK|fax=1|phone=a@b|name=Ann"))
+    == record("country=GB|fax=|phone=|email=a@b|name=Ann")
+}
+
+test "a rule needs all of its conditions, and not its exception" {
+  rule = Rule {
+    when: [equals("a", "1"), equals("b", "1")],
+    action: :clear("a"),
+    unless: equals("c", "1"),
+  }
+
+  expect rule.would_change(record("a=1|b=1|c=0"))
+  expect not rule.would_change(record("a=1|b=0|c=0"))
+  expect not rule.would_change(record("a=1|b=1|c=1"))
+}
+
+test "the first rule to change a field keeps it" {
+  swap = Rule { when: [], action: :swap("b", "a") }
+  expect apply([lookup("a", "1", "2"), lookup("a", "1", "3"), swap], record("a=1|b=5"))
+    == record("a=2|b=5")
+  expect apply([swap, lookup("a", "1", "2")], record("a=1|b=5")) == record("a=5|b=1")
+}
+
+test "a rule that changes nothing doesn't block a later one" {
+  expect firings([lookup("a", "1", "1"), lookup("a", "1", "2")], record("a=1")) == [false, true]
+}
+
+test "conditions read the record as it arrived" {
+  rules = [
+    lookup("a", "1", "2"),
+    Rule { when: [equals("a", "2")], action: :clear("b") },
+    Rule { when: [equals("a", "1")], action: :clear("c") },
+  ]
+
+  expect apply(rules, record("a=1|b=5|c=5")) == record("a=2|b=5|c=")
+}
+
+test "rules read as sentences" {
+  expect "{lookup("country", "UK", "GB")}" == `When country is "UK", set country to "GB".`
+  expect Rule { when: [], action: :swap("a", "b") }.text() == "Always swap a with b."
+
+  rule = Rule {
+    when: [equals("a", "1"), equals("b", "")],
+    action: :clear("a"),
+    unless: equals("c", "2"),
+  }
+
+  expect "{rule}" == `When a is "1" and b is blank, clear a, unless c is "2".`
+}
