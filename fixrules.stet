@@ -3,10 +3,14 @@
 pub module
 
 import ./src/conditions
+import ./src/history as histories
 import ./src/records
 import ./src/rules as rule_lists
 
 pub type Record = records.Record
+pub type Entry = histories.Entry
+pub type Status = histories.Status
+pub type Share = histories.Share
 pub type Test = conditions.Test
 pub type Condition = conditions.Condition
 pub type Action = rule_lists.Action
@@ -15,3 +19,9 @@ pub type Rule = rule_lists.Rule
 // Returns the record as the rules leave it. Each rule reads the record as it arrived, and is
 // skipped if an earlier one has changed one of its fields.
 pub fn apply(rules: [Rule], record: Record) -> Record { rule_lists.apply(rules, record) }
+
+// Returns the latest cutoff that holds aside at least this share of the reviews, or none if there
+// are no reviews. Those made at the same moment stay together, and a share of 0 holds none aside.
+pub fn cutoff_for_latest(history: [Entry], share: Share) -> Moment? {
+  histories.cutoff_for_latest(history, share)
+}

@@ -19,3 +19,5 @@ pub fn equals(field: Str, value: Str) -> Condition { Condition { field, test: :e
 pub fn lookup(field: Str, from: Str, to: Str) -> Rule {
   Rule { when: [equals(field, from)], action: :replace(field, to) }
 }
+
+pub fn day(number: Int) -> Moment { Moment.epoch() + 24h * number }
