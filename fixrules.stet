@@ -5,6 +5,7 @@ pub module
 import ./src/conditions
 import ./src/history as histories
 import ./src/records
+import ./src/replay
 import ./src/rules as rule_lists
 
 pub type Record = records.Record
@@ -15,6 +16,15 @@ pub type Test = conditions.Test
 pub type Condition = conditions.Condition
 pub type Action = rule_lists.Action
 pub type Rule = rule_lists.Rule
+pub type Tally = replay.Tally
+pub type Totals = replay.Totals
+pub type Measurement = replay.Measurement
+
+// Replays any list of rules over all of the history's reviews. Use it after dropping, editing or
+// reordering proposals, or to see how saved rules are doing on new reviews.
+pub fn measure(rules: [Rule], history: [Entry]) -> Measurement {
+  replay.measure(rules, histories.reviews_in(history))
+}
 
 // Returns the record as the rules leave it. Each rule reads the record as it arrived, and is
 // skipped if an earlier one has changed one of its fields.

@@ -1,4 +1,5 @@
 import ./conditions { Condition }
+import ./history { Entry }
 import ./records { Record }
 import ./rules { Rule }
 
@@ -21,3 +22,12 @@ pub fn lookup(field: Str, from: Str, to: Str) -> Rule {
 }
 
 pub fn day(number: Int) -> Moment { Moment.epoch() + 24h * number }
+
+// These two are reviewed on day 0.
+pub fn approved(id: Str, fields: Str) -> Entry {
+  Entry { id, record: record(fields), status: :approved(day(0)) }
+}
+
+pub fn corrected(id: Str, before: Str, after: Str) -> Entry {
+  Entry { id, record: record(before), status: :corrected(day(0), record(after)) }
+}
