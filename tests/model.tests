@@ -1,0 +1,180 @@
+// A small world of records, and a slow, plain account of what rules do in it. It's written from the
+// README, and uses the package's data types but none of its functions.
+
+import fixrules { Action, Condition, Entry, Record, Rule, Tally, Test }
+
+// There are few fields and values, so that generated records often agree.
+pub type Field = a | b | c
+
+pub table Value | written: Str {
+  blank         | ""
+  one           | "1"
+  ex            | "x"
+  mixed         | "x-1"
+}
+
+pub data Row { a: Value, b: Value, c: Value }
+pub type Fate = unreviewed | approved | written(Field, Value) | swapped(Field) | redone(Row)
+pub data Case { row: Row, fate: Fate, day: Day }
+pub type Day = Int where 0 <= it <= 3
+
+pub fn moment_of(day: Int) -> Moment { Moment.epoch() + 24h * day }
+
+// A blank c is left out, to stand for a missing field.
+pub fn record_of(row: Row) -> Record {
+  var record = Record()
+  record["a"] = row.a.written
+  record["b"] = row.b.written
+  if row.c != :blank { record["c"] = row.c.written }
+  record
+}
+
+pub fn next_field(field: Field) -> Str {
+  match field {
+    :a => "b"
+    :b => "c"
+    :c => "a"
+  }
+}
+
+pub fn cell(record: Record, field: Str) -> Text {
+  if record.has(field) { record[field] } else { "" }
+}
+
+pub fn history_of(cases: [Case]) -> List<Entry> {
+  var history = List<Entry>()
+  for number, case in cases {
+    record = record_of(case.row)
+    at = moment_of(case.day)
+    history.push(Entry {
+      id: "r{number}",
+      record,
+      status: match case.fate {
+        :unreviewed => :unreviewed
+        :approved => :approved(at)
+        :written(field, value) => :corrected(at, acted(:replace(field.name, value.written), record))
+        :swapped(field) => :corrected(at, acted(:swap(field.name, next_field(field)), record))
+        :redone(row) => :corrected(at, record_of(row))
+      },
+    })
+  }
+
+  history
+}
+
+pub const field_names: List<Text> = ["a", "b", "c"]
+
+// Every test that says something about these values, with the values that pass it.
+pub fn value_tests() -> List<(Test, List<Text>)> {
+  [
+    (:equals(""), [""]),
+    (:equals("1"), ["1"]),
+    (:equals("x"), ["x"]),
+    (:equals("x-1"), ["x-1"]),
+    (:has_word("1"), ["1", "x-1"]),
+    (:has_word("x"), ["x", "x-1"]),
+    (:starts_with("1"), ["1"]),
+    (:starts_with("x"), ["x", "x-1"]),
+    (:starts_with("x-"), ["x-1"]),
+    (:starts_with("x-1"), ["x-1"]),
+    (:contains("-"), ["x-1"]),
+    (:all_digits, ["1"]),
+    (:has_digit, ["1", "x-1"]),
+    (:has_no_digit, ["x"]),
+    (:filled, ["1", "x", "x-1"]),
+  ]
+}
+
+pub fn all_conditions() -> List<Condition> {
+  var conditions = List<Condition>()
+  for field in Field.all {
+    conditions.push(Condition { field: field.name, test: :same_as(next_field(field)) })
+    for (test, _) in value_tests() { conditions.push(Condition { field: field.name, test }) }
+  }
+
+  conditions
+}
+
+pub fn all_actions() -> List<Action> {
+  var actions = List<Action>()
+  for field in Field.all {
+    actions.push(:clear(field.name))
+    actions.push(:swap(field.name, next_field(field)))
+    for value in ["1", "x", "x-1"] { actions.push(:replace(field.name, value)) }
+  }
+
+  actions
+}
+
+pub fn passes(condition: Condition, record: Record) -> Bool {
+  value = cell(record, condition.field)
+  if condition.test is :same_as(other) { return value != "" and value == cell(record, other) }
+  tests = value_tests()
+  (_, values) = tests.first_where(pair => pair.0 == condition.test) else panic("an unknown test")
+  values.has(value)
+}
+
+pub fn acted(action: Action, record: Record) -> Record {
+  var changed = copy record
+  match action {
+    :replace(field, value) => changed[field] = value
+    :clear(field) => changed[field] = ""
+    :swap(first, second) => {
+      changed[first] = cell(record, second)
+      changed[second] = cell(record, first)
+    }
+  }
+
+  changed
+}
+
+pub fn unlike(x: Record, y: Record) -> List<Text> {
+  field_names.filter(field => cell(x, field) != cell(y, field))
+}
+
+// Returns the fields that the rule would change next, given what earlier rules made of the record.
+pub fn changes(rule: Rule, arrived: Record, current: Record) -> List<Text> {
+  if not rule.when.all(condition => passes(condition, arrived)) { return [] }
+  if rule.unless is some(exception) and passes(exception, arrived) { return [] }
+  fields = unlike(arrived, acted(rule.action, arrived))
+  if fields.any(field => unlike(arrived, current).has(field)) { [] } else { fields }
+}
+
+pub fn run(rules: [Rule], arrived: Record) -> Record {
+  var current = copy arrived
+  for rule in rules {
+    if not changes(rule, arrived, current).is_empty() { current = acted(rule.action, current) }
+  }
+
+  current
+}
+
+pub fn approved_as(entry: Entry) -> Record? {
+  match entry.status {
+    :unreviewed => none
+    :approved(_) => entry.record
+    :corrected(_, after) => after
+  }
+}
+
+// Returns what the rule does when it comes after the earlier ones.
+pub fn tally_after(earlier: [Rule], rule: Rule, history: [Entry]) -> Tally {
+  var tally = Tally {}
+  for entry in history {
+    wanted = approved_as(entry) else continue
+    current = run(earlier, entry.record)
+    fields = changes(rule, entry.record, current)
+    if fields.is_empty() { continue }
+
+    still_wrong = unlike(acted(rule.action, current), wanted)
+    tally.edits_saved += unlike(current, wanted).size - still_wrong.size
+    if fields.any(field => still_wrong.has(field)) {
+      tally.mistakes.push(entry.id)
+      if unlike(entry.record, wanted).is_empty() { tally.overreaches.push(entry.id) }
+    } else {
+      tally.successes.push(entry.id)
+    }
+  }
+
+  tally
+}
