@@ -1,0 +1,84 @@
+// The reviews as columns of numbers, which the search can compare quickly. A row is a review's
+// position, and equal texts get equal numbers whichever field they're in.
+
+import ./history { Review }
+import ./rules { Action }
+
+pub type Row = u32
+pub type Value = u32
+
+pub const blank: Value = 0
+
+pub data Column { name: Str, before: List<Value>, after: List<Value> }
+
+// The columns are in order of name, so nothing depends on the order of a record's fields.
+pub data Grid { row_count: Size, columns: List<Column>, texts: List<Str> }
+
+pub fn Grid.new(reviews: [Review]) -> Grid {
+  var names = Set<Str>()
+  for review in reviews {
+    for name, _ in review.before { names.add(name) }
+    for name, _ in review.after { names.add(name) }
+  }
+
+  var columns = Map<Str, Column>()
+  for name in names.keys().sorted() {
+    blanks = List.filled(reviews.size, blank)
+    columns[name] = Column { name, before: blanks, after: blanks }
+  }
+
+  var texts = Map<Str, Bool>()
+  texts[""] = true
+  for row, review in reviews {
+    for name, text in review.before {
+      columns[name].before[row] = Value(texts.position_or_insert(text, true))
+    }
+
+    for name, text in review.after {
+      columns[name].after[row] = Value(texts.position_or_insert(text, true))
+    }
+  }
+
+  Grid { row_count: reviews.size, columns: columns.values(), texts: texts.keys() }
+}
+
+// An Action, in terms of the grid. Clearing a field is writing a blank.
+pub type Edit = write(column: Size, value: Value) | swap(first: Size, second: Size)
+
+pub fn Edit.columns(self) -> List<Size> {
+  match self {
+    :write(column, _) => [column]
+    :swap(first, second) => [first, second]
+  }
+}
+
+pub fn Grid.action(self, change: Edit) -> Action {
+  match change {
+    :write(column, value) if value == blank => :clear(@columns[column].name)
+    :write(column, value) => :replace(@columns[column].name, @texts[value])
+    :swap(first, second) => :swap(@columns[first].name, @columns[second].name)
+  }
+}
+
+// Returns each edit that reviewers made, with the rows that they made it in. A swap is also listed
+// as two writes, since the search has yet to find which is the better account of it.
+pub fn Grid.edits(self) -> Map<Edit, List<Row>> {
+  var rows_by_edit = Map<Edit, List<Row>>(), changed = List<Size>()
+  for row in 0..@row_count {
+    changed.clear()
+    for at, column in @columns {
+      (before, after) = (column.before[row], column.after[row])
+      if before == after { continue }
+      rows_by_edit.get_or_insert(:write(at, after), []).push(Row(row))
+      for other in changed {
+        if @columns[other].before[row] == after and @columns[other].after[row] == before {
+          rows_by_edit.get_or_insert(:swap(other, at), []).push(Row(row))
+        }
+      }
+
+      changed.push(at)
+    }
+  }
+
+  rows_by_edit
+}
