@@ -1,0 +1,133 @@
+// The conditions that are common enough to be in a rule, indexed both ways.
+
+import ./conditions { Condition, Test, words_of }
+import ./grid { Column, Grid, Row, Value, blank }
+
+// A feature is a condition's position in the index. Rarer ones come first.
+pub type Feature = u32
+
+pub data Indexed { condition: Condition, column: Size, rows: List<Row> }
+
+// The lists of rows and of features are all ascending.
+pub data Features { all: List<Indexed>, of_row: List<List<Feature>> }
+
+// Prefixes are meant to catch the area of a postcode or the class of an account.
+const longest_prefix = 4
+
+// A condition that holds for fewer than `min_rows` rows is left out.
+pub fn Features.new(grid: Grid, min_rows: Int) -> Features {
+  var all = List<Indexed>()
+  for at, column in grid.columns {
+    for (test, rows) in take distinct_tests(common_tests(grid, at, min_rows)) {
+      all.push(Indexed { condition: Condition { field: column.name, test }, column: at, rows })
+    }
+  }
+
+  all.sort_by(feature => (feature.rows.size, feature.condition.text()))
+
+  var of_row = List.filled(grid.row_count, List<Feature>())
+  for number, feature in all {
+    for row in feature.rows { of_row[row].push(Feature(number)) }
+  }
+
+  Features { all, of_row }
+}
+
+pub fn Features.holds(self, feature: Feature, row: Row) -> Bool {
+  features = @of_row[row]
+  features.get(features.partition_point(other => other < feature)) == feature
+}
+
+// When tests do equally well, the one with the lower rank reads better or reaches less far.
+pub table rank(test: Test) -> Int {
+  :equals(_)      => 0
+  :same_as(_)     => 1
+  :has_word(_)    => 2
+  :starts_with(_) => 3
+  :contains(_)    => 4
+  :all_digits     => 5
+  :has_digit      => 6
+  :has_no_digit   => 6
+  :filled         => 7
+}
+
+fn common_tests(grid: Grid, at: Size, min_rows: Int) -> List<(Test, List<Row>)> {
+  column = grid.columns[at]
+  var rows_by_value = Map<Value, List<Row>>()
+  for row, value in column.before { rows_by_value.get_or_insert(value, []).push(Row(row)) }
+
+  var rows_by_test = Map<Test, List<Row>>()
+  for value, rows in rows_by_value {
+    for test in tests_passed_by(grid.texts[value]) {
+      rows_by_test.get_or_insert(test, []).extend(rows)
+    }
+  }
+
+  // "a is the same as b" is listed under both, so that a rule can start with the field it changes.
+  for other_at, other in grid.columns {
+    if other_at != at {
+      rows_by_test[:same_as(other.name)] = rows_alike(column, other)
+    }
+  }
+
+  rows_by_test.retain((_, rows) => rows.size >= min_rows)
+  for _, edit rows in rows_by_test { rows.sort() }
+  rows_by_test.into_list()
+}
+
+fn rows_alike(a: Column, b: Column) -> List<Row> {
+  var rows = List<Row>()
+  for row, value in a.before {
+    if value != blank and value == b.before[row] { rows.push(Row(row)) }
+  }
+
+  rows
+}
+
+// Returns each test once. A value that passes a test has to list it, if any other value does.
+fn tests_passed_by(value: Str) -> Set<Test> {
+  var tests = Set<Test>()
+  tests.add(:equals(value))
+  if value == "" { return tests }
+
+  tests.add(:filled)
+  tests.add(if value.bytes.any(b => b.is_digit()) { :has_digit } else { :has_no_digit })
+  if value.bytes.all(b => b.is_digit()) { tests.add(:all_digits) }
+  for word in words_of(value) { tests.add(:has_word(word)) }
+
+  var prefix = "", length = 0
+  for c in value.chars {
+    if is_mark(c) { tests.add(:contains("{c}")) }
+    length += 1
+    if length <= longest_prefix {
+      prefix.push_char(c)
+      tests.add(:starts_with(prefix))
+    }
+  }
+
+  tests
+}
+
+fn is_mark(c: Char) -> Bool { c is ' '..='/' | ':'..='@' | '['..='`' | '{'..='~' }
+
+// The reviews can't tell apart tests that pass the same rows, so this keeps only the best of them.
+fn distinct_tests(take tests: List<(Test, List<Row>)>) -> List<(Test, List<Row>)> {
+  tests.sort_by(((test, _)) => preference(test))
+
+  var test_by_rows = Map<List<Row>, Test>()
+  for (test, rows) in take tests {
+    if not test_by_rows.has(rows) { test_by_rows.put(rows, test) }
+  }
+
+  test_by_rows.into_list().map(((rows, test)) => (test, rows))
+}
+
+// Longer texts come first, as they're less likely to match a record that they weren't meant for.
+fn preference(test: Test) -> (Int, Int, Text) {
+  match test {
+    :equals(text) | :same_as(text) | :has_word(text) | :starts_with(text) | :contains(text) => {
+      (rank(test), -text.size, text)
+    }
+    :all_digits | :has_digit | :has_no_digit | :filled => (rank(test), 0, "")
+  }
+}
