@@ -31,8 +31,7 @@ pub fn reviews_from(history: [Entry], cutoff: Moment) -> List<Review> {
 }
 
 // An exact fraction from 0 to 1, such as 0.95.
-pub type Share = Fraction where 0 <= it <= 1
-type Fraction = Decimal(4)
+pub type Share = Decimal(4) where 0 <= it <= 1
 
 // The number of units in a Share of 1.
 pub const whole_share = 10_000

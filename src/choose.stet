@@ -1,0 +1,69 @@
+// Builds the list of rules, by adding the best one that's left until none is good enough.
+
+import ./evidence { Evidence }
+import ./grid { Edit, Row }
+import ./history { Review }
+import ./rules { Rule }
+import ./search { Counter, Found, best_rule }
+import ./settings { Settings }
+
+// An edit that reviewers made often enough to have a rule. Its best rule goes stale when the list
+// gains one for the same field, and then serves only as a guess at what it has to offer.
+type Target { change: Edit, rows: List<Row>, best: Found? = none, is_stale: Bool = true }
+
+pub fn choose_rules(reviews: [Review], settings: Settings) -> List<Rule> {
+  var evidence = Evidence(reviews, settings.min_support), counter = Counter(evidence)
+  var targets = targets_in(evidence, settings), rules = List<Rule>()
+  for edit target in targets { target.refresh(evidence, settings, edit counter) }
+
+  while next_target(targets) is some(at) {
+    edit target = targets[at]
+    if target.is_stale {
+      target.refresh(evidence, settings, edit counter)
+    } else if target.best is some(found) {
+      draft = found.draft
+      evidence.add_rule(draft)
+      rules.push(evidence.rule(draft))
+      mark_stale(edit targets, draft.change.columns())
+    }
+  }
+
+  rules
+}
+
+fn Target.refresh(edit self, evidence: Evidence, settings: Settings, edit counter: Counter) {
+  @best = best_rule(evidence, settings, @change, @rows, edit counter)
+  @is_stale = false
+}
+
+// They're sorted so that ties don't depend on the order of the reviews.
+fn targets_in(evidence: Evidence, settings: Settings) -> List<Target> {
+  var targets = List<Target>()
+  for change, rows in evidence.grid.edits() {
+    if rows.size >= settings.min_support { targets.push(Target { change, rows }) }
+  }
+
+  targets.sorted_by(target => evidence.grid.action(target.change).text())
+}
+
+// Returns the target that promises most. One that had no rule comes last, but is still searched
+// again if it's stale, since a new rule may have taken the rows that it got wrong.
+fn next_target(targets: [Target]) -> Size? {
+  var next: Size? = none, most = -1
+  for at, target in targets {
+    worth = target.promise() else continue
+    if worth > most { (next, most) = (at, worth) }
+  }
+
+  next
+}
+
+fn Target.promise(self) -> Int? {
+  if @best is some(found) { found.worth() } else if @is_stale { 0 } else { none }
+}
+
+fn mark_stale(edit targets: [Target], columns: [Size]) {
+  for edit target in targets {
+    if target.change.columns().any(column => columns.has(column)) { target.is_stale = true }
+  }
+}

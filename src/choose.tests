@@ -1,0 +1,62 @@
+import ./helpers { approved, corrected }
+import ./history { Entry, reviews_in }
+
+fn chosen(history: [Entry], settings: Settings = Settings { min_support: 3 }) -> List<Text> {
+  choose_rules(reviews_in(history), settings).map(rule => rule.text())
+}
+
+// In these two, each # stands for a number that's different in each copy.
+fn fixed(copies: Size, before: Str, after: Str) -> List<Entry> {
+  List.filled_by(copies, n => corrected("x", before.replace("#", "{n}"), after.replace("#", "{n}")))
+}
+
+fn left_alone(copies: Size, fields: Str) -> List<Entry> {
+  List.filled_by(copies, n => approved("x", fields.replace("#", "{n}")))
+}
+
+expect chosen([]).is_empty()
+expect chosen(left_alone(9, "a=1")).is_empty()
+
+test "a replacement needs the minimum support" {
+  expect chosen(fixed(2, "a=UK", "a=GB")).is_empty()
+  expect chosen(fixed(3, "a=UK", "a=GB")) == [`When a is "UK", set a to "GB".`]
+}
+
+test "known values are replaced one by one, though a broader rule would fit the reviews" {
+  expect chosen(fixed(3, "a=U.K.", "a=GB") + fixed(4, "a=UK", "a=GB") + left_alone(9, "a=GB"))
+    == [`When a is "UK", set a to "GB".`, `When a is "U.K.", set a to "GB".`]
+}
+
+test "approved records count against a rule" {
+  history = fixed(9, "a=UK", "a=GB") + left_alone(1, "a=UK")
+  expect chosen(history, Settings { min_accuracy: 0.9 }).size == 1
+  expect chosen(history, Settings { min_accuracy: 0.9001 }).is_empty()
+}
+
+test "a field can be set from another one" {
+  history = fixed(4, "code=BT#|area=#", "code=BT#|area=NI") + left_alone(4, "code=BS#|area=#")
+  expect chosen(history) == [`When code starts with "BT", set area to "NI".`]
+}
+
+test "a repeated line is cleared" {
+  history = fixed(4, "a=#|b=#", "a=#|b=") + left_alone(4, "a=#|b=1#") + left_alone(4, "a=1#|b=#")
+  expect chosen(history) == ["When b is the same as a, clear b."]
+}
+
+test "a swap is one rule, and not one for each field" {
+  history = fixed(4, "a=GBP|b=GB", "a=GB|b=GBP") + left_alone(4, "a=GB|b=GBP")
+  expect chosen(history) == [`When a is "GBP", swap a with b.`]
+}
+
+test "a swap can be predicted by what a value looks like" {
+  history =
+    fixed(4, "mail=#|phone=a#@b#", "mail=a#@b#|phone=#") + left_alone(4, "mail=#|phone=a#b#")
+  expect chosen(history) == [`When phone contains "@", swap mail with phone.`]
+}
+
+test "a rule can rely on an earlier one to take the records that it would get wrong" {
+  history = fixed(4, "a=|b=Acme", "a=41|b=Acme")
+    + ["P", "Q", "R", "S", "T"].flat_map(name => fixed(1, "a=|b={name}", "a=99|b={name}"))
+
+  expect chosen(history) == [`When b is "Acme", set a to "41".`, `When a is blank, set a to "99".`]
+}

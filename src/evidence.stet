@@ -1,0 +1,62 @@
+// The earlier reviews, as they look to the next rule in the list.
+
+import ./features { Feature, Features }
+import ./grid { Edit, Grid, Row }
+import ./history { Review }
+import ./rules { Rule }
+
+// A Rule, in terms of the index.
+pub data Draft { when: List<Feature>, change: Edit }
+
+pub type Outcome = skipped | success | mistake
+
+pub type Evidence {
+  pub readonly grid: Grid,
+  pub readonly features: Features,
+  is_taken: List<List<Bool>>,  // By column and row, whether a rule in the list has changed it.
+}
+
+pub fn Evidence.new(reviews: [Review], min_support: Int) -> Evidence {
+  grid = Grid(reviews)
+  features = Features(grid, min_support)
+  is_taken = List.filled(grid.columns.size, List.filled(grid.row_count, false))
+  Evidence { grid, features, is_taken }
+}
+
+// Returns what would come of making the edit in this row, in a rule at the end of the list.
+pub inline fn Evidence.outcome(self, change: Edit, row: Row) -> Outcome {
+  match change {
+    :write(at, value) => {
+      column = @grid.columns[at]
+      if @is_taken[at][row] or column.before[row] == value { return :skipped }
+      if column.after[row] == value { :success } else { :mistake }
+    }
+    :swap(first, second) => {
+      a = @grid.columns[first]
+      b = @grid.columns[second]
+      if @is_taken[first][row] or @is_taken[second][row] { return :skipped }
+      if a.before[row] == b.before[row] { return :skipped }
+      is_swapped = a.after[row] == b.before[row] and b.after[row] == a.before[row]
+      if is_swapped { :success } else { :mistake }
+    }
+  }
+}
+
+// Puts the rule at the end of the list, so that later rules can't have the fields that it changes.
+pub fn Evidence.add_rule(edit self, draft: Draft) {
+  rows = @features.all[draft.when[0]].rows.filter(row => {
+    draft.when.all(feature => @features.holds(feature, row))
+      and @outcome(draft.change, row) != :skipped
+  })
+
+  for column in draft.change.columns() {
+    for row in rows { @is_taken[column][row] = true }
+  }
+}
+
+pub fn Evidence.rule(self, draft: Draft) -> Rule {
+  Rule {
+    when: draft.when.map(feature => @features.all[feature].condition),
+    action: @grid.action(draft.change),
+  }
+}

@@ -1,0 +1,124 @@
+// Finds the best rule for one edit, to go at the end of the list. It considers every rule that the
+// index allows, and skips only those that can't beat the best so far.
+
+import ./evidence { Draft, Evidence }
+import ./features { Feature, rank }
+import ./grid { Edit, Row, blank }
+import ./settings { Settings }
+
+pub data Found { draft: Draft, successes: Size, mistakes: Size }
+
+// A swap counts twice, so that it's preferred to writing each of its fields.
+pub fn Found.worth(self) -> Int { (@successes - @mistakes) * @draft.change.columns().size }
+
+// Counts how many of some rows have each feature. Its counts are all 0 between calls.
+pub type Counter { counts: List<u32> }
+
+pub fn Counter.new(evidence: Evidence) -> Counter {
+  Counter { counts: List.filled(evidence.features.all.size, u32(0)) }
+}
+
+// Returns the features that at least `minimum` of the rows have, with their counts, commonest
+// first.
+fn Counter.common(
+  edit self,
+  evidence: Evidence,
+  rows: [Row],
+  minimum: Int,
+) -> List<(Feature, Size)> {
+  var seen = List<Feature>(), common = List<(Feature, Size)>()
+  for row in rows {
+    for feature in evidence.features.of_row[row] {
+      if @counts[feature] == 0 { seen.push(feature) }
+      @counts[feature] += 1
+    }
+  }
+
+  for feature in seen {
+    if @counts[feature] >= minimum { common.push((feature, @counts[feature])) }
+    @counts[feature] = 0
+  }
+
+  common.sort_by_int(((_, count)) => -count)
+  common
+}
+
+type Search { evidence: read Evidence, settings: Settings, change: Edit, best: Found? = none }
+
+// `made_in` has the rows in which reviewers made the edit.
+pub fn best_rule(
+  evidence: Evidence,
+  settings: Settings,
+  change: Edit,
+  made_in: [Row],
+  edit counter: Counter,
+) -> Found? {
+  var search = Search { evidence, settings, change }
+  fixes = made_in.filter(row => evidence.outcome(change, row) == :success)
+  common = counter.common(evidence, fixes, settings.min_support)
+
+  // Replacing one known value with another can't reach a value that no reviewer has seen, so it
+  // goes ahead of any broader rule for the same edit.
+  for (feature, successes) in common {
+    if search.is_lookup(feature) { search.try_alone(feature, successes) }
+  }
+
+  if search.best is not none { return search.best }
+  for (feature, successes) in common { search.try_alone(feature, successes) }
+  search.best
+}
+
+fn Search.is_lookup(self, feature: Feature) -> Bool {
+  indexed = @evidence.features.all[feature]
+  @change is :write(column, value)
+    and value != blank
+    and indexed.column == column
+    and indexed.condition.test is :equals(_)
+}
+
+fn Search.try_alone(edit self, feature: Feature, successes: Size) {
+  if not @could_win(successes) { return }
+  rows = @evidence.features.all[feature].rows
+  limit = @settings.max_mistakes(successes)
+  mistakes =
+    count_up_to(limit, rows, row => @evidence.outcome(@change, row) == :mistake) else return
+
+  @offer(Found { draft: Draft { when: [feature], change: @change }, successes, mistakes })
+}
+
+// Returns none as soon as the count passes the limit, which is how most rules are turned down.
+fn count_up_to(limit: Int, rows: [Row], counts: fn(Row) -> Bool) -> Size? {
+  var count = 0
+  for row in rows {
+    count += Int(counts(row))
+    if count > limit { return none }
+  }
+
+  count
+}
+
+// Whether a rule with this many successes could match the best so far, if it made no mistakes.
+fn Search.could_win(self, successes: Size) -> Bool {
+  best = @best else return true
+  successes >= best.successes - best.mistakes
+}
+
+fn Search.offer(edit self, take found: Found) {
+  if not @settings.accepts(found.successes, found.mistakes) { return }
+  if @best is some(best) and not @is_better(found, best) { return }
+  @best = found
+}
+
+// Any two rules are told apart, so the answer doesn't depend on the order of the search.
+fn Search.is_better(self, a: Found, b: Found) -> Bool {
+  if a.worth() != b.worth() { return a.worth() > b.worth() }
+  @tie_breaker(a) < @tie_breaker(b)
+}
+
+fn Search.tie_breaker(self, found: Found) -> (Int, Int, Int, List<Feature>) {
+  features = found.draft.when
+  all = @evidence.features.all
+  on_other_fields = features.count(feature => not @change.columns().has(all[feature].column))
+  ranks = features.sum(feature => rank(all[feature].condition.test))
+  (found.mistakes, on_other_fields, ranks, features)
+}

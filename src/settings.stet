@@ -1,0 +1,22 @@
+// What the user asks of a rule.
+
+import ./history { Share, whole_share }
+
+pub type Positive = Int where it >= 1
+
+pub data Settings {
+  min_support: Positive = 5,   // The fewest successes that a rule may have.
+  min_accuracy: Share = 0.95,  // Successes, as a share of the records that the rule changes.
+}
+
+// Whatever the minimum accuracy, a rule has to be right more often than it's wrong. Otherwise it
+// could make more work than it saves.
+pub fn Settings.max_mistakes(self, successes: Size) -> Int {
+  needed = @min_accuracy.units
+  if needed * 2 <= whole_share { return successes - 1 }
+  Int(i128(successes) * (whole_share - needed) / needed)
+}
+
+pub fn Settings.accepts(self, successes: Size, mistakes: Size) -> Bool {
+  successes >= @min_support and mistakes <= @max_mistakes(successes)
+}
