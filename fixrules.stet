@@ -6,7 +6,11 @@ import ./src/conditions
 import ./src/history as histories
 import ./src/records
 import ./src/replay
+import ./src/report
 import ./src/rules as rule_lists
+import ./src/settings as user_settings
+
+pub type Positive = user_settings.Positive
 
 pub type Record = records.Record
 pub type Entry = histories.Entry
@@ -19,6 +23,15 @@ pub type Rule = rule_lists.Rule
 pub type Tally = replay.Tally
 pub type Totals = replay.Totals
 pub type Measurement = replay.Measurement
+pub type Settings = user_settings.Settings
+pub type Proposal = report.Proposal
+pub type Report = report.Report
+
+// Proposes rules from the reviews made before the cutoff. Those made at it or later are held aside,
+// and only measure the rules. Unreviewed records are counted, and otherwise ignored.
+pub fn learn(history: [Entry], cutoff: Moment, settings: Settings = Settings {}) -> Report {
+  report.learn(history, cutoff, settings)
+}
 
 // Replays any list of rules over all of the history's reviews. Use it after dropping, editing or
 // reordering proposals, or to see how saved rules are doing on new reviews.

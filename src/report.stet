@@ -1,0 +1,41 @@
+// Learns from the earlier reviews, and measures the result on them and on those held aside.
+
+import ./choose { choose_rules }
+import ./history { Entry, reviews_before, reviews_from }
+import ./replay { Tally, Totals, measure }
+import ./rules { Rule }
+import ./settings { Settings }
+
+pub data Proposal { rule: Rule, earlier: Tally, held_aside: Tally }
+
+// The proposals are in the order in which they're meant to run.
+pub data Report { proposals: List<Proposal>, earlier: Totals, held_aside: Totals, unreviewed: Int }
+
+pub fn learn(history: [Entry], cutoff: Moment, settings: Settings) -> Report {
+  earlier_reviews = reviews_before(history, cutoff)
+  rules = choose_rules(earlier_reviews, settings)
+  earlier = measure(rules, earlier_reviews)
+  held_aside = measure(rules, reviews_from(history, cutoff))
+
+  // The search keeps counts of its own, but only the replay's are trusted.
+  if not earlier.tallies.all(tally => is_good_enough(tally, settings)) {
+    panic("the search chose a rule that the replay doesn't bear out")
+  }
+
+  Report {
+    proposals: List.filled_by(rules.size, at => Proposal {
+      rule: rules[at],
+      earlier: earlier.tallies[at],
+      held_aside: held_aside.tallies[at],
+    }),
+    earlier: earlier.totals,
+    held_aside: held_aside.totals,
+    unreviewed: history.count(entry => entry.status is :unreviewed),
+  }
+}
+
+fn is_good_enough(tally: Tally, settings: Settings) -> Bool {
+  settings.accepts(tally.successes.size, tally.mistakes.size) and tally.edits_saved > 0
+}
+
+pub fn Report.rules(self) -> List<Rule> { @proposals.map(proposal => proposal.rule) }
