@@ -60,3 +60,24 @@ test "a rule can rely on an earlier one to take the records that it would get wr
 
   expect chosen(history) == [`When b is "Acme", set a to "41".`, `When a is blank, set a to "99".`]
 }
+
+test "two conditions are found together, though neither predicts anything alone" {
+  history = fixed(3, "a=x|b=p|c=1", "a=x|b=p|c=")
+    + fixed(4, "a=y|b=q|c=1", "a=y|b=q|c=")
+    + left_alone(4, "a=x|b=q|c=1")
+    + left_alone(4, "a=y|b=p|c=1")
+
+  expect chosen(history)
+    == [`When a is "y" and b is "q", clear c.`, `When a is "x" and b is "p", clear c.`]
+
+  expect chosen(history, Settings { min_support: 3, max_conditions: 1 }).is_empty()
+}
+
+test "three conditions are found only if they're allowed" {
+  history = fixed(5, "a=1|b=2|c=3", "a=9|b=2|c=3")
+    + ["a=0|b=2|c=3", "a=1|b=0|c=3", "a=1|b=2|c=0"].flat_map(fields => left_alone(5, fields))
+
+  expect chosen(history).is_empty()
+  expect chosen(history, Settings { max_conditions: each(3, Int.max_value()) })
+    == [`When a is "1" and b is "2" and c is "3", set a to "9".`]
+}

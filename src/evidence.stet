@@ -8,6 +8,8 @@ import ./rules { Rule }
 // A Rule, in terms of the index.
 pub data Draft { when: List<Feature>, change: Edit }
 
+pub fn Draft.length(self) -> Size { @when.size }
+
 pub type Outcome = skipped | success | mistake
 
 pub type Evidence {
@@ -54,9 +56,12 @@ pub fn Evidence.add_rule(edit self, draft: Draft) {
   }
 }
 
+// The conditions on the fields that the rule changes are put first, where they read best.
 pub fn Evidence.rule(self, draft: Draft) -> Rule {
+  columns = draft.change.columns()
+  features = draft.when.sorted_by(feature => not columns.has(@features.all[feature].column))
   Rule {
-    when: draft.when.map(feature => @features.all[feature].condition),
+    when: features.map(feature => @features.all[feature].condition),
     action: @grid.action(draft.change),
   }
 }

@@ -65,6 +65,10 @@ pub fn best_rule(
 
   if search.best is not none { return search.best }
   for (feature, successes) in common { search.try_alone(feature, successes) }
+  for (feature, successes) in common {
+    if search.could_win(successes, 2) { search.narrow(search.first_branch(feature), edit counter) }
+  }
+
   search.best
 }
 
@@ -77,13 +81,56 @@ fn Search.is_lookup(self, feature: Feature) -> Bool {
 }
 
 fn Search.try_alone(edit self, feature: Feature, successes: Size) {
-  if not @could_win(successes) { return }
+  if not @could_win(successes, 1) { return }
   rows = @evidence.features.all[feature].rows
   limit = @settings.max_mistakes(successes)
   mistakes =
     count_up_to(limit, rows, row => @evidence.outcome(@change, row) == :mistake) else return
 
   @offer(Found { draft: Draft { when: [feature], change: @change }, successes, mistakes })
+}
+
+// Some conditions, with the rows that a rule of just those would get right and wrong.
+data Branch { when: List<Feature>, successes: List<Row> = [], mistakes: List<Row> = [] }
+
+fn Search.first_branch(self, feature: Feature) -> Branch {
+  var branch = Branch { when: [feature] }
+  for row in @evidence.features.all[feature].rows {
+    match @evidence.outcome(@change, row) {
+      :success => branch.successes.push(row)
+      :mistake => branch.mistakes.push(row)
+      :skipped => {}
+    }
+  }
+
+  branch
+}
+
+// Tries the longer rules that start with the branch's conditions.
+fn Search.narrow(edit self, branch: Branch, edit counter: Counter) {
+  length = branch.when.size + 1
+  if branch.mistakes.is_empty() or not @could_win(branch.successes.size, length) { return }
+
+  // Features are only added in ascending order, so each set of them is tried once, from its rarest.
+  last = branch.when[branch.when.size - 1]
+  features = @evidence.features
+  for (feature, successes) in counter.common(@evidence, branch.successes, @settings.min_support) {
+    if feature <= last or not @could_win(successes, length) { continue }
+    limit = @settings.max_mistakes(successes)
+    if count_up_to(limit, branch.mistakes, row => features.holds(feature, row)) is some(mistakes) {
+      draft = Draft { when: branch.when + [feature], change: @change }
+      @offer(Found { draft, successes, mistakes })
+    }
+
+    if not @could_win(successes, length + 1) { continue }
+    next = Branch {
+      when: branch.when + [feature],
+      successes: branch.successes.filter(row => features.holds(feature, row)),
+      mistakes: branch.mistakes.filter(row => features.holds(feature, row)),
+    }
+
+    if next.mistakes.size < branch.mistakes.size { @narrow(next, edit counter) }
+  }
 }
 
 // Returns none as soon as the count passes the limit, which is how most rules are turned down.
@@ -97,10 +144,11 @@ fn count_up_to(limit: Int, rows: [Row], counts: fn(Row) -> Bool) -> Size? {
   count
 }
 
-// Whether a rule with this many successes could match the best so far, if it made no mistakes.
-fn Search.could_win(self, successes: Size) -> Bool {
+// Whether a rule of this length is allowed, and could match the best so far if it made no mistakes.
+fn Search.could_win(self, successes: Size, length: Int) -> Bool {
+  if length > @settings.max_conditions { return false }
   best = @best else return true
-  successes >= best.successes - best.mistakes
+  successes * best.draft.length() >= (best.successes - best.mistakes) * length
 }
 
 fn Search.offer(edit self, take found: Found) {
@@ -109,16 +157,18 @@ fn Search.offer(edit self, take found: Found) {
   @best = found
 }
 
-// Any two rules are told apart, so the answer doesn't depend on the order of the search.
+// Rules are compared by their worth for each condition. By worth alone, a long rule would win by
+// joining unrelated cases through a coincidence. Any two rules are told apart, so the answer
+// doesn't depend on the order of the search.
 fn Search.is_better(self, a: Found, b: Found) -> Bool {
-  if a.worth() != b.worth() { return a.worth() > b.worth() }
-  @tie_breaker(a) < @tie_breaker(b)
+  lead = a.worth() * b.draft.length() - b.worth() * a.draft.length()
+  if lead != 0 { lead > 0 } else { @tie_breaker(a) < @tie_breaker(b) }
 }
 
-fn Search.tie_breaker(self, found: Found) -> (Int, Int, Int, List<Feature>) {
+fn Search.tie_breaker(self, found: Found) -> (Int, Int, Int, Int, List<Feature>) {
   features = found.draft.when
   all = @evidence.features.all
   on_other_fields = features.count(feature => not @change.columns().has(all[feature].column))
   ranks = features.sum(feature => rank(all[feature].condition.test))
-  (found.mistakes, on_other_fields, ranks, features)
+  (features.size, found.mistakes, on_other_fields, ranks, features)
 }

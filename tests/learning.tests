@@ -7,11 +7,15 @@ data Habit { field: Field, value: Value, also: (Field, Value)?, fate: Fate }
 data Office { seed: u32, size: OfficeSize, habits: [Habit; 3], odd_cases: [Case?; 6] }
 type OfficeSize = Int where 0 <= it <= 60
 
-data Demands { support: Small, accuracy: Share }
+data Demands { support: Small, accuracy: Share, length: Small }
 type Small = Int where 1 <= it <= 3
 
 fn settings_of(demands: Demands) -> Settings {
-  Settings { min_support: demands.support, min_accuracy: demands.accuracy }
+  Settings {
+    min_support: demands.support,
+    min_accuracy: demands.accuracy,
+    max_conditions: demands.length,
+  }
 }
 
 fn has_value(row: Row, field: Field, value: Value) -> Bool {
@@ -56,6 +60,7 @@ test "proposals meet the minimums, with the model's counts" (office: Office, dem
   for at, proposal in report.proposals {
     tally = model.tally_after(rules[..at], proposal.rule, history.filter(is_earlier))
     expect proposal.earlier == tally
+    expect 1 <= proposal.rule.when.size <= demands.length
     expect meets(demands, tally.successes.size, tally.mistakes.size) and tally.edits_saved > 0
     expect proposal.held_aside
       == model.tally_after(rules[..at], proposal.rule, history.filter(is_later))
