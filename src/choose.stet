@@ -49,17 +49,20 @@ fn targets_in(evidence: Evidence, settings: Settings) -> List<Target> {
 // Returns the target that promises most. One that had no rule comes last, but is still searched
 // again if it's stale, since a new rule may have taken the rows that it got wrong.
 fn next_target(targets: [Target]) -> Size? {
-  var next: Size? = none, most = -1
+  var next: Size? = none
   for at, target in targets {
-    worth = target.promise() else continue
-    if worth > most { (next, most) = (at, worth) }
+    if target.best is none and not target.is_stale { continue }
+    if next is some(leader) and not target.promises_more(targets[leader]) { continue }
+    next = at
   }
 
   next
 }
 
-fn Target.promise(self) -> Int? {
-  if @best is some(found) { found.worth() } else if @is_stale { 0 } else { none }
+fn Target.promises_more(self, other: Target) -> Bool {
+  found = @best else return false
+  rival = other.best else return true
+  found.lead_over(rival) > 0
 }
 
 fn mark_stale(edit targets: [Target], columns: [Size]) {

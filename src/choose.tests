@@ -81,3 +81,14 @@ test "three conditions are found only if they're allowed" {
   expect chosen(history, Settings { max_conditions: each(3, Int.max_value()) })
     == [`When a is "1" and b is "2" and c is "3", set a to "9".`]
 }
+
+test "approved records that have something in common become an exception" {
+  history = ["web", "post", "fax"].flat_map(by => fixed(2, "a=UK|by={by}", "a=GB|by={by}"))
+    + left_alone(4, "a=GB|by=web")
+
+  expect chosen(history + left_alone(3, "a=UK|by=customs"))
+    == [`When a is "UK", set a to "GB", unless by is "customs".`]
+
+  // With less than the minimum support, they can't be explained away.
+  expect chosen(history + left_alone(2, "a=UK|by=customs")).is_empty()
+}

@@ -6,9 +6,9 @@ import ./history { Review }
 import ./rules { Rule }
 
 // A Rule, in terms of the index.
-pub data Draft { when: List<Feature>, change: Edit }
+pub data Draft { when: List<Feature>, change: Edit, unless: Feature? = none }
 
-pub fn Draft.length(self) -> Size { @when.size }
+pub fn Draft.length(self) -> Int { @when.size + Int(@unless is not none) }
 
 pub type Outcome = skipped | success | mistake
 
@@ -48,6 +48,7 @@ pub inline fn Evidence.outcome(self, change: Edit, row: Row) -> Outcome {
 pub fn Evidence.add_rule(edit self, draft: Draft) {
   rows = @features.all[draft.when[0]].rows.filter(row => {
     draft.when.all(feature => @features.holds(feature, row))
+      and not (draft.unless is some(exception) and @features.holds(exception, row))
       and @outcome(draft.change, row) != :skipped
   })
 
@@ -63,5 +64,6 @@ pub fn Evidence.rule(self, draft: Draft) -> Rule {
   Rule {
     when: features.map(feature => @features.all[feature].condition),
     action: @grid.action(draft.change),
+    unless: draft.unless.map(feature => @features.all[feature].condition),
   }
 }

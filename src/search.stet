@@ -9,7 +9,15 @@ import ./settings { Settings }
 pub data Found { draft: Draft, successes: Size, mistakes: Size }
 
 // A swap counts twice, so that it's preferred to writing each of its fields.
-pub fn Found.worth(self) -> Int { (@successes - @mistakes) * @draft.change.columns().size }
+fn Found.worth(self) -> Int {
+  (@successes - @mistakes) * if @draft.change is :swap(_, _) { 2 } else { 1 }
+}
+
+// Is positive if this rule is worth more for each of its conditions than the other. By worth alone,
+// a long rule would win by joining unrelated cases through a coincidence.
+pub fn Found.lead_over(self, other: Found) -> Int {
+  @worth() * other.draft.length() - other.worth() * @draft.length()
+}
 
 // Counts how many of some rows have each feature. Its counts are all 0 between calls.
 pub type Counter { counts: List<u32> }
@@ -111,6 +119,8 @@ fn Search.narrow(edit self, branch: Branch, edit counter: Counter) {
   length = branch.when.size + 1
   if branch.mistakes.is_empty() or not @could_win(branch.successes.size, length) { return }
 
+  @try_exceptions(branch, edit counter)
+
   // Features are only added in ascending order, so each set of them is tried once, from its rarest.
   last = branch.when[branch.when.size - 1]
   features = @evidence.features
@@ -132,6 +142,28 @@ fn Search.narrow(edit self, branch: Branch, edit counter: Counter) {
     if next.mistakes.size < branch.mistakes.size { @narrow(next, edit counter) }
   }
 }
+
+// An exception needs as much support as a rule does. Otherwise any approved record could be
+// explained away, by something that happens to be in it.
+fn Search.try_exceptions(edit self, branch: Branch, edit counter: Counter) {
+  features = @evidence.features
+  limit = @settings.max_mistakes(branch.successes.size)
+
+  // An exception has to cover all but `limit` of the mistakes, so a sample rules out most features.
+  sample = branch.mistakes.first_items(2 * limit + exception_sample_margin)
+  for (feature, _) in counter.common(@evidence, sample, sample.size - limit) {
+    mistakes =
+      count_up_to(limit, branch.mistakes, row => not features.holds(feature, row)) else continue
+
+    if branch.mistakes.size - mistakes < @settings.min_support { continue }
+    successes = branch.successes.count(row => not features.holds(feature, row))
+    draft = Draft { when: branch.when, change: @change, unless: feature }
+    @offer(Found { draft, successes, mistakes })
+  }
+}
+
+// Any positive number gives the same rules. This only affects speed.
+const exception_sample_margin = 8
 
 // Returns none as soon as the count passes the limit, which is how most rules are turned down.
 fn count_up_to(limit: Int, rows: [Row], counts: fn(Row) -> Bool) -> Size? {
@@ -157,18 +189,18 @@ fn Search.offer(edit self, take found: Found) {
   @best = found
 }
 
-// Rules are compared by their worth for each condition. By worth alone, a long rule would win by
-// joining unrelated cases through a coincidence. Any two rules are told apart, so the answer
-// doesn't depend on the order of the search.
+// Any two rules are told apart, so the answer doesn't depend on the order of the search.
 fn Search.is_better(self, a: Found, b: Found) -> Bool {
-  lead = a.worth() * b.draft.length() - b.worth() * a.draft.length()
+  lead = a.lead_over(b)
   if lead != 0 { lead > 0 } else { @tie_breaker(a) < @tie_breaker(b) }
 }
 
-fn Search.tie_breaker(self, found: Found) -> (Int, Int, Int, Int, List<Feature>) {
-  features = found.draft.when
+fn Search.tie_breaker(self, found: Found) -> (Int, Int, Bool, Int, Int, List<Feature>) {
+  var features = copy found.draft.when
+  if found.draft.unless is some(exception) { features.push(exception) }
+
   all = @evidence.features.all
   on_other_fields = features.count(feature => not @change.columns().has(all[feature].column))
   ranks = features.sum(feature => rank(all[feature].condition.test))
-  (features.size, found.mistakes, on_other_fields, ranks, features)
+  (features.size, found.mistakes, found.draft.unless is not none, on_other_fields, ranks, features)
 }

@@ -7,7 +7,7 @@ pub type Positive = Int where it >= 1
 pub data Settings {
   min_support: Positive = 5,     // The fewest successes that a rule may have.
   min_accuracy: Share = 0.95,    // Successes, as a share of the records that the rule changes.
-  max_conditions: Positive = 2,  // Each one more makes the search much slower.
+  max_conditions: Positive = 2,  // An exception is one too. More make the search much slower.
 }
 
 // Whatever the minimum accuracy, a rule has to be right more often than it's wrong. Otherwise it

@@ -60,7 +60,7 @@ test "proposals meet the minimums, with the model's counts" (office: Office, dem
   for at, proposal in report.proposals {
     tally = model.tally_after(rules[..at], proposal.rule, history.filter(is_earlier))
     expect proposal.earlier == tally
-    expect 1 <= proposal.rule.when.size <= demands.length
+    expect 1 <= proposal.rule.when.size <= demands.length - Int(proposal.rule.unless is not none)
     expect meets(demands, tally.successes.size, tally.mistakes.size) and tally.edits_saved > 0
     expect proposal.held_aside
       == model.tally_after(rules[..at], proposal.rule, history.filter(is_later))
