@@ -1,57 +1,6 @@
-import fixrules { Entry, Settings, Share }
-import random
-import ./model { Case, Day, Fate, Field, Row, Value }
-
-// Clerks with habits give the search something to find, and the odd cases get in its way.
-data Habit { field: Field, value: Value, also: (Field, Value)?, fate: Fate }
-data Office { seed: u32, size: OfficeSize, habits: [Habit; 3], odd_cases: [Case?; 6] }
-type OfficeSize = Int where 0 <= it <= 60
-
-data Demands { support: Small, accuracy: Share, length: Small }
-type Small = Int where 1 <= it <= 3
-
-fn settings_of(demands: Demands) -> Settings {
-  Settings {
-    min_support: demands.support,
-    min_accuracy: demands.accuracy,
-    max_conditions: demands.length,
-  }
-}
-
-fn has_value(row: Row, field: Field, value: Value) -> Bool {
-  model.cell(model.record_of(row), field.name) == value.written
-}
-
-fn history_of(office: Office) -> List<Entry> {
-  var rng = random.new(office.seed), cases = office.odd_cases.filter_map(case => case)
-  values = Value.all
-  for _ in 0..office.size {
-    row = Row { a: values[rng.below(4)], b: values[rng.below(4)], c: values[rng.below(4)] }
-    habit = office.habits.first_where(habit => {
-      has_value(row, habit.field, habit.value)
-        and (habit.also.map(((field, value)) => has_value(row, field, value)) else true)
-    })
-
-    cases.push(Case { row, fate: habit?.fate else :approved, day: Day(rng.below(4)) })
-  }
-
-  model.history_of(cases)
-}
-
-// Reviews on days 0 to 2 are learned from.
-const cutoff = model.moment_of(3)
-
-fn is_earlier(entry: Entry) -> Bool {
-  entry.status is :approved(at) | :corrected(at, _) and at < cutoff
-}
-
-fn is_later(entry: Entry) -> Bool { entry.status is not :unreviewed and not is_earlier(entry) }
-
-fn meets(demands: Demands, successes: Int, mistakes: Int) -> Bool {
-  successes >= demands.support
-    and successes * 10_000 >= demands.accuracy.units * (successes + mistakes)
-    and successes > mistakes
-}
+import fixrules { Entry, Settings }
+import ./model { Case, Row }
+import ./offices { Demands, Office, cutoff, history_of, is_earlier, is_later, meets, settings_of }
 
 test "proposals meet the minimums, with the model's counts" (office: Office, demands: Demands) {
   history = history_of(office)

@@ -65,31 +65,29 @@ pub fn history_of(cases: [Case]) -> List<Entry> {
 pub const field_names: List<Text> = ["a", "b", "c"]
 
 // Every test that says something about these values, with the values that pass it.
-pub fn value_tests() -> List<(Test, List<Text>)> {
-  [
-    (:equals(""), [""]),
-    (:equals("1"), ["1"]),
-    (:equals("x"), ["x"]),
-    (:equals("x-1"), ["x-1"]),
-    (:has_word("1"), ["1", "x-1"]),
-    (:has_word("x"), ["x", "x-1"]),
-    (:starts_with("1"), ["1"]),
-    (:starts_with("x"), ["x", "x-1"]),
-    (:starts_with("x-"), ["x-1"]),
-    (:starts_with("x-1"), ["x-1"]),
-    (:contains("-"), ["x-1"]),
-    (:all_digits, ["1"]),
-    (:has_digit, ["1", "x-1"]),
-    (:has_no_digit, ["x"]),
-    (:filled, ["1", "x", "x-1"]),
-  ]
-}
+const value_tests: List<(Test, List<Text>)> = [
+  (:equals(""), [""]),
+  (:equals("1"), ["1"]),
+  (:equals("x"), ["x"]),
+  (:equals("x-1"), ["x-1"]),
+  (:has_word("1"), ["1", "x-1"]),
+  (:has_word("x"), ["x", "x-1"]),
+  (:starts_with("1"), ["1"]),
+  (:starts_with("x"), ["x", "x-1"]),
+  (:starts_with("x-"), ["x-1"]),
+  (:starts_with("x-1"), ["x-1"]),
+  (:contains("-"), ["x-1"]),
+  (:all_digits, ["1"]),
+  (:has_digit, ["1", "x-1"]),
+  (:has_no_digit, ["x"]),
+  (:filled, ["1", "x", "x-1"]),
+]
 
 pub fn all_conditions() -> List<Condition> {
   var conditions = List<Condition>()
   for field in Field.all {
     conditions.push(Condition { field: field.name, test: :same_as(next_field(field)) })
-    for (test, _) in value_tests() { conditions.push(Condition { field: field.name, test }) }
+    for (test, _) in value_tests { conditions.push(Condition { field: field.name, test }) }
   }
 
   conditions
@@ -109,8 +107,8 @@ pub fn all_actions() -> List<Action> {
 pub fn passes(condition: Condition, record: Record) -> Bool {
   value = cell(record, condition.field)
   if condition.test is :same_as(other) { return value != "" and value == cell(record, other) }
-  tests = value_tests()
-  (_, values) = tests.first_where(pair => pair.0 == condition.test) else panic("an unknown test")
+  (_, values) =
+    value_tests.first_where(pair => pair.0 == condition.test) else panic("an unknown test")
   values.has(value)
 }
 
