@@ -4,6 +4,7 @@
 import ./history { Review }
 import ./records { differences, value_of }
 import ./rules { Action, Rule, apply, firings }
+import ./wording { named }
 
 // What one rule did at its place in the list. The lists hold ids, in the history's order.
 pub data Tally {
@@ -81,4 +82,30 @@ fn total_up(rules: [Rule], reviews: [Review]) -> Totals {
   }
 
   totals
+}
+
+// The text names the first few mistakes, so that a reader can look them up.
+const mistakes_named = 3
+
+Tally is Shown {
+  fn text(self) -> Text {
+    var out = "{@successes.size.with_commas()} right, {@mistakes.size.with_commas()} wrong"
+    if not @mistakes.is_empty() {
+      ids = @mistakes.first_items(mistakes_named).map(id => named(id)).join(", ")
+      more = if @mistakes.size > mistakes_named { ", ..." } else { "" }
+      out.add(" ({ids}{more}; {@overreaches.size.with_commas()} approved as is)")
+    }
+
+    edits = @edits_saved.abs().with_noun("edit", "edits")
+    out + if @edits_saved < 0 { ", adds {edits}" } else { ", saves {edits}" }
+  }
+}
+
+Totals is Shown {
+  fn text(self) -> Text {
+    "{@reviews.with_noun("review", "reviews")}, "
+      + "edits go from {@edits_made.with_commas()} to {@edits_left.with_commas()}, "
+      + "{@finished.with_commas()} of {@corrected.with_commas()} corrected records finished, "
+      + "{@spoiled.with_commas()} of {(@reviews - @corrected).with_commas()} approved records changed"
+  }
 }

@@ -39,3 +39,22 @@ fn is_good_enough(tally: Tally, settings: Settings) -> Bool {
 }
 
 pub fn Report.rules(self) -> List<Rule> { @proposals.map(proposal => proposal.rule) }
+
+// It ends without a line break.
+Report is Shown {
+  fn text(self) -> Text {
+    var lines = List<Text>()
+    for at, proposal in @proposals {
+      lines.push("{at + 1}. {proposal.rule}")
+      lines.push("   Earlier:    {proposal.earlier}")
+      lines.push("   Held aside: {proposal.held_aside}")
+    }
+
+    if @proposals.is_empty() { lines.push("No rule meets the minimums.") }
+    lines.push("")
+    lines.push("Earlier:    {@earlier}")
+    lines.push("Held aside: {@held_aside}")
+    lines.push("Not used:   {@unreviewed.with_noun("unreviewed record", "unreviewed records")}")
+    lines.join("\n")
+  }
+}
