@@ -1,5 +1,6 @@
 // The questions that a rule can ask about a record.
 
+import json { Json }
 import ./records { Record, value_of }
 import ./wording { named, quoted }
 
@@ -16,6 +17,7 @@ pub type Test =
   | filled
 
 pub data Condition { field: Text, test: Test }
+pub Condition is Json
 
 pub fn Condition.holds(self, record: Record) -> Bool {
   value = value_of(record, @field)

@@ -1,13 +1,16 @@
 // Correction rules, and what it means to run a list of them.
 
+import json { Json }
 import ./conditions { Condition }
 import ./records { Record, value_of }
 import ./wording { named, quoted }
 
 pub type Action = replace(field: Text, value: Text) | clear(Text) | swap(Text, Text)
+pub Action is Json
 
 // It matches a record that meets all of `when`, and doesn't meet `unless`.
 pub data Rule { when: List<Condition>, action: Action, unless: Condition? = none }
+pub Rule is Json
 
 // Returns the fields that the action writes.
 pub fn Action.fields(self) -> List<Text> {
