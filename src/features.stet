@@ -1,12 +1,14 @@
 // The conditions that are common enough to be in a rule, indexed both ways.
 
+import bitset { BitSet }
 import ./conditions { Condition, Test, words_of }
 import ./grid { Column, Grid, Row, Value, blank }
 
 // A feature is a condition's position in the index. Rarer ones come first.
 pub type Feature = u32
 
-pub data Indexed { condition: Condition, column: Size, rows: List<Row> }
+// `row_set` has the same rows again, if they're so many that it takes less room than the list.
+pub data Indexed { condition: Condition, column: Size, rows: List<Row>, row_set: BitSet? }
 
 // The lists of rows and of features are all ascending.
 pub data Features { all: List<Indexed>, of_row: List<List<Feature>> }
@@ -19,7 +21,10 @@ pub fn Features.new(grid: Grid, min_rows: Int) -> Features {
   var all = List<Indexed>()
   for at, column in grid.columns {
     for (test, rows) in take distinct_tests(common_tests(grid, at, min_rows)) {
-      all.push(Indexed { condition: Condition { field: column.name, test }, column: at, rows })
+      condition = Condition { field: column.name, test }
+      is_dense = rows.size * 32 >= grid.row_count
+      row_set = if is_dense { some(BitSet.of(rows.map(row => Size(row)))) } else { none }
+      all.push(Indexed { condition, column: at, rows, row_set })
     }
   }
 
@@ -33,9 +38,10 @@ pub fn Features.new(grid: Grid, min_rows: Int) -> Features {
   Features { all, of_row }
 }
 
-pub fn Features.holds(self, feature: Feature, row: Row) -> Bool {
-  features = @of_row[row]
-  features.get(features.partition_point(other => other < feature)) == feature
+pub inline fn Features.holds(self, feature: Feature, row: Row) -> Bool {
+  indexed = @all[feature]
+  if indexed.row_set is some(rows) { return rows.has(row) }
+  indexed.rows.get(indexed.rows.partition_point(other => other < row)) == row
 }
 
 // When tests do equally well, the one with the lower rank reads better or reaches less far.

@@ -152,11 +152,13 @@ fn Search.try_exceptions(edit self, branch: Branch, edit counter: Counter) {
   // An exception has to cover all but `limit` of the mistakes, so a sample rules out most features.
   sample = branch.mistakes.first_items(2 * limit + exception_sample_margin)
   for (feature, _) in counter.common(@evidence, sample, sample.size - limit) {
+    // Many features cover nearly every row. Counting the successes first drops those cheaply.
+    successes = branch.successes.count(row => not features.holds(feature, row))
+    if successes < @settings.min_support { continue }
     mistakes =
       count_up_to(limit, branch.mistakes, row => not features.holds(feature, row)) else continue
 
     if branch.mistakes.size - mistakes < @settings.min_support { continue }
-    successes = branch.successes.count(row => not features.holds(feature, row))
     draft = Draft { when: branch.when, change: @change, unless: feature }
     @offer(Found { draft, successes, mistakes })
   }
