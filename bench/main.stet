@@ -1,0 +1,82 @@
+// Learns from a large made-up history, and fails unless it finds each habit that was planted.
+// Its arguments are the number of reviews, and the most conditions that a rule may have.
+
+import fixrules { Entry, Record, Settings }
+import random
+
+const supplier_count = 300
+
+fn arriving_record(number: Int, edit rng: random.Rng) -> Record {
+  var record = Record()
+  record["invoice"] = "INV-{number}"
+  record["supplier"] = "Supplier {rng.below(supplier_count)} Ltd"
+  record["source"] = ["web", "post", "email", "scan", "customs"][rng.below(5)]
+  record["country"] = ["GB", "GB", "GB", "GB", "UK", "IE", "FR", "US"][rng.below(8)]
+  record["currency"] = ["GBP", "EUR", "USD"][rng.below(3)]
+  record["amount"] = "{rng.below(5000)}.{rng.below(100).zero_pad(2)}"
+  record["account"] = "{1000 + rng.below(500)}"
+  record["street"] = "{rng.below(200)} Road{rng.below(3000)} Street"
+  record["postcode"] =
+    "{["BT", "BS", "LS", "NE", "SW"][rng.below(5)]}{rng.below(30)} {rng.below(9)}AA"
+  record["phone"] = if rng.below(20) == 0 { "N/A" } else { "0{rng.below(1_000_000_000)}" }
+  record["email"] = "desk{rng.below(9000)}@firm{rng.below(900)}"
+  record["note"] = if rng.below(2) == 0 { "" } else { "see order {rng.below(100_000)}" }
+  record
+}
+
+fn clerk_fixes(record: Record, edit rng: random.Rng) -> Record {
+  var fixed = copy record
+  if record["country"] == "UK" and record["source"] != "customs" { fixed["country"] = "GB" }
+  if record["phone"] == "N/A" { fixed["phone"] = "" }
+  if record["country"] == "IE" and record["source"] == "scan" { fixed["currency"] = "EUR" }
+
+  supplier = record["supplier"].split(' ').get(1)?.to_int() else panic("a supplier has a number")
+  if supplier < 100 { fixed["account"] = "{4000 + supplier}" }
+
+  // Nothing predicts these, and proving that is most of the search's work.
+  if rng.below(20) == 0 { fixed["note"] = "" }
+  if supplier >= 100 and rng.below(10) == 0 { fixed["account"] = "{1000 + rng.below(500)}" }
+  fixed
+}
+
+fn main() -> u8 {
+  [size, length] = Env.args().filter_map(arg => fixrules.Positive.of(try arg.to_int())) else {
+    Log.line("usage: bench REVIEWS MAX_CONDITIONS")
+    return 2
+  }
+
+  var rng = random.new(1), history = List<Entry>()
+  for number in 0..size {
+    record = arriving_record(number, edit rng)
+    status: fixrules.Status =
+      :corrected(Moment.epoch() + 1m * number, clerk_fixes(record, edit rng))
+    history.push(Entry { id: "{number}", record, status })
+  }
+
+  start = Clock.monotonic()
+  cutoff = fixrules.cutoff_for_latest(history, 0.2) else panic("there are reviews")
+  report = fixrules.learn(history, cutoff, Settings { min_support: 10, max_conditions: length })
+  Console.print("{report}")
+  Console.print("{report.proposals.size} rules in {Clock.monotonic() - start}")
+
+  found = Set.of(report.rules().map(rule => rule.text()))
+  missed = planted_rules().filter(rule => not found.has(rule))
+  for rule in missed { Log.line("missed: {rule}") }
+  u8(Int(not missed.is_empty()))
+}
+
+fn planted_rules() -> List<Text> {
+  var rules: List<Text> = [
+    `When country is "UK", set country to "GB", unless source is "customs".`,
+    `When phone is "N/A", clear phone.`,
+    `When country is "IE" and source is "scan", set currency to "EUR".`,
+  ]
+
+  for supplier in 0..100 {
+    rules.push(
+      "When supplier is \"Supplier {supplier} Ltd\", set account to \"{4000 + supplier}\"."
+    )
+  }
+
+  rules
+}
