@@ -61,15 +61,35 @@ pub fn Rule.would_change(self, record: Record) -> Bool {
 // Says which rules change a record when the list is run in order. Every rule reads the record as it
 // arrived, and is skipped if an earlier one has changed one of its fields.
 pub fn firings(rules: [Rule], record: Record) -> List<Bool> {
+  claim result.size == rules.size
+  claim every at in 0..rules.size { result[at] == fires(rules, at, record) }
+
   var fired = List<Bool>()
-  for rule in rules {
+  for done, rule in rules {
+    invariant fired.size == done and every at in 0..done { fired[at] == fires(rules, at, record) }
+
     fired.push(rule.would_change(record) and not is_blocked(rule, rules, fired))
   }
 
   fired
 }
 
+// The same thing, as a definition for claims.
+pub spec fn fires(rules: [Rule], at: Int, record: Record) -> Bool {
+  decreases at
+
+  0 <= at < rules.size and rules[at].would_change(record) and not any earlier in 0..at {
+    fires(rules, earlier, record) and rules[earlier].action.overlaps(rules[at].action)
+  }
+}
+
 fn is_blocked(rule: Rule, rules: [Rule], fired: [Bool]) -> Bool {
+  require fired.size <= rules.size
+
+  claim result == any earlier in 0..fired.size {
+    fired[earlier] and rules[earlier].action.overlaps(rule.action)
+  }
+
   for earlier, did_fire in fired {
     if did_fire and rules[earlier].action.overlaps(rule.action) { return true }
   }
@@ -79,14 +99,48 @@ fn is_blocked(rule: Rule, rules: [Rule], fired: [Bool]) -> Bool {
 
 // Returns the record as the list leaves it.
 pub fn apply(rules: [Rule], record: Record) -> Record {
+  claim is_result_of(result, rules, rules.size, record)
+
   var fixed = copy record
   for at, did_fire in firings(rules, record) {
-    if not did_fire { continue }
-    action = rules[at].action
-    for field in action.fields() { fixed[field] = action.new_value(record, field) }
+    invariant is_result_of(fixed, rules, at, record)
+
+    if did_fire { rules[at].action.carry_out(record, edit fixed) }
   }
 
   fixed
+}
+
+// Of the first `count` rules, each that fires has its values in `fixed`. Nothing else has changed.
+pub spec fn is_result_of(fixed: Record, rules: [Rule], count: Int, record: Record) -> Bool {
+  every field: Text {
+    (fixed.get(field) == record.get(field)
+        or any at in 0..count { fires(rules, at, record) and rules[at].action.writes(field) })
+      and every at in 0..count {
+        if fires(rules, at, record) and rules[at].action.writes(field) {
+          value_of(fixed, field) == rules[at].action.new_value(record, field)
+        }
+      }
+  }
+}
+
+fn Action.carry_out(self, record: Record, edit fixed: Record) {
+  claim every field: Text {
+    if @writes(field) {
+      value_of(fixed, field) == @new_value(record, field)
+    } else {
+      fixed.get(field) == (old fixed).get(field)
+    }
+  }
+
+  match self {
+    :replace(field, value) => fixed[field] = value
+    :clear(field) => fixed[field] = ""
+    :swap(a, b) => {
+      fixed[a] = value_of(record, b)
+      fixed[b] = value_of(record, a)
+    }
+  }
 }
 
 Action is Shown {

@@ -115,6 +115,7 @@ fn Search.first_branch(self, feature: Feature) -> Branch {
 }
 
 // Tries the longer rules that start with the branch's conditions.
+// allow(may-not-terminate): each level adds a later feature, and has fewer mistakes.
 fn Search.narrow(edit self, branch: Branch, edit counter: Counter) {
   length = branch.when.size + 1
   if branch.mistakes.is_empty() or not @could_win(branch.successes.size, length) { return }
@@ -134,7 +135,7 @@ fn Search.narrow(edit self, branch: Branch, edit counter: Counter) {
 
     if not @could_win(successes, length + 1) { continue }
     next = Branch {
-      when: branch.when + [feature],
+      when: copy branch.when + [feature],
       successes: branch.successes.filter(row => features.holds(feature, row)),
       mistakes: branch.mistakes.filter(row => features.holds(feature, row)),
     }

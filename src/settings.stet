@@ -19,5 +19,13 @@ pub fn Settings.max_mistakes(self, successes: Size) -> Int {
 }
 
 pub fn Settings.accepts(self, successes: Size, mistakes: Size) -> Bool {
+  claim result == @is_met_by(successes, mistakes)
+
   successes >= @min_support and mistakes <= @max_mistakes(successes)
+}
+
+pub spec fn Settings.is_met_by(self, successes: Int, mistakes: Int) -> Bool {
+  successes >= @min_support
+    and successes * 10_000 >= @min_accuracy.units * (successes + mistakes)
+    and successes > mistakes
 }
