@@ -2,8 +2,8 @@
 // comes from here, and none from the search.
 
 import ./history { Review }
-import ./records { differences, value_of }
-import ./rules { Action, Rule, apply, firings }
+import ./records { are_alike, differences, value_of }
+import ./rules { Action, Rule, apply, fires, firings }
 import ./wording { named }
 
 // What one rule did at its place in the list. The lists hold ids, in the history's order.
@@ -28,14 +28,26 @@ pub data Totals {
 pub data Measurement { tallies: List<Tally>, totals: Totals }
 
 pub fn measure(rules: [Rule], reviews: [Review]) -> Measurement {
+  claim are_exact(result.tallies, rules, reviews)
+
   Measurement { tallies: tally_rules(rules, reviews), totals: total_up(rules, reviews) }
 }
 
 fn tally_rules(rules: [Rule], reviews: [Review]) -> List<Tally> {
+  claim are_exact(result, rules, reviews)
+
   var tallies = List.filled(rules.size, Tally {})
-  for review in reviews {
-    for at, did_fire in firings(rules, review.before) {
-      if did_fire { tallies[at].count_change(rules[at].action, review) }
+  for done, review in reviews {
+    invariant are_exact(tallies, rules, reviews[..done])
+
+    for next, did_fire in firings(rules, review.before) {
+      invariant tallies.size == rules.size
+      invariant every at in 0..next { is_exact(tallies[at], rules, at, reviews[..done + 1]) }
+      invariant every at in next..rules.size { is_exact(tallies[at], rules, at, reviews[..done]) }
+
+      spec so_far = tallies[next]
+      if did_fire { tallies[next].count_change(rules[next].action, review) }
+      proof one_more_review(so_far, tallies[next], rules, next, reviews, done)
     }
   }
 
@@ -43,6 +55,8 @@ fn tally_rules(rules: [Rule], reviews: [Review]) -> List<Tally> {
 }
 
 fn Tally.count_change(edit self, action: Action, review: Review) {
+  claim adds_change(old self, self, action, review)
+
   if is_right(action, review) {
     @successes.push(review.id)
   } else {
@@ -53,15 +67,23 @@ fn Tally.count_change(edit self, action: Action, review: Review) {
   @edits_saved += edits_saved(action, review)
 }
 
-fn is_approval(review: Review) -> Bool { differences(review.before, review.after).is_empty() }
+fn is_approval(review: Review) -> Bool {
+  claim result == are_alike(review.before, review.after)
+
+  differences(review.before, review.after).is_empty()
+}
 
 fn is_right(action: Action, review: Review) -> Bool {
+  claim result == reviewer_agrees(action, review)
+
   action.fields().all(field => {
     action.new_value(review.before, field) == value_of(review.after, field)
   })
 }
 
 fn edits_saved(action: Action, review: Review) -> Int {
+  claim result == saving(action, review)
+
   action.fields().sum(field => {
     wanted = value_of(review.after, field)
     Int(action.new_value(review.before, field) == wanted)
@@ -82,6 +104,83 @@ fn total_up(rules: [Rule], reviews: [Review]) -> Totals {
   }
 
   totals
+}
+
+// The claims above are written in terms of these definitions.
+
+pub spec fn are_exact(tallies: [Tally], rules: [Rule], reviews: [Review]) -> Bool {
+  tallies.size == rules.size
+    and every at in 0..rules.size { is_exact(tallies[at], rules, at, reviews) }
+}
+
+pub spec fn is_exact(tally: Tally, rules: [Rule], at: Int, reviews: [Review]) -> Bool {
+  if not (0 <= at < rules.size) { return false }
+  action = rules[at].action
+  changed = reviews.filter(review => fires(rules, at, review.before))
+  right = changed.filter(review => reviewer_agrees(action, review))
+  wrong = changed.filter(review => not reviewer_agrees(action, review))
+
+  // This doesn't ask whether the rule was right, since it can't be on an approved record.
+  approved = changed.filter(review => are_alike(review.before, review.after))
+
+  tally.successes == right.map(review => review.id)
+    and tally.mistakes == wrong.map(review => review.id)
+    and tally.overreaches == approved.map(review => review.id)
+    and tally.edits_saved == changed.sum(review => saving(action, review))
+}
+
+spec fn reviewer_agrees(action: Action, review: Review) -> Bool {
+  match action {
+    :replace(field, value) => value_of(review.after, field) == value
+    :clear(field) => value_of(review.after, field) == ""
+    :swap(a, b) => value_of(review.after, a) == value_of(review.before, b)
+      and value_of(review.after, b) == value_of(review.before, a)
+  }
+}
+
+spec fn saving(action: Action, review: Review) -> Int {
+  match action {
+    :replace(field, value) => saving_in(field, value, review)
+    :clear(field) => saving_in(field, "", review)
+    :swap(a, b) => saving_in(a, value_of(review.before, b), review)
+      + saving_in(b, value_of(review.before, a), review)
+  }
+}
+
+// The edits that a field needed before the value was written, less those that it needs afterward.
+spec fn saving_in(field: Str, written: Str, review: Review) -> Int {
+  wanted = value_of(review.after, field)
+  Int(value_of(review.before, field) != wanted) - Int(written != wanted)
+}
+
+spec fn adds_change(before: Tally, after: Tally, action: Action, review: Review) -> Bool {
+  is_success = reviewer_agrees(action, review)
+  is_overreach = not is_success and are_alike(review.before, review.after)
+  after.successes == (if is_success { before.successes + [review.id] } else { before.successes })
+    and after.mistakes == (if is_success { before.mistakes } else { before.mistakes + [review.id] })
+    and after.overreaches
+      == (if is_overreach { before.overreaches + [review.id] } else { before.overreaches })
+    and after.edits_saved == before.edits_saved + saving(action, review)
+}
+
+proof fn one_more_review(
+  before: Tally,
+  after: Tally,
+  rules: [Rule],
+  at: Int,
+  reviews: [Review],
+  done: Int,
+) {
+  require 0 <= done < reviews.size, is_exact(before, rules, at, reviews[..done])
+  require if fires(rules, at, reviews[done].before) {
+    adds_change(before, after, rules[at].action, reviews[done])
+  } else {
+    after == before
+  }
+
+  claim is_exact(after, rules, at, reviews[..done + 1])
+
+  prove reviews[..done + 1] == reviews[..done] + [reviews[done]]
 }
 
 // The text names the first few mistakes, so that a reader can look them up.
