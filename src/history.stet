@@ -20,14 +20,50 @@ fn Entry.review(self) -> Review? {
   }
 }
 
-pub fn reviews_in(history: [Entry]) -> List<Review> { history.filter_map(entry => entry.review()) }
+pub fn reviews_in(history: [Entry]) -> List<Review> {
+  claim identical(result, history.filter(is_reviewed).map(as_review))
+
+  history.filter_map(entry => entry.review())
+}
 
 pub fn reviews_before(history: [Entry], cutoff: Moment) -> List<Review> {
-  reviews_in(history).filter(review => review.at < cutoff)
+  claim identical(result, history.filter(entry => is_earlier(entry, cutoff)).map(as_review))
+
+  history.filter_map(entry => if entry.review() is some(review) and review.at < cutoff {
+    review
+  } else {
+    none
+  })
 }
 
 pub fn reviews_from(history: [Entry], cutoff: Moment) -> List<Review> {
-  reviews_in(history).filter(review => review.at >= cutoff)
+  claim identical(result, history.filter(entry => is_held_aside(entry, cutoff)).map(as_review))
+
+  history.filter_map(entry => if entry.review() is some(review) and review.at >= cutoff {
+    review
+  } else {
+    none
+  })
+}
+
+pub spec fn is_reviewed(entry: Entry) -> Bool { entry.status is not :unreviewed }
+
+pub spec fn is_earlier(entry: Entry, cutoff: Moment) -> Bool {
+  entry.status is :approved(at) | :corrected(at, _) and at < cutoff
+}
+
+pub spec fn is_held_aside(entry: Entry, cutoff: Moment) -> Bool {
+  is_reviewed(entry) and not is_earlier(entry, cutoff)
+}
+
+// It's only used on entries that were reviewed.
+pub spec fn as_review(entry: Entry) -> Review {
+  Review {
+    id: entry.id,
+    at: if entry.status is :approved(at) | :corrected(at, _) { at } else { Moment.epoch() },
+    before: entry.record,
+    after: if entry.status is :corrected(_, after) { after } else { entry.record },
+  }
 }
 
 // An exact fraction from 0 to 1, such as 0.95.

@@ -1,8 +1,8 @@
 // Learns from the earlier reviews, and measures the result on them and on those held aside.
 
 import ./choose { choose_rules }
-import ./history { Entry, reviews_before, reviews_from }
-import ./replay { Tally, Totals, measure }
+import ./history { Entry, Review, reviews_before, reviews_from }
+import ./replay { Tally, Totals, is_exact, measure }
 import ./rules { Rule }
 import ./settings { Settings }
 
@@ -12,6 +12,14 @@ pub data Proposal { rule: Rule, earlier: Tally, held_aside: Tally }
 pub data Report { proposals: List<Proposal>, earlier: Totals, held_aside: Totals, unreviewed: Int }
 
 pub fn learn(history: [Entry], cutoff: Moment, settings: Settings) -> Report {
+  claim all_meet(result.proposals, settings)
+  claim have_exact_counts(
+    result.proposals,
+    reviews_before(history, cutoff),
+    reviews_from(history, cutoff),
+  )
+  claim result.rules() == choose_rules(reviews_before(history, cutoff), settings)
+
   earlier_reviews = reviews_before(history, cutoff)
   rules = choose_rules(earlier_reviews, settings)
   earlier = measure(rules, earlier_reviews)
@@ -39,6 +47,21 @@ fn is_good_enough(tally: Tally, settings: Settings) -> Bool {
 }
 
 pub fn Report.rules(self) -> List<Rule> { @proposals.map(proposal => proposal.rule) }
+
+spec fn all_meet(proposals: [Proposal], settings: Settings) -> Bool {
+  every proposal in proposals {
+    tally = proposal.earlier
+    settings.is_met_by(tally.successes.size, tally.mistakes.size) and tally.edits_saved > 0
+  }
+}
+
+spec fn have_exact_counts(proposals: [Proposal], earlier: [Review], held_aside: [Review]) -> Bool {
+  rules = proposals.map(proposal => proposal.rule)
+  every at, proposal in proposals {
+    is_exact(proposal.earlier, rules, at, earlier)
+      and is_exact(proposal.held_aside, rules, at, held_aside)
+  }
+}
 
 // It ends without a line break.
 Report is Shown {

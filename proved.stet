@@ -1,0 +1,54 @@
+// Laws that compare two calls. This file is only here for its proofs, and users can't import it.
+
+import ./fixrules { Entry, Settings, learn }
+import ./src/history { is_earlier, is_held_aside, is_reviewed }
+
+// Histories with the same earlier reviews get the same rules, whatever else is in them.
+pub proof fn held_aside_reviews_choose_nothing(
+  a: [Entry],
+  b: [Entry],
+  cutoff: Moment,
+  settings: Settings,
+) {
+  require identical(
+    a.filter(entry => is_earlier(entry, cutoff)),
+    b.filter(entry => is_earlier(entry, cutoff)),
+  )
+
+  claim if learn(a, cutoff, settings) returns first {
+    if learn(b, cutoff, settings) returns second { first.rules() == second.rules() }
+  }
+}
+
+// Histories with the same reviews get the same rules and counts, whatever is unreviewed in them.
+pub proof fn unreviewed_records_count_for_nothing(
+  a: [Entry],
+  b: [Entry],
+  cutoff: Moment,
+  settings: Settings,
+) {
+  require identical(a.filter(is_reviewed), b.filter(is_reviewed))
+
+  claim if learn(a, cutoff, settings) returns first {
+    if learn(b, cutoff, settings) returns second {
+      first.proposals == second.proposals
+        and first.earlier == second.earlier
+        and first.held_aside == second.held_aside
+    }
+  }
+
+  both_sides_are_reviewed(a, cutoff)
+  both_sides_are_reviewed(b, cutoff)
+}
+
+proof fn both_sides_are_reviewed(history: [Entry], cutoff: Moment) {
+  spec reviewed = history.filter(is_reviewed)
+  claim identical(
+    history.filter(entry => is_earlier(entry, cutoff)),
+    reviewed.filter(entry => is_earlier(entry, cutoff)),
+  )
+  claim identical(
+    history.filter(entry => is_held_aside(entry, cutoff)),
+    reviewed.filter(entry => is_held_aside(entry, cutoff)),
+  )
+}
