@@ -22,7 +22,6 @@ pub fn differences(a: Record, b: Record) -> List<Text> {
 
   for field, value in b {
     invariant fields.is_empty() or not are_alike(a, b)
-    invariant every name, text in a { text == value_of(b, name) or not fields.is_empty() }
     invariant every name, text in b {
       _rest.has(name) or a.has(name) or text == "" or not fields.is_empty()
     }

@@ -38,10 +38,10 @@ fn tally_rules(rules: [Rule], reviews: [Review]) -> List<Tally> {
 
   var tallies = List.filled(rules.size, Tally {})
   for done, review in reviews {
+    // The prover can find this by itself. It's here to show what the inner loop moves forward.
     invariant are_exact(tallies, rules, reviews[..done])
 
     for next, did_fire in firings(rules, review.before) {
-      invariant tallies.size == rules.size
       invariant every at in 0..next { is_exact(tallies[at], rules, at, reviews[..done + 1]) }
       invariant every at in next..rules.size { is_exact(tallies[at], rules, at, reviews[..done]) }
 
