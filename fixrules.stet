@@ -10,20 +10,24 @@ import ./src/report
 import ./src/rules as rule_lists
 import ./src/settings as user_settings
 
-pub type Positive = user_settings.Positive
-
+// What goes in.
 pub type Record = records.Record
 pub type Entry = histories.Entry
 pub type Status = histories.Status
 pub type Share = histories.Share
+pub type Positive = user_settings.Positive
+pub type Settings = user_settings.Settings
+
+// Rules.
 pub type Test = conditions.Test
 pub type Condition = conditions.Condition
 pub type Action = rule_lists.Action
 pub type Rule = rule_lists.Rule
+
+// What comes out.
 pub type Tally = replay.Tally
 pub type Totals = replay.Totals
 pub type Measurement = replay.Measurement
-pub type Settings = user_settings.Settings
 pub type Proposal = report.Proposal
 pub type Report = report.Report
 
@@ -36,6 +40,8 @@ pub fn learn(history: [Entry], cutoff: Moment, settings: Settings = Settings {})
 // Replays any list of rules over all of the history's reviews. Use it after dropping, editing or
 // reordering proposals, or to see how saved rules are doing on new reviews.
 pub fn measure(rules: [Rule], history: [Entry]) -> Measurement {
+  claim replay.are_exact(result.tallies, rules, histories.reviews_in(history))
+
   replay.measure(rules, histories.reviews_in(history))
 }
 
