@@ -14,3 +14,15 @@
 5. Changing a record that a reviewer approved always counts as a mistake.
 6. No proposal makes more work than it saves on the reviews that it was learned from.
 7. Applying rules leaves alone every field that they don't name.
+
+## Other rules
+- A review made exactly at the cutoff is held aside.
+- A "corrected" record that ends as it began counts as approved.
+- Each entry is one piece of evidence. Ids are only labels, so an entry that's given twice counts twice.
+- A rule's worth is its successes less its mistakes, doubled for a swap, and divided by its number of conditions. Of the rules for one action, the one that's worth most is taken. The list is built greedily from those, so it may not be the best possible list, or be strictly in order of worth.
+- A plain replacement of one known value, such as `When country is "UK", set country to "GB"`, is taken before any broader rule for the same action, if it meets the minimums.
+- Between rules of equal worth, the order of preference is fewer conditions, fewer mistakes, no exception, conditions on the changed field, and exact values over patterns.
+- An exception has to prevent at least `min_support` mistakes, so that a few approved records can't be explained away by a coincidence.
+- Every proposal has at least one condition.
+- The order of the entries, and of a record's fields, has no effect on the rules.
+- Words are separated by ASCII characters other than letters and digits. Digits and punctuation marks are ASCII too.
