@@ -13,6 +13,15 @@ pub data Entry { id: Text, record: Record, status: Status }
 pub data Review { id: Str, at: Moment, before: read Record, after: read Record }
 
 fn Entry.review(self) -> Review? {
+  claim (result is not none) == is_reviewed(self)
+  claim if result is some(review) {
+    review.id == @id and identical(review.before, @record) and match @status {
+      :unreviewed => false
+      :approved(at) => review.at == at and identical(review.after, @record)
+      :corrected(at, after) => review.at == at and identical(review.after, after)
+    }
+  }
+
   match @status {
     :unreviewed => none
     :approved(at) => Review { id: @id, at, before: @record, after: @record }
@@ -21,13 +30,16 @@ fn Entry.review(self) -> Review? {
 }
 
 pub fn reviews_in(history: [Entry]) -> List<Review> {
-  claim identical(result, history.filter(is_reviewed).map(as_review))
+  claim identical(result, history.filter(is_reviewed).filter_map(entry => entry.review()))
 
   history.filter_map(entry => entry.review())
 }
 
 pub fn reviews_before(history: [Entry], cutoff: Moment) -> List<Review> {
-  claim identical(result, history.filter(entry => is_earlier(entry, cutoff)).map(as_review))
+  claim identical(
+    result,
+    history.filter(entry => is_earlier(entry, cutoff)).filter_map(entry => entry.review()),
+  )
 
   history.filter_map(entry => if entry.review() is some(review) and review.at < cutoff {
     review
@@ -37,7 +49,10 @@ pub fn reviews_before(history: [Entry], cutoff: Moment) -> List<Review> {
 }
 
 pub fn reviews_from(history: [Entry], cutoff: Moment) -> List<Review> {
-  claim identical(result, history.filter(entry => is_held_aside(entry, cutoff)).map(as_review))
+  claim identical(
+    result,
+    history.filter(entry => is_held_aside(entry, cutoff)).filter_map(entry => entry.review()),
+  )
 
   history.filter_map(entry => if entry.review() is some(review) and review.at >= cutoff {
     review
@@ -54,16 +69,6 @@ pub spec fn is_earlier(entry: Entry, cutoff: Moment) -> Bool {
 
 pub spec fn is_held_aside(entry: Entry, cutoff: Moment) -> Bool {
   is_reviewed(entry) and not is_earlier(entry, cutoff)
-}
-
-// It's only used on entries that were reviewed.
-pub spec fn as_review(entry: Entry) -> Review {
-  Review {
-    id: entry.id,
-    at: if entry.status is :approved(at) | :corrected(at, _) { at } else { Moment.epoch() },
-    before: entry.record,
-    after: if entry.status is :corrected(_, after) { after } else { entry.record },
-  }
 }
 
 // An exact fraction from 0 to 1, such as 0.95.

@@ -36,3 +36,15 @@ test "a share of the reviews is rounded up, and ties stay together" {
 }
 
 expect cutoff_for_latest([entry("waiting", :unreviewed)], 0.2) is none
+
+test "each review has its own entry's id and records" (entries: List<Entry>) {
+  history = entries + entries + entries + entries
+  reviews = reviews_in(history)
+  reviewed = history.filter(entry => entry.status is not :unreviewed)
+  expect reviews.size == reviewed.size
+  for at, entry in reviewed {
+    after = if entry.status is :corrected(_, record) { record } else { entry.record }
+    expect reviews[at].id == entry.id
+    expect reviews[at].before == entry.record and reviews[at].after == after
+  }
+}
