@@ -2,6 +2,7 @@
 
 pub module
 
+import ./src/choose
 import ./src/conditions
 import ./src/history as histories
 import ./src/records
@@ -34,6 +35,16 @@ pub type Report = report.Report
 // Proposes rules from the reviews made before the cutoff. Those made at it or later are held aside,
 // and only measure the rules. Unreviewed records are counted, and otherwise ignored.
 pub fn learn(history: [Entry], cutoff: Moment, settings: Settings = Settings {}) -> Report {
+  spec earlier = histories.reviews_before(history, cutoff)
+  spec held_aside = histories.reviews_from(history, cutoff)
+
+  claim report.all_meet(result.proposals, settings)
+  claim report.have_exact_counts(result.proposals, earlier, held_aside)
+  claim result.unreviewed == history.count(entry => not histories.is_reviewed(entry))
+
+  // An empty report would satisfy the first two. This says that nothing the search found is lost.
+  claim result.rules() == choose.choose_rules(earlier, settings)
+
   report.learn(history, cutoff, settings)
 }
 
@@ -47,7 +58,16 @@ pub fn measure(rules: [Rule], history: [Entry]) -> Measurement {
 
 // Returns the record as the rules leave it. Each rule reads the record as it arrived, and is
 // skipped if an earlier one has changed one of its fields.
-pub fn apply(rules: [Rule], record: Record) -> Record { rule_lists.apply(rules, record) }
+pub fn apply(rules: [Rule], record: Record) -> Record {
+  claim rule_lists.is_result_of(result, rules, rules.size, record)
+
+  // Whichever rules fire, a field that none of them names isn't changed, added or dropped.
+  claim every field: Text {
+    result.get(field) == record.get(field) or rules.any(rule => rule.action.names(field))
+  }
+
+  rule_lists.apply(rules, record)
+}
 
 // Returns the latest cutoff that holds aside at least this share of the reviews, or none if there
 // are no reviews. Those made at the same moment stay together, and a share of 0 holds none aside.

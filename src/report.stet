@@ -1,7 +1,7 @@
 // Learns from the earlier reviews, and measures the result on them and on those held aside.
 
 import ./choose { choose_rules }
-import ./history { Entry, Review, reviews_before, reviews_from }
+import ./history { Entry, Review, is_reviewed, reviews_before, reviews_from }
 import ./replay { Tally, Totals, is_exact, measure }
 import ./rules { Rule }
 import ./settings { Settings }
@@ -18,6 +18,7 @@ pub fn learn(history: [Entry], cutoff: Moment, settings: Settings) -> Report {
     reviews_before(history, cutoff),
     reviews_from(history, cutoff),
   )
+  claim result.unreviewed == history.count(entry => not is_reviewed(entry))
   claim result.rules() == choose_rules(reviews_before(history, cutoff), settings)
 
   earlier_reviews = reviews_before(history, cutoff)
@@ -48,14 +49,18 @@ fn is_good_enough(tally: Tally, settings: Settings) -> Bool {
 
 pub fn Report.rules(self) -> List<Rule> { @proposals.map(proposal => proposal.rule) }
 
-spec fn all_meet(proposals: [Proposal], settings: Settings) -> Bool {
+pub spec fn all_meet(proposals: [Proposal], settings: Settings) -> Bool {
   every proposal in proposals {
     tally = proposal.earlier
     settings.is_met_by(tally.successes.size, tally.mistakes.size) and tally.edits_saved > 0
   }
 }
 
-spec fn have_exact_counts(proposals: [Proposal], earlier: [Review], held_aside: [Review]) -> Bool {
+pub spec fn have_exact_counts(
+  proposals: [Proposal],
+  earlier: [Review],
+  held_aside: [Review],
+) -> Bool {
   rules = proposals.map(proposal => proposal.rule)
   every at, proposal in proposals {
     is_exact(proposal.earlier, rules, at, earlier)

@@ -34,6 +34,15 @@ pub fn Action.writes(self, name: Str) -> Bool {
   }
 }
 
+// The same thing, as a definition for claims.
+pub spec fn Action.names(self, name: Str) -> Bool {
+  match self {
+    :replace(field, _) => name == field
+    :clear(field) => name == field
+    :swap(a, b) => name == a or name == b
+  }
+}
+
 // Returns what the action would put in a field that it writes.
 pub fn Action.new_value(self, record: Record, field: Str) -> Str {
   match self {
