@@ -36,3 +36,68 @@ test "the index agrees with the conditions themselves, for any text" (pairs: Lis
     }
   }
 }
+
+// Values are joined from these, so that they often share a word, a prefix or a mark.
+table Piece | written: Str {
+  letter    | "a"
+  word      | "box"
+  accent    | "é"
+  digit     | "7"
+  space     | " "
+  slash     | "/"
+  tab       | "\t"
+}
+
+type Pieces = List<Piece> where it.size <= 6
+type Rows = List<(Pieces, Pieces)> where it.size <= 12
+type MinRows = Int where 1 <= it <= 3
+
+fn joined(pieces: [Piece]) -> Text { pieces.map(piece => piece.written).join("") }
+
+// Returns every test that the README allows, of those that the value could pass. Any stretch of it
+// is tried as a word, so this doesn't depend on how the index splits words.
+fn allowed_tests(value: Str) -> List<Test> {
+  var tests: List<Test> = [:equals(value), :all_digits, :has_digit, :has_no_digit, :filled]
+  tests.append([:contains(" "), :contains("/")])
+  for length in 1..=min(4, value.char_count()) {
+    tests.push(:starts_with(value.first_chars(length)))
+  }
+
+  for start in 0..value.size {
+    for end in start + 1..=value.size {
+      if value.slice(start, end) is some(part) { tests.push(:has_word(part)) }
+    }
+  }
+
+  tests
+}
+
+test "the index has every allowed condition that's common enough, and no other" (
+  pairs: Rows,
+  min_rows: MinRows,
+) {
+  history = pairs.map(((x, y)) => approved("", "x={joined(x)}|y={joined(y)}"))
+  reviews = reviews_in(history)
+  grid = Grid(reviews)
+  features = Features(grid, min_rows)
+  for column in grid.columns {
+    var allowed = Set.of(reviews.flat_map(review => allowed_tests(review.before[column.name])))
+    for other in grid.columns {
+      if other.name != column.name { allowed.add(:same_as(other.name)) }
+    }
+
+    var common = Set<List<Row>>()
+    for test in allowed {
+      condition = Condition { field: column.name, test }
+      rows = List
+        .filled_by(reviews.size, row => Row(row))
+        .filter(row => condition.holds(reviews[row].before))
+      if rows.size >= min_rows { common.add(rows) }
+    }
+
+    // Tests that pass the same rows are indexed as one.
+    indexed = features.all.filter(feature => feature.condition.field == column.name)
+    expect Set.of(indexed.map(feature => feature.rows)) == common and indexed.size == common.size
+    expect indexed.all(feature => allowed.has(feature.condition.test))
+  }
+}
