@@ -92,3 +92,58 @@ test "approved records that have something in common become an exception" {
   // With less than the minimum support, they can't be explained away.
   expect chosen(history + left_alone(2, "a=UK|by=customs")).is_empty()
 }
+
+// In each of the rest, two rules are worth the same, and the one that should lose would win on the
+// later points.
+
+const lenient = Settings { min_support: 3, min_accuracy: 0.6 }
+
+test "between rules of equal worth, the one with fewer conditions is preferred" {
+  // 'x is "1" and y is "2"' would get all six, and make no mistake.
+  history = fixed(4, "w=3|x=1|y=2|z=old", "w=3|x=1|y=2|z=")
+    + fixed(2, "w=|x=1|y=2|z=old", "w=|x=1|y=2|z=")
+    + left_alone(1, "w=3|x=|y=|z=old")
+    + left_alone(6, "w=|x=1|y=|z=old")
+    + left_alone(6, "w=|x=|y=2|z=old")
+
+  expect chosen(history, lenient).first() == `When w is "3", clear z.`
+}
+
+test "between rules of equal worth, the one with fewer mistakes is preferred" {
+  // 'x is "q"' would get five right and one wrong.
+  history = fixed(4, "x=q|y=p#|z=old", "x=q|y=p#|z=")
+    + fixed(1, "x=q|z=old", "x=q|z=")
+    + left_alone(1, "x=q|z=old")
+    + left_alone(9, "z=old")
+
+  expect chosen(history, lenient) == [`When y starts with "p", clear z.`]
+}
+
+test "between rules of equal worth, the one with no exception is preferred" {
+  // 'unless z is "keep"' would fit too.
+  history = fixed(2, "x=1|y=p#|z=old", "x=1|y=p#|z=")
+    + fixed(2, "x=1|y=p#|z=7", "x=1|y=p#|z=")
+    + left_alone(4, "x=1|y=|z=keep")
+    + left_alone(4, "x=|y=p#|z=old")
+    + left_alone(4, "x=|y=p#|z=7")
+
+  expect chosen(history) == [`When x is "1" and y starts with "p", clear z.`]
+}
+
+test "between rules of equal worth, the one that asks about the changed field is preferred" {
+  history = fixed(3, "x=p|z=q#", "x=p|z=") + left_alone(3, "x=r|z=s#")
+  expect chosen(history) == [`When z starts with "q", clear z.`]
+}
+
+test "between rules of equal worth, an exact value is preferred to a pattern" {
+  history = fixed(3, "x=p#|y=q|z=old", "x=p#|y=q|z=") + left_alone(3, "x=r#|y=s|z=old")
+  expect chosen(history) == [`When y is "q", clear z.`]
+}
+
+test "a match with another field comes after an exact value, and before a word" {
+  history = fixed(3, "x=p|z=p", "x=p|z=") + left_alone(3, "x=r#|z=s#")
+  expect chosen(history) == [`When z is "p", clear z.`]
+
+  varied = fixed(3, "x=p #|z=p #", "x=p #|z=") + left_alone(3, "x=r#|z=s#")
+  expect chosen(varied) == ["When z is the same as x, clear z."]
+}

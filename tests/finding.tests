@@ -53,3 +53,25 @@ test "every ASCII punctuation mark is looked for, and a space, but no other char
     expect found is none
   }
 }
+
+// In the rest, several conditions fit the same reviews.
+
+test "the longest prefix that fits is preferred" {
+  expect condition_for(["BT1x", "BT1y"], ["L1"]) == `x starts with "BT1"`
+  expect condition_for(["BT123x", "BT123y"], ["L1"]) == `x starts with "BT12"`
+}
+
+test "the longest word that fits is preferred, wherever it is in the alphabet" {
+  word = each("Avenue", "Street")
+  expect condition_for(["1 Elm {word}", "2 Elm {word}"], ["3"]) == "x has the word \"{word}\""
+}
+
+test "a whole value is preferred, then a word, a prefix, a mark, and digits" {
+  expect condition_for(["ab-1", "ab-1"], [""]) == `x is "ab-1"`
+  expect condition_for(["ab-1", "ab-2"], [""]) == `x has the word "ab"`
+  expect condition_for(["ab-1", "ac-2"], [""]) == `x starts with "a"`
+  expect condition_for(["ab-1", "cd-2"], [""]) == `x contains "-"`
+  expect condition_for(["1", "2"], [""]) == "x is all digits"
+  expect condition_for(["a1", "b2"], [""]) == "x has a digit"
+  expect condition_for(["a", "b"], [""]) == "x is text with no digit"
+}

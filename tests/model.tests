@@ -87,6 +87,7 @@ pub fn all_conditions() -> List<Condition> {
   var conditions = List<Condition>()
   for field in Field.all {
     conditions.push(Condition { field: field.name, test: :same_as(next_field(field)) })
+    conditions.push(Condition { field: next_field(field), test: :same_as(field.name) })
     for (test, _) in value_tests { conditions.push(Condition { field: field.name, test }) }
   }
 

@@ -1,15 +1,57 @@
 // Compares the search with trying every rule that the model's world has.
 
 import bitset { BitSet }
-import fixrules { Action, Condition, Entry, Rule }
+import fixrules { Action, Condition, Entry, Proposal, Rule }
 import ./model
 import ./offices { Demands, Office, cutoff, history_of, is_earlier, meets, settings_of }
 
 // The positions of the records that a rule gets right and wrong.
 data Effect { right: BitSet, wrong: BitSet }
 
-// A rule's successes less its mistakes, and how many conditions it has.
-data Score { net: Int, length: Int }
+// All that NOTES.md ranks a rule by. The last two count its exception as a condition.
+data Score {
+  net: Int = 0,  // Successes less mistakes.
+  length: Int = 0,
+  mistakes: Int = 0,
+  has_exception: Bool = false,
+  on_other_fields: Int = 0,
+  has_pattern: Bool = false,
+}
+
+fn Score.with_condition(self, condition: Condition, action: Action) -> Score {
+  is_on_changed_field = match action {
+    :replace(field, _) | :clear(field) => condition.field == field
+    :swap(a, b) => condition.field == a or condition.field == b
+  }
+
+  Score {
+    ..self,
+    length: @length + 1,
+    on_other_fields: @on_other_fields + Int(not is_on_changed_field),
+    has_pattern: @has_pattern or condition.test is not :equals(_),
+  }
+}
+
+fn Score.with_counts(self, right: Int, wrong: Int) -> Score {
+  Score { ..self, net: right - wrong, mistakes: wrong }
+}
+
+fn score_of(proposal: Proposal) -> Score {
+  (rule, tally) = (proposal.rule, proposal.earlier)
+  var score = Score { has_exception: rule.unless is not none }
+  for condition in rule.when { score = score.with_condition(condition, rule.action) }
+  if rule.unless is some(exception) { score = score.with_condition(exception, rule.action) }
+  score.with_counts(tally.successes.size, tally.mistakes.size)
+}
+
+fn Score.beats(self, other: Score) -> Bool {
+  lead = @net * other.length - other.net * @length
+  lead > 0 or (lead == 0 and @flaws() < other.flaws())
+}
+
+fn Score.flaws(self) -> (Int, Int, Bool, Int, Bool) {
+  (@length, @mistakes, @has_exception, @on_other_fields, @has_pattern)
+}
 
 fn positions(history: [Entry], is_in: fn(Entry) -> Bool) -> BitSet {
   var found = BitSet.new()
@@ -28,33 +70,30 @@ fn effect_of(earlier: [Rule], rule: Rule, history: [Entry]) -> Effect {
   }
 }
 
-// Adds the score of each acceptable rule that has `length` conditions or more, and narrows
-// `effect`.
-fn add_scores(
-  effect: Effect,
-  length: Int,
-  sets: [BitSet],
-  demands: Demands,
-  edit scores: Set<Score>,
-) {
+// An action, and each condition with the positions of the records that pass it.
+data Choices { action: Action, conditions: List<(Condition, BitSet)>, demands: Demands }
+
+// Adds the score of each acceptable rule that's made by adding conditions to the one so far.
+fn add_scores(so_far: Score, effect: Effect, choices: Choices, edit scores: Set<Score>) {
+  demands = choices.demands
   (right, wrong) = (effect.right.count(), effect.wrong.count())
-  if length > demands.length or right < demands.support { return }
-  for set in sets {
+  if right < demands.support { return }
+  for (condition, set) in choices.conditions {
+    score = so_far.with_condition(condition, choices.action)
     (right_in, wrong_in) = (effect.right.count_shared(set), effect.wrong.count_shared(set))
-    if meets(demands, right_in, wrong_in) { scores.add(Score { net: right_in - wrong_in, length }) }
+    if meets(demands, right_in, wrong_in) { scores.add(score.with_counts(right_in, wrong_in)) }
 
     // The same condition, as an exception.
-    if length > 1
-        and wrong_in >= demands.support
-        and meets(demands, right - right_in, wrong - wrong_in) {
-      scores.add(Score { net: (right - right_in) - (wrong - wrong_in), length })
+    (right_out, wrong_out) = (right - right_in, wrong - wrong_in)
+    if score.length > 1 and wrong_in >= demands.support and meets(demands, right_out, wrong_out) {
+      scores.add(Score { ..score.with_counts(right_out, wrong_out), has_exception: true })
     }
 
-    if length < demands.length {
+    if score.length < demands.length {
       var narrowed = copy effect
       narrowed.right.retain_all(set)
       narrowed.wrong.retain_all(set)
-      add_scores(narrowed, length + 1, sets, demands, edit scores)
+      add_scores(score, narrowed, choices, edit scores)
     }
   }
 }
@@ -70,9 +109,11 @@ fn scores_for(
   effect = effect_of(earlier, Rule { when: [], action }, history)
   if effect.right.is_empty() { return scores }
 
-  sets =
-    conditions.map(condition => positions(history, entry => model.passes(condition, entry.record)))
-  add_scores(effect, 1, sets, demands, edit scores)
+  passing = conditions.map(condition => {
+    (condition, positions(history, entry => model.passes(condition, entry.record)))
+  })
+
+  add_scores(Score {}, effect, Choices { action, conditions: passing, demands }, edit scores)
   scores
 }
 
@@ -101,13 +142,8 @@ test "each rule is the best for its action, at its place" (office: Office, deman
       rivals = scores_for(rule.action, model.all_conditions(), rules[..at], history, demands)
     }
 
-    tally = report.proposals[at].earlier
-    score = Score {
-      net: tally.successes.size - tally.mistakes.size,
-      length: rule.when.size + Int(rule.unless is not none),
-    }
-
+    score = score_of(report.proposals[at])
     expect rivals.has(score)
-    expect rivals.all(rival => rival.net * score.length <= score.net * rival.length)
+    expect not rivals.any(rival => rival.beats(score))
   }
 }
