@@ -4,12 +4,15 @@ import ./evidence { Evidence }
 import ./grid { Edit, Row }
 import ./history { Review }
 import ./rules { Rule }
-import ./search { Counter, Found, best_rule }
+import ./search { Counter, Flaws, Found, best_rule }
 import ./settings { Settings }
 
 // An edit that reviewers made often enough to have a rule. Its best rule goes stale when the list
 // gains one for the same field, and then serves only as a guess at what it has to offer.
-type Target { change: Edit, rows: List<Row>, best: Found? = none, is_stale: Bool = true }
+type Target { change: Edit, rows: List<Row>, best: Candidate? = none, is_stale: Bool = true }
+
+// Its flaws are worked out once, since it's compared with the others for each rule in the list.
+type Candidate { found: Found, flaws: Flaws }
 
 pub fn choose_rules(reviews: [Review], settings: Settings) -> List<Rule> {
   var evidence = Evidence(reviews, settings.min_support), counter = Counter(evidence)
@@ -20,8 +23,8 @@ pub fn choose_rules(reviews: [Review], settings: Settings) -> List<Rule> {
     edit target = targets[at]
     if target.is_stale {
       target.refresh(evidence, settings, edit counter)
-    } else if target.best is some(found) {
-      draft = found.draft
+    } else if target.best is some(best) {
+      draft = best.found.draft
       evidence.add_rule(draft)
       rules.push(evidence.rule(draft))
       mark_stale(edit targets, draft.change.columns())
@@ -33,6 +36,7 @@ pub fn choose_rules(reviews: [Review], settings: Settings) -> List<Rule> {
 
 fn Target.refresh(edit self, evidence: Evidence, settings: Settings, edit counter: Counter) {
   @best = best_rule(evidence, settings, @change, @rows, edit counter)
+    .map(found => Candidate { found, flaws: found.flaws(evidence) })
   @is_stale = false
 }
 
@@ -60,9 +64,10 @@ fn next_target(targets: [Target]) -> Size? {
 }
 
 fn Target.promises_more(self, other: Target) -> Bool {
-  found = @best else return false
+  best = @best else return false
   rival = other.best else return true
-  found.lead_over(rival) > 0
+  lead = best.found.lead_over(rival.found)
+  if lead != 0 { lead > 0 } else { best.flaws < rival.flaws }
 }
 
 fn mark_stale(edit targets: [Target], columns: [Size]) {

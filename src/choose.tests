@@ -147,3 +147,14 @@ test "a match with another field comes after an exact value, and before a word" 
   varied = fixed(3, "x=p #|z=p #", "x=p #|z=") + left_alone(3, "x=r#|z=s#")
   expect chosen(varied) == ["When z is the same as x, clear z."]
 }
+
+test "rules of equal worth for different actions are put in the same order of preference" {
+  // Setting z to "a" would get five right, and get wrong one that the other rule puts right.
+  history = fixed(5, "x=p|z=#", "x=p|z=a")
+    + fixed(1, "x=p|y=q|z=#", "x=p|y=q|z=b")
+    + fixed(3, "y=q|z=#", "y=q|z=b")
+    + left_alone(9, "z=#")
+
+  expect chosen(history, lenient)
+    == [`When y is "q", set z to "b".`, `When x is "p", set z to "a".`]
+}

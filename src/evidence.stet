@@ -10,6 +10,11 @@ pub data Draft { when: List<Feature>, change: Edit, unless: Feature? = none }
 
 pub fn Draft.length(self) -> Int { @when.size + Int(@unless is not none) }
 
+// Returns its conditions, and then its exception.
+pub fn Draft.features(self) -> List<Feature> {
+  if @unless is some(exception) { @when + [exception] } else { @when }
+}
+
 pub type Outcome = skipped | success | mistake
 
 pub type Evidence {

@@ -19,6 +19,19 @@ pub fn Found.lead_over(self, other: Found) -> Int {
   @worth() * other.draft.length() - other.worth() * @draft.length()
 }
 
+// Between rules of equal worth, the one with the lesser of these is preferred. They are its length,
+// its mistakes, whether it has an exception, its conditions on other fields, and its tests' ranks.
+pub type Flaws = (Int, Int, Bool, Int, Int)
+
+pub fn Found.flaws(self, evidence: Evidence) -> Flaws {
+  features = @draft.features()
+  all = evidence.features.all
+  columns = @draft.change.columns()
+  on_other_fields = features.count(feature => not columns.has(all[feature].column))
+  ranks = features.sum(feature => rank(all[feature].condition.test))
+  (features.size, @mistakes, @draft.unless is not none, on_other_fields, ranks)
+}
+
 // Counts how many of some rows have each feature. Its counts are all 0 between calls.
 pub type Counter { counts: List<u32> }
 
@@ -195,15 +208,6 @@ fn Search.offer(edit self, take found: Found) {
 // Any two rules are told apart, so the answer doesn't depend on the order of the search.
 fn Search.is_better(self, a: Found, b: Found) -> Bool {
   lead = a.lead_over(b)
-  if lead != 0 { lead > 0 } else { @tie_breaker(a) < @tie_breaker(b) }
-}
-
-fn Search.tie_breaker(self, found: Found) -> (Int, Int, Bool, Int, Int, List<Feature>) {
-  var features = copy found.draft.when
-  if found.draft.unless is some(exception) { features.push(exception) }
-
-  all = @evidence.features.all
-  on_other_fields = features.count(feature => not @change.columns().has(all[feature].column))
-  ranks = features.sum(feature => rank(all[feature].condition.test))
-  (features.size, found.mistakes, found.draft.unless is not none, on_other_fields, ranks, features)
+  if lead != 0 { return lead > 0 }
+  (a.flaws(@evidence), a.draft.features()) < (b.flaws(@evidence), b.draft.features())
 }

@@ -125,25 +125,41 @@ test "no acceptable rule could be added to the list" (office: Office, demands: D
   }
 }
 
+// Returns the scores of the rules that compete for an action. If a plain replacement of one known
+// value is acceptable, no broader rule does.
+fn rivals_for(action: Action, earlier: [Rule], history: [Entry], demands: Demands) -> Set<Score> {
+  lookups = model.all_conditions().filter(condition => {
+    action is :replace(field, _) and condition.field == field and condition.test is :equals(_)
+  })
+
+  rivals = scores_for(action, lookups, earlier, history, Demands { ..demands, length: 1 })
+  if not rivals.is_empty() { return rivals }
+  scores_for(action, model.all_conditions(), earlier, history, demands)
+}
+
 test "each rule is the best for its action, at its place" (office: Office, demands: Demands) {
   history = history_of(office).filter(is_earlier)
   report = fixrules.learn(history, cutoff, settings_of(demands))
   rules = report.rules()
   for at, rule in rules {
-    lookups = model.all_conditions().filter(condition => {
-      rule.action is :replace(field, _)
-        and condition.field == field
-        and condition.test is :equals(_)
-    })
-
-    var rivals =
-      scores_for(rule.action, lookups, rules[..at], history, Demands { ..demands, length: 1 })
-    if rivals.is_empty() {
-      rivals = scores_for(rule.action, model.all_conditions(), rules[..at], history, demands)
-    }
-
+    rivals = rivals_for(rule.action, rules[..at], history, demands)
     score = score_of(report.proposals[at])
     expect rivals.has(score)
     expect not rivals.any(rival => rival.beats(score))
   }
+}
+
+test "the first rule is the best for any action" (office: Office, demands: Demands) {
+  history = history_of(office).filter(is_earlier)
+  first = fixrules.learn(history, cutoff, settings_of(demands)).proposals.first() else return
+  score = score_of(first).weighed_for(first.rule.action)
+  for action in model.all_actions() {
+    rivals = rivals_for(action, [], history, demands)
+    expect not rivals.any(rival => rival.weighed_for(action).beats(score))
+  }
+}
+
+// A swap saves two edits.
+fn Score.weighed_for(self, action: Action) -> Score {
+  Score { ..self, net: if action is :swap(_, _) { 2 * @net } else { @net } }
 }
