@@ -23,6 +23,6 @@
 - A plain replacement of one known value, such as `When country is "UK", set country to "GB"`, is taken before any broader rule for the same action, if it meets the minimums.
 - Between rules of equal worth, the order of preference is fewer conditions, fewer mistakes, no exception, conditions on the changed field, and exact values over patterns.
 - An exception has to prevent at least `min_support` mistakes, so that a few approved records can't be explained away by a coincidence.
-- Every proposal has at least one condition.
+- Every proposal has at least one condition. None asks about a field that's blank in all of the earlier reviews, before and after editing.
 - The order of the entries, and of a record's fields, has no effect on the rules.
 - Words are separated by ASCII characters other than letters and digits. Digits and punctuation marks are ASCII too.

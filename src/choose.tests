@@ -158,3 +158,9 @@ test "rules of equal worth for different actions are put in the same order of pr
   expect chosen(history, lenient)
     == [`When y is "q", set z to "b".`, `When x is "p", set z to "a".`]
 }
+
+test "a field that's always empty gives the same rules as one that's missing" {
+  with_empty = fixed(2, "a=|b=", "a=1|b=") + fixed(2, "a=x|b=", "a=1|b=")
+  without = fixed(2, "a=", "a=1") + fixed(2, "a=x", "a=1")
+  expect chosen(with_empty) == chosen(without)
+}

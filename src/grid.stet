@@ -15,10 +15,16 @@ pub data Column { name: Str, before: List<Value>, after: List<Value> }
 pub data Grid { row_count: Size, columns: List<Column>, texts: List<Str> }
 
 pub fn Grid.new(reviews: [Review]) -> Grid {
+  // A field that's always empty gets no column, just as one that's always missing.
   var names = Set<Str>()
   for review in reviews {
-    for name, _ in review.before { names.add(name) }
-    for name, _ in review.after { names.add(name) }
+    for name, text in review.before {
+      if text != "" { names.add(name) }
+    }
+
+    for name, text in review.after {
+      if text != "" { names.add(name) }
+    }
   }
 
   var columns = Map<Str, Column>()
@@ -31,10 +37,12 @@ pub fn Grid.new(reviews: [Review]) -> Grid {
   texts[""] = true
   for row, review in reviews {
     for name, text in review.before {
+      if text == "" { continue }
       columns[name].before[row] = Value(texts.position_or_insert(text, true))
     }
 
     for name, text in review.after {
+      if text == "" { continue }
       columns[name].after[row] = Value(texts.position_or_insert(text, true))
     }
   }

@@ -1,4 +1,4 @@
-import fixrules { Entry, Settings }
+import fixrules { Entry, Record, Settings }
 import ./model { Case, Row }
 import ./offices { Demands, Office, cutoff, history_of, is_earlier, is_later, meets, settings_of }
 
@@ -55,4 +55,25 @@ test "a rule that fails on the held-aside reviews is still proposed, with its mi
   expect proposal.earlier == fixrules.Tally { successes: ["r0", "r1"], edits_saved: 2 }
   expect proposal.held_aside
     == fixrules.Tally { mistakes: ["r2"], overreaches: ["r2"], edits_saved: -1 }
+}
+
+// Returns the entry with the same change made to its record before and after review.
+fn reshaped(entry: Entry, reshape: fn(Record) -> Record) -> Entry {
+  var changed = Entry { ..entry, record: reshape(entry.record) }
+  if entry.status is :corrected(at, after) { changed.status = :corrected(at, reshape(after)) }
+  changed
+}
+
+test "a missing field is the same as an empty one" (office: Office, demands: Demands) {
+  history = history_of(office)
+  sparse = history.map(entry => reshaped(entry, record => {
+    Map.of_pairs(record.into_list().filter(((_, value)) => value != ""))
+  }))
+
+  padded = history.map(entry => reshaped(entry, record => {
+    Map.of(["a", "b", "c", "unused"], field => (Text(field), model.cell(record, field)))
+  }))
+
+  expect fixrules.learn(sparse, cutoff, settings_of(demands))
+    == fixrules.learn(padded, cutoff, settings_of(demands))
 }

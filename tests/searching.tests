@@ -98,6 +98,13 @@ fn add_scores(so_far: Score, effect: Effect, choices: Choices, edit scores: Set<
   }
 }
 
+fn is_ever_filled(field: Str, history: [Entry]) -> Bool {
+  history.any(entry => {
+    model.cell(entry.record, field) != ""
+      or (model.approved_as(entry) is some(after) and model.cell(after, field) != "")
+  })
+}
+
 fn scores_for(
   action: Action,
   conditions: [Condition],
@@ -109,9 +116,11 @@ fn scores_for(
   effect = effect_of(earlier, Rule { when: [], action }, history)
   if effect.right.is_empty() { return scores }
 
-  passing = conditions.map(condition => {
-    (condition, positions(history, entry => model.passes(condition, entry.record)))
-  })
+  passing = conditions
+    .filter(condition => is_ever_filled(condition.field, history))
+    .map(condition => {
+      (condition, positions(history, entry => model.passes(condition, entry.record)))
+    })
 
   add_scores(Score {}, effect, Choices { action, conditions: passing, demands }, edit scores)
   scores
