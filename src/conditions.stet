@@ -20,11 +20,13 @@ pub data Condition { field: Text, test: Test }
 pub Condition is Json
 
 pub fn Condition.holds(self, record: Record) -> Bool {
+  claim result == @is_true_of(record)
+
   value = value_of(record, @field)
   match @test {
     :equals(text) => value == text
     :same_as(other) => value != "" and value == value_of(record, other)
-    :has_word(word) => value.contains(word) and words_of(value).has(word)
+    :has_word(word) => has_word(value, word)
     :starts_with(prefix) => value.starts_with(prefix)
     :contains(text) => value.contains(text)
     :all_digits => value != "" and value.bytes.all(b => b.is_digit())
@@ -34,10 +36,75 @@ pub fn Condition.holds(self, record: Record) -> Bool {
   }
 }
 
+fn has_word(value: Str, word: Str) -> Bool {
+  claim result == any at in 0..value.size { is_word_at(value, word, at) }
+
+  if word == "" or not value.contains(word) { return false }
+
+  // This splits bytes, and doesn't call words_of, since the prover can't see inside split_in.
+  proof parts_are_words(value, word)
+  value.bytes.split_where(b => word_breaks.has(b)).has(word.bytes)
+}
+
 const word_breaks = ascii_set_where(c => not c.is_letter() and not c.is_digit())
 
 // Words are separated by any ASCII character other than a letter or a digit.
 pub fn words_of(value: Str) -> List<Str> { value.split_in(word_breaks).filter(word => word != "") }
+
+// What each test means, byte by byte, as a definition for claims.
+pub spec fn Condition.is_true_of(self, record: Record) -> Bool {
+  value = value_of(record, @field)
+  match @test {
+    :equals(text) => value == text
+    :same_as(other) => value.size > 0 and value == value_of(record, other)
+    :has_word(word) => any at in 0..value.size { is_word_at(value, word, at) }
+    :starts_with(prefix) => appears_at(value, prefix, 0)
+    :contains(text) => any at in 0..=value.size { appears_at(value, text, at) }
+    :all_digits => value.size > 0 and every b in value.bytes { '0' <= b <= '9' }
+    :has_digit => any b in value.bytes { '0' <= b <= '9' }
+    :has_no_digit => value.size > 0 and every b in value.bytes { b < '0' or b > '9' }
+    :filled => value.size > 0
+  }
+}
+
+// The word is there, with no break in it, and with a break or an end of the value on each side.
+spec fn is_word_at(value: [u8], word: [u8], at: Int) -> Bool {
+  end = at + word.size
+  word.size > 0
+    and appears_at(value, word, at)
+    and every b in word { not is_break(b) }
+    and (at == 0 or is_break(value[at - 1]))
+    and (end == value.size or is_break(value[end]))
+}
+
+spec fn is_break(b: u8) -> Bool { b < 128 and b is not '0'..='9' | 'A'..='Z' | 'a'..='z' }
+
+proof fn parts_are_words(value: [u8], word: [u8]) {
+  decreases value.size
+  require word.size > 0
+
+  claim value.split_where(b => is_break(b)).has(word)
+    == any at in 0..value.size { is_word_at(value, word, at) }
+
+  if value.find_where(b => is_break(b)) is some(end) {
+    rest = value[end + 1..]
+    parts_are_words(rest, word)
+    prove value.split_where(b => is_break(b)) == [value[..end]] + rest.split_where(b => is_break(b))
+    prove is_word_at(value, word, 0) == (value[..end] == word)
+    prove every at in 1..end + 1 { not is_word_at(value, word, at) }
+    prove every at in 0..rest.size {
+      is_word_at(rest, word, at) == is_word_at(value, word, at + end + 1)
+    }
+
+    prove every at in end + 1..value.size {
+      is_word_at(rest, word, at - end - 1) == is_word_at(value, word, at)
+    }
+  } else {
+    prove value.split_where(b => is_break(b)) == [value]
+    prove is_word_at(value, word, 0) == (value == word)
+    prove every at in 1..value.size { not is_word_at(value, word, at) }
+  }
+}
 
 Condition is Shown {
   fn text(self) -> Text {

@@ -13,6 +13,8 @@ expect passing(:same_as("y")) == ["120"]
 expect passing(:same_as("missing")).is_empty()
 expect passing(:has_word("Box")) == ["PO Box", "Zoë-Box"]
 expect passing(:has_word("Zo")).is_empty()
+expect passing(:has_word("")).is_empty()
+expect passing(:has_word("PO Box")).is_empty()
 expect passing(:starts_with("B")) == ["BT1 4AA", "Boxer"]
 expect passing(:contains("@")) == ["a@box.org"]
 expect passing(:all_digits) == ["120"]

@@ -3,7 +3,11 @@
 // A field that's missing is the same as one that's empty, and both are called blank.
 pub type Record = Map<Text, Text>
 
-pub fn value_of(record: Record, field: Str) -> Str { record.get(field) else "" }
+pub fn value_of(record: Record, field: Str) -> Str {
+  claim if record.has(field) { result == record[field] } else { result.size == 0 }
+
+  record.get(field) else ""
+}
 
 // Returns the fields whose values differ, each once. That's the editing it takes to turn one record
 // into the other.

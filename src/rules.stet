@@ -21,6 +21,8 @@ pub fn Action.fields(self) -> List<Text> {
 }
 
 pub fn Action.overlaps(self, other: Action) -> Bool {
+  claim result == any field: Text { @names(field) and other.names(field) }
+
   match self {
     :replace(field, _) | :clear(field) => other.writes(field)
     :swap(a, b) => other.writes(a) or other.writes(b)
@@ -28,6 +30,8 @@ pub fn Action.overlaps(self, other: Action) -> Bool {
 }
 
 pub fn Action.writes(self, name: Str) -> Bool {
+  claim result == @names(name)
+
   match self {
     :replace(field, _) | :clear(field) => name == field
     :swap(a, b) => name == a or name == b
@@ -45,6 +49,13 @@ pub spec fn Action.names(self, name: Str) -> Bool {
 
 // Returns what the action would put in a field that it writes.
 pub fn Action.new_value(self, record: Record, field: Str) -> Str {
+  claim match self {
+    :replace(_, value) => result == value
+    :clear(_) => result.size == 0
+    :swap(a, b) => (field != a or result == value_of(record, b))
+      and (field != b or result == value_of(record, a))
+  }
+
   match self {
     :replace(_, value) => value
     :clear(_) => ""
@@ -53,6 +64,10 @@ pub fn Action.new_value(self, record: Record, field: Str) -> Str {
 }
 
 fn Action.would_change(self, record: Record) -> Bool {
+  claim result == any field: Text {
+    @names(field) and @new_value(record, field) != value_of(record, field)
+  }
+
   match self {
     :replace(field, value) => value_of(record, field) != value
     :clear(field) => value_of(record, field) != ""
@@ -62,9 +77,16 @@ fn Action.would_change(self, record: Record) -> Bool {
 
 // Whether the rule would change the record, if it were the only rule.
 pub fn Rule.would_change(self, record: Record) -> Bool {
+  claim result == (@matches(record) and @action.would_change(record))
+
   @when.all(condition => condition.holds(record))
     and not (@unless is some(exception) and exception.holds(record))
     and @action.would_change(record)
+}
+
+spec fn Rule.matches(self, record: Record) -> Bool {
+  if @unless is some(exception) and exception.is_true_of(record) { return false }
+  every condition in @when { condition.is_true_of(record) }
 }
 
 // Says which rules change a record when the list is run in order. Every rule reads the record as it
