@@ -39,7 +39,7 @@ pub fn learn(history: [Entry], cutoff: Moment, settings: Settings = Settings {})
   spec held_aside = histories.reviews_from(history, cutoff)
 
   claim report.all_meet(result.proposals, settings)
-  claim report.have_exact_counts(result.proposals, earlier, held_aside)
+  claim report.has_exact_counts(result, earlier, held_aside)
   claim result.unreviewed == history.count(entry => not histories.is_reviewed(entry))
 
   // An empty report would satisfy the first two. This says that nothing the search found is lost.
@@ -52,6 +52,7 @@ pub fn learn(history: [Entry], cutoff: Moment, settings: Settings = Settings {})
 // reordering proposals, or to see how saved rules are doing on new reviews.
 pub fn measure(rules: [Rule], history: [Entry]) -> Measurement {
   claim replay.are_exact(result.tallies, rules, histories.reviews_in(history))
+  claim replay.are_exact_totals(result.totals, rules, histories.reviews_in(history))
 
   replay.measure(rules, histories.reviews_in(history))
 }

@@ -13,27 +13,46 @@ pub fn value_of(record: Record, field: Str) -> Str {
 // into the other.
 pub fn differences(a: Record, b: Record) -> List<Text> {
   claim result.is_empty() == are_alike(a, b)
+  claim result.size == unlike_fields(a, b).size()
 
   var fields = List<Text>()
+  spec var found = SpecSet<Text>()
   for field, value in a {
-    invariant fields.is_empty() or not are_alike(a, b)
-    invariant every name, text in a {
-      _rest.has(name) or text == value_of(b, name) or not fields.is_empty()
+    invariant fields.size == found.size()
+    invariant every name: Text {
+      found.has(name) == (a.has(name) and not _rest.has(name) and unlike_fields(a, b).has(name))
     }
 
-    if value != value_of(b, field) { fields.push(field) }
+    if value != value_of(b, field) {
+      fields.push(field)
+      spec found = found.with_key(field)
+    }
   }
 
   for field, value in b {
-    invariant fields.is_empty() or not are_alike(a, b)
-    invariant every name, text in b {
-      _rest.has(name) or a.has(name) or text == "" or not fields.is_empty()
+    invariant fields.size == found.size()
+    invariant every name: Text {
+      found.has(name) == ((a.has(name) or not _rest.has(name)) and unlike_fields(a, b).has(name))
     }
 
-    if not a.has(field) and value != "" { fields.push(field) }
+    if not a.has(field) and value != "" {
+      fields.push(field)
+      spec found = found.with_key(field)
+    }
   }
 
+  prove found == unlike_fields(a, b)
   fields
+}
+
+pub spec fn unlike_fields(a: Record, b: Record) -> SpecSet<Text> {
+  claim every field: Text {
+    result.has(field) == (value_of(a, field) != value_of(b, field))
+  }
+
+  claim result.is_empty() == are_alike(a, b)
+
+  SpecSet.of(a.keys() + b.keys()).filter(field => value_of(a, field) != value_of(b, field))
 }
 
 pub spec fn are_alike(a: Record, b: Record) -> Bool {

@@ -2,8 +2,8 @@
 // comes from here, and none from the search.
 
 import ./history { Review }
-import ./records { are_alike, differences, value_of }
-import ./rules { Action, Rule, apply, fires, firings }
+import ./records { are_alike, differences, unlike_fields, value_of }
+import ./rules { Action, Rule, apply, fires, firings, is_result_of }
 import ./wording { named }
 
 // What one rule did at its place in the list. The lists hold ids, in the history's order.
@@ -29,6 +29,7 @@ pub data Measurement { tallies: List<Tally>, totals: Totals }
 
 pub fn measure(rules: [Rule], reviews: [Review]) -> Measurement {
   claim are_exact(result.tallies, rules, reviews)
+  claim are_exact_totals(result.totals, rules, reviews)
 
   Measurement { tallies: tally_rules(rules, reviews), totals: total_up(rules, reviews) }
 }
@@ -92,18 +93,35 @@ fn edits_saved(action: Action, review: Review) -> Int {
 }
 
 fn total_up(rules: [Rule], reviews: [Review]) -> Totals {
-  var totals = Totals { reviews: reviews.size }
-  for review in reviews {
+  claim are_exact_totals(result, rules, reviews)
+
+  var totals = Totals {}
+  for done, review in reviews {
+    invariant are_exact_totals(totals, rules, reviews[..done])
+
     made = differences(review.before, review.after).size
-    left = differences(apply(rules, review.before), review.after).size
+    left = edits_left(rules, review)
+    totals.reviews += 1
     totals.edits_made += made
     totals.edits_left += left
     if made > 0 { totals.corrected += 1 }
     if made > 0 and left == 0 { totals.finished += 1 }
     if made == 0 and left > 0 { totals.spoiled += 1 }
+    prove identical(reviews[..done + 1], reviews[..done] + [review])
   }
 
   totals
+}
+
+fn edits_left(rules: [Rule], review: Review) -> Int {
+  claim result == left_in(review, rules)
+
+  fixed = apply(rules, review.before)
+  prove unlike_fields(fixed, review.after) == left_to_fix(rules, rules.size, review) by {
+    each_field_is_left_as_written(rules, rules.size, review)
+  }
+
+  differences(fixed, review.after).size
 }
 
 // The claims above are written in terms of these definitions.
@@ -151,6 +169,78 @@ spec fn saving(action: Action, review: Review) -> Int {
 spec fn saving_in(field: Str, written: Str, review: Review) -> Int {
   wanted = value_of(review.after, field)
   Int(value_of(review.before, field) != wanted) - Int(written != wanted)
+}
+
+pub spec fn are_exact_totals(totals: Totals, rules: [Rule], reviews: [Review]) -> Bool {
+  totals.reviews == reviews.size
+    and totals.corrected == reviews.count(review => made_in(review) > 0)
+    and totals.finished
+      == reviews.count(review => made_in(review) > 0 and left_in(review, rules) == 0)
+    and totals.spoiled
+      == reviews.count(review => made_in(review) == 0 and left_in(review, rules) > 0)
+    and totals.edits_made == reviews.sum(review => made_in(review))
+    and totals.edits_left == reviews.sum(review => left_in(review, rules))
+}
+
+// The edits that a review took, and those that it would take after the rules.
+spec fn made_in(review: Review) -> Int { unlike_fields(review.before, review.after).size() }
+
+spec fn left_in(review: Review, rules: [Rule]) -> Int {
+  left_to_fix(rules, rules.size, review).size()
+}
+
+// The fields that the reviewer would have to edit, once the first `count` rules had run.
+spec fn left_to_fix(rules: [Rule], count: Int, review: Review) -> SpecSet<Text> {
+  decreases count
+
+  if count <= 0 { return unlike_fields(review.before, review.after) }
+  wrong = left_to_fix(rules, count - 1, review)
+  if not fires(rules, count - 1, review.before) { return wrong }
+  match rules[count - 1].action {
+    :replace(field, value) => after_writing(wrong, field, value, review)
+    :clear(field) => after_writing(wrong, field, "", review)
+    :swap(a, b) => {
+      halfway = after_writing(wrong, a, value_of(review.before, b), review)
+      after_writing(halfway, b, value_of(review.before, a), review)
+    }
+  }
+}
+
+spec fn after_writing(
+  wrong: SpecSet<Text>,
+  field: Text,
+  written: Str,
+  review: Review,
+) -> SpecSet<Text> {
+  if written == value_of(review.after, field) {
+    wrong.without(field)
+  } else {
+    wrong.with_key(field)
+  }
+}
+
+proof fn each_field_is_left_as_written(rules: [Rule], count: Int, review: Review) {
+  decreases count
+  require 0 <= count <= rules.size
+
+  claim every field: Text {
+    left_to_fix(rules, count, review).has(field)
+        == unlike_fields(review.before, review.after).has(field)
+      or any at in 0..count {
+        fires(rules, at, review.before) and rules[at].action.writes(field)
+      }
+  }
+
+  claim every field: Text {
+    every at in 0..count {
+      if fires(rules, at, review.before) and rules[at].action.writes(field) {
+        left_to_fix(rules, count, review).has(field)
+          == (rules[at].action.new_value(review.before, field) != value_of(review.after, field))
+      }
+    }
+  }
+
+  if count > 0 { each_field_is_left_as_written(rules, count - 1, review) }
 }
 
 spec fn adds_change(before: Tally, after: Tally, action: Action, review: Review) -> Bool {

@@ -2,7 +2,7 @@
 
 import ./choose { choose_rules }
 import ./history { Entry, Review, is_reviewed, reviews_before, reviews_from }
-import ./replay { Tally, Totals, is_exact, measure }
+import ./replay { Tally, Totals, are_exact_totals, is_exact, measure }
 import ./rules { Rule }
 import ./settings { Settings }
 
@@ -13,11 +13,7 @@ pub data Report { proposals: List<Proposal>, earlier: Totals, held_aside: Totals
 
 pub fn learn(history: [Entry], cutoff: Moment, settings: Settings) -> Report {
   claim all_meet(result.proposals, settings)
-  claim have_exact_counts(
-    result.proposals,
-    reviews_before(history, cutoff),
-    reviews_from(history, cutoff),
-  )
+  claim has_exact_counts(result, reviews_before(history, cutoff), reviews_from(history, cutoff))
   claim result.unreviewed == history.count(entry => not is_reviewed(entry))
   claim result.rules() == choose_rules(reviews_before(history, cutoff), settings)
 
@@ -56,16 +52,14 @@ pub spec fn all_meet(proposals: [Proposal], settings: Settings) -> Bool {
   }
 }
 
-pub spec fn have_exact_counts(
-  proposals: [Proposal],
-  earlier: [Review],
-  held_aside: [Review],
-) -> Bool {
-  rules = proposals.map(proposal => proposal.rule)
-  every at, proposal in proposals {
-    is_exact(proposal.earlier, rules, at, earlier)
-      and is_exact(proposal.held_aside, rules, at, held_aside)
-  }
+pub spec fn has_exact_counts(report: Report, earlier: [Review], held_aside: [Review]) -> Bool {
+  rules = report.proposals.map(proposal => proposal.rule)
+  are_exact_totals(report.earlier, rules, earlier)
+    and are_exact_totals(report.held_aside, rules, held_aside)
+    and every at, proposal in report.proposals {
+      is_exact(proposal.earlier, rules, at, earlier)
+        and is_exact(proposal.held_aside, rules, at, held_aside)
+    }
 }
 
 // It ends without a line break.
