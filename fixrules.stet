@@ -42,7 +42,10 @@ pub fn learn(history: [Entry], cutoff: Moment, settings: Settings = Settings {})
   claim report.has_exact_counts(result, earlier, held_aside)
   claim result.unreviewed == history.count(entry => not histories.is_reviewed(entry))
 
-  // An empty report would satisfy the first two. This says that nothing the search found is lost.
+  // The list never adds work on the reviews that it came from.
+  claim result.earlier.edits_left <= result.earlier.edits_made - result.proposals.size
+
+  // An empty list would satisfy all of those. This says that nothing the search found is lost.
   claim result.rules() == choose.choose_rules(earlier, settings)
 
   report.learn(history, cutoff, settings)
@@ -51,8 +54,11 @@ pub fn learn(history: [Entry], cutoff: Moment, settings: Settings = Settings {})
 // Replays any list of rules over all of the history's reviews. Use it after dropping, editing or
 // reordering proposals, or to see how saved rules are doing on new reviews.
 pub fn measure(rules: [Rule], history: [Entry]) -> Measurement {
-  claim replay.are_exact(result.tallies, rules, histories.reviews_in(history))
-  claim replay.are_exact_totals(result.totals, rules, histories.reviews_in(history))
+  spec reviews = histories.reviews_in(history)
+
+  claim replay.are_exact(result.tallies, rules, reviews)
+  claim replay.are_exact_totals(result.totals, rules, reviews)
+  claim replay.owns_up(result.totals, result.tallies, rules, reviews)
 
   replay.measure(rules, histories.reviews_in(history))
 }

@@ -1,6 +1,8 @@
 // Runs a list of rules over reviews, and counts what each rule did. Every count that a user sees
 // comes from here, and none from the search.
 
+part proofs/replay
+
 import ./history { Review }
 import ./records { are_alike, differences, unlike_fields, value_of }
 import ./rules { Action, Rule, apply, fires, firings, is_result_of }
@@ -30,8 +32,17 @@ pub data Measurement { tallies: List<Tally>, totals: Totals }
 pub fn measure(rules: [Rule], reviews: [Review]) -> Measurement {
   claim are_exact(result.tallies, rules, reviews)
   claim are_exact_totals(result.totals, rules, reviews)
+  claim owns_up(result.totals, result.tallies, rules, reviews)
 
-  Measurement { tallies: tally_rules(rules, reviews), totals: total_up(rules, reviews) }
+  tallies = tally_rules(rules, reviews)
+  proof savings_add_up(tallies, rules, reviews)
+  prove every review in reviews {
+    (made_in(review) == 0 and left_in(review, rules) > 0) == is_approved_and_changed(review, rules)
+  } by {
+    any_change_spoils(rules, review)
+  }
+
+  Measurement { tallies, totals: total_up(rules, reviews) }
 }
 
 fn tally_rules(rules: [Rule], reviews: [Review]) -> List<Tally> {
@@ -182,6 +193,17 @@ pub spec fn are_exact_totals(totals: Totals, rules: [Rule], reviews: [Review]) -
     and totals.edits_left == reviews.sum(review => left_in(review, rules))
 }
 
+// No saved edit is counted twice or made up, and no change to an approved record goes unreported.
+pub spec fn owns_up(totals: Totals, tallies: [Tally], rules: [Rule], reviews: [Review]) -> Bool {
+  tallies.sum(tally => tally.edits_saved) == totals.edits_made - totals.edits_left
+    and totals.spoiled == reviews.count(review => is_approved_and_changed(review, rules))
+}
+
+spec fn is_approved_and_changed(review: Review, rules: [Rule]) -> Bool {
+  are_alike(review.before, review.after)
+    and any at in 0..rules.size { fires(rules, at, review.before) }
+}
+
 // The edits that a review took, and those that it would take after the rules.
 spec fn made_in(review: Review) -> Int { unlike_fields(review.before, review.after).size() }
 
@@ -219,30 +241,6 @@ spec fn after_writing(
   }
 }
 
-proof fn each_field_is_left_as_written(rules: [Rule], count: Int, review: Review) {
-  decreases count
-  require 0 <= count <= rules.size
-
-  claim every field: Text {
-    left_to_fix(rules, count, review).has(field)
-        == unlike_fields(review.before, review.after).has(field)
-      or any at in 0..count {
-        fires(rules, at, review.before) and rules[at].action.writes(field)
-      }
-  }
-
-  claim every field: Text {
-    every at in 0..count {
-      if fires(rules, at, review.before) and rules[at].action.writes(field) {
-        left_to_fix(rules, count, review).has(field)
-          == (rules[at].action.new_value(review.before, field) != value_of(review.after, field))
-      }
-    }
-  }
-
-  if count > 0 { each_field_is_left_as_written(rules, count - 1, review) }
-}
-
 spec fn adds_change(before: Tally, after: Tally, action: Action, review: Review) -> Bool {
   is_success = reviewer_agrees(action, review)
   is_overreach = not is_success and are_alike(review.before, review.after)
@@ -251,26 +249,6 @@ spec fn adds_change(before: Tally, after: Tally, action: Action, review: Review)
     and after.overreaches
       == (if is_overreach { before.overreaches + [review.id] } else { before.overreaches })
     and after.edits_saved == before.edits_saved + saving(action, review)
-}
-
-proof fn one_more_review(
-  before: Tally,
-  after: Tally,
-  rules: [Rule],
-  at: Int,
-  reviews: [Review],
-  done: Int,
-) {
-  require 0 <= done < reviews.size, is_exact(before, rules, at, reviews[..done])
-  require if fires(rules, at, reviews[done].before) {
-    adds_change(before, after, rules[at].action, reviews[done])
-  } else {
-    after == before
-  }
-
-  claim is_exact(after, rules, at, reviews[..done + 1])
-
-  prove reviews[..done + 1] == reviews[..done] + [reviews[done]]
 }
 
 // The text names the first few mistakes, so that a reader can look them up.

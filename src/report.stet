@@ -2,7 +2,7 @@
 
 import ./choose { choose_rules }
 import ./history { Entry, Review, is_reviewed, reviews_before, reviews_from }
-import ./replay { Tally, Totals, are_exact_totals, is_exact, measure }
+import ./replay { Tally, Totals, are_exact_totals, is_exact, measure, owns_up }
 import ./rules { Rule }
 import ./settings { Settings }
 
@@ -56,6 +56,13 @@ pub spec fn has_exact_counts(report: Report, earlier: [Review], held_aside: [Rev
   rules = report.proposals.map(proposal => proposal.rule)
   are_exact_totals(report.earlier, rules, earlier)
     and are_exact_totals(report.held_aside, rules, held_aside)
+    and owns_up(report.earlier, report.proposals.map(proposal => proposal.earlier), rules, earlier)
+    and owns_up(
+      report.held_aside,
+      report.proposals.map(proposal => proposal.held_aside),
+      rules,
+      held_aside,
+    )
     and every at, proposal in report.proposals {
       is_exact(proposal.earlier, rules, at, earlier)
         and is_exact(proposal.held_aside, rules, at, held_aside)
