@@ -79,5 +79,7 @@ pub fn apply(rules: [Rule], record: Record) -> Record {
 // Returns the latest cutoff that holds aside at least this share of the reviews, or none if there
 // are no reviews. Those made at the same moment stay together, and a share of 0 holds none aside.
 pub fn cutoff_for_latest(history: [Entry], share: Share) -> Moment? {
+  claim histories.is_cutoff_for(result, history, share)
+
   histories.cutoff_for_latest(history, share)
 }
