@@ -79,6 +79,7 @@ spec fn is_word_at(value: [u8], word: [u8], at: Int) -> Bool {
 
 spec fn is_break(b: u8) -> Bool { b < 128 and b is not '0'..='9' | 'A'..='Z' | 'a'..='z' }
 
+// The first part is the word at the start, and the others are those after the first break.
 proof fn parts_are_words(value: [u8], word: [u8]) {
   decreases value.size
   require word.size > 0
@@ -90,19 +91,6 @@ proof fn parts_are_words(value: [u8], word: [u8]) {
     rest = value[end + 1..]
     parts_are_words(rest, word)
     prove value.split_where(b => is_break(b)) == [value[..end]] + rest.split_where(b => is_break(b))
-    prove is_word_at(value, word, 0) == (value[..end] == word)
-    prove every at in 1..end + 1 { not is_word_at(value, word, at) }
-    prove every at in 0..rest.size {
-      is_word_at(rest, word, at) == is_word_at(value, word, at + end + 1)
-    }
-
-    prove every at in end + 1..value.size {
-      is_word_at(rest, word, at - end - 1) == is_word_at(value, word, at)
-    }
-  } else {
-    prove value.split_where(b => is_break(b)) == [value]
-    prove is_word_at(value, word, 0) == (value == word)
-    prove every at in 1..value.size { not is_word_at(value, word, at) }
   }
 }
 

@@ -118,7 +118,6 @@ fn total_up(rules: [Rule], reviews: [Review]) -> Totals {
     if made > 0 { totals.corrected += 1 }
     if made > 0 and left == 0 { totals.finished += 1 }
     if made == 0 and left > 0 { totals.spoiled += 1 }
-    prove identical(reviews[..done + 1], reviews[..done] + [review])
   }
 
   totals

@@ -97,6 +97,7 @@ pub fn firings(rules: [Rule], record: Record) -> List<Bool> {
 
   var fired = List<Bool>()
   for done, rule in rules {
+    // The prover can find this by itself. It's here to show how the loop follows the definition.
     invariant fired.size == done and every at in 0..done { fired[at] == fires(rules, at, record) }
 
     fired.push(rule.would_change(record) and not is_blocked(rule, rules, fired))

@@ -2,6 +2,7 @@
 
 part of history
 
+// A cutoff at one of the sorted times keeps all from there on, and any later one keeps fewer.
 proof fn counts_around(times: [Moment], first: Int) {
   require 0 <= first < times.size
   require every i in 0..times.size {
@@ -11,15 +12,6 @@ proof fn counts_around(times: [Moment], first: Int) {
   claim times.count(at => at >= times[first]) >= times.size - first
   claim every later: Moment {
     later <= times[first] or times.count(at => at >= later) < times.size - first
-  }
-
-  prove times == times[..first] + times[first..]
-  prove times[first..].count(at => at >= times[first]) == times.size - first
-  prove every later: Moment {
-    if later > times[first] { times.count(at => at >= later) < times.size - first }
-  } by {
-    prove times == times[..first + 1] + times[first + 1..]
-    prove times[..first + 1].count(at => at >= later) == 0
   }
 }
 
@@ -32,6 +24,5 @@ proof fn counts_by_review(history: [Entry], cutoff: Moment) {
   if history.last() is some(last) {
     rest = history[..history.size - 1]
     counts_by_review(rest, cutoff)
-    prove identical(history, rest + [last])
   }
 }

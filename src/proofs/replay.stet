@@ -22,6 +22,7 @@ proof fn one_more_review(
   prove reviews[..done + 1] == reviews[..done] + [reviews[done]]
 }
 
+// Whether a field is left wrong depends only on the rule that wrote it, if one did.
 proof fn each_field_is_left_as_written(rules: [Rule], count: Int, review: Review) {
   decreases count
   require 0 <= count <= rules.size
@@ -54,15 +55,6 @@ proof fn savings_add_up(tallies: [Tally], rules: [Rule], reviews: [Review]) {
     == reviews.sum(review => made_in(review)) - reviews.sum(review => left_in(review, rules))
 
   spec places = range_list(0, rules.size)
-  prove every at in 0..rules.size {
-    tallies[at].edits_saved == reviews.sum(review => saved_by(rules, at, review))
-  } by {
-    filter_sum(
-      reviews,
-      review => fires(rules, at, review.before),
-      review => saving(rules[at].action, review),
-    )
-  }
 
   prove every review in reviews {
     made_in(review) - left_in(review, rules) == places.sum(at => saved_by(rules, at, review))
