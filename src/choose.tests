@@ -93,8 +93,29 @@ test "approved records that have something in common become an exception" {
   expect chosen(history + left_alone(2, "a=UK|by=customs")).is_empty()
 }
 
-// In each of the rest, two rules are worth the same, and the one that should lose would win on the
-// later points.
+test "an exception needs the minimum support, however high that is" {
+  settings = Settings { min_support: 30 }
+  history = ["web", "post", "fax"].flat_map(by => fixed(20, "a=UK|by={by}", "a=GB|by={by}"))
+    + ["web", "post", "fax"].flat_map(by => left_alone(20, "a=FR|by={by}"))
+    + left_alone(40, "a=GB|by=customs")
+
+  expect chosen(history + left_alone(30, "a=UK|by=customs"), settings)
+    == [`When a is "UK", set a to "GB", unless by is "customs".`]
+
+  expect chosen(history + left_alone(29, "a=UK|by=customs"), settings).is_empty()
+}
+
+test "a rule is found among hundreds of commoner conditions that predict nothing" {
+  noise = List.filled_by(300, n => "f{n}=v{n}").join("|")
+  history = fixed(3, "x=p|z=old|{noise}", "x=p|z=|{noise}")
+    + fixed(2, "x=q|z=old|{noise}", "x=q|z=|{noise}")
+    + left_alone(9, "x=q|z=old|{noise}")
+
+  expect chosen(history) == [`When x is "p", clear z.`]
+}
+
+// The rest are about ties. Where it can, each has the rule that should lose win on the later points
+// of preference.
 
 const lenient = Settings { min_support: 3, min_accuracy: 0.6 }
 
@@ -163,4 +184,19 @@ test "a field that's always empty gives the same rules as one that's missing" {
   with_empty = fixed(2, "a=|b=", "a=1|b=") + fixed(2, "a=x|b=", "a=1|b=")
   without = fixed(2, "a=", "a=1") + fixed(2, "a=x", "a=1")
   expect chosen(with_empty) == chosen(without)
+}
+
+test "the order of the reviews doesn't decide between rules that are equally good" {
+  // The first two reviews have the same words as the next two, in the other order.
+  words = fixed(2, "x=# ab cd|z=old", "x=# ab cd|z=")
+    + fixed(2, "x=9# cd ab|z=old", "x=9# cd ab|z=")
+    + left_alone(4, "x=# ef|z=old")
+
+  expect chosen(words) == [`When x has the word "ab", clear z.`]
+  expect chosen(words.reversed()) == chosen(words)
+
+  values =
+    fixed(3, "x=p|z=old", "x=p|z=") + fixed(3, "x=q|z=old", "x=q|z=") + left_alone(9, "x=r|z=old")
+  expect chosen(values) == [`When x is "p", clear z.`, `When x is "q", clear z.`]
+  expect chosen(values.reversed()) == chosen(values)
 }
