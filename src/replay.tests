@@ -42,3 +42,33 @@ test "a correction that changed nothing is an approval" {
   expect measure([lookup("a", "UK", "GB")], reviews_in(history)).tallies
     == [Tally { mistakes: ["x"], overreaches: ["x"], edits_saved: -1 }]
 }
+
+// The numbers all differ, so that none can be printed in another's place.
+test "a tally's text has each count in its place, and names up to three mistakes" {
+  tally = Tally {
+    successes: List.filled(1200, Text("s")),
+    mistakes: ["a", "b, c", "d"],
+    overreaches: ["d"],
+    edits_saved: 1199,
+  }
+
+  expect "{tally}" == `1,200 right, 3 wrong (a, "b, c", d; 1 approved as is), saves 1,199 edits`
+  expect "{Tally {}}" == "0 right, 0 wrong, saves 0 edits"
+  expect "{Tally { mistakes: ["a,b"], edits_saved: -1 }}"
+    == `0 right, 1 wrong ("a,b"; 0 approved as is), adds 1 edit`
+}
+
+test "the totals' text has each count in its place" {
+  totals = Totals {
+    reviews: 20,
+    corrected: 8,
+    finished: 5,
+    spoiled: 2,
+    edits_made: 11,
+    edits_left: 7,
+  }
+
+  expect "{totals}"
+    == "20 reviews, edits go from 11 to 7, 5 of 8 corrected records finished, "
+      + "2 of 12 approved records changed"
+}

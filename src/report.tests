@@ -22,3 +22,10 @@ test "a report gives each rule's counts, and then the list's" {
 }
 
 expect learn([], day(0), Settings {}).text().starts_with("No rule meets the minimums.\n")
+
+test "every rule is printed, and numbered in order" {
+  history = List.filled_by(12, n => corrected("x", "x=old{n}", "x=new{n}"))
+  report = learn(history, day(1), Settings { min_support: 1 })
+  expect report.text().lines().filter(line => line.contains(". When ")).map(line => copy line)
+    == List.filled_by(12, at => "{at + 1}. {report.proposals[at].rule}")
+}
