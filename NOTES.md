@@ -22,6 +22,7 @@
 - A rule's worth is its successes less its mistakes, doubled for a swap, and divided by its number of conditions. Of the rules for one action, the one that's worth most is taken. The list is built greedily from those, so it may not be the best possible list, or be strictly in order of worth.
 - A plain replacement of one known value, such as `When country is "UK", set country to "GB"`, is taken before any broader rule for the same action, if it meets the minimums.
 - Between rules of equal worth, the order of preference is fewer conditions, fewer mistakes, no exception, conditions on the changed field, and exact values over patterns.
+- Of the conditions on one field that fit the same reviews, the one that's used is the first of: an exact value, the same as another field, a word, a prefix, a mark, all digits, some or no digits, and not blank. Of two words or two prefixes, it's the longer.
 - An exception has to prevent at least `min_support` mistakes, so that a few approved records can't be explained away by a coincidence.
 - Every proposal has at least one condition. None asks about a field that's blank in all of the earlier reviews, before and after editing.
 - The order of the entries, and of a record's fields, has no effect on the rules.

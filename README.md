@@ -76,17 +76,22 @@ Rules run in order. Each reads the record as it arrived, and is skipped if it wo
 | `edits_saved` | The fields that it put right, less the right ones that it made wrong. |
 
 ## What's proved, and what isn't
-These are proved, for every call that returns:
+These are proved of the four calls above, for every call that returns:
+- A condition matches just the records that it describes, for every kind of condition and any text.
 - Each rule's successes, mistakes, overreaches and saved edits are exactly those of running the list in order, on the earlier and on the held-aside reviews, and in `measure`. Changing an approved record always counts as an overreach.
+- The totals for the whole list are exact too. The edits that its rules save add up to the edits that the list saves, and every approved record that a rule changes is counted.
 - For a given cutoff, held-aside reviews have no effect on the rules or their order.
-- Unreviewed records have no effect on what `learn` proposes, or on any of its counts but their own.
+- Unreviewed records have no effect on what `learn` proposes, or on any of its counts but their own, which is exact.
 - `apply` writes the values of the same rules that the counts credit or blame, and changes nothing else.
+- `cutoff_for_latest` gives the latest cutoff that holds aside at least the share that you ask for. A share of 0 holds none aside, unless a review is dated at the very last `Moment`, some 18,000 years from now.
 
-Those proofs take as given whether a single rule matches a record. That's only tested.
+This is checked on every call: each proposal meets your minimum support and accuracy on the earlier reviews, and saves more edits there than it adds. It's proved that no report skips the check, and so that the whole list saves work on those reviews. A search that chose a rule which fails the check would make `learn` panic.
 
-This is checked on every call: each proposal meets the minimum support and accuracy on the earlier reviews, and saves more edits there than it adds. It's proved that no report skips the check. A bug in the search would make `learn` panic.
-
-These are only tested: that the search finds the best rule for each action and leaves no acceptable one out (against trying every rule on small histories), the totals for the whole list, `cutoff_for_latest`, the wording and the JSON.
+The proofs stop at the search. One that found nothing would satisfy them all, and they don't show that a call ends or never panics. These are only tested:
+- The search takes the best rule for each action, starts the list with the best of those, and leaves no acceptable rule out. That's compared with trying every rule on small histories.
+- It offers every kind of condition, keeps to `max_conditions`, gives an exception the minimum support, and breaks ties as NOTES.md says.
+- The order of entries and fields has no effect on the rules, and nor does whether a blank field is empty or missing.
+- The default settings, the wording of rules and reports, and the JSON.
 
 ## Size
 With 12 fields and 103 rules to find, bench/main.stet learns from 100,000 reviews in about 2 seconds, or 4 with three conditions, and uses 400 MB with its history. A million take about a minute and 4 GB. A `min_support` of 1 or 2 is far slower, since nearly every edit then gets a search and a rule. Memory grows with the reviews times the number of different field names.
