@@ -27,3 +27,4 @@
 - Every proposal has at least one condition. None asks about a field that's blank in all of the earlier reviews, before and after editing.
 - The order of the entries, and of a record's fields, has no effect on the rules.
 - Words are separated by ASCII characters other than letters and digits. Digits and punctuation marks are ASCII too.
+- A printed rule spells out any character that can't be seen, as in `"GB\u{200b}"`, and any accent that could have been joined to its letter and wasn't, as in `"Zoe\u{0308}"`.
