@@ -3,26 +3,9 @@
 
 import fixrules { Entry, Record, Settings }
 import random
+import ./invoices { arriving_record, supplier_number }
 
 const supplier_count = 300
-
-fn arriving_record(number: Int, edit rng: random.Rng) -> Record {
-  var record = Record()
-  record["invoice"] = "INV-{number}"
-  record["supplier"] = "Supplier {rng.below(supplier_count)} Ltd"
-  record["source"] = ["web", "post", "email", "scan", "customs"][rng.below(5)]
-  record["country"] = ["GB", "GB", "GB", "GB", "UK", "IE", "FR", "US"][rng.below(8)]
-  record["currency"] = ["GBP", "EUR", "USD"][rng.below(3)]
-  record["amount"] = "{rng.below(5000)}.{rng.below(100).zero_pad(2)}"
-  record["account"] = "{1000 + rng.below(500)}"
-  record["street"] = "{rng.below(200)} Road{rng.below(3000)} Street"
-  record["postcode"] =
-    "{["BT", "BS", "LS", "NE", "SW"][rng.below(5)]}{rng.below(30)} {rng.below(9)}AA"
-  record["phone"] = if rng.below(20) == 0 { "N/A" } else { "0{rng.below(1_000_000_000)}" }
-  record["email"] = "desk{rng.below(9000)}@firm{rng.below(900)}"
-  record["note"] = if rng.below(2) == 0 { "" } else { "see order {rng.below(100_000)}" }
-  record
-}
 
 fn clerk_fixes(record: Record, edit rng: random.Rng) -> Record {
   var fixed = copy record
@@ -30,7 +13,7 @@ fn clerk_fixes(record: Record, edit rng: random.Rng) -> Record {
   if record["phone"] == "N/A" { fixed["phone"] = "" }
   if record["country"] == "IE" and record["source"] == "scan" { fixed["currency"] = "EUR" }
 
-  supplier = record["supplier"].split(' ').get(1)?.to_int() else panic("a supplier has a number")
+  supplier = supplier_number(record)
   if supplier < 100 { fixed["account"] = "{4000 + supplier}" }
 
   // Nothing predicts these, and proving that is most of the search's work.
@@ -47,7 +30,7 @@ fn main() -> u8 {
 
   var rng = random.new(1), history = List<Entry>()
   for number in 0..size {
-    record = arriving_record(number, edit rng)
+    record = arriving_record(number, supplier_count, edit rng)
     status: fixrules.Status =
       :corrected(Moment.epoch() + 1m * number, clerk_fixes(record, edit rng))
     history.push(Entry { id: "{number}", record, status })

@@ -1,0 +1,65 @@
+// Learns, with the default settings, from a made-up history that's large in one particular way. It
+// fails unless it finds each habit that was planted. Its argument is the name of a shape.
+
+import fixrules { Entry, Record }
+import random
+import ./invoices { arriving_record, supplier_number }
+
+table Shape       | reviews: Size | suppliers: Size {
+  // Thousands of rules share a few actions.
+  shared_accounts | 100_000       | 3000
+}
+
+// Returns the record as it arrived, and as a clerk left it.
+fn review(shape: Shape, number: Int, edit rng: random.Rng) -> (Record, Record) {
+  var record = arriving_record(number, shape.suppliers, edit rng)
+  record["account"] = ""
+
+  var fixed = copy record
+  if record["country"] == "UK" { fixed["country"] = "GB" }
+  if account_of(shape, supplier_number(record)) is some(account) { fixed["account"] = account }
+  (record, fixed)
+}
+
+// Clerks leave one supplier in ten without an account.
+fn account_of(shape: Shape, supplier: Int) -> Text? {
+  if supplier % 10 == 0 { return none }
+  var rng = random.new(u32(supplier))
+  match shape {
+    :shared_accounts => "{4000 + rng.below(5)}"
+  }
+}
+
+fn planted_rules(shape: Shape) -> List<Text> {
+  var rules: List<Text> = [`When country is "UK", set country to "GB".`]
+  for supplier in 0..shape.suppliers {
+    account = account_of(shape, supplier) else continue
+    rules.push("When supplier is \"Supplier {supplier} Ltd\", set account to \"{account}\".")
+  }
+
+  rules
+}
+
+fn main() -> u8 {
+  [shape] = Env.args().filter_map(arg => Shape.from_name("{arg}")) else {
+    Log.line("usage: shapes {Shape.all.map(each => each.name).join("|")}")
+    return 2
+  }
+
+  var rng = random.new(1), history = List<Entry>()
+  for number in 0..shape.reviews {
+    (record, fixed) = review(shape, number, edit rng)
+    status: fixrules.Status = :corrected(Moment.epoch() + 1m * number, fixed)
+    history.push(Entry { id: "{number}", record, status })
+  }
+
+  start = Clock.monotonic()
+  cutoff = fixrules.cutoff_for_latest(history, 0.2) else panic("there are reviews")
+  report = fixrules.learn(history, cutoff)
+  Console.print("{shape.name}: {report.proposals.size} rules in {Clock.monotonic() - start}")
+
+  found = Set.of(report.rules().map(rule => rule.text()))
+  missed = planted_rules(shape).filter(rule => not found.has(rule))
+  for rule in missed { Log.line("missed: {rule}") }
+  u8(Int(not missed.is_empty()))
+}
