@@ -8,16 +8,33 @@ import ./invoices { arriving_record, supplier_number }
 table Shape       | reviews: Size | suppliers: Size {
   // Thousands of rules share a few actions.
   shared_accounts | 100_000       | 3000
+  // Thousands of rules have an action each.
+  own_accounts    | 60_000        | 2000
+  // A habit that's just short of the minimum accuracy gives thousands of rules that fit by chance.
+  missed_fixes    | 60_000        | 20
+  // There are thousands of field names, and each record has a few of them.
+  many_fields     | 20_000        | 20
+  // Each record has a text of 100 words.
+  long_notes      | 20_000        | 20
 }
 
 // Returns the record as it arrived, and as a clerk left it.
 fn review(shape: Shape, number: Int, edit rng: random.Rng) -> (Record, Record) {
   var record = arriving_record(number, shape.suppliers, edit rng)
   record["account"] = ""
+  match shape {
+    :shared_accounts | :own_accounts => {}
+    :missed_fixes => record["terms"] = "none"
+    :many_fields => for _ in 0..5 { record["extra{rng.below(3000)}"] = "{rng.below(20)}" }
+    :long_notes => {
+      record["note"] = List.filled_by(100, _ => "word{rng.below(1 + rng.below(5000))}").join(" ")
+    }
+  }
 
   var fixed = copy record
   if record["country"] == "UK" { fixed["country"] = "GB" }
   if account_of(shape, supplier_number(record)) is some(account) { fixed["account"] = account }
+  if record.has("terms") and rng.below(10) != 0 { fixed["terms"] = "30 days" }
   (record, fixed)
 }
 
@@ -25,9 +42,7 @@ fn review(shape: Shape, number: Int, edit rng: random.Rng) -> (Record, Record) {
 fn account_of(shape: Shape, supplier: Int) -> Text? {
   if supplier % 10 == 0 { return none }
   var rng = random.new(u32(supplier))
-  match shape {
-    :shared_accounts => "{4000 + rng.below(5)}"
-  }
+  "{4000 + if shape == :shared_accounts { rng.below(5) } else { supplier }}"
 }
 
 fn planted_rules(shape: Shape) -> List<Text> {
