@@ -2,7 +2,7 @@
 
 import bitset { BitSet }
 import ./conditions { Condition, Test, words_of }
-import ./grid { Column, Grid, Row, Value, blank }
+import ./grid { Grid, Row, Value, blank }
 
 // A feature is a condition's position in the index. Rarer ones come first.
 pub type Feature = u32
@@ -19,8 +19,9 @@ const longest_prefix = 4
 // A condition that holds for fewer than `min_rows` rows is left out.
 pub fn Features.new(grid: Grid, min_rows: Int) -> Features {
   var all = List<Indexed>()
+  filled = filled_columns(grid)
   for at, column in grid.columns {
-    for (test, rows) in take distinct_tests(common_tests(grid, at, min_rows)) {
+    for (test, rows) in take distinct_tests(common_tests(grid, at, filled, min_rows)) {
       condition = Condition { field: column.name, test }
       is_dense = rows.size * 32 >= grid.row_count
       row_set = if is_dense { some(BitSet.of(rows.map(row => Size(row)))) } else { none }
@@ -57,7 +58,24 @@ pub table rank(test: Test) -> Int {
   :filled         => 7
 }
 
-fn common_tests(grid: Grid, at: Size, min_rows: Int) -> List<(Test, List<Row>)> {
+// Returns the columns that each row has something in, which may be a few among thousands.
+fn filled_columns(grid: Grid) -> List<List<u32>> {
+  var filled = List.filled(grid.row_count, List<u32>())
+  for at, column in grid.columns {
+    for row, value in column.before {
+      if value != blank { filled[row].push(u32(at)) }
+    }
+  }
+
+  filled
+}
+
+fn common_tests(
+  grid: Grid,
+  at: Size,
+  filled: [List<u32>],
+  min_rows: Int,
+) -> List<(Test, List<Row>)> {
   column = grid.columns[at]
   var rows_by_value = Map<Value, List<Row>>()
   for row, value in column.before { rows_by_value.get_or_insert(value, []).push(Row(row)) }
@@ -70,10 +88,8 @@ fn common_tests(grid: Grid, at: Size, min_rows: Int) -> List<(Test, List<Row>)> 
   }
 
   // "a is the same as b" is listed under both, so that a rule can start with the field it changes.
-  for other_at, other in grid.columns {
-    if other_at != at {
-      rows_by_test[:same_as(other.name)] = rows_alike(column, other)
-    }
+  for other, rows in rows_alike(grid, at, filled) {
+    rows_by_test[:same_as(grid.columns[other].name)] = rows
   }
 
   rows_by_test.retain((_, rows) => rows.size >= min_rows)
@@ -81,13 +97,19 @@ fn common_tests(grid: Grid, at: Size, min_rows: Int) -> List<(Test, List<Row>)> 
   rows_by_test.into_list()
 }
 
-fn rows_alike(a: Column, b: Column) -> List<Row> {
-  var rows = List<Row>()
-  for row, value in a.before {
-    if value != blank and value == b.before[row] { rows.push(Row(row)) }
+// Returns the other columns that ever have the same value as this one, with the rows where they do.
+fn rows_alike(grid: Grid, at: Size, filled: [List<u32>]) -> Map<u32, List<Row>> {
+  var rows_by_column = Map<u32, List<Row>>()
+  for row, value in grid.columns[at].before {
+    if value == blank { continue }
+    for other in filled[row] {
+      if other != at and grid.columns[other].before[row] == value {
+        rows_by_column.get_or_insert(other, []).push(Row(row))
+      }
+    }
   }
 
-  rows
+  rows_by_column
 }
 
 // Returns each test once. A value that passes a test has to list it, if any other value does.
