@@ -1,15 +1,15 @@
 // Builds the list of rules, by adding the best one that's left until none is good enough.
 
 import ./evidence { Evidence }
-import ./grid { Edit, Row }
 import ./history { Review }
+import ./leads { Leads }
 import ./rules { Rule }
-import ./search { Counter, Flaws, Found, best_rule }
+import ./search { Counter, Flaws, Found }
 import ./settings { Settings }
 
 // An edit that reviewers made often enough to have a rule. Its best rule goes stale when the list
 // gains one for the same field, and then serves only as a guess at what it has to offer.
-type Target { change: Edit, rows: List<Row>, best: Candidate? = none, is_stale: Bool = true }
+type Target { leads: Leads, best: Candidate? = none, is_stale: Bool = true }
 
 // Its flaws are worked out once, since it's compared with the others for each rule in the list.
 type Candidate { found: Found, flaws: Flaws }
@@ -35,7 +35,7 @@ pub fn choose_rules(reviews: [Review], settings: Settings) -> List<Rule> {
 }
 
 fn Target.refresh(edit self, evidence: Evidence, settings: Settings, edit counter: Counter) {
-  @best = best_rule(evidence, settings, @change, @rows, edit counter)
+  @best = @leads.best_rule(evidence, settings, edit counter)
     .map(found => Candidate { found, flaws: found.flaws(evidence) })
   @is_stale = false
 }
@@ -44,10 +44,10 @@ fn Target.refresh(edit self, evidence: Evidence, settings: Settings, edit counte
 fn targets_in(evidence: Evidence, settings: Settings) -> List<Target> {
   var targets = List<Target>()
   for change, rows in evidence.grid.edits() {
-    if rows.size >= settings.min_support { targets.push(Target { change, rows }) }
+    if rows.size >= settings.min_support { targets.push(Target { leads: Leads(change, rows) }) }
   }
 
-  targets.sorted_by(target => evidence.grid.action(target.change).text())
+  targets.sorted_by(target => evidence.grid.action(target.leads.change).text())
 }
 
 // Returns the target that promises most. One that had no rule comes last, but is still searched
@@ -72,6 +72,6 @@ fn Target.promises_more(self, other: Target) -> Bool {
 
 fn mark_stale(edit targets: [Target], columns: [Size]) {
   for edit target in targets {
-    if target.change.columns().any(column => columns.has(column)) { target.is_stale = true }
+    if target.leads.change.columns().any(column => columns.has(column)) { target.is_stale = true }
   }
 }

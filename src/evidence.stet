@@ -21,13 +21,14 @@ pub type Evidence {
   pub readonly grid: Grid,
   pub readonly features: Features,
   is_taken: List<List<Bool>>,  // By column and row, whether a rule in the list has changed it.
+  pub readonly changes: List<Size>,  // By feature, how often the list's rules change a row with it.
 }
 
 pub fn Evidence.new(reviews: [Review], min_support: Int) -> Evidence {
   grid = Grid(reviews)
   features = Features(grid, min_support)
   is_taken = List.filled(grid.columns.size, List.filled(grid.row_count, false))
-  Evidence { grid, features, is_taken }
+  Evidence { changes: List.filled(features.all.size, 0), grid, features, is_taken }
 }
 
 // Returns what would come of making the edit in this row, in a rule at the end of the list.
@@ -59,6 +60,10 @@ pub fn Evidence.add_rule(edit self, draft: Draft) {
 
   for column in draft.change.columns() {
     for row in rows { @is_taken[column][row] = true }
+  }
+
+  for row in rows {
+    for feature in @features.of_row[row] { @changes[feature] += 1 }
   }
 }
 

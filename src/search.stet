@@ -1,9 +1,9 @@
-// Finds the best rule for one edit, to go at the end of the list. It considers every rule that the
-// index allows, and skips only those that can't beat the best so far.
+// Finds the best of the rules for one edit that start with one feature. It considers every rule
+// that the index allows, and skips only those that can't reach the bar.
 
 import ./evidence { Draft, Evidence }
 import ./features { Feature, rank }
-import ./grid { Edit, Row, blank }
+import ./grid { Edit, Row }
 import ./settings { Settings }
 
 pub data Found { draft: Draft, successes: Size, mistakes: Size }
@@ -17,6 +17,17 @@ fn Found.worth(self) -> Int {
 // a long rule would win by joining unrelated cases through a coincidence.
 pub fn Found.lead_over(self, other: Found) -> Int {
   @worth() * other.draft.length() - other.worth() * @draft.length()
+}
+
+// The highest bar that this rule reaches. A swap isn't doubled, since a bar is for one edit.
+pub fn Found.height(self) -> F64 { F64(@successes - @mistakes) / F64(@draft.length()) }
+
+// Any two rules for an edit are told apart, so the best doesn't depend on the order of the search.
+pub fn Found.beats(self, rival: Found?, evidence: Evidence) -> Bool {
+  other = rival else return true
+  lead = @lead_over(other)
+  if lead != 0 { return lead > 0 }
+  (@flaws(evidence), @draft.features()) < (other.flaws(evidence), other.draft.features())
 }
 
 // Between rules of equal worth, the one with the lesser of these is preferred. They are its length,
@@ -40,16 +51,18 @@ pub fn Counter.new(evidence: Evidence) -> Counter {
 }
 
 // Returns the features that at least `minimum` of the rows have, with their counts, commonest
-// first.
-fn Counter.common(
+// first. It leaves out those up to `after`.
+pub fn Counter.common(
   edit self,
   evidence: Evidence,
   rows: [Row],
   minimum: Int,
+  after: Int = -1,
 ) -> List<(Feature, Size)> {
   var seen = List<Feature>(), common = List<(Feature, Size)>()
   for row in rows {
-    for feature in evidence.features.of_row[row] {
+    for feature in reverse evidence.features.of_row[row] {
+      if feature <= after { break }
       if @counts[feature] == 0 { seen.push(feature) }
       @counts[feature] += 1
     }
@@ -64,57 +77,35 @@ fn Counter.common(
   common
 }
 
-type Search { evidence: read Evidence, settings: Settings, change: Edit, best: Found? = none }
-
-// `made_in` has the rows in which reviewers made the edit.
-pub fn best_rule(
-  evidence: Evidence,
+pub data Search {
+  evidence: read Evidence,
   settings: Settings,
   change: Edit,
-  made_in: [Row],
-  edit counter: Counter,
-) -> Found? {
-  var search = Search { evidence, settings, change }
-  fixes = made_in.filter(row => evidence.outcome(change, row) == :success)
-  common = counter.common(evidence, fixes, settings.min_support)
 
-  // Replacing one known value with another can't reach a value that no reviewer has seen, so it
-  // goes ahead of any broader rule for the same edit.
-  for (feature, successes) in common {
-    if search.is_lookup(feature) { search.try_alone(feature, successes) }
-  }
+  // Rules that would have fewer successes than this for each condition are skipped.
+  bar: F64,
 
-  if search.best is not none { return search.best }
-  for (feature, successes) in common { search.try_alone(feature, successes) }
-  for (feature, successes) in common {
-    if search.could_win(successes, 2) { search.narrow(search.first_branch(feature), edit counter) }
-  }
+  // How many of the first feature's mistakes other rules could take, without making any rule here
+  // acceptable or better. The search lowers it as far as it has to.
+  slack: Int = 0,
 
-  search.best
+  best: Found? = none,
 }
 
-fn Search.is_lookup(self, feature: Feature) -> Bool {
-  indexed = @evidence.features.all[feature]
-  @change is :write(column, value)
-    and value != blank
-    and indexed.column == column
-    and indexed.condition.test is :equals(_)
-}
-
-fn Search.try_alone(edit self, feature: Feature, successes: Size) {
-  if not @could_win(successes, 1) { return }
+// Tries the rule that has just this condition. It has at most `most` successes.
+pub fn Search.try_alone(edit self, feature: Feature, most: Size) {
   rows = @evidence.features.all[feature].rows
-  limit = @settings.max_mistakes(successes)
   mistakes =
-    count_up_to(limit, rows, row => @evidence.outcome(@change, row) == :mistake) else return
+    count_up_to(@limit(most), rows, row => @evidence.outcome(@change, row) == :mistake) else return
 
+  successes = rows.count(row => @evidence.outcome(@change, row) == :success)
   @offer(Found { draft: Draft { when: [feature], change: @change }, successes, mistakes })
 }
 
 // Some conditions, with the rows that a rule of just those would get right and wrong.
-data Branch { when: List<Feature>, successes: List<Row> = [], mistakes: List<Row> = [] }
+pub data Branch { when: List<Feature>, successes: List<Row> = [], mistakes: List<Row> = [] }
 
-fn Search.first_branch(self, feature: Feature) -> Branch {
+pub fn Search.first_branch(self, feature: Feature) -> Branch {
   var branch = Branch { when: [feature] }
   for row in @evidence.features.all[feature].rows {
     match @evidence.outcome(@change, row) {
@@ -129,18 +120,17 @@ fn Search.first_branch(self, feature: Feature) -> Branch {
 
 // Tries the longer rules that start with the branch's conditions.
 // allow(may-not-terminate): each level adds a later feature, and has fewer mistakes.
-fn Search.narrow(edit self, branch: Branch, edit counter: Counter) {
+pub fn Search.narrow(edit self, branch: Branch, edit counter: Counter) {
   length = branch.when.size + 1
   if branch.mistakes.is_empty() or not @could_win(branch.successes.size, length) { return }
-
-  @try_exceptions(branch, edit counter)
 
   // Features are only added in ascending order, so each set of them is tried once, from its rarest.
   last = branch.when[branch.when.size - 1]
   features = @evidence.features
-  for (feature, successes) in counter.common(@evidence, branch.successes, @settings.min_support) {
-    if feature <= last or not @could_win(successes, length) { continue }
-    limit = @settings.max_mistakes(successes)
+  later = counter.common(@evidence, branch.successes, @settings.min_support, after: last)
+  for (feature, successes) in later {
+    if not @could_win(successes, length) { continue }
+    limit = @limit(successes)
     if count_up_to(limit, branch.mistakes, row => features.holds(feature, row)) is some(mistakes) {
       draft = Draft { when: branch.when + [feature], change: @change }
       @offer(Found { draft, successes, mistakes })
@@ -155,22 +145,31 @@ fn Search.narrow(edit self, branch: Branch, edit counter: Counter) {
 
     if next.mistakes.size < branch.mistakes.size { @narrow(next, edit counter) }
   }
+
+  @try_exceptions(branch, edit counter)
 }
 
 // An exception needs as much support as a rule does. Otherwise any approved record could be
 // explained away, by something that happens to be in it.
 fn Search.try_exceptions(edit self, branch: Branch, edit counter: Counter) {
   features = @evidence.features
-  limit = @settings.max_mistakes(branch.successes.size)
+
+  // With any more slack than this, nearly every feature would have to be tried.
+  excess = branch.mistakes.size - @settings.max_mistakes(branch.successes.size)
+  @slack = (excess / 4).clamp(0, @slack)
+  limit = @limit(branch.successes.size)
 
   // An exception has to cover all but `limit` of the mistakes, so a sample rules out most features.
   sample = branch.mistakes.first_items(2 * limit + exception_sample_margin)
   for (feature, _) in counter.common(@evidence, sample, sample.size - limit) {
     // Many features cover nearly every row. Counting the successes first drops those cheaply.
     successes = branch.successes.count(row => not features.holds(feature, row))
-    if successes < @settings.min_support { continue }
-    mistakes =
-      count_up_to(limit, branch.mistakes, row => not features.holds(feature, row)) else continue
+    if not @could_win(successes, branch.when.size + 1) { continue }
+    mistakes = count_up_to(
+      @limit(successes),
+      branch.mistakes,
+      row => not features.holds(feature, row),
+    ) else continue
 
     if branch.mistakes.size - mistakes < @settings.min_support { continue }
     draft = Draft { when: branch.when, change: @change, unless: feature }
@@ -192,22 +191,23 @@ fn count_up_to(limit: Int, rows: [Row], counts: fn(Row) -> Bool) -> Size? {
   count
 }
 
-// Whether a rule of this length is allowed, and could match the best so far if it made no mistakes.
-fn Search.could_win(self, successes: Size, length: Int) -> Bool {
-  if length > @settings.max_conditions { return false }
-  best = @best else return true
-  successes * best.draft.length() >= (best.successes - best.mistakes) * length
+// A rule with more mistakes than this is unacceptable, and stays so until the slack is used up.
+fn Search.limit(self, successes: Size) -> Int { @settings.max_mistakes(successes) + @slack }
+
+// Whether a rule of this length is allowed, and would reach the bar if it made no mistakes.
+pub fn Search.could_win(self, successes: Size, length: Int) -> Bool {
+  length <= @settings.max_conditions
+    and successes >= @settings.min_support
+    and F64(successes) / F64(length) >= @bar
 }
 
 fn Search.offer(edit self, take found: Found) {
-  if not @settings.accepts(found.successes, found.mistakes) { return }
-  if @best is some(best) and not @is_better(found, best) { return }
-  @best = found
-}
+  if found.mistakes > 0 {
+    @slack = (found.mistakes - @settings.max_mistakes(found.successes) - 1).clamp(0, @slack)
+  }
 
-// Any two rules are told apart, so the answer doesn't depend on the order of the search.
-fn Search.is_better(self, a: Found, b: Found) -> Bool {
-  lead = a.lead_over(b)
-  if lead != 0 { return lead > 0 }
-  (a.flaws(@evidence), a.draft.features()) < (b.flaws(@evidence), b.draft.features())
+  if @settings.accepts(found.successes, found.mistakes) and found.beats(@best, @evidence) {
+    @bar = max(@bar, found.height())
+    @best = found
+  }
 }

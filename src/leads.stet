@@ -1,0 +1,158 @@
+// Finds the best rule for one edit, to go at the end of the list. An edit can have thousands of
+// rules, so this remembers what it has searched, and searches again only where a better rule could
+// be. That rests on one fact: as the list grows, a rule can only lose rows, so it gets better only
+// if other rules take some of its mistakes.
+
+import ./evidence { Evidence }
+import ./features { Feature }
+import ./grid { Edit, Row, blank }
+import ./search { Counter, Found, Search }
+import ./settings { Settings }
+
+pub type Leads {
+  pub readonly change: Edit,
+  fixes: List<Row>,  // The rows in which reviewers made the edit, and no rule has yet.
+  fixes_when_listed: Size? = none,
+  lookups: List<Lead> = [],
+  others: List<Lead> = [],
+}
+
+// The rule that has just this feature, or else all the longer ones that start with it. None of them
+// has more than `successes`.
+type Lead { feature: Feature, is_alone: Bool, successes: Size, finding: Finding? = none }
+
+// Each of a lead's rules is below `bar` or no better than `best`, until its slack is used up.
+type Finding {
+  best: Found?,
+  bar: F64,
+
+  // These two are counts of the changes that the list makes to rows with the lead's feature.
+  searched_at: Size,
+  holds_until: Int,
+
+  // After that, it still holds if this many of those rows would be mistakes.
+  fewest_mistakes: Int,
+}
+
+// `made_in` has the rows in which reviewers made the edit.
+pub fn Leads.new(change: Edit, take made_in: List<Row>) -> Leads {
+  Leads { change, fixes: made_in }
+}
+
+pub fn Leads.best_rule(
+  edit self,
+  evidence: Evidence,
+  settings: Settings,
+  edit counter: Counter,
+) -> Found? {
+  var contest = Contest { evidence, settings, change: @change }
+  @fixes.retain(row => evidence.outcome(contest.change, row) == :success)
+
+  // Once half of the fixes are gone, most leads would promise far more than they have.
+  is_listed = @fixes_when_listed is some(count) and @fixes.size * 2 > count
+  if not is_listed { @list_leads(evidence, settings, edit counter) }
+
+  // Replacing one known value with another can't reach a value that no reviewer has seen, so it
+  // goes ahead of any broader rule for the same edit.
+  contest.follow_all(edit @lookups, edit counter)
+  if contest.best is none { contest.follow_all(edit @others, edit counter) }
+
+  // Most edits have no rule, and their leads would only take up room.
+  if contest.best is none { @forget_leads() }
+  contest.best
+}
+
+fn Leads.forget_leads(edit self) {
+  @fixes_when_listed = none
+  @lookups = []
+  @others = []
+}
+
+// Single conditions come first, since they're quick to try and set a bar for the longer rules.
+fn Leads.list_leads(edit self, evidence: Evidence, settings: Settings, edit counter: Counter) {
+  @forget_leads()
+  @fixes_when_listed = @fixes.size
+  common = counter.common(evidence, @fixes, settings.min_support)
+  for (feature, successes) in common {
+    lead = Lead { feature, is_alone: true, successes }
+    if is_lookup(evidence, @change, feature) { @lookups.push(lead) } else { @others.push(lead) }
+  }
+
+  for (feature, successes) in common { @others.push(Lead { feature, is_alone: false, successes }) }
+}
+
+fn is_lookup(evidence: Evidence, change: Edit, feature: Feature) -> Bool {
+  indexed = evidence.features.all[feature]
+  change is :write(column, value)
+    and value != blank
+    and indexed.column == column
+    and indexed.condition.test is :equals(_)
+}
+
+// One search for an edit's best rule. The bar is the height of the best so far.
+type Contest {
+  evidence: read Evidence,
+  settings: Settings,
+  change: Edit,
+  best: Found? = none,
+  bar: F64 = 0.0,
+}
+
+fn Contest.follow_all(edit self, edit leads: [Lead], edit counter: Counter) {
+  // A rule whose rows haven't changed is as good as it was, so it sets a bar with no search.
+  for lead in leads {
+    if lead.finding is some(finding) and finding.searched_at == @evidence.changes[lead.feature] {
+      @enter(finding.best)
+    }
+  }
+
+  for edit lead in leads { @follow(edit lead, edit counter) }
+}
+
+fn Contest.follow(edit self, edit lead: Lead, edit counter: Counter) {
+  var search = Search { evidence: @evidence, settings: @settings, change: @change, bar: @bar }
+  if not search.could_win(lead.successes, if lead.is_alone { 1 } else { 2 }) { return }
+
+  now = @evidence.changes[lead.feature]
+  is_beaten = lead.finding is some(finding) and finding.bar <= @bar and not @is_led_by(finding.best)
+  if is_beaten and lead.finding is some(finding) and now <= finding.holds_until { return }
+
+  // A lead that's searched twice is likely to come up again, so it's searched with room to spare.
+  // These amounts only affect speed.
+  if lead.finding is not none {
+    search.bar *= 0.7
+    search.slack = lead.successes
+  }
+
+  bar = search.bar
+  var fewest_mistakes = 0
+  if lead.is_alone {
+    search.try_alone(lead.feature, lead.successes)
+  } else {
+    branch = search.first_branch(lead.feature)
+    mistakes = branch.mistakes.size
+    lead.successes = branch.successes.size
+    if is_beaten and edit lead.finding is some(finding) and mistakes >= finding.fewest_mistakes {
+      finding.holds_until = now + mistakes - finding.fewest_mistakes
+      return
+    }
+
+    search.narrow(branch, edit counter)
+    fewest_mistakes = mistakes - search.slack
+  }
+
+  (best, holds_until) = (search.best, now + search.slack)
+  @enter(best)
+  lead.finding = Finding { best, bar, searched_at: now, holds_until, fewest_mistakes }
+}
+
+fn Contest.is_led_by(self, rule: Found?) -> Bool {
+  rule is some(found) and found.beats(@best, @evidence)
+}
+
+fn Contest.enter(edit self, rule: Found?) {
+  if rule is some(found) and found.beats(@best, @evidence) {
+    @best = found
+    @bar = found.height()
+  }
+}

@@ -1,0 +1,64 @@
+import random
+import ./helpers { corrected }
+import ./history { Entry, Share, reviews_in }
+
+// These have hundreds of reviews, since a lead has no slack until it has many mistakes.
+data Muddle { seed: u32, reviews: Reviews, noise: Percent, support: Support, length: Length }
+type Reviews = Int where 50 <= it <= 300
+type Percent = Int where 0 <= it <= 30
+type Support = Int where 1 <= it <= 5
+type Length = Int where 1 <= it <= 3
+
+// What clerks do depends on `who` and `how`, apart from some noise. Often most of them have one
+// habit, which they skip for one `how`, so that the best rule has an exception.
+fn history_of(muddle: Muddle, edit rng: random.Rng) -> List<Entry> {
+  sameness = rng.below(10)
+  habits = List.filled_by(12, _ => {
+    if rng.below(9) < sameness { (0, 2) } else { (rng.below(5), rng.below(5)) }
+  })
+
+  List.filled_by(muddle.reviews, _ => {
+    (who, how) = (rng.below(1 + rng.below(12)), rng.below(4))
+    (x, y) = (["", "p", "q"][rng.below(3)], ["p", "r"][rng.below(2)])
+    rest = "who={who % 3}-{who}|how={how}|ref={rng.below(8)}"
+    habit = if how == 0 { habits[who].0 } else { habits[who].1 }
+    fixed = match if rng.below(100) < muddle.noise { rng.below(5) } else { habit } {
+      0 => "x={x}|y={y}"
+      1 => "x={y}|y={x}"
+      2 => "x=|y={y}"
+      else => "x=q|y={y}"
+    }
+
+    corrected("", "x={x}|y={y}|{rest}", "{fixed}|{rest}")
+  })
+}
+
+test "an edit's best rule is the same as if nothing had been remembered" (muddle: Muddle) {
+  var rng = random.new(muddle.seed)
+  accuracies: List<Share> = [0.5, 0.6, 0.75, 0.9, 1]
+  settings = Settings {
+    min_support: muddle.support,
+    min_accuracy: accuracies[rng.below(accuracies.size)],
+    max_conditions: muddle.length,
+  }
+
+  history = history_of(muddle, edit rng)
+  reviews = reviews_in(history)
+  var evidence = Evidence(reviews, settings.min_support), counter = Counter(evidence)
+  edits = evidence.grid.edits()
+  var all_leads = edits.map((change, rows) => Leads(change, rows))
+  for _ in 0..20 {
+    var choices = List<Found>()
+    for edit leads in all_leads {
+      var afresh = Leads(leads.change, edits[leads.change])
+      best = leads.best_rule(evidence, settings, edit counter)
+      expect best == afresh.best_rule(evidence, settings, edit counter)
+      if best is some(found) { choices.push(found) }
+    }
+
+    // The smaller of two is added, so that the others are remembered for longer.
+    a = rng.choice(choices) else break
+    b = rng.choice(choices) else break
+    evidence.add_rule(if a.successes < b.successes { a.draft } else { b.draft })
+  }
+}
