@@ -5,7 +5,8 @@ part proofs/replay
 
 import ./history { Review }
 import ./records { are_alike, differences, unlike_fields, value_of }
-import ./rules { Action, Rule, apply, fires, firings, is_result_of }
+import ./rules { Action, Rule, apply_fired, fires, is_result_of }
+import ./sieve { Sieve }
 import ./wording { named }
 
 // What one rule did at its place in the list. The lists hold ids, in the history's order.
@@ -48,12 +49,13 @@ pub fn measure(rules: [Rule], reviews: [Review]) -> Measurement {
 fn tally_rules(rules: [Rule], reviews: [Review]) -> List<Tally> {
   claim are_exact(result, rules, reviews)
 
+  sieve = Sieve(rules)
   var tallies = List.filled(rules.size, Tally {})
   for done, review in reviews {
     // The prover can find this by itself. It's here to show what the inner loop moves forward.
     invariant are_exact(tallies, rules, reviews[..done])
 
-    for next, did_fire in firings(rules, review.before) {
+    for next, did_fire in sieve.firings(rules, review.before) {
       invariant every at in 0..next { is_exact(tallies[at], rules, at, reviews[..done + 1]) }
       invariant every at in next..rules.size { is_exact(tallies[at], rules, at, reviews[..done]) }
 
@@ -106,12 +108,13 @@ fn edits_saved(action: Action, review: Review) -> Int {
 fn total_up(rules: [Rule], reviews: [Review]) -> Totals {
   claim are_exact_totals(result, rules, reviews)
 
+  sieve = Sieve(rules)
   var totals = Totals {}
   for done, review in reviews {
     invariant are_exact_totals(totals, rules, reviews[..done])
 
     made = differences(review.before, review.after).size
-    left = edits_left(rules, review)
+    left = edits_left(rules, sieve, review)
     totals.reviews += 1
     totals.edits_made += made
     totals.edits_left += left
@@ -123,10 +126,12 @@ fn total_up(rules: [Rule], reviews: [Review]) -> Totals {
   totals
 }
 
-fn edits_left(rules: [Rule], review: Review) -> Int {
+fn edits_left(rules: [Rule], sieve: Sieve, review: Review) -> Int {
+  proved require sieve.is_for(rules)
+
   claim result == left_in(review, rules)
 
-  fixed = apply(rules, review.before)
+  fixed = apply_fired(rules, sieve.firings(rules, review.before), review.before)
   prove unlike_fields(fixed, review.after) == left_to_fix(rules, rules.size, review) by {
     each_field_is_left_as_written(rules, rules.size, review)
   }

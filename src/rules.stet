@@ -92,21 +92,38 @@ spec fn Rule.matches(self, record: Record) -> Bool {
 // Says which rules change a record when the list is run in order. Every rule reads the record as it
 // arrived, and is skipped if an earlier one has changed one of its fields.
 pub fn firings(rules: [Rule], record: Record) -> List<Bool> {
-  claim result.size == rules.size
-  claim every at in 0..rules.size { result[at] == fires(rules, at, record) }
+  claim are_firings(result, rules, record)
+
+  firings_among(rules, List.filled(rules.size, true), record)
+}
+
+// The same, for a caller that knows some of the rules to leave the record alone.
+pub fn firings_among(rules: [Rule], is_candidate: [Bool], record: Record) -> List<Bool> {
+  proved require is_candidate.size == rules.size
+  proved require every at in 0..rules.size {
+    is_candidate[at] or not rules[at].would_change(record)
+  }
+
+  claim are_firings(result, rules, record)
 
   var fired = List<Bool>()
   for done, rule in rules {
     // The prover can find this by itself. It's here to show how the loop follows the definition.
     invariant fired.size == done and every at in 0..done { fired[at] == fires(rules, at, record) }
 
-    fired.push(rule.would_change(record) and not is_blocked(rule, rules, fired))
+    fired.push(
+      is_candidate[done] and rule.would_change(record) and not is_blocked(rule, rules, fired)
+    )
   }
 
   fired
 }
 
-// The same thing, as a definition for claims.
+pub spec fn are_firings(fired: [Bool], rules: [Rule], record: Record) -> Bool {
+  fired.size == rules.size and every at in 0..rules.size { fired[at] == fires(rules, at, record) }
+}
+
+// Whether a rule changes the record, as a definition for claims.
 pub spec fn fires(rules: [Rule], at: Int, record: Record) -> Bool {
   decreases at
 
@@ -133,8 +150,17 @@ fn is_blocked(rule: Rule, rules: [Rule], fired: [Bool]) -> Bool {
 pub fn apply(rules: [Rule], record: Record) -> Record {
   claim is_result_of(result, rules, rules.size, record)
 
+  apply_fired(rules, firings(rules, record), record)
+}
+
+// The same, for a caller that already has the firings.
+pub fn apply_fired(rules: [Rule], fired: [Bool], record: Record) -> Record {
+  proved require are_firings(fired, rules, record)
+
+  claim is_result_of(result, rules, rules.size, record)
+
   var fixed = copy record
-  for at, did_fire in firings(rules, record) {
+  for at, did_fire in fired {
     invariant is_result_of(fixed, rules, at, record)
 
     if did_fire { rules[at].action.carry_out(record, edit fixed) }
