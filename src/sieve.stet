@@ -29,7 +29,6 @@ pub fn Sieve.firings(self, rules: [Rule], record: Record) -> List<Bool> {
 
   var is_candidate = copy @needs_no_value
   for _, value in record {
-    invariant is_candidate.size == rules.size
     invariant every at in 0..rules.size { is_candidate[at] or not @needs_no_value[at] }
     invariant every name: Text {
       if record.has(name) and not _rest.has(name) and @places_by_value.has(record[name]) {

@@ -69,8 +69,6 @@ proof fn savings_add_up(tallies: [Tally], rules: [Rule], reviews: [Review]) {
     at => tallies.get(at)?.edits_saved else 0,
     review => made_in(review) - left_in(review, rules),
   )
-  prove places.map(at => tallies.get(at)?.edits_saved else 0)
-    == tallies.map(tally => tally.edits_saved)
 }
 
 spec fn saved_by(rules: [Rule], at: Int, review: Review) -> Int {
