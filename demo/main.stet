@@ -1,6 +1,6 @@
 // Learns from a year of made-up invoices, and then uses the rules that held up on a new one.
 
-import fixrules { Entry, Record, Settings }
+import fixrules { Entry, Record, Report, Rule, Settings }
 import random
 
 const suppliers: List<Text> = ["Acme", "Birch & Co", "Corvid Ltd", "Dunmore", "Elm Foods"]
@@ -66,17 +66,20 @@ fn year_of_invoices() -> List<Entry> {
   history
 }
 
+// Which proposals to adopt is a person's decision. This one goes by the held-aside reviews.
+fn rules_to_adopt(report: Report, _history: [Entry], _cutoff: Moment) -> List<Rule> {
+  report.proposals
+    .filter(proposal => proposal.held_aside.successes.size > 9 * proposal.held_aside.mistakes.size)
+    .map(proposal => proposal.rule)
+}
+
 fn main() {
   history = year_of_invoices()
   cutoff = fixrules.cutoff_for_latest(history, 0.2) else panic("the demo has reviews")
   report = fixrules.learn(history, cutoff, Settings { min_support: 20, min_accuracy: 0.95 })
   Console.print("{report}")
 
-  // Which proposals to adopt is a person's decision. This one goes by the held-aside reviews.
-  adopted = report.proposals
-    .filter(proposal => proposal.held_aside.successes.size > 9 * proposal.held_aside.mistakes.size)
-    .map(proposal => proposal.rule)
-
+  adopted = rules_to_adopt(report, history, cutoff)
   arrived = invoice("Acme", "web", "UK", "ann@mail", "0123456")
   Console.print("\nWith {adopted.size} of the rules, a new invoice changes like this:")
   for field, value in fixrules.apply(adopted, arrived) {

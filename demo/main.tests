@@ -19,3 +19,28 @@ test "the demo finds the clerks' four habits, and leaves out the one that went s
     "  email: 0123456 -> ann@mail",
   ]
 }
+
+const test_cutoff = Moment.epoch() + 24h
+
+// Clerks put these invoices in an account, either before the cutoff or at it.
+fn filed(copies: Size, supplier: Str, account: Str, is_held_aside: Bool) -> List<Entry> {
+  record = invoice(supplier, "web", "GB", "", "")
+  var after = copy record
+  after["account"] = account
+  at = if is_held_aside { test_cutoff } else { Moment.epoch() }
+  List.filled(copies, Entry { id: supplier, record, status: :corrected(at, after) })
+}
+
+fn adopted_from(history: [Entry]) -> List<Rule> {
+  rules_to_adopt(fixrules.learn(history, test_cutoff), history, test_cutoff)
+}
+
+test "turning down one supplier's rule doesn't put its invoices in another's account" {
+  history = filed(20, "Acme", "41", false)
+    + filed(10, "Birch", "99", false)
+    + filed(5, "Acme", "42", true)
+    + filed(5, "Birch", "99", true)
+
+  expect fixrules.apply(adopted_from(history), invoice("Acme", "web", "GB", "", ""))["account"]
+    == ""
+}
