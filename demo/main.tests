@@ -44,3 +44,22 @@ test "turning down one supplier's rule doesn't put its invoices in another's acc
   expect fixrules.apply(adopted_from(history), invoice("Acme", "web", "GB", "", ""))["account"]
     == ""
 }
+
+// A supplier's invoices, and whether it has moved to another account in the held-aside ones.
+data Supplier { earlier: Copies, later: Copies, has_moved: Bool }
+type Copies = Int where 0 <= it <= 20
+
+test "the adopted rules are right nine times in ten, as a list" (all: [Supplier; 4]) {
+  var earlier = List<Entry>(), later = List<Entry>()
+  for number, supplier in all {
+    earlier += filed(supplier.earlier, "S{number}", "{number}", false)
+    later += filed(supplier.later, "S{number}", "{number + 10 * Int(supplier.has_moved)}", true)
+  }
+
+  adopted = adopted_from(earlier + later)
+  for reviews in [earlier, later] {
+    for tally in fixrules.measure(adopted, reviews).tallies {
+      expect tally.successes.size > 9 * tally.mistakes.size
+    }
+  }
+}
