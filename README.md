@@ -29,8 +29,14 @@ fn main() {
   report = fixrules.learn(history, day(7), Settings { min_support: 2, min_accuracy: 0.9 })
   Console.print("{report}")
 
-  // Read the held-aside counts before you adopt a rule, since they never filter the list.
-  adopted = report.proposals.filter(p => p.held_aside.mistakes.is_empty()).map(p => p.rule)
+  // Bad held-aside counts never filter the list, so choose what to adopt. A dropped rule's records
+  // pass to the rules after it, so measure again each time that you drop one.
+  var adopted = report.rules()
+  loop {
+    tallies = fixrules.measure(adopted, history).tallies
+    _ = adopted.remove(tallies.find_where(tally => not tally.mistakes.is_empty()) else break)
+  }
+
   Console.print("UK becomes {fixrules.apply(adopted, address("UK"))["country"]}")
 }
 ```

@@ -66,11 +66,25 @@ fn year_of_invoices() -> List<Entry> {
   history
 }
 
-// Which proposals to adopt is a person's decision. This one goes by the held-aside reviews.
-fn rules_to_adopt(report: Report, _history: [Entry], _cutoff: Moment) -> List<Rule> {
-  report.proposals
-    .filter(proposal => proposal.held_aside.successes.size > 9 * proposal.held_aside.mistakes.size)
-    .map(proposal => proposal.rule)
+// Which proposals to adopt is a person's decision. This one wants nine right in ten, on both sides
+// of the cutoff. A dropped rule's records pass to the rules after it, so those are measured again.
+fn rules_to_adopt(report: Report, history: [Entry], cutoff: Moment) -> List<Rule> {
+  earlier =
+    history.filter(entry => entry.status is :approved(at) | :corrected(at, _) and at < cutoff)
+  later =
+    history.filter(entry => entry.status is :approved(at) | :corrected(at, _) and at >= cutoff)
+
+  var rules = report.rules()
+  while (first_weak_rule(rules, later) else first_weak_rule(rules, earlier)) is some(at) {
+    _ = rules.remove(at)
+  }
+
+  rules
+}
+
+fn first_weak_rule(rules: [Rule], history: [Entry]) -> Size? {
+  tallies = fixrules.measure(rules, history).tallies
+  tallies.find_where(tally => tally.successes.size <= 9 * tally.mistakes.size)
 }
 
 fn main() {
