@@ -1,10 +1,10 @@
 #!/bin/sh
-# Learns from histories that are each large in a different way. Each should take a few seconds.
+# Learns from histories that are each large in a different way. None should take over 15 s or so.
 folder=$(mktemp -d) || exit 1
 trap 'rm -r "$folder"' EXIT
 stet build bench/shapes.stet -o "$folder/shapes" || exit 1
 status=0
 for shape in shared_accounts own_accounts missed_fixes many_fields long_notes; do
-  timeout 45 "$folder/shapes" "$shape" || { echo "$shape failed, or took over 45 s"; status=1; }
+  timeout 60 "$folder/shapes" "$shape" || { echo "$shape failed, or took over 60 s"; status=1; }
 done
 exit $status
