@@ -55,11 +55,11 @@ demo/main.stet is a larger example, with each kind of rule. To run it: `stet bui
 | Call | What it does |
 |-|-|
 | `learn(history, cutoff, settings)` | Proposes rules from the reviews before the cutoff, and measures them on both sides of it. |
-| `cutoff_for_latest(history, 0.2)` | Finds the cutoff that holds aside the latest 20% of reviews. It's none if there are no reviews. |
+| `cutoff_for_latest(history, 0.2)` | Finds the cutoff that holds aside the latest 20% of reviews. Those made at the same moment stay together, so it may hold more, or even all of them. It's none if there are no reviews. |
 | `apply(rules, record)` | Returns the record as the rules leave it. `report.rules()` is the whole list. |
 | `measure(rules, history)` | Counts what any list does on all of a history's reviews. Dropping or moving a rule can change the counts of those after it, so measure the list that you adopt. |
 
-A `Record` is a `Map<Text, Text>`, in which a missing field is the same as an empty one. So give `:corrected` the whole record, and not just the fields that changed. Leave out fields such as "edited by", which would make every review a correction. Rules can be saved with `json.encode`.
+A `Record` is a `Map<Text, Text>`, in which a missing field is the same as an empty one. So give `:corrected` the whole record, and not just the fields that changed. Leave out fields such as "edited by", which would make every review a correction. Rules can be saved with `json.encode`. Read them back with `json.decode_strict`, since `json.decode` would skip a misspelled `unless`.
 
 | Setting | Default | Meaning |
 |-|-|-|
@@ -67,7 +67,7 @@ A `Record` is a `Map<Text, Text>`, in which a missing field is the same as an em
 | `min_accuracy` | 0.95 | The least share of a rule's changes that are successes. However low it's set, a rule has to be right more often than wrong. |
 | `max_conditions` | 2 | The most conditions in a rule, counting its exception. |
 
-The search tries a great many rules, so with a low `min_support` some will fit by chance. The held-aside counts are how you spot them.
+The search tries a great many rules, so some will fit by chance, and a larger history needs a higher `min_support`. At the defaults, a fix that clerks make only 9 times in 10 gives some 370 such rules from 10,000 reviews. The held-aside counts are how you spot them.
 
 ## Rules and their counts
 A rule replaces a field's whole value, clears it, or swaps two fields. Its conditions ask whether a field is some value, is blank or isn't, is the same as another field, has a word, starts with up to four characters, contains a punctuation mark or a space, or has some, only or no digits. It may have one exception, as in `When country is "UK", set country to "GB", unless source is "customs".` Text is compared exactly, and numbers are just text.
@@ -94,10 +94,14 @@ These are proved of the four calls above, for every call that returns:
 This is checked on every call: each proposal meets your minimum support and accuracy on the earlier reviews, and saves more edits there than it adds. It's proved that no report skips the check, and so that the whole list saves work on those reviews. A search that chose a rule which fails the check would make `learn` panic.
 
 The proofs stop at the search. One that found nothing would satisfy them all, and they don't show that a call ends or never panics. These are only tested:
-- The search takes the best rule for each action, starts the list with the best of those, and leaves no acceptable rule out. That's compared with trying every rule on small histories.
+- The search takes the best rule for each action, starts the list with the best of those, and stops only when no acceptable rule could be added at the end. That's compared with trying every rule on small histories. It doesn't always make the best list, since a broad rule can take the records of a more accurate one.
 - It offers every kind of condition, keeps to `max_conditions`, gives an exception the minimum support, and breaks ties as NOTES.md says.
 - The order of entries and fields has no effect on the rules, and nor does whether a blank field is empty or missing.
 - The default settings, the wording of rules and reports, and the JSON.
 
 ## Size
-With 12 fields and 103 rules to find, bench/main.stet learns from 100,000 reviews in about 2 seconds, or 4 with three conditions, and uses 400 MB with its history. A million take about a minute and 4 GB. A `min_support` of 1 or 2 is far slower, since nearly every edit then gets a search and a rule. Memory grows with the reviews times the number of different field names.
+With 12 fields and 103 rules to find, bench/main.stet learns from 100,000 reviews in about 2 seconds, or 4 with three conditions, and uses 400 MB with its history. A million take about a minute and 4 GB. A `min_support` of 1 or 2 is far slower, since nearly every edit then gets a search and a rule. Memory grows with the reviews times the number of different field names, to 1 GB for 20,000 reviews with 3,000 names.
+
+Two things take much longer:
+- Thousands of rules for a few actions. With 100,000 reviews, 3,000 rules that put suppliers in ten accounts take about 11 seconds, and twice as many of both take 40. Rules that fit by chance count too: 13,000 of them take 90 seconds.
+- Hundreds of fields that share a few values, as on a survey, since any two may be the same. With 5,000 reviews and some fixes that nothing predicts, 100 such fields take 10 seconds, and 200 take three minutes.
