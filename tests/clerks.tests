@@ -1,0 +1,32 @@
+// Histories in which clerks fill in one field of each supplier's invoices.
+
+import fixrules { Entry, Record, Settings }
+import ./model
+import ./offices { cutoff }
+
+pub fn invoice(supplier: Str, field: Str, value: Str) -> Record {
+  Map.of_pairs([(Text("supplier"), Text(supplier)), (Text(field), Text(value))])
+}
+
+// These are reviewed before the cutoff.
+pub fn reviewed(copies: Size, before: Record, after: Record) -> List<Entry> {
+  List.filled(copies, Entry {
+    id: "",
+    record: before,
+    status: :corrected(model.moment_of(0), after),
+  })
+}
+
+pub fn filed(copies: Size, supplier: Str, account: Str, arrives_as: Str = "") -> List<Entry> {
+  reviewed(copies, invoice(supplier, "account", arrives_as), invoice(supplier, "account", account))
+}
+
+// Each supplier is a different Chinese character, so no word or prefix picks these out.
+pub fn filed_for_strangers(count: Size, account: Str) -> List<Entry> {
+  names = List.filled_by(count, n => Char.of(u32(0x4e00 + n)) else panic("too many strangers"))
+  names.flat_map(name => filed(1, "{name}", account))
+}
+
+pub fn rules_from(history: [Entry], settings: Settings = Settings {}) -> List<Text> {
+  fixrules.learn(history, cutoff, settings).rules().map(rule => rule.text())
+}
