@@ -2,7 +2,8 @@
 
 import fixrules { Settings }
 import ./clerks { filed, filed_for_strangers, invoice, rules_from }
-import ./offices { cutoff }
+import ./model
+import ./offices { Demands, Office, cutoff, history_of, is_earlier, settings_of }
 
 test "the last supplier gets its own rule, and a new supplier is left alone" {
   report = fixrules.learn(filed(20, "Acme", "41") + filed(10, "Birch", "99"), cutoff)
@@ -45,4 +46,25 @@ test "a real default stays, and is marked with its counts alone" {
     "   Fallback:   60 right, 40 wrong without the rules above",
     "",
   ]
+}
+
+test "just the fallbacks are marked, with their counts alone" (office: Office, demands: Demands) {
+  history = history_of(office)
+  report = fixrules.learn(history, cutoff, settings_of(demands))
+  var expected = List<Text>()
+  for at, proposal in report.proposals {
+    expected.push("{at + 1}. {proposal.rule}")
+    expected.push("   Earlier:    {proposal.earlier}")
+    expected.push("   Held aside: {proposal.held_aside}")
+
+    alone = model.tally_after([], proposal.rule, history.filter(is_earlier))
+    (right, wrong) = (alone.successes.size, alone.mistakes.size)
+    if wrong >= proposal.earlier.mistakes.size + demands.support {
+      expected.push("   Fallback:   {right} right, {wrong} wrong without the rules above")
+    }
+  }
+
+  if not expected.is_empty() {
+    expect report.text().cut_text("\n\n").0 == expected.join("\n")
+  }
 }

@@ -127,6 +127,19 @@ pub fn acted(action: Action, record: Record) -> Record {
   changed
 }
 
+pub fn fields_of(action: Action) -> List<Text> {
+  match action {
+    :replace(field, _) | :clear(field) => [field]
+    :swap(first, second) => [first, second]
+  }
+}
+
+// Whether the rule's only condition is an exact value of a field that it changes.
+pub fn asks_only_for_own_value(rule: Rule) -> Bool {
+  [only] = rule.when else return false
+  rule.unless is none and only.test is :equals(_) and fields_of(rule.action).has(only.field)
+}
+
 pub fn unlike(x: Record, y: Record) -> List<Text> {
   field_names.filter(field => cell(x, field) != cell(y, field))
 }

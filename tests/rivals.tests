@@ -1,0 +1,109 @@
+// Lists every rule that could take a place in a list, by trying all that the model's world has.
+
+import bitset { BitSet }
+import fixrules { Action, Condition, Entry, Rule }
+import ./model
+import ./offices { Demands, meets }
+
+// The positions of the records that a rule gets right and wrong.
+pub data Effect { right: BitSet, wrong: BitSet }
+
+fn Effect.where_true(self, passing: BitSet) -> Effect {
+  var narrowed = copy self
+  narrowed.right.retain_all(passing)
+  narrowed.wrong.retain_all(passing)
+  narrowed
+}
+
+// A rule, with what it does at its place in the list, and as the only rule.
+pub data Rival { rule: Rule, here: Effect, alone: Effect }
+
+pub fn rival_of(earlier: [Rule], rule: Rule, history: [Entry]) -> Rival {
+  Rival { rule, here: effect_of(earlier, rule, history), alone: effect_of([], rule, history) }
+}
+
+pub fn Rival.is_fallback(self, demands: Demands) -> Bool {
+  @alone.wrong.count() >= @here.wrong.count() + demands.support
+}
+
+fn Rival.narrowed_to(self, take rule: Rule, passing: BitSet) -> Rival {
+  Rival { rule, here: @here.where_true(passing), alone: @alone.where_true(passing) }
+}
+
+fn positions(history: [Entry], is_in: fn(Entry) -> Bool) -> BitSet {
+  var found = BitSet.new()
+  for at, entry in history {
+    if is_in(entry) { found.add(at) }
+  }
+
+  found
+}
+
+fn effect_of(earlier: [Rule], rule: Rule, history: [Entry]) -> Effect {
+  tally = model.tally_after(earlier, rule, history)
+  Effect {
+    right: positions(history, entry => tally.successes.has(entry.id)),
+    wrong: positions(history, entry => tally.mistakes.has(entry.id)),
+  }
+}
+
+fn is_ever_filled(field: Str, history: [Entry]) -> Bool {
+  history.any(entry => {
+    model.cell(entry.record, field) != ""
+      or (model.approved_as(entry) is some(after) and model.cell(after, field) != "")
+  })
+}
+
+// A condition, with the positions of the records that pass it and of those that don't.
+data Choice { condition: Condition, passing: BitSet, failing: BitSet }
+
+// Returns the acceptable rules for the action, to go after the earlier ones.
+pub fn acceptable(
+  action: Action,
+  earlier: [Rule],
+  history: [Entry],
+  demands: Demands,
+) -> List<Rival> {
+  var rivals = List<Rival>()
+  always = rival_of(earlier, Rule { when: [], action }, history)
+  if always.here.right.count() < demands.support { return rivals }
+
+  choices = model.all_conditions()
+    .filter(condition => is_ever_filled(condition.field, history))
+    .map(condition => {
+      passing = positions(history, entry => model.passes(condition, entry.record))
+      Choice { condition, passing, failing: passing.complement(history.size) }
+    })
+
+  add_rivals(always, choices, 0, demands, edit rivals)
+  rivals
+}
+
+// Adds each rule that's made by giving this one an exception, or conditions from `next` on.
+fn add_rivals(
+  so_far: Rival,
+  choices: [Choice],
+  next: Size,
+  demands: Demands,
+  edit rivals: List<Rival>,
+) {
+  rule = so_far.rule
+  if rule.when.size == demands.length { return }
+
+  (right, wrong) = (so_far.here.right.count(), so_far.here.wrong.count())
+  for at, choice in choices {
+    right_in = so_far.here.right.count_shared(choice.passing)
+    wrong_in = so_far.here.wrong.count_shared(choice.passing)
+    if at >= next and right_in >= demands.support {
+      longer =
+        so_far.narrowed_to(Rule { ..rule, when: rule.when + [choice.condition] }, choice.passing)
+      if meets(demands, right_in, wrong_in) { rivals.push(longer) }
+      add_rivals(longer, choices, at + 1, demands, edit rivals)
+    }
+
+    can_be_exception = not rule.when.is_empty() and wrong_in >= demands.support
+    if can_be_exception and meets(demands, right - right_in, wrong - wrong_in) {
+      rivals.push(so_far.narrowed_to(Rule { ..rule, unless: choice.condition }, choice.failing))
+    }
+  }
+}
