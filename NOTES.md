@@ -15,10 +15,11 @@
 1. Every rule that I'm shown meets my minimum support and accuracy, at its place in the list.
 2. The counts are exactly what I'd get by running the list, in order, over the reviews.
 3. A record that nobody reviewed is never evidence, for a rule or against one.
-4. The reviews that I held aside have no effect on which rules I get, or on their order.
+4. The reviews that I held aside have no effect on which rules I get, on their order, or on which are fallbacks.
 5. Changing a record that a reviewer approved always counts as a mistake.
 6. No proposal makes more work than it saves on the reviews that it was learned from.
 7. Applying rules leaves alone every field that they don't name.
+8. Every fallback that I'm shown is marked, with exactly the counts that it has alone, and nothing else is marked.
 
 ## Other rules
 - A review made exactly at the cutoff is held aside.

@@ -74,6 +74,14 @@ A rule replaces a field's whole value, clears it, or swaps two fields. Its condi
 
 Rules run in order. Each reads the record as it arrived, and is skipped if it would change nothing, or if an earlier rule has changed one of its fields.
 
+A rule is a **fallback** if it makes at least `min_support` more mistakes alone, as the only rule, than at its place in the list. It relies on the rules above it, and it's a guess about records unlike any seen, such as a new supplier's. Its proposal's `fallback` has its `successes` and `mistakes` alone, on the earlier reviews, and is none for any other proposal. The report gives it one more line:
+```text
+3. When account is blank, set account to "99".
+   Earlier:    60 right, 0 wrong, saves 60 edits
+   Held aside: 0 right, 0 wrong, saves 0 edits
+   Fallback:   60 right, 40 wrong without the rules above
+```
+
 | A `Tally` has | Which is |
 |-|-|
 | `successes` | The ids of the records where all that the rule wrote is what the reviewer left there. |
@@ -86,7 +94,8 @@ These are proved of the four calls above, for every call that returns:
 - A condition matches just the records that it describes, for every kind of condition and any text.
 - Each rule's successes, mistakes, overreaches and saved edits are exactly those of running the list in order, on the earlier and on the held-aside reviews, and in `measure`. Changing an approved record always counts as an overreach.
 - The totals for the whole list are exact too. The edits that its rules save add up to the edits that the list saves, and every approved record that a rule changes is counted.
-- For a given cutoff, held-aside reviews have no effect on the rules or their order.
+- Every fallback is marked in its proposal, with exactly the counts that it has alone, and nothing else is marked.
+- For a given cutoff, held-aside reviews have no effect on the rules, their order or those marks.
 - Unreviewed records have no effect on what `learn` proposes, or on any of its counts but their own, which is exact.
 - `apply` writes the values of the same rules that the counts credit or blame, and changes nothing else.
 - `cutoff_for_latest` gives the latest cutoff that holds aside at least the share that you ask for. A share of 0 holds none aside, unless a review is dated at the very last `Moment`, some 18,000 years from now.

@@ -26,6 +26,7 @@ pub type Action = rule_lists.Action
 pub type Rule = rule_lists.Rule
 
 // What comes out.
+pub type Counts = replay.Counts
 pub type Tally = replay.Tally
 pub type Totals = replay.Totals
 pub type Measurement = replay.Measurement
@@ -40,6 +41,7 @@ pub fn learn(history: [Entry], cutoff: Moment, settings: Settings = Settings {})
 
   claim report.all_meet(result.proposals, settings)
   claim report.has_exact_counts(result, earlier, held_aside)
+  claim report.marks_fallbacks(result.proposals, earlier, settings)
   claim result.unreviewed == history.count(entry => not histories.is_reviewed(entry))
 
   // The list never adds work on the reviews that it came from.

@@ -3,7 +3,8 @@
 import ./fixrules { Entry, Settings, learn }
 import ./src/history { is_earlier, is_held_aside, is_reviewed }
 
-// Histories with the same earlier reviews get the same rules, whatever else is in them.
+// Histories with the same earlier reviews get the same rules and fallbacks, whatever else they
+// have.
 pub proof fn held_aside_reviews_choose_nothing(
   a: [Entry],
   b: [Entry],
@@ -16,7 +17,11 @@ pub proof fn held_aside_reviews_choose_nothing(
   )
 
   claim if learn(a, cutoff, settings) returns first {
-    if learn(b, cutoff, settings) returns second { first.rules() == second.rules() }
+    if learn(b, cutoff, settings) returns second {
+      first.rules() == second.rules() and every at, proposal in first.proposals {
+        proposal.fallback == second.proposals[at].fallback
+      }
+    }
   }
 }
 

@@ -27,6 +27,9 @@ pub data Totals {
   edits_left: Int = 0,  // What reviewers would have to do after the rules, including repairs.
 }
 
+// How many records a rule gets right and wrong.
+pub data Counts { successes: Size = 0, mistakes: Size = 0 }
+
 // There's a tally for each rule, in the same order.
 pub data Measurement { tallies: List<Tally>, totals: Totals }
 
@@ -66,6 +69,36 @@ fn tally_rules(rules: [Rule], reviews: [Review]) -> List<Tally> {
   }
 
   tallies
+}
+
+// Counts what each rule would do if it were the only one.
+pub fn count_each_alone(rules: [Rule], reviews: [Review]) -> List<Counts> {
+  claim result.size == rules.size
+  claim every at in 0..rules.size { are_counts_alone(result[at], rules[at], reviews) }
+
+  sieve = Sieve(rules)
+  var counts = List.filled(rules.size, Counts {})
+  for done, review in reviews {
+    invariant counts.size == rules.size
+    invariant every at in 0..rules.size { are_counts_alone(counts[at], rules[at], reviews[..done]) }
+
+    for next, is_candidate in sieve.candidates(rules, review.before) {
+      invariant counts.size == rules.size
+      invariant every at in 0..next { are_counts_alone(counts[at], rules[at], reviews[..done + 1]) }
+      invariant every at in next..rules.size {
+        are_counts_alone(counts[at], rules[at], reviews[..done])
+      }
+
+      if not is_candidate or not rules[next].would_change(review.before) { continue }
+      if is_right(rules[next].action, review) {
+        counts[next].successes += 1
+      } else {
+        counts[next].mistakes += 1
+      }
+    }
+  }
+
+  counts
 }
 
 fn Tally.count_change(edit self, action: Action, review: Review) {
@@ -162,6 +195,21 @@ pub spec fn is_exact(tally: Tally, rules: [Rule], at: Int, reviews: [Review]) ->
     and tally.edits_saved == changed.sum(review => saving(action, review))
 }
 
+pub spec fn are_counts_alone(counts: Counts, rule: Rule, reviews: [Review]) -> Bool {
+  counts.successes == successes_alone(rule, reviews)
+    and counts.mistakes == mistakes_alone(rule, reviews)
+}
+
+spec fn successes_alone(rule: Rule, reviews: [Review]) -> Int {
+  reviews.count(review => rule.would_change(review.before) and reviewer_agrees(rule.action, review))
+}
+
+pub spec fn mistakes_alone(rule: Rule, reviews: [Review]) -> Int {
+  reviews.count(review => {
+    rule.would_change(review.before) and not reviewer_agrees(rule.action, review)
+  })
+}
+
 spec fn reviewer_agrees(action: Action, review: Review) -> Bool {
   match action {
     :replace(field, value) => value_of(review.after, field) == value
@@ -255,12 +303,18 @@ spec fn adds_change(before: Tally, after: Tally, action: Action, review: Review)
     and after.edits_saved == before.edits_saved + saving(action, review)
 }
 
+Counts is Shown {
+  fn text(self) -> Text {
+    "{@successes.with_commas()} right, {@mistakes.with_commas()} wrong"
+  }
+}
+
 // The text names the first few mistakes, so that a reader can look them up.
 const mistakes_named = 3
 
 Tally is Shown {
   fn text(self) -> Text {
-    var out = "{@successes.size.with_commas()} right, {@mistakes.size.with_commas()} wrong"
+    var out = Counts { successes: @successes.size, mistakes: @mistakes.size }.text()
     if not @mistakes.is_empty() {
       ids = @mistakes.first_items(mistakes_named).map(id => named(id)).join(", ")
       more = if @mistakes.size > mistakes_named { ", ..." } else { "" }

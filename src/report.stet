@@ -2,11 +2,18 @@
 
 import ./choose { choose_rules }
 import ./history { Entry, Review, is_reviewed, reviews_before, reviews_from }
-import ./replay { Tally, Totals, are_exact_totals, is_exact, measure, owns_up }
+import ./replay { Counts, Tally, Totals, are_exact_totals, is_exact, measure, owns_up }
 import ./rules { Rule }
 import ./settings { Settings }
 
-pub data Proposal { rule: Rule, earlier: Tally, held_aside: Tally }
+pub data Proposal {
+  rule: Rule,
+  earlier: Tally,
+  held_aside: Tally,
+
+  // Only a fallback has these. They're what it does to the earlier reviews as the only rule.
+  fallback: Counts? = none,
+}
 
 // The proposals are in the order in which they're meant to run.
 pub data Report { proposals: List<Proposal>, earlier: Totals, held_aside: Totals, unreviewed: Int }
@@ -14,6 +21,7 @@ pub data Report { proposals: List<Proposal>, earlier: Totals, held_aside: Totals
 pub fn learn(history: [Entry], cutoff: Moment, settings: Settings) -> Report {
   claim all_meet(result.proposals, settings)
   claim has_exact_counts(result, reviews_before(history, cutoff), reviews_from(history, cutoff))
+  claim marks_fallbacks(result.proposals, reviews_before(history, cutoff), settings)
   claim result.unreviewed == history.count(entry => not is_reviewed(entry))
   claim result.rules() == choose_rules(reviews_before(history, cutoff), settings)
 
@@ -21,6 +29,7 @@ pub fn learn(history: [Entry], cutoff: Moment, settings: Settings) -> Report {
   rules = choose_rules(earlier_reviews, settings)
   earlier = measure(rules, earlier_reviews)
   held_aside = measure(rules, reviews_from(history, cutoff))
+  alone = replay.count_each_alone(rules, earlier_reviews)
 
   // The search keeps counts of its own, but only the replay's are trusted.
   if not earlier.tallies.all(tally => is_good_enough(tally, settings)) {
@@ -32,6 +41,7 @@ pub fn learn(history: [Entry], cutoff: Moment, settings: Settings) -> Report {
       rule: rules[at],
       earlier: earlier.tallies[at],
       held_aside: held_aside.tallies[at],
+      fallback: fallback_counts(alone[at], earlier.tallies[at], settings),
     }),
     earlier: earlier.totals,
     held_aside: held_aside.totals,
@@ -43,12 +53,28 @@ fn is_good_enough(tally: Tally, settings: Settings) -> Bool {
   settings.accepts(tally.successes.size, tally.mistakes.size) and tally.edits_saved > 0
 }
 
+fn fallback_counts(alone: Counts, in_place: Tally, settings: Settings) -> Counts? {
+  if alone.mistakes - in_place.mistakes.size >= settings.min_support { alone } else { none }
+}
+
 pub fn Report.rules(self) -> List<Rule> { @proposals.map(proposal => proposal.rule) }
 
 pub spec fn all_meet(proposals: [Proposal], settings: Settings) -> Bool {
   every proposal in proposals {
     tally = proposal.earlier
     settings.is_met_by(tally.successes.size, tally.mistakes.size) and tally.edits_saved > 0
+  }
+}
+
+// Each rule that makes at least the minimum support more mistakes alone is marked, and no other.
+pub spec fn marks_fallbacks(proposals: [Proposal], earlier: [Review], settings: Settings) -> Bool {
+  every proposal in proposals {
+    spared = replay.mistakes_alone(proposal.rule, earlier) - proposal.earlier.mistakes.size
+    if proposal.fallback is some(counts) {
+      spared >= settings.min_support and replay.are_counts_alone(counts, proposal.rule, earlier)
+    } else {
+      spared < settings.min_support
+    }
   }
 }
 
@@ -77,6 +103,9 @@ Report is Shown {
       lines.push("{at + 1}. {proposal.rule}")
       lines.push("   Earlier:    {proposal.earlier}")
       lines.push("   Held aside: {proposal.held_aside}")
+      if proposal.fallback is some(alone) {
+        lines.push("   Fallback:   {alone} without the rules above")
+      }
     }
 
     if @proposals.is_empty() { lines.push("No rule meets the minimums.") }

@@ -27,6 +27,16 @@ pub fn Sieve.firings(self, rules: [Rule], record: Record) -> List<Bool> {
 
   claim are_firings(result, rules, record)
 
+  firings_among(rules, @candidates(rules, record), record)
+}
+
+// Marks the rules that might change the record. The others wouldn't, even alone.
+pub fn Sieve.candidates(self, rules: [Rule], record: Record) -> List<Bool> {
+  proved require @is_for(rules)
+
+  claim result.size == rules.size
+  claim every at in 0..rules.size { result[at] or not rules[at].would_change(record) }
+
   var is_candidate = copy @needs_no_value
   for _, value in record {
     invariant every at in 0..rules.size { is_candidate[at] or not @needs_no_value[at] }
@@ -41,7 +51,7 @@ pub fn Sieve.firings(self, rules: [Rule], record: Record) -> List<Bool> {
     mark(edit is_candidate, @places_by_value.get(value) else continue)
   }
 
-  firings_among(rules, is_candidate, record)
+  is_candidate
 }
 
 fn mark(edit is_marked: [Bool], places: [Size]) {

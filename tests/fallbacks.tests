@@ -46,6 +46,9 @@ test "a real default stays, and is marked with its counts alone" {
     "   Fallback:   60 right, 40 wrong without the rules above",
     "",
   ]
+
+  expect report.proposals.map(proposal => proposal.fallback)
+    == [none, none, fixrules.Counts { successes: 60, mistakes: 40 }]
 }
 
 test "just the fallbacks are marked, with their counts alone" (office: Office, demands: Demands) {
