@@ -5,7 +5,6 @@
 - **Is support the records that a rule changes, or those that it gets right?** Here it's those that it gets right, which is the stricter reading.
 - **Does a rule see what earlier rules wrote?** Not here. Conditions read the record as it arrived, and the first rule to change a field keeps it. So turning down one proposal can't change those for other fields, unless a swap links them.
 - **Is a replacement of a whole value, or of a part?** Here it's of a whole value. Changing "St" to "Street" inside many different addresses isn't learned.
-- **Should a rule be allowed to sweep up whatever earlier rules left?** Here it is. If clerks put Acme in account 41 and Birch in 99, the second rule is `When account is blank, set account to "99"`. Its counts are exact, but it also puts every new supplier in 99, and Acme too if the first rule is dropped. The alternative is that each rule has to meet the minimums by itself too, which would lose real defaults.
 - **Should a broad rule go ahead of a more accurate one?** Here it does, if it's worth more. With 960 Acme invoices and 40 from Birch, the only rule sets every blank account to 41, and is wrong 40 times, where a rule for each supplier would never be wrong. The alternative is to put exact, narrow rules in front of broad ones.
 - **Should rules that fit by chance be held back?** Here only the minimums stop them, so a large history can bury the real rules among thousands. The alternative is a test of significance, or a default support that grows with the history. Either would turn down some rules that meet the user's minimums.
 - **Should every pair of fields be compared?** Here it is, which takes minutes for a survey with 200 fields. The alternative is to let the user say which fields a condition may ask about.
@@ -27,6 +26,7 @@
 - Each entry is one piece of evidence. Ids are only labels, so an entry that's given twice counts twice.
 - A rule's worth is its successes less its mistakes, doubled for a swap, and divided by its number of conditions. Of the rules for one action, the one that's worth most is taken. The list is built greedily from those, so it may not be the best possible list, or be strictly in order of worth.
 - A plain replacement of one known value, such as `When country is "UK", set country to "GB"`, is taken before any broader rule for the same action, if it meets the minimums.
+- When rules are compared, by worth or in a tie, a fallback counts as having one more condition, and never as a plain replacement. That doesn't count towards `max_conditions`.
 - Between rules of equal worth, the order of preference is fewer conditions, fewer mistakes, no exception, conditions on the changed field, and exact values over patterns.
 - Of the conditions on one field that fit the same reviews, the one that's used is the first of: an exact value, the same as another field, a word, a prefix, a mark, all digits, some or no digits, and not blank. Of two words or two prefixes, it's the longer.
 - An exception has to prevent at least `min_support` mistakes, so that a few approved records can't be explained away by a coincidence.

@@ -45,6 +45,16 @@ test "turning down one supplier's rule doesn't put its invoices in another's acc
     == ""
 }
 
+test "turning down a supplier's rule doesn't leave its invoices to a fallback" {
+  history = filed(20, "Acme", "41", false)
+    + filed(5, "Acme", "42", true)
+    + ["P", "Q", "R", "S", "T"].flat_map(name => filed(1, name, "99", false))
+    + filed(60, "U", "99", true)
+
+  expect fixrules.learn(history, test_cutoff).proposals[1].fallback is not none
+  expect adopted_from(history).is_empty()
+}
+
 // A supplier's invoices, and whether it has moved to another account in the held-aside ones.
 data Supplier { earlier: Copies, later: Copies, has_moved: Bool }
 type Copies = Int where 0 <= it <= 20

@@ -33,16 +33,27 @@ pub fn Evidence.new(reviews: [Review], min_support: Int) -> Evidence {
 
 // Returns what would come of making the edit in this row, in a rule at the end of the list.
 pub inline fn Evidence.outcome(self, change: Edit, row: Row) -> Outcome {
+  if @is_blocked(change, row) { :skipped } else { @outcome_alone(change, row) }
+}
+
+inline fn Evidence.is_blocked(self, change: Edit, row: Row) -> Bool {
+  match change {
+    :write(at, _) => @is_taken[at][row]
+    :swap(first, second) => @is_taken[first][row] or @is_taken[second][row]
+  }
+}
+
+// Returns what would come of it if there were no other rules.
+inline fn Evidence.outcome_alone(self, change: Edit, row: Row) -> Outcome {
   match change {
     :write(at, value) => {
       column = @grid.columns[at]
-      if @is_taken[at][row] or column.before[row] == value { return :skipped }
+      if column.before[row] == value { return :skipped }
       if column.after[row] == value { :success } else { :mistake }
     }
     :swap(first, second) => {
       a = @grid.columns[first]
       b = @grid.columns[second]
-      if @is_taken[first][row] or @is_taken[second][row] { return :skipped }
       if a.before[row] == b.before[row] { return :skipped }
       is_swapped = a.after[row] == b.before[row] and b.after[row] == a.before[row]
       if is_swapped { :success } else { :mistake }
@@ -50,12 +61,27 @@ pub inline fn Evidence.outcome(self, change: Edit, row: Row) -> Outcome {
   }
 }
 
+inline fn Evidence.matches(self, draft: Draft, row: Row) -> Bool {
+  draft.when.all(feature => @features.holds(feature, row))
+    and not (draft.unless is some(exception) and @features.holds(exception, row))
+}
+
+// Whether the rules in the list spare this one at least `min_support` mistakes.
+pub fn Evidence.is_fallback(self, draft: Draft, min_support: Int) -> Bool {
+  var spared = 0
+  for row in @features.all[draft.when[0]].rows {
+    if not @is_blocked(draft.change, row) { continue }
+    spared += Int(@outcome_alone(draft.change, row) == :mistake and @matches(draft, row))
+    if spared >= min_support { return true }
+  }
+
+  false
+}
+
 // Puts the rule at the end of the list, so that later rules can't have the fields that it changes.
 pub fn Evidence.add_rule(edit self, draft: Draft) {
   rows = @features.all[draft.when[0]].rows.filter(row => {
-    draft.when.all(feature => @features.holds(feature, row))
-      and not (draft.unless is some(exception) and @features.holds(exception, row))
-      and @outcome(draft.change, row) != :skipped
+    @matches(draft, row) and @outcome(draft.change, row) != :skipped
   })
 
   for column in draft.change.columns() {

@@ -1,7 +1,7 @@
 // Finds the best rule for one edit, to go at the end of the list. An edit can have thousands of
 // rules, so this remembers what it has searched, and searches again only where a better rule could
 // be. That rests on one fact: as the list grows, a rule can only lose rows, so it gets better only
-// if other rules take some of its mistakes.
+// if other rules take some of its mistakes. Becoming a fallback only makes it worse.
 
 import ./evidence { Evidence }
 import ./features { Feature }
@@ -17,9 +17,13 @@ pub type Leads {
   others: List<Lead> = [],
 }
 
-// The rule that has just this feature, or else all the longer ones that start with it. None of them
-// has more than `successes`.
-type Lead { feature: Feature, is_alone: Bool, successes: Size, finding: Finding? = none }
+// Some of the rules that start with a feature. None of them has more than `successes`.
+type Lead { feature: Feature, kind: LeadKind, successes: Size, finding: Finding? = none }
+
+type LeadKind =
+  | lookup  // The rule that has just this feature, for as long as it isn't a fallback.
+  | single  // That rule, even if it is.
+  | longer  // All of the others.
 
 // Each of a lead's rules is below `bar` or no better than `best`, until its slack is used up.
 type Finding {
@@ -74,11 +78,12 @@ fn Leads.list_leads(edit self, evidence: Evidence, settings: Settings, edit coun
   @fixes_when_listed = @fixes.size
   common = counter.common(evidence, @fixes, settings.min_support)
   for (feature, successes) in common {
-    lead = Lead { feature, is_alone: true, successes }
-    if is_lookup(evidence, @change, feature) { @lookups.push(lead) } else { @others.push(lead) }
+    lead = Lead { feature, kind: :single, successes }
+    if is_lookup(evidence, @change, feature) { @lookups.push(Lead { ..lead, kind: :lookup }) }
+    @others.push(lead)
   }
 
-  for (feature, successes) in common { @others.push(Lead { feature, is_alone: false, successes }) }
+  for (feature, successes) in common { @others.push(Lead { feature, kind: :longer, successes }) }
 }
 
 fn is_lookup(evidence: Evidence, change: Edit, feature: Feature) -> Bool {
@@ -111,7 +116,7 @@ fn Contest.follow_all(edit self, edit leads: [Lead], edit counter: Counter) {
 
 fn Contest.follow(edit self, edit lead: Lead, edit counter: Counter) {
   var search = Search { evidence: @evidence, settings: @settings, change: @change, bar: @bar }
-  if not search.could_win(lead.successes, if lead.is_alone { 1 } else { 2 }) { return }
+  if not search.could_win(lead.successes, if lead.kind == :longer { 2 } else { 1 }) { return }
 
   now = @evidence.changes[lead.feature]
   is_beaten = lead.finding is some(finding) and finding.bar <= @bar and not @is_led_by(finding.best)
@@ -126,8 +131,9 @@ fn Contest.follow(edit self, edit lead: Lead, edit counter: Counter) {
 
   bar = search.bar
   var fewest_mistakes = 0
-  if lead.is_alone {
-    search.try_alone(lead.feature, lead.successes)
+  if lead.kind != :longer {
+    search.try_single(lead.feature, lead.successes)
+    if lead.kind == :lookup and search.best?.is_fallback == true { search.best = none }
   } else {
     branch = search.first_branch(lead.feature)
     mistakes = branch.mistakes.size

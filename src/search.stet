@@ -6,7 +6,10 @@ import ./features { Feature, rank }
 import ./grid { Edit, Row }
 import ./settings { Settings }
 
-pub data Found { draft: Draft, successes: Size, mistakes: Size }
+pub data Found { draft: Draft, successes: Size, mistakes: Size, is_fallback: Bool = false }
+
+// Relying on the rules above counts as a condition, though not towards the most that are allowed.
+fn Found.length(self) -> Int { @draft.length() + Int(@is_fallback) }
 
 // A swap counts twice, so that it's preferred to writing each of its fields.
 fn Found.worth(self) -> Int {
@@ -16,18 +19,19 @@ fn Found.worth(self) -> Int {
 // Is positive if this rule is worth more for each of its conditions than the other. By worth alone,
 // a long rule would win by joining unrelated cases through a coincidence.
 pub fn Found.lead_over(self, other: Found) -> Int {
-  @worth() * other.draft.length() - other.worth() * @draft.length()
+  @worth() * other.length() - other.worth() * @length()
 }
 
 // The highest bar that this rule reaches. A swap isn't doubled, since a bar is for one edit.
-pub fn Found.height(self) -> F64 { F64(@successes - @mistakes) / F64(@draft.length()) }
+pub fn Found.height(self) -> F64 { F64(@successes - @mistakes) / F64(@length()) }
 
 // Any two rules for an edit are told apart, so the best doesn't depend on the order of the search.
 pub fn Found.beats(self, rival: Found?, evidence: Evidence) -> Bool {
   other = rival else return true
   lead = @lead_over(other)
   if lead != 0 { return lead > 0 }
-  (@flaws(evidence), @draft.features()) < (other.flaws(evidence), other.draft.features())
+  (@flaws(evidence), @draft.length(), @draft.features())
+    < (other.flaws(evidence), other.draft.length(), other.draft.features())
 }
 
 // Between rules of equal worth, the one with the lesser of these is preferred. They are its length,
@@ -40,7 +44,7 @@ pub fn Found.flaws(self, evidence: Evidence) -> Flaws {
   columns = @draft.change.columns()
   on_other_fields = features.count(feature => not columns.has(all[feature].column))
   ranks = features.sum(feature => rank(all[feature].condition.test))
-  (features.size, @mistakes, @draft.unless is not none, on_other_fields, ranks)
+  (@length(), @mistakes, @draft.unless is not none, on_other_fields, ranks)
 }
 
 // Counts how many of some rows have each feature. Its counts are all 0 between calls.
@@ -93,7 +97,7 @@ pub data Search {
 }
 
 // Tries the rule that has just this condition. It has at most `most` successes.
-pub fn Search.try_alone(edit self, feature: Feature, most: Size) {
+pub fn Search.try_single(edit self, feature: Feature, most: Size) {
   rows = @evidence.features.all[feature].rows
   mistakes =
     count_up_to(@limit(most), rows, row => @evidence.outcome(@change, row) == :mistake) else return
@@ -206,7 +210,12 @@ fn Search.offer(edit self, take found: Found) {
     @slack = (found.mistakes - @settings.max_mistakes(found.successes) - 1).clamp(0, @slack)
   }
 
-  if @settings.accepts(found.successes, found.mistakes) and found.beats(@best, @evidence) {
+  if not @settings.accepts(found.successes, found.mistakes) { return }
+
+  // Most rules lose even if they aren't fallbacks, which takes longer to find out.
+  if not found.beats(@best, @evidence) { return }
+  found.is_fallback = @evidence.is_fallback(found.draft, @settings.min_support)
+  if found.beats(@best, @evidence) {
     @bar = max(@bar, found.height())
     @best = found
   }
