@@ -2,7 +2,8 @@
 
 import fixrules { Counts }
 import ./clerks { filed, filed_for_strangers, rules_from }
-import ./offices { cutoff }
+import ./offices { Demands, Office, cutoff, history_of, is_earlier, settings_of }
+import ./rivals { rival_of }
 
 test "a small supplier's rule goes ahead of one that would misfile its invoices" {
   history = filed(960, "Acme", "41") + filed(40, "Birch", "99")
@@ -27,4 +28,12 @@ test "a default goes after each of its exceptions" {
   expect (proposals[2].earlier.successes.size, proposals[2].earlier.mistakes.size) == (960, 0)
   expect proposals.map(proposal => proposal.fallback)
     == [none, none, Counts { successes: 960, mistakes: 40 }]
+}
+
+test "no rule crowds out a narrower one" (office: Office, demands: Demands) {
+  history = history_of(office).filter(is_earlier)
+  rules = fixrules.learn(history, cutoff, settings_of(demands)).rules()
+  for at, rule in rules {
+    expect rival_of(rules[..at], rule, history).crowds_out(rules[..at], history, demands) == []
+  }
 }

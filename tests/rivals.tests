@@ -15,6 +15,8 @@ fn Effect.where_true(self, passing: BitSet) -> Effect {
   narrowed
 }
 
+fn Effect.changes(self) -> Int { @right.count() + @wrong.count() }
+
 // A rule, with what it does at its place in the list, and as the only rule.
 pub data Rival { rule: Rule, here: Effect, alone: Effect }
 
@@ -77,6 +79,19 @@ pub fn acceptable(
 
   add_rivals(always, choices, 0, demands, edit rivals)
   rivals
+}
+
+// Returns the acceptable rules that change fewer records, and would put enough of its mistakes
+// right.
+pub fn Rival.crowds_out(self, earlier: [Rule], history: [Entry], demands: Demands) -> List<Rule> {
+  if @here.wrong.count() < demands.support { return [] }
+  fields = model.fields_of(@rule.action)
+  model.all_actions()
+    .filter(action => model.fields_of(action).any(field => fields.has(field)))
+    .flat_map(action => acceptable(action, earlier, history, demands))
+    .filter(other => other.here.changes() < @here.changes())
+    .filter(other => other.here.right.count_shared(@here.wrong) >= demands.support)
+    .map(other => other.rule)
 }
 
 // Adds each rule that's made by giving this one an exception, or conditions from `next` on.
