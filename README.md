@@ -74,6 +74,8 @@ A rule replaces a field's whole value, clears it, or swaps two fields. Its condi
 
 Rules run in order. Each reads the record as it arrived, and is skipped if it would change nothing, or if an earlier rule has changed one of its fields.
 
+A rule doesn't take a place in the list while another acceptable rule, which changes fewer records there, would put right at least `min_support` of its mistakes. The narrower rule goes first.
+
 A rule is a **fallback** if it makes at least `min_support` more mistakes alone, as the only rule, than at its place in the list. It relies on the rules above it, and it's a guess about records unlike any seen, such as a new supplier's. Its proposal's `fallback` has its `successes` and `mistakes` alone, on the earlier reviews, and is none for any other proposal. The report gives it one more line:
 ```text
 3. When account is blank, set account to "99".
@@ -103,7 +105,7 @@ These are proved of the four calls above, for every call that returns:
 This is checked on every call: each proposal meets your minimum support and accuracy on the earlier reviews, and saves more edits there than it adds. It's proved that no report skips the check, and so that the whole list saves work on those reviews. A search that chose a rule which fails the check would make `learn` panic.
 
 The proofs stop at the search. One that found nothing would satisfy them all, and they don't show that a call ends or never panics. These are only tested:
-- The search takes the best rule for each action, starts the list with the best of those, and stops only when no acceptable rule could be added at the end. That's compared with trying every rule on small histories. It doesn't always make the best list, since a broad rule can take the records of a more accurate one.
+- No rule goes ahead of a narrower one that it should wait for. Otherwise the search takes the best rule for each action, and starts the list with the best of those. It stops only when no acceptable rule could be added at the end. That's all compared with trying every rule on small histories. It adds one rule at a time, so it doesn't always make the best list.
 - It offers every kind of condition, keeps to `max_conditions`, gives an exception the minimum support, and breaks ties as NOTES.md says.
 - The order of entries and fields has no effect on the rules, and nor does whether a blank field is empty or missing.
 - The default settings, the wording of rules and reports, and the JSON.

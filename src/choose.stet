@@ -1,10 +1,11 @@
 // Builds the list of rules, by adding the best one that's left until none is good enough.
 
-import ./evidence { Evidence }
+import ./evidence { Draft, Evidence }
+import ./grid { Edit }
 import ./history { Review }
 import ./leads { Leads }
 import ./rules { Rule }
-import ./search { Counter, Flaws, Found }
+import ./search { Counter, Flaws, Found, Opening }
 import ./settings { Settings }
 
 // An edit that reviewers made often enough to have a rule. Its best rule goes stale when the list
@@ -14,30 +15,101 @@ type Target { leads: Leads, best: Candidate? = none, is_stale: Bool = true }
 // Its flaws are worked out once, since it's compared with the others for each rule in the list.
 type Candidate { found: Found, flaws: Flaws }
 
-pub fn choose_rules(reviews: [Review], settings: Settings) -> List<Rule> {
-  var evidence = Evidence(reviews, settings.min_support), counter = Counter(evidence)
-  var targets = targets_in(evidence, settings), rules = List<Rule>()
-  for edit target in targets { target.refresh(evidence, settings, edit counter) }
+type Chooser {
+  evidence: Evidence,
+  settings: Settings,
+  counter: Counter,
+  targets: List<Target>,
+  rules: List<Rule> = [],
+}
 
-  while next_target(targets) is some(at) {
-    edit target = targets[at]
-    if target.is_stale {
-      target.refresh(evidence, settings, edit counter)
-    } else if target.best is some(best) {
-      draft = best.found.draft
-      evidence.add_rule(draft)
-      rules.push(evidence.rule(draft))
-      mark_stale(edit targets, draft.change.columns())
+pub fn choose_rules(reviews: [Review], settings: Settings) -> List<Rule> {
+  evidence = Evidence(reviews, settings.min_support)
+  (counter, targets) = (Counter(evidence), targets_in(evidence, settings))
+  var chooser = Chooser { evidence, settings, counter, targets }
+  for at in 0..chooser.targets.size { chooser.refresh(at) }
+
+  while chooser.next_best(_ => true) is some((_, best)) {
+    var has_waited = false
+    while chooser.rule_ahead_of(best.draft) is some(narrower) {
+      chooser.add(narrower)
+      has_waited = true
+    }
+
+    // Having waited, it may no longer be the best for its edit, so it has to compete again.
+    if not has_waited { chooser.add(best.draft) }
+  }
+
+  chooser.rules
+}
+
+fn Chooser.add(edit self, draft: Draft) {
+  @evidence.add_rule(draft)
+  @rules.push(@evidence.rule(draft))
+  for edit target in @targets {
+    if target.leads.change.overlaps(draft.change) { target.is_stale = true }
+  }
+}
+
+fn Chooser.refresh(edit self, at: Size) {
+  edit target = @targets[at]
+  target.best = target.leads.best_rule(@evidence, @settings, edit @counter)
+    .map(found => Candidate { found, flaws: found.flaws(@evidence) })
+  target.is_stale = false
+}
+
+// Of the edits that may have the next rule, returns the most promising target and its best rule.
+fn Chooser.next_best(edit self, is_allowed: fn(Edit) -> Bool) -> (Size, Found)? {
+  loop {
+    at = try next_target(@targets, is_allowed)
+    if not @targets[at].is_stale and @targets[at].best is some(best) { return (at, best.found) }
+    @refresh(at)
+  }
+}
+
+// Returns the rule to add next, if this one has to wait for a narrower one. That may have to wait
+// in its turn.
+fn Chooser.rule_ahead_of(edit self, draft: Draft) -> Draft? {
+  var waiting: List<Draft> = [draft]
+  var next = try @makes_way_for(draft, waiting)
+  loop {
+    waiting.push(next)
+    next = @makes_way_for(next, waiting) else return next
+  }
+}
+
+// Finds an edit with a narrower rule that would put this one's mistakes right. That edit's best
+// rule goes first, as it always does, unless it's waiting too.
+fn Chooser.makes_way_for(edit self, broad: Draft, waiting: [Draft]) -> Draft? {
+  var openings = @openings_in(broad)
+  while not openings.is_empty() {
+    (at, best) = try @next_best(change => openings.has(change))
+    opening = openings.swap_remove(best.draft.change) else panic("only these were allowed")
+    if opening.admits(best, @evidence, @settings) { return best.draft }
+
+    narrower = @targets[at].leads.best_rule_for(opening, @evidence, @settings, edit @counter)
+    if narrower is some(found) {
+      return if waiting.has(best.draft) { found.draft } else { best.draft }
     }
   }
 
-  rules
+  none
 }
 
-fn Target.refresh(edit self, evidence: Evidence, settings: Settings, edit counter: Counter) {
-  @best = @leads.best_rule(evidence, settings, edit counter)
-    .map(found => Candidate { found, flaws: found.flaws(evidence) })
-  @is_stale = false
+// Returns the edits that would put right at least the minimum support of the rule's mistakes.
+fn Chooser.openings_in(self, broad: Draft) -> Map<Edit, Opening> {
+  changed = @evidence.rows_changed_by(broad)
+  mistakes = changed.filter(row => @evidence.outcome(broad.change, row) == :mistake)
+  var openings = Map<Edit, Opening>()
+  for change, made_in in @evidence.grid.edits_in(mistakes) {
+    if not change.overlaps(broad.change) { continue }
+    fixes = made_in.filter(row => @evidence.outcome(change, row) == :success)
+    if fixes.size >= @settings.min_support {
+      openings[change] = Opening { fixes, broad_changes: changed.size }
+    }
+  }
+
+  openings
 }
 
 // They're sorted so that ties don't depend on the order of the reviews.
@@ -52,10 +124,11 @@ fn targets_in(evidence: Evidence, settings: Settings) -> List<Target> {
 
 // Returns the target that promises most. One that had no rule comes last, but is still searched
 // again if it's stale, since a new rule may have taken the rows that it got wrong.
-fn next_target(targets: [Target]) -> Size? {
+fn next_target(targets: [Target], is_allowed: fn(Edit) -> Bool) -> Size? {
   var next: Size? = none
   for at, target in targets {
     if target.best is none and not target.is_stale { continue }
+    if not is_allowed(target.leads.change) { continue }
     if next is some(leader) and not target.promises_more(targets[leader]) { continue }
     next = at
   }
@@ -68,10 +141,4 @@ fn Target.promises_more(self, other: Target) -> Bool {
   rival = other.best else return true
   lead = best.found.lead_over(rival.found)
   if lead != 0 { lead > 0 } else { best.flaws < rival.flaws }
-}
-
-fn mark_stale(edit targets: [Target], columns: [Size]) {
-  for edit target in targets {
-    if target.leads.change.columns().any(column => columns.has(column)) { target.is_stale = true }
-  }
 }

@@ -114,10 +114,64 @@ test "a rule is found among hundreds of commoner conditions that predict nothing
   expect chosen(history) == [`When x is "p", clear z.`]
 }
 
+const lenient = Settings { min_support: 3, min_accuracy: 0.6 }
+
+test "a rule waits only if the minimum support of its mistakes would be put right" {
+  history = fixed(20, "x=p|z=#", "x=p|z=a") + fixed(4, "y=q|z=#", "y=q|z=b") + left_alone(20, "z=#")
+  (broad, narrow) = (`When x is "p", set z to "a".`, `When y is "q", set z to "b".`)
+  expect chosen(history + fixed(2, "x=p|y=q|z=#", "x=p|y=q|z=b"), lenient) == [broad, narrow]
+  expect chosen(history + fixed(3, "x=p|y=q|z=#", "x=p|y=q|z=b"), lenient) == [narrow, broad]
+}
+
+test "a rule waits only for one that changes fewer records" {
+  // The first rule changes 23 records, and is worth more than the second in both lists.
+  history = fixed(20, "x=p|z=#", "x=p|z=a")
+    + fixed(3, "x=p|y=q|z=#", "x=p|y=q|z=b")
+    + fixed(13, "y=q|z=#", "y=q|z=b")
+    + left_alone(40, "z=#")
+
+  settings = Settings { ..lenient, max_conditions: 1 }
+  (broad, narrow) = (`When x is "p", set z to "a".`, `When y is "q", set z to "b".`)
+  expect chosen(history + left_alone(6, "y=q|z=#"), settings) == [narrow, broad]
+  expect chosen(history + left_alone(7, "y=q|z=#"), settings) == [broad, narrow]
+}
+
+test "a rule doesn't wait for one that fixes another field of the same records" {
+  history = fixed(20, "x=p|z=#", "x=p|z=a") + fixed(3, "x=p|y=q|z=#", "x=p|y=r|z=#")
+  expect chosen(history + left_alone(20, "z=#"), Settings { ..lenient, max_conditions: 1 })
+    == [`When x is "p", set z to "a".`, `When y is "q", set y to "r".`]
+}
+
+test "a narrower rule doesn't go ahead of a plain replacement for its own action" {
+  history = fixed(20, "x=p|z=#", "x=p|z=a")
+    + fixed(3, "x=p|z=U#", "x=p|z=GB")
+    + fixed(3, "z=UK", "z=GB")
+    + left_alone(20, "z=#")
+
+  expect chosen(history, lenient) == [
+    `When z is "UK", set z to "GB".`,
+    `When z starts with "U", set z to "GB".`,
+    `When x is "p", set z to "a".`,
+  ]
+}
+
+test "two broad rules can each wait for a narrower rule with the other's action" {
+  history = fixed(30, "x=p|z=#", "x=p|z=a")
+    + fixed(3, "x=p|y=s|z=#", "x=p|y=s|z=b")
+    + fixed(20, "x=q|z=#", "x=q|z=b")
+    + fixed(4, "x=q|y=t|z=#", "x=q|y=t|z=a")
+    + left_alone(30, "z=#")
+
+  expect chosen(history, Settings { ..lenient, max_conditions: 1 }) == [
+    `When y is "t", set z to "a".`,
+    `When x is "q", set z to "b".`,
+    `When y is "s", set z to "b".`,
+    `When x is "p", set z to "a".`,
+  ]
+}
+
 // The rest are about ties. Where it can, each has the rule that should lose win on the later points
 // of preference.
-
-const lenient = Settings { min_support: 3, min_accuracy: 0.6 }
 
 test "between rules of equal worth, the one with fewer conditions is preferred" {
   // 'x is "1" and y is "2"' would get all six, and make no mistake.

@@ -61,7 +61,7 @@ inline fn Evidence.outcome_alone(self, change: Edit, row: Row) -> Outcome {
   }
 }
 
-inline fn Evidence.matches(self, draft: Draft, row: Row) -> Bool {
+pub inline fn Evidence.matches(self, draft: Draft, row: Row) -> Bool {
   draft.when.all(feature => @features.holds(feature, row))
     and not (draft.unless is some(exception) and @features.holds(exception, row))
 }
@@ -78,12 +78,16 @@ pub fn Evidence.is_fallback(self, draft: Draft, min_support: Int) -> Bool {
   false
 }
 
-// Puts the rule at the end of the list, so that later rules can't have the fields that it changes.
-pub fn Evidence.add_rule(edit self, draft: Draft) {
-  rows = @features.all[draft.when[0]].rows.filter(row => {
+// Returns the rows that the rule would change, at the end of the list.
+pub fn Evidence.rows_changed_by(self, draft: Draft) -> List<Row> {
+  @features.all[draft.when[0]].rows.filter(row => {
     @matches(draft, row) and @outcome(draft.change, row) != :skipped
   })
+}
 
+// Puts the rule at the end of the list, so that later rules can't have the fields that it changes.
+pub fn Evidence.add_rule(edit self, draft: Draft) {
+  rows = @rows_changed_by(draft)
   for column in draft.change.columns() {
     for row in rows { @is_taken[column][row] = true }
   }

@@ -60,6 +60,10 @@ pub fn Edit.columns(self) -> List<Size> {
   }
 }
 
+pub fn Edit.overlaps(self, other: Edit) -> Bool {
+  @columns().any(column => other.columns().has(column))
+}
+
 pub fn Grid.action(self, change: Edit) -> Action {
   match change {
     :write(column, value) if value == blank => :clear(@columns[column].name)
@@ -71,16 +75,21 @@ pub fn Grid.action(self, change: Edit) -> Action {
 // Returns each edit that reviewers made, with the rows that they made it in. A swap is also listed
 // as two writes, since the search has yet to find which is the better account of it.
 pub fn Grid.edits(self) -> Map<Edit, List<Row>> {
+  @edits_in(List.filled_by(@row_count, row => Row(row)))
+}
+
+// The same, for just these rows.
+pub fn Grid.edits_in(self, rows: [Row]) -> Map<Edit, List<Row>> {
   var rows_by_edit = Map<Edit, List<Row>>(), changed = List<Size>()
-  for row in 0..@row_count {
+  for row in rows {
     changed.clear()
     for at, column in @columns {
       (before, after) = (column.before[row], column.after[row])
       if before == after { continue }
-      rows_by_edit.get_or_insert(:write(at, after), []).push(Row(row))
+      rows_by_edit.get_or_insert(:write(at, after), []).push(row)
       for other in changed {
         if @columns[other].before[row] == after and @columns[other].after[row] == before {
-          rows_by_edit.get_or_insert(:swap(other, at), []).push(Row(row))
+          rows_by_edit.get_or_insert(:swap(other, at), []).push(row)
         }
       }
 

@@ -6,7 +6,7 @@
 import ./evidence { Evidence }
 import ./features { Feature }
 import ./grid { Edit, Row, blank }
-import ./search { Counter, Found, Search }
+import ./search { Counter, Found, Opening, Search }
 import ./settings { Settings }
 
 pub type Leads {
@@ -49,7 +49,23 @@ pub fn Leads.best_rule(
   settings: Settings,
   edit counter: Counter,
 ) -> Found? {
-  var contest = Contest { evidence, settings, change: @change }
+  @winner_of(Contest { evidence, settings, change: @change, opening: none }, edit counter)
+}
+
+// Returns the best of the rules that the opening admits. What's remembered doesn't hold for those.
+pub fn Leads.best_rule_for(
+  self,
+  opening: Opening,
+  evidence: Evidence,
+  settings: Settings,
+  edit counter: Counter,
+) -> Found? {
+  var afresh = Leads(@change, @fixes)
+  afresh.winner_of(Contest { evidence, settings, change: @change, opening }, edit counter)
+}
+
+fn Leads.winner_of(edit self, take contest: Contest, edit counter: Counter) -> Found? {
+  (evidence, settings) = (contest.evidence, contest.settings)
   @fixes.retain(row => evidence.outcome(contest.change, row) == :success)
 
   // Once half of the fixes are gone, most leads would promise far more than they have.
@@ -99,6 +115,7 @@ type Contest {
   evidence: read Evidence,
   settings: Settings,
   change: Edit,
+  opening: read Opening?,
   best: Found? = none,
   bar: F64 = 0.0,
 }
@@ -115,8 +132,16 @@ fn Contest.follow_all(edit self, edit leads: [Lead], edit counter: Counter) {
 }
 
 fn Contest.follow(edit self, edit lead: Lead, edit counter: Counter) {
-  var search = Search { evidence: @evidence, settings: @settings, change: @change, bar: @bar }
+  var search = Search {
+    evidence: @evidence,
+    settings: @settings,
+    change: @change,
+    opening: @opening,
+    bar: @bar,
+  }
+
   if not search.could_win(lead.successes, if lead.kind == :longer { 2 } else { 1 }) { return }
+  if not search.could_fill([], lead.feature) { return }
 
   now = @evidence.changes[lead.feature]
   is_beaten = lead.finding is some(finding) and finding.bar <= @bar and not @is_led_by(finding.best)

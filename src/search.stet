@@ -81,10 +81,26 @@ pub fn Counter.common(
   common
 }
 
+// Some of a broad rule's mistakes, which another edit would put right.
+pub data Opening { fixes: List<Row>, broad_changes: Size }
+
+// Whether the broad rule has to wait for this one, if it's acceptable.
+pub fn Opening.admits(self, found: Found, evidence: Evidence, settings: Settings) -> Bool {
+  found.successes + found.mistakes < @broad_changes
+    and @is_reached_by(found.draft, evidence, settings)
+}
+
+fn Opening.is_reached_by(self, draft: Draft, evidence: Evidence, settings: Settings) -> Bool {
+  count_up_to(settings.min_support - 1, @fixes, row => evidence.matches(draft, row)) is none
+}
+
 pub data Search {
   evidence: read Evidence,
   settings: Settings,
   change: Edit,
+
+  // If there is one, only the rules that it admits are wanted.
+  opening: read Opening?,
 
   // Rules that would have fewer successes than this for each condition are skipped.
   bar: F64,
@@ -123,17 +139,17 @@ pub fn Search.first_branch(self, feature: Feature) -> Branch {
 }
 
 // Tries the longer rules that start with the branch's conditions.
-// allow(may-not-terminate): each level adds a later feature, and has fewer mistakes.
+// allow(may-not-terminate): each level adds a later feature.
 pub fn Search.narrow(edit self, branch: Branch, edit counter: Counter) {
   length = branch.when.size + 1
-  if branch.mistakes.is_empty() or not @could_win(branch.successes.size, length) { return }
+  if not @could_win(branch.successes.size, length) { return }
 
   // Features are only added in ascending order, so each set of them is tried once, from its rarest.
   last = branch.when[branch.when.size - 1]
   features = @evidence.features
   later = counter.common(@evidence, branch.successes, @settings.min_support, after: last)
   for (feature, successes) in later {
-    if not @could_win(successes, length) { continue }
+    if not @could_win(successes, length) or not @could_fill(branch.when, feature) { continue }
     limit = @limit(successes)
     if count_up_to(limit, branch.mistakes, row => features.holds(feature, row)) is some(mistakes) {
       draft = Draft { when: branch.when + [feature], change: @change }
@@ -147,7 +163,9 @@ pub fn Search.narrow(edit self, branch: Branch, edit counter: Counter) {
       mistakes: branch.mistakes.filter(row => features.holds(feature, row)),
     }
 
-    if next.mistakes.size < branch.mistakes.size { @narrow(next, edit counter) }
+    // Leaving out successes can't make a rule better, but it can make it narrow enough.
+    is_narrower = @opening is not none and next.successes.size < branch.successes.size
+    if next.mistakes.size < branch.mistakes.size or is_narrower { @narrow(next, edit counter) }
   }
 
   @try_exceptions(branch, edit counter)
@@ -156,6 +174,7 @@ pub fn Search.narrow(edit self, branch: Branch, edit counter: Counter) {
 // An exception needs as much support as a rule does. Otherwise any approved record could be
 // explained away, by something that happens to be in it.
 fn Search.try_exceptions(edit self, branch: Branch, edit counter: Counter) {
+  if branch.mistakes.size < @settings.min_support { return }
   features = @evidence.features
 
   // With any more slack than this, nearly every feature would have to be tried.
@@ -205,12 +224,19 @@ pub fn Search.could_win(self, successes: Size, length: Int) -> Bool {
     and F64(successes) / F64(length) >= @bar
 }
 
+// Whether a rule with these conditions, and one more, could be admitted by the opening.
+pub fn Search.could_fill(self, when: [Feature], feature: Feature) -> Bool {
+  opening = @opening else return true
+  opening.is_reached_by(Draft { when: when + [feature], change: @change }, @evidence, @settings)
+}
+
 fn Search.offer(edit self, take found: Found) {
   if found.mistakes > 0 {
     @slack = (found.mistakes - @settings.max_mistakes(found.successes) - 1).clamp(0, @slack)
   }
 
   if not @settings.accepts(found.successes, found.mistakes) { return }
+  if @opening is some(opening) and not opening.admits(found, @evidence, @settings) { return }
 
   // Most rules lose even if they aren't fallbacks, which takes longer to find out.
   if not found.beats(@best, @evidence) { return }

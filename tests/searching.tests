@@ -61,24 +61,45 @@ fn rivals_for(action: Action, earlier: [Rule], history: [Entry], demands: Demand
   if plain.is_empty() { all } else { plain }
 }
 
-test "each rule is the best for its action, at its place" (office: Office, demands: Demands) {
+// Returns the rules that are at least as good as all of the others.
+fn best_of(rivals: [Rival], demands: Demands) -> List<Rival> {
+  scores = Set.of(rivals.map(rival => score_of(rival, demands)))
+  best = scores.filter(score => not scores.any(other => other.beats(score)))
+  rivals.filter(rival => best.has(score_of(rival, demands)))
+}
+
+// Whether the rule scores as the best rivals do, or else one of those has to wait.
+fn is_in_turn(
+  rule: Rule,
+  rivals: [Rival],
+  earlier: [Rule],
+  history: [Entry],
+  demands: Demands,
+) -> Bool {
+  score = score_of(rival_of(earlier, rule, history), demands)
+  best = best_of(rivals, demands)
+  best.any(rival => score_of(rival, demands) == score)
+    or best.any(rival => not rival.crowds_out(earlier, history, demands).is_empty())
+}
+
+test "each rule is the best for its action, unless the best has to wait" (
+  office: Office,
+  demands: Demands,
+) {
   history = history_of(office).filter(is_earlier)
   rules = fixrules.learn(history, cutoff, settings_of(demands)).rules()
   for at, rule in rules {
     rivals = rivals_for(rule.action, rules[..at], history, demands)
-    scores = Set.of(rivals.map(rival => score_of(rival, demands)))
-    score = score_of(rival_of(rules[..at], rule, history), demands)
-    expect scores.has(score)
-    expect not scores.any(rival => rival.beats(score))
+    expect is_in_turn(rule, rivals, rules[..at], history, demands)
   }
 }
 
-test "the first rule is the best for any action" (office: Office, demands: Demands) {
+test "the first rule is the best of all, unless the best has to wait" (
+  office: Office,
+  demands: Demands,
+) {
   history = history_of(office).filter(is_earlier)
   first = fixrules.learn(history, cutoff, settings_of(demands)).rules().first() else return
-  score = score_of(rival_of([], first, history), demands)
-  for action in model.all_actions() {
-    rivals = rivals_for(action, [], history, demands)
-    expect not rivals.any(rival => score_of(rival, demands).beats(score))
-  }
+  rivals = model.all_actions().flat_map(action => rivals_for(action, [], history, demands))
+  expect is_in_turn(first, rivals, [], history, demands)
 }
