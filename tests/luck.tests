@@ -1,0 +1,60 @@
+// A condition has to make more difference than luck would.
+
+import fixrules { Entry, Settings }
+import random
+import ./clerks { invoice, reviewed, rules_from }
+import ./offices { cutoff }
+
+// Clerks set the terms on all 30 of Acme's invoices, and on this many of Birch's 70.
+fn terms_history(birch_fixed: Size) -> List<Entry> {
+  (acme, birch) = (invoice("Acme", "terms", "none"), invoice("Birch", "terms", "none"))
+  reviewed(30, acme, invoice("Acme", "terms", "30 days"))
+    + reviewed(birch_fixed, birch, invoice("Birch", "terms", "30 days"))
+    + reviewed(70 - birch_fixed, birch, birch)
+}
+
+const acme_rule = `When supplier is "Acme", set terms to "30 days".`
+
+test "with 100 earlier reviews, a chi-square of 6.40 is enough" {
+  expect rules_from(terms_history(57)) == [acme_rule]
+
+  record = invoice("Acme", "terms", "none")
+  held_aside = List.filled(1000, Entry { id: "", record, status: :approved(cutoff) })
+  unreviewed = List.filled(1000, Entry { id: "", record, status: :unreviewed })
+  expect rules_from(terms_history(57) + held_aside + unreviewed) == [acme_rule]
+}
+
+test "a chi-square of 5.84 isn't" { expect rules_from(terms_history(58)).is_empty() }
+
+test "a habit below the minimum accuracy shows when that's lowered" {
+  report = fixrules.learn(terms_history(58), cutoff, Settings { min_accuracy: 0.85 })
+  [proposal] = report.proposals else panic("there should be one proposal")
+  expect proposal.rule.text() == `When terms is "none", set terms to "30 days".`
+  expect (proposal.earlier.successes.size, proposal.earlier.mistakes.size) == (88, 12)
+}
+
+fn countries(copies: Size, before: Str, after: Str) -> List<Entry> {
+  (arrived, left) = ([(Text("country"), Text(before))], [(Text("country"), Text(after))])
+  reviewed(copies, Map.of_pairs(arrived), Map.of_pairs(left))
+}
+
+test "a rule that asks only for an exact value of its own field is exempt" {
+  history = countries(300, "UK", "GB") + countries(5, "U K", "GB") + countries(20, "FR", "FR")
+  expect rules_from(history)
+    == [`When country is "UK", set country to "GB".`, `When country is "U K", set country to "GB".`]
+}
+
+test "a fix that's made 9 times in 10 gives five rules at most, from 10,000 reviews" {
+  set_time_limit(120s)
+  var rng = random.new(u32(each(1..=3))), history = List<Entry>()
+  for _ in 0..10_000 {
+    var record = invoice("Supplier {rng.below(20)}", "terms", "none")
+    record["source"] = ["web", "post", "email", "scan"][rng.below(4)]
+    record["amount"] = "{rng.below(9001)}.{rng.below(100).zero_pad(2)}"
+    var fixed = copy record
+    if rng.below(10) != 0 { fixed["terms"] = "30 days" }
+    history += reviewed(1, record, fixed)
+  }
+
+  expect rules_from(history).size <= 5
+}
