@@ -3,7 +3,8 @@
 import fixrules { Entry, Settings }
 import random
 import ./clerks { invoice, reviewed, rules_from }
-import ./offices { cutoff }
+import ./model
+import ./offices { Demands, Office, cutoff, history_of, is_earlier, settings_of }
 
 // Clerks set the terms on all 30 of Acme's invoices, and on this many of Birch's 70.
 fn terms_history(birch_fixed: Size) -> List<Entry> {
@@ -57,4 +58,15 @@ test "a fix that's made 9 times in 10 gives five rules at most, from 10,000 revi
   }
 
   expect rules_from(history).size <= 5
+}
+
+test "every proposal passes the test for luck, or is exempt" (office: Office, demands: Demands) {
+  history = history_of(office)
+  earlier = history.filter(is_earlier)
+  for rule in fixrules.learn(history, cutoff, settings_of(demands)).rules() {
+    expect model.is_more_than_luck(rule, earlier.size, demands.accuracy, counted => {
+      tally = model.tally_after([], counted, earlier)
+      (tally.successes.size, tally.mistakes.size)
+    })
+  }
 }

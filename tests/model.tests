@@ -1,7 +1,7 @@
 // A small world of records, and a slow, plain account of what rules do in it. It's written from the
 // README, and uses the package's data types but none of its functions.
 
-import fixrules { Action, Condition, Entry, Record, Rule, Tally, Test }
+import fixrules { Action, Condition, Entry, Record, Rule, Share, Tally, Test }
 
 // There are few fields and values, so that generated records often agree.
 pub type Field = a | b | c
@@ -189,4 +189,49 @@ pub fn tally_after(earlier: [Rule], rule: Rule, history: [Entry]) -> Tally {
   }
 
   tally
+}
+
+// Returns the rules that each lack one of this one's conditions, or its exception.
+pub fn shorter_rules(rule: Rule) -> List<Rule> {
+  var all = rule.when.map(lacked => Rule { ..rule, when: rule.when.filter(kept => kept != lacked) })
+  if rule.unless is not none { all.push(Rule { ..rule, unless: none }) }
+  all
+}
+
+// The test for luck. `alone` returns a rule's successes and mistakes, as the only rule.
+pub fn is_more_than_luck(
+  rule: Rule,
+  reviews: Int,
+  accuracy: Share,
+  alone: fn(Rule) -> (Int, Int),
+) -> Bool {
+  if asks_only_for_own_value(rule) { return true }
+  var logarithm = 0
+  while 2.pow(logarithm + 1) <= reviews { logarithm += 1 }
+
+  (right, wrong) = alone(rule)
+  shorter_rules(rule).all(shorter => {
+    (all_right, all_wrong) = alone(shorter)
+    changed = all_right + all_wrong
+    if all_right * 10_000 >= accuracy.units * changed and all_right > all_wrong { return true }
+    right * changed > all_right * (right + wrong)
+      and chi_square_reaches([[right, wrong], [all_right - right, all_wrong - wrong]], logarithm)
+  })
+}
+
+// Adds up each cell's squared distance from what's expected, over what's expected, as a fraction.
+fn chi_square_reaches(cells: [[Int; 2]; 2], needed: Int) -> Bool {
+  rows = [cells[0].sum(), cells[1].sum()]
+  columns = [cells[0][0] + cells[1][0], cells[0][1] + cells[1][1]]
+  total = rows.sum()
+  denominator = total * rows[0] * rows[1] * columns[0] * columns[1]
+  var numerator = 0
+  for row in 0..2 {
+    for column in 0..2 {
+      distance = total * cells[row][column] - rows[row] * columns[column]
+      numerator += distance * distance * (denominator / (total * rows[row] * columns[column]))
+    }
+  }
+
+  numerator >= needed * denominator
 }
