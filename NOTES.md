@@ -1,13 +1,8 @@
 # Notes
 
 ## Open questions
-- **Do the minimums apply to the held-aside reviews too?** Not here. Dropping a rule because it did badly on them would let them choose the rules. So such a rule is still proposed, with its bad counts beside it.
-- **Is support the records that a rule changes, or those that it gets right?** Here it's those that it gets right, which is the stricter reading.
-- **Does a rule see what earlier rules wrote?** Not here. Conditions read the record as it arrived, and the first rule to change a field keeps it. So turning down one proposal can't change those for other fields, unless a swap links them.
-- **Is a replacement of a whole value, or of a part?** Here it's of a whole value. Changing "St" to "Street" inside many different addresses isn't learned.
-- **Should rules that fit by chance be held back?** Here only the minimums stop them, so a large history can bury the real rules among thousands. The alternative is a test of significance, or a default support that grows with the history. Either would turn down some rules that meet the user's minimums.
-- **Should every pair of fields be compared?** Here it is, which takes minutes for a survey with 200 fields. The alternative is to let the user say which fields a condition may ask about.
-- **Should letters from different alphabets that look alike be marked?** Not here, so a Cyrillic "А" and a Latin "A" read the same in a rule. Marking them would make some ordinary names harder to read.
+- **Can a rule pass the test for luck by adding a condition that leaves out no record?** Not here: it's the same rule as the shorter one, and has to pass as that. By the test alone, `amount starts with "16" and amount starts with "167"` passes whenever each half is accurate by luck, and a 9-in-10 habit then gives 10 to 40 rules from 10,000 reviews, where five is the most that's wanted.
+- **When the minimum accuracy is a half or less, does a shorter rule that's right only half of the time meet it?** Not here, just as no proposal could. So the condition needs its chi-square. The alternative is that a minimum of 0 turns the test off.
 
 ## What must always hold
 1. Every rule that I'm shown meets my minimum support and accuracy, at its place in the list.
@@ -18,8 +13,18 @@
 6. No proposal makes more work than it saves on the reviews that it was learned from.
 7. Applying rules leaves alone every field that they don't name.
 8. Every fallback that I'm shown is marked, with exactly the counts that it has alone, and nothing else is marked.
+9. Unless I turn the test off, every proposal passes the test for luck, or is exempt.
 
 ## Other rules
+The owner has settled these six:
+- The minimums don't apply to the held-aside reviews. A rule that does badly on them is still proposed, with its bad counts beside it.
+- Support is the records that a rule gets right, and not all those that it changes.
+- A rule doesn't see what earlier rules wrote. Conditions read the record as it arrived, and the first rule to change a field keeps it.
+- A replacement is of a whole value. Changing "St" to "Street" inside many different addresses isn't learned.
+- Every pair of fields is compared, though that takes minutes for a survey with 200 fields.
+- Letters from different alphabets that look alike aren't marked, so a Cyrillic "А" and a Latin "A" read the same in a rule.
+
+The rest are:
 - A review made exactly at the cutoff is held aside.
 - A "corrected" record that ends as it began counts as approved.
 - Each entry is one piece of evidence. Ids are only labels, so an entry that's given twice counts twice.
@@ -28,9 +33,10 @@
 - A rule puts right another's mistake if it's a success on that record and they change a field in common.
 - When a rule has to wait for narrower ones, they're added until none is left, and then it competes again. Their actions are taken in the usual order. If such an action has a better rule than the narrower one, that still comes first, unless it's waiting too.
 - When rules are compared, by worth or in a tie, a fallback counts as having one more condition, and never as a plain replacement. That doesn't count towards `max_conditions`.
-- Between rules of equal worth, the order of preference is fewer conditions, fewer mistakes, no exception, conditions on the changed field, and exact values over patterns.
+- Between rules of equal worth, the order of preference is fewer conditions, fewer mistakes, no exception, conditions on the changed field, and exact values over patterns. That holds between different actions too.
 - Of the conditions on one field that fit the same reviews, the one that's used is the first of: an exact value, the same as another field, a word, a prefix, a mark, all digits, some or no digits, and not blank. Of two words or two prefixes, it's the longer.
 - An exception has to prevent at least `min_support` mistakes, so that a few approved records can't be explained away by a coincidence.
+- A rule with an exception is never exempt from the test for luck. A rule that clears a field, or swaps it, can be.
 - Every proposal has at least one condition. None asks about a field that's blank in all of the earlier reviews, before and after editing.
 - The order of the entries, and of a record's fields, has no effect on the rules.
 - Words are separated by ASCII characters other than letters and digits. Digits and punctuation marks are ASCII too.

@@ -66,8 +66,7 @@ A `Record` is a `Map<Text, Text>`, in which a missing field is the same as an em
 | `min_support` | 5 | The fewest successes that a rule may have. |
 | `min_accuracy` | 0.95 | The least share of a rule's changes that are successes. However low it's set, a rule has to be right more often than wrong. |
 | `max_conditions` | 2 | The most conditions in a rule, counting its exception. |
-
-The search tries a great many rules, so some will fit by chance, and a larger history needs a higher `min_support`. At the defaults, a fix that clerks make only 9 times in 10 gives some 370 such rules from 10,000 reviews. The held-aside counts are how you spot them.
+| `tests_for_luck` | true | Whether a rule has to pass the test for luck, below. |
 
 ## Rules and their counts
 A rule replaces a field's whole value, clears it, or swaps two fields. Its conditions ask whether a field is some value, is blank or isn't, is the same as another field, has a word, starts with up to four characters, contains a punctuation mark or a space, or has some, only or no digits. It may have one exception, as in `When country is "UK", set country to "GB", unless source is "customs".` Text is compared exactly, and numbers are just text.
@@ -76,7 +75,7 @@ Rules run in order. Each reads the record as it arrived, and is skipped if it wo
 
 A rule doesn't take a place in the list while another acceptable rule, which changes fewer records there, would put right at least `min_support` of its mistakes. The narrower rule goes first.
 
-A rule is a **fallback** if it makes at least `min_support` more mistakes alone, as the only rule, than at its place in the list. It relies on the rules above it, and it's a guess about records unlike any seen, such as a new supplier's. Its proposal's `fallback` has its `successes` and `mistakes` alone, on the earlier reviews, and is none for any other proposal. The report gives it one more line:
+A rule is a **fallback** if it makes at least `min_support` more mistakes alone, as the only rule, than at its place in the list. Its proposal's `fallback` has its `successes` and `mistakes` alone, on the earlier reviews, and is none for any other proposal. The report gives it one more line:
 ```text
 3. When account is blank, set account to "99".
    Earlier:    60 right, 0 wrong, saves 60 edits
@@ -90,6 +89,21 @@ A rule is a **fallback** if it makes at least `min_support` more mistakes alone,
 | `mistakes` | The ids of the other records that it changed. |
 | `overreaches` | The ids of those mistakes that were on records approved unchanged. |
 | `edits_saved` | The fields that it put right, less the right ones that it made wrong. |
+
+## The test for luck
+The search tries a great many rules, so some meet the minimums by chance. Without this test, a fix that clerks make 9 times in 10 gives some 500 rules from 10,000 reviews. With it, that's usually none.
+
+Each of a rule's conditions, and its exception, is compared with the shorter rule that lacks it, even if that has no conditions left. Both rules are counted alone, on the earlier reviews.
+- The condition passes if the shorter rule meets the minimum accuracy.
+- Otherwise the rule has to be more accurate than the shorter one, and clearly so. Take the successes and mistakes in the records that it changes, and in the further ones that the shorter rule changes. Pearson's chi-square for that table, uncorrected, has to be at least the base-2 logarithm of the number of earlier reviews, rounded down.
+
+A rule is acceptable only if all of them pass. One whose only condition is an exact value of a field that it changes, blank included, is exempt.
+
+## Limits
+- Some lucky rules still pass, and more do if you allow three conditions. The held-aside counts are how you spot them.
+- Some small real rules don't pass. If clerks make a fix for all 30 of Acme's invoices, and for 58 of the other 70, Acme gets no rule.
+- A fallback is a guess about records unlike any seen. It will put a new supplier wherever the leftover ones went, and if you drop a rule above it, that rule's records too.
+- A habit below the minimum accuracy shows only when you lower that. At the default, a fix that's made 9 times in 10 gets no rule.
 
 ## What's proved, and what isn't
 These are proved of the four calls above, for every call that returns:
@@ -106,6 +120,7 @@ This is checked on every call: each proposal meets your minimum support and accu
 
 The proofs stop at the search. One that found nothing would satisfy them all, and they don't show that a call ends or never panics. These are only tested:
 - No rule goes ahead of a narrower one that it should wait for. Otherwise the search takes the best rule for each action, and starts the list with the best of those. It stops only when no acceptable rule could be added at the end. That's all compared with trying every rule on small histories. It adds one rule at a time, so it doesn't always make the best list.
+- Unless you turn the test off, every proposal passes the test for luck, or is exempt. That's compared with a plain version of the test, on small histories.
 - It offers every kind of condition, keeps to `max_conditions`, gives an exception the minimum support, and breaks ties as NOTES.md says.
 - The order of entries and fields has no effect on the rules, and nor does whether a blank field is empty or missing.
 - The default settings, the wording of rules and reports, and the JSON.

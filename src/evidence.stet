@@ -3,6 +3,7 @@
 import ./features { Feature, Features }
 import ./grid { Edit, Grid, Row }
 import ./history { Review }
+import ./replay { Counts }
 import ./rules { Rule }
 
 // A Rule, in terms of the index.
@@ -64,6 +65,35 @@ inline fn Evidence.outcome_alone(self, change: Edit, row: Row) -> Outcome {
 pub inline fn Evidence.matches(self, draft: Draft, row: Row) -> Bool {
   draft.when.all(feature => @features.holds(feature, row))
     and not (draft.unless is some(exception) and @features.holds(exception, row))
+}
+
+// Counts what the rule would do as the only one. It may have no conditions.
+pub fn Evidence.count_alone(self, draft: Draft) -> Counts {
+  var counts = Counts {}
+  if draft.when.first() is some(rarest) {
+    for row in @features.all[rarest].rows { @count_row(draft, row, edit counts) }
+  } else {
+    for row in 0..@grid.row_count { @count_row(draft, Row(row), edit counts) }
+  }
+
+  counts
+}
+
+inline fn Evidence.count_row(self, draft: Draft, row: Row, edit counts: Counts) {
+  if not @matches(draft, row) { return }
+  match @outcome_alone(draft.change, row) {
+    :success => counts.successes += 1
+    :mistake => counts.mistakes += 1
+    :skipped => {}
+  }
+}
+
+// Whether the rule's only condition is an exact value of a field that it changes.
+pub fn Evidence.asks_only_for_own_value(self, draft: Draft) -> Bool {
+  indexed = @features.all[draft.when[0]]
+  draft.length() == 1
+    and indexed.condition.test is :equals(_)
+    and draft.change.columns().has(indexed.column)
 }
 
 // Whether the rules in the list spare this one at least `min_support` mistakes.

@@ -3,7 +3,7 @@
 // be. That rests on one fact: as the list grows, a rule can only lose rows, so it gets better only
 // if other rules take some of its mistakes. Becoming a fallback only makes it worse.
 
-import ./evidence { Evidence }
+import ./evidence { Draft, Evidence }
 import ./features { Feature }
 import ./grid { Edit, Row, blank }
 import ./search { Counter, Found, Opening, Search }
@@ -103,11 +103,9 @@ fn Leads.list_leads(edit self, evidence: Evidence, settings: Settings, edit coun
 }
 
 fn is_lookup(evidence: Evidence, change: Edit, feature: Feature) -> Bool {
-  indexed = evidence.features.all[feature]
-  change is :write(column, value)
+  change is :write(_, value)
     and value != blank
-    and indexed.column == column
-    and indexed.condition.test is :equals(_)
+    and evidence.asks_only_for_own_value(Draft { when: [feature], change })
 }
 
 // One search for an edit's best rule. The bar is the height of the best so far.
@@ -157,7 +155,7 @@ fn Contest.follow(edit self, edit lead: Lead, edit counter: Counter) {
   bar = search.bar
   var fewest_mistakes = 0
   if lead.kind != :longer {
-    search.try_single(lead.feature, lead.successes)
+    search.try_single(lead.feature, lead.successes, edit counter)
     if lead.kind == :lookup and search.best?.is_fallback == true { search.best = none }
   } else {
     branch = search.first_branch(lead.feature)

@@ -3,7 +3,15 @@ import ./helpers { corrected }
 import ./history { Entry, Share, reviews_in }
 
 // These have hundreds of reviews, since a lead has no slack until it has many mistakes.
-data Muddle { seed: u32, reviews: Reviews, noise: Percent, support: Support, length: Length }
+data Muddle {
+  seed: u32,
+  reviews: Reviews,
+  noise: Percent,
+  support: Support,
+  length: Length,
+  tests_for_luck: Bool,
+}
+
 type Reviews = Int where 50 <= it <= 300
 type Percent = Int where 0 <= it <= 30
 type Support = Int where 1 <= it <= 5
@@ -40,6 +48,7 @@ test "an edit's best rule is the same as if nothing had been remembered" (muddle
     min_support: muddle.support,
     min_accuracy: accuracies[rng.below(accuracies.size)],
     max_conditions: muddle.length,
+    tests_for_luck: muddle.tests_for_luck,
   }
 
   history = history_of(muddle, edit rng)

@@ -4,6 +4,8 @@
 import ./evidence { Draft, Evidence }
 import ./features { Feature, rank }
 import ./grid { Edit, Row }
+import ./luck { is_more_than_luck }
+import ./replay { Counts }
 import ./settings { Settings }
 
 pub data Found { draft: Draft, successes: Size, mistakes: Size, is_fallback: Bool = false }
@@ -47,11 +49,18 @@ pub fn Found.flaws(self, evidence: Evidence) -> Flaws {
   (@length(), @mistakes, @draft.unless is not none, on_other_fields, ranks)
 }
 
-// Counts how many of some rows have each feature. Its counts are all 0 between calls.
-pub type Counter { counts: List<u32> }
+pub type Counter {
+  counts: List<u32>,  // How many of some rows have each feature. They're all 0 between calls.
+  counted_alone: Map<Draft, Counts> = Map(),
+}
 
 pub fn Counter.new(evidence: Evidence) -> Counter {
   Counter { counts: List.filled(evidence.features.all.size, u32(0)) }
+}
+
+// Counts the rule as the only one. That never changes, and many rules share a shorter one.
+fn Counter.alone(edit self, evidence: Evidence, draft: Draft) -> Counts {
+  @counted_alone.get_or_insert_by(draft, () => evidence.count_alone(draft))
 }
 
 // Returns the features that at least `minimum` of the rows have, with their counts, commonest
@@ -113,13 +122,16 @@ pub data Search {
 }
 
 // Tries the rule that has just this condition. It has at most `most` successes.
-pub fn Search.try_single(edit self, feature: Feature, most: Size) {
+pub fn Search.try_single(edit self, feature: Feature, most: Size, edit counter: Counter) {
   rows = @evidence.features.all[feature].rows
   mistakes =
     count_up_to(@limit(most), rows, row => @evidence.outcome(@change, row) == :mistake) else return
 
   successes = rows.count(row => @evidence.outcome(@change, row) == :success)
-  @offer(Found { draft: Draft { when: [feature], change: @change }, successes, mistakes })
+  @offer(
+    Found { draft: Draft { when: [feature], change: @change }, successes, mistakes },
+    edit counter,
+  )
 }
 
 // Some conditions, with the rows that a rule of just those would get right and wrong.
@@ -153,7 +165,7 @@ pub fn Search.narrow(edit self, branch: Branch, edit counter: Counter) {
     limit = @limit(successes)
     if count_up_to(limit, branch.mistakes, row => features.holds(feature, row)) is some(mistakes) {
       draft = Draft { when: branch.when + [feature], change: @change }
-      @offer(Found { draft, successes, mistakes })
+      @offer(Found { draft, successes, mistakes }, edit counter)
     }
 
     if not @could_win(successes, length + 1) { continue }
@@ -163,12 +175,20 @@ pub fn Search.narrow(edit self, branch: Branch, edit counter: Counter) {
       mistakes: branch.mistakes.filter(row => features.holds(feature, row)),
     }
 
-    // Leaving out successes can't make a rule better, but it can make it narrow enough.
-    is_narrower = @opening is not none and next.successes.size < branch.successes.size
-    if next.mistakes.size < branch.mistakes.size or is_narrower { @narrow(next, edit counter) }
+    if @is_worth_narrowing(next, branch, edit counter) { @narrow(next, edit counter) }
   }
 
   @try_exceptions(branch, edit counter)
+}
+
+// A condition that prevents no mistake can't make a rule better. But by leaving out other rows, it
+// can make one narrow enough for the opening, or let it pass the test for luck.
+fn Search.is_worth_narrowing(self, next: Branch, branch: Branch, edit counter: Counter) -> Bool {
+  if next.mistakes.size < branch.mistakes.size { return true }
+  if @opening is none and not @settings.tests_for_luck { return false }
+  next.successes.size < branch.successes.size
+    or @evidence.count_alone(Draft { when: next.when, change: @change })
+      != counter.alone(@evidence, Draft { when: branch.when, change: @change })
 }
 
 // An exception needs as much support as a rule does. Otherwise any approved record could be
@@ -196,7 +216,7 @@ fn Search.try_exceptions(edit self, branch: Branch, edit counter: Counter) {
 
     if branch.mistakes.size - mistakes < @settings.min_support { continue }
     draft = Draft { when: branch.when, change: @change, unless: feature }
-    @offer(Found { draft, successes, mistakes })
+    @offer(Found { draft, successes, mistakes }, edit counter)
   }
 }
 
@@ -230,7 +250,7 @@ pub fn Search.could_fill(self, when: [Feature], feature: Feature) -> Bool {
   opening.is_reached_by(Draft { when: when + [feature], change: @change }, @evidence, @settings)
 }
 
-fn Search.offer(edit self, take found: Found) {
+fn Search.offer(edit self, take found: Found, edit counter: Counter) {
   if found.mistakes > 0 {
     @slack = (found.mistakes - @settings.max_mistakes(found.successes) - 1).clamp(0, @slack)
   }
@@ -241,8 +261,17 @@ fn Search.offer(edit self, take found: Found) {
   // Most rules lose even if they aren't fallbacks, which takes longer to find out.
   if not found.beats(@best, @evidence) { return }
   found.is_fallback = @evidence.is_fallback(found.draft, @settings.min_support)
-  if found.beats(@best, @evidence) {
-    @bar = max(@bar, found.height())
-    @best = found
-  }
+  if not found.beats(@best, @evidence) { return }
+
+  is_lucky = @settings.tests_for_luck
+    and not is_more_than_luck(
+      found.draft,
+      @evidence,
+      @settings,
+      shorter => counter.alone(@evidence, shorter),
+    )
+  if is_lucky { return }
+
+  @bar = max(@bar, found.height())
+  @best = found
 }

@@ -8,6 +8,7 @@ pub data Settings {
   min_support: Positive = 5,     // The fewest successes that a rule may have.
   min_accuracy: Share = 0.95,    // Successes, as a share of the records that the rule changes.
   max_conditions: Positive = 2,  // An exception is one too. More make the search much slower.
+  tests_for_luck: Bool = true,   // Whether each condition has to matter more than luck would.
 }
 
 // Whatever the minimum accuracy, a rule has to be right more often than it's wrong. Otherwise it
@@ -18,10 +19,14 @@ pub fn Settings.max_mistakes(self, successes: Size) -> Int {
   Int(i128(successes) * (whole_share - needed) / needed)
 }
 
+pub fn Settings.is_accurate(self, successes: Size, mistakes: Size) -> Bool {
+  successes > 0 and mistakes <= @max_mistakes(successes)
+}
+
 pub fn Settings.accepts(self, successes: Size, mistakes: Size) -> Bool {
   claim result == @is_met_by(successes, mistakes)
 
-  successes >= @min_support and mistakes <= @max_mistakes(successes)
+  successes >= @min_support and @is_accurate(successes, mistakes)
 }
 
 pub spec fn Settings.is_met_by(self, successes: Int, mistakes: Int) -> Bool {

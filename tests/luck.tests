@@ -27,11 +27,41 @@ test "with 100 earlier reviews, a chi-square of 6.40 is enough" {
 
 test "a chi-square of 5.84 isn't" { expect rules_from(terms_history(58)).is_empty() }
 
+test "the test can be turned off" {
+  expect rules_from(terms_history(58), Settings { tests_for_luck: false }) == [acme_rule]
+}
+
 test "a habit below the minimum accuracy shows when that's lowered" {
   report = fixrules.learn(terms_history(58), cutoff, Settings { min_accuracy: 0.85 })
   [proposal] = report.proposals else panic("there should be one proposal")
   expect proposal.rule.text() == `When terms is "none", set terms to "30 days".`
   expect (proposal.earlier.successes.size, proposal.earlier.mistakes.size) == (88, 12)
+}
+
+// Clerks set the terms on the first `fixed` of these invoices, and approve the rest.
+fn sent_by(supplier: Str, source: Str, fixed: Size, approved: Size) -> List<Entry> {
+  var record = invoice(supplier, "terms", "none")
+  record["source"] = source
+  var after = copy record
+  after["terms"] = "30 days"
+  reviewed(fixed, record, after) + reviewed(approved, record, record)
+}
+
+test "a rule that fails the test can't pass with a condition that leaves out no record" {
+  // Each supplier has a source of its own, so either condition would vouch for the other.
+  history = sent_by("Acme", "web", 30, 0) + sent_by("Birch", "post", 58, 12)
+  expect rules_from(history).is_empty()
+}
+
+test "a rule can pass though a shorter one, with no mistakes, doesn't" {
+  // Acme only stands out among the invoices that come by post.
+  history = sent_by("Acme", "post", 10, 0)
+    + sent_by("Acme", "web", 2, 0)
+    + sent_by("Birch", "post", 0, 10)
+    + sent_by("Birch", "web", 70, 8)
+
+  expect rules_from(history)
+    == [`When supplier is "Acme" and source is "post", set terms to "30 days".`]
 }
 
 fn countries(copies: Size, before: Str, after: Str) -> List<Entry> {
@@ -63,7 +93,8 @@ test "a fix that's made 9 times in 10 gives five rules at most, from 10,000 revi
 test "every proposal passes the test for luck, or is exempt" (office: Office, demands: Demands) {
   history = history_of(office)
   earlier = history.filter(is_earlier)
-  for rule in fixrules.learn(history, cutoff, settings_of(demands)).rules() {
+  settings = Settings { ..settings_of(demands), tests_for_luck: true }
+  for rule in fixrules.learn(history, cutoff, settings).rules() {
     expect model.is_more_than_luck(rule, earlier.size, demands.accuracy, counted => {
       tally = model.tally_after([], counted, earlier)
       (tally.successes.size, tally.mistakes.size)

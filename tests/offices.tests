@@ -9,7 +9,7 @@ pub data Habit { field: Field, value: Value, also: (Field, Value)?, fate: Fate }
 pub data Office { seed: u32, size: OfficeSize, habits: [Habit; 3], odd_cases: [Case?; 6] }
 pub type OfficeSize = Int where 0 <= it <= 60
 
-pub data Demands { support: Small, accuracy: Share, length: Small }
+pub data Demands { support: Small, accuracy: Share, length: Small, tests_for_luck: Bool }
 pub type Small = Int where 1 <= it <= 3
 
 pub fn settings_of(demands: Demands) -> Settings {
@@ -17,6 +17,7 @@ pub fn settings_of(demands: Demands) -> Settings {
     min_support: demands.support,
     min_accuracy: demands.accuracy,
     max_conditions: demands.length,
+    tests_for_luck: demands.tests_for_luck,
   }
 }
 

@@ -78,7 +78,30 @@ pub fn acceptable(
     })
 
   add_rivals(always, choices, 0, demands, edit rivals)
-  rivals
+  if not demands.tests_for_luck { return rivals }
+
+  by_condition = Map.of(choices, choice => (choice.condition, choice))
+  rivals.filter(rival => {
+    not is_padded(rival.rule, always.alone, by_condition)
+      and model.is_more_than_luck(rival.rule, history.size, demands.accuracy, rule => {
+        counts_within(always.alone, rule, by_condition)
+      })
+  })
+}
+
+// Whether a shorter rule that still has a condition changes the same records.
+fn is_padded(rule: Rule, always: Effect, choices: Map<Condition, Choice>) -> Bool {
+  counts = counts_within(always, rule, choices)
+  model.shorter_rules(rule).any(shorter => {
+    not shorter.when.is_empty() and counts_within(always, shorter, choices) == counts
+  })
+}
+
+fn counts_within(always: Effect, rule: Rule, choices: Map<Condition, Choice>) -> (Int, Int) {
+  var effect = copy always
+  for condition in rule.when { effect = effect.where_true(choices[condition].passing) }
+  if rule.unless is some(exception) { effect = effect.where_true(choices[exception].failing) }
+  (effect.right.count(), effect.wrong.count())
 }
 
 // Returns the acceptable rules that change fewer records, and would put enough of its mistakes

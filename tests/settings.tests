@@ -33,7 +33,8 @@ fn history_needing(conditions: Size) -> List<Entry> {
   entries.flat_map(entry => List.filled(5, entry))
 }
 
-expect Settings {} == Settings { min_support: 5, min_accuracy: 0.95, max_conditions: 2 }
+expect Settings {}
+  == Settings { min_support: 5, min_accuracy: 0.95, max_conditions: 2, tests_for_luck: true }
 
 test "by default, a rule needs five successes" {
   expect fixrules.learn(history_with(5, 0), cutoff).proposals.size == 1

@@ -1,0 +1,59 @@
+// The test for luck. The search tries so many rules that some meet the minimums by chance, so each
+// condition has to show that it matters. Rules are counted alone, so no other rule affects this.
+
+import big { Integer }
+import ./evidence { Draft, Evidence }
+import ./replay { Counts }
+import ./settings { Settings }
+
+// `alone` counts a rule as the only one.
+pub fn is_more_than_luck(
+  draft: Draft,
+  evidence: Evidence,
+  settings: Settings,
+  alone: fn(Draft) -> Counts,
+) -> Bool {
+  if evidence.asks_only_for_own_value(draft) { return true }
+  counts = evidence.count_alone(draft)
+  shorter_drafts(draft).all(shorter => {
+    broader = alone(shorter)
+
+    // With a condition that leaves out no record, it's just the shorter rule, and has to pass as
+    // that. Otherwise 'starts with "12" and starts with "123"' would vouch for each other.
+    is_padded = broader == counts and not shorter.when.is_empty()
+    not is_padded and condition_passes(counts, broader, evidence.grid.row_count, settings)
+  })
+}
+
+// Returns the rules that each lack one of this one's conditions, or its exception.
+fn shorter_drafts(draft: Draft) -> List<Draft> {
+  var all = draft.when.map(lacked => {
+    Draft { ..draft, when: draft.when.filter(kept => kept != lacked) }
+  })
+
+  if draft.unless is not none { all.push(Draft { ..draft, unless: none }) }
+  all
+}
+
+// `shorter` has the counts of the rule that lacks the condition.
+fn condition_passes(rule: Counts, shorter: Counts, reviews: Size, settings: Settings) -> Bool {
+  require reviews > 0
+
+  if settings.is_accurate(shorter.successes, shorter.mistakes) { return true }
+
+  // The table has the rule's successes and mistakes, and then the shorter rule's further ones.
+  (a, b) = (rule.successes, rule.mistakes)
+  (c, d) = (shorter.successes - a, shorter.mistakes - b)
+  lead = product([a, d]).sub(product([b, c]))
+  if lead.sign() <= 0 { return false }
+
+  // Chi-square is the table's total times lead squared, over the product of its four margins.
+  needed = reviews.bit_width() - 1
+  lead.mul(lead).mul_int(a + b + c + d).compare(product([needed, a + b, c + d, a + c, b + d])) >= 0
+}
+
+fn product(factors: [Int]) -> Integer {
+  var total = Integer.from_int(1)
+  for factor in factors { total = total.mul_int(factor) }
+  total
+}
