@@ -1,5 +1,5 @@
 // Learns, with the default settings, from a made-up history that's large in one particular way. It
-// fails unless it finds each habit that was planted. Its argument is the name of a shape.
+// fails unless it finds each habit that was planted, and few others. Its argument names a shape.
 
 import fixrules { Entry, Record }
 import random
@@ -10,7 +10,11 @@ table Shape       | reviews: Size | suppliers: Size {
   shared_accounts | 100_000       | 3000
   // Thousands of rules have an action each.
   own_accounts    | 60_000        | 2000
-  // A habit that's just short of the minimum accuracy gives thousands of rules that fit by chance.
+  // Nearly all suppliers share an account, whose rule has to wait for hundreds of narrower ones.
+  big_default     | 100_000       | 5000
+  // Many rules have mistakes that belong in an account which has no rule.
+  stray_default   | 100_000       | 100
+  // A habit is just short of the minimum accuracy, so thousands of rules fit it by chance.
   missed_fixes    | 60_000        | 20
   // There are thousands of field names, and each record has a few of them.
   many_fields     | 20_000        | 20
@@ -23,7 +27,8 @@ fn review(shape: Shape, number: Int, edit rng: random.Rng) -> (Record, Record) {
   var record = arriving_record(number, shape.suppliers, edit rng)
   record["account"] = ""
   match shape {
-    :shared_accounts | :own_accounts => {}
+    :shared_accounts | :own_accounts | :big_default => {}
+    :stray_default => if number % 2 == 0 { record["supplier"] = "Supplier {number * 10} Ltd" }
     :missed_fixes => record["terms"] = "none"
     :many_fields => for _ in 0..5 { record["extra{rng.below(3000)}"] = "{rng.below(20)}" }
     :long_notes => {
@@ -34,12 +39,20 @@ fn review(shape: Shape, number: Int, edit rng: random.Rng) -> (Record, Record) {
   var fixed = copy record
   if record["country"] == "UK" { fixed["country"] = "GB" }
   if account_of(shape, supplier_number(record)) is some(account) { fixed["account"] = account }
+  if shape == :stray_default and rng.below(100) < if fixed["account"] == "" { 90 } else { 2 } {
+    fixed["account"] = "99"
+  }
+
   if record.has("terms") and rng.below(10) != 0 { fixed["terms"] = "30 days" }
   (record, fixed)
 }
 
-// Clerks leave one supplier in ten without an account.
 fn account_of(shape: Shape, supplier: Int) -> Text? {
+  if shape == :big_default {
+    return if supplier % 29 == 0 { "{4000 + supplier}" } else { "99" }
+  }
+
+  // Clerks leave one supplier in ten without an account.
   if supplier % 10 == 0 { return none }
   var rng = random.new(u32(supplier))
   "{4000 + if shape == :shared_accounts { rng.below(5) } else { supplier }}"
@@ -47,8 +60,10 @@ fn account_of(shape: Shape, supplier: Int) -> Text? {
 
 fn planted_rules(shape: Shape) -> List<Text> {
   var rules: List<Text> = [`When country is "UK", set country to "GB".`]
+  if shape == :big_default { rules.push(`When account is blank, set account to "99".`) }
   for supplier in 0..shape.suppliers {
     account = account_of(shape, supplier) else continue
+    if account == "99" { continue }
     rules.push("When supplier is \"Supplier {supplier} Ltd\", set account to \"{account}\".")
   }
 
@@ -76,5 +91,7 @@ fn main() -> u8 {
   found = Set.of(report.rules().map(rule => rule.text()))
   missed = planted_rules(shape).filter(rule => not found.has(rule))
   for rule in missed { Log.line("missed: {rule}") }
-  u8(Int(not missed.is_empty()))
+  lucky = found.difference(Set.of(planted_rules(shape)))
+  for rule in lucky { Log.line("not planted: {rule}") }
+  u8(Int(not missed.is_empty() or lucky.size > 5))
 }

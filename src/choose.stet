@@ -29,7 +29,7 @@ pub fn choose_rules(reviews: [Review], settings: Settings) -> List<Rule> {
   var chooser = Chooser { evidence, settings, counter, targets }
   for at in 0..chooser.targets.size { chooser.refresh(at) }
 
-  while chooser.next_best(_ => true) is some((_, best)) {
+  while chooser.next_best() is some(best) {
     var has_waited = false
     while chooser.rule_ahead_of(best.draft) is some(narrower) {
       chooser.add(narrower)
@@ -58,11 +58,11 @@ fn Chooser.refresh(edit self, at: Size) {
   target.is_stale = false
 }
 
-// Of the edits that may have the next rule, returns the most promising target and its best rule.
-fn Chooser.next_best(edit self, is_allowed: fn(Edit) -> Bool) -> (Size, Found)? {
+// Returns the best rule of the edit that promises most.
+fn Chooser.next_best(edit self) -> Found? {
   loop {
-    at = try next_target(@targets, is_allowed)
-    if not @targets[at].is_stale and @targets[at].best is some(best) { return (at, best.found) }
+    at = try next_target(@targets, _ => true)
+    if not @targets[at].is_stale and @targets[at].best is some(best) { return best.found }
     @refresh(at)
   }
 }
@@ -82,15 +82,24 @@ fn Chooser.rule_ahead_of(edit self, draft: Draft) -> Draft? {
 // rule goes first, as it always does, unless it's waiting too.
 fn Chooser.makes_way_for(edit self, broad: Draft, waiting: [Draft]) -> Draft? {
   var openings = @openings_in(broad)
-  while not openings.is_empty() {
-    (at, best) = try @next_best(change => openings.has(change))
-    opening = openings.swap_remove(best.draft.change) else panic("only these were allowed")
-    if opening.admits(best, @evidence, @settings) { return best.draft }
-
-    narrower = @targets[at].leads.best_rule_for(opening, @evidence, @settings, edit @counter)
-    if narrower is some(found) {
-      return if waiting.has(best.draft) { found.draft } else { best.draft }
+  while next_target(@targets, change => openings.has(change)) is some(at) {
+    // An edit that had no rule is slow to search in full, so that's put off until it's needed.
+    if @targets[at].is_stale and @targets[at].best is not none {
+      @refresh(at)
+      continue
     }
+
+    target = @targets[at]
+    opening = openings.swap_remove(target.leads.change) else panic("only these were allowed")
+    if target.best is some(best) and opening.admits(best.found, @evidence, @settings) {
+      return best.found.draft
+    }
+
+    narrower =
+      target.leads.best_rule_for(opening, @evidence, @settings, edit @counter) else continue
+    if target.is_stale { @refresh(at) }
+    best = @targets[at].best else panic("the edit has at least the narrower rule")
+    return if waiting.has(best.found.draft) { narrower.draft } else { best.found.draft }
   }
 
   none

@@ -71,9 +71,20 @@ pub inline fn Evidence.matches(self, draft: Draft, row: Row) -> Bool {
 pub fn Evidence.count_alone(self, draft: Draft) -> Counts {
   var counts = Counts {}
   if draft.when.first() is some(rarest) {
-    for row in @features.all[rarest].rows { @count_row(draft, row, edit counts) }
+    rest = Draft { ..draft, when: draft.when[1..] }
+    for row in @features.all[rarest].rows { @count_row(rest, row, edit counts) }
   } else {
     for row in 0..@grid.row_count { @count_row(draft, Row(row), edit counts) }
+  }
+
+  counts
+}
+
+// Counts what the rule would do to these rows, at the end of the list.
+pub fn Evidence.count_among(self, draft: Draft, rows: [Row]) -> Counts {
+  var counts = Counts {}
+  for row in rows {
+    if not @is_blocked(draft.change, row) { @count_row(draft, row, edit counts) }
   }
 
   counts

@@ -139,7 +139,10 @@ fn Contest.follow(edit self, edit lead: Lead, edit counter: Counter) {
   }
 
   if not search.could_win(lead.successes, if lead.kind == :longer { 2 } else { 1 }) { return }
-  if not search.could_fill([], lead.feature) { return }
+  if @opening is some(opening) {
+    broadest = Draft { when: [lead.feature], change: @change }
+    if not opening.is_reached_by(broadest, @evidence, @settings) { return }
+  }
 
   now = @evidence.changes[lead.feature]
   is_beaten = lead.finding is some(finding) and finding.bar <= @bar and not @is_led_by(finding.best)

@@ -99,7 +99,8 @@ pub fn Opening.admits(self, found: Found, evidence: Evidence, settings: Settings
     and @is_reached_by(found.draft, evidence, settings)
 }
 
-fn Opening.is_reached_by(self, draft: Draft, evidence: Evidence, settings: Settings) -> Bool {
+// Whether the rule would put right the minimum support of them.
+pub fn Opening.is_reached_by(self, draft: Draft, evidence: Evidence, settings: Settings) -> Bool {
   count_up_to(settings.min_support - 1, @fixes, row => evidence.matches(draft, row)) is none
 }
 
@@ -156,12 +157,11 @@ pub fn Search.narrow(edit self, branch: Branch, edit counter: Counter) {
   length = branch.when.size + 1
   if not @could_win(branch.successes.size, length) { return }
 
-  // Features are only added in ascending order, so each set of them is tried once, from its rarest.
-  last = branch.when[branch.when.size - 1]
   features = @evidence.features
-  later = counter.common(@evidence, branch.successes, @settings.min_support, after: last)
-  for (feature, successes) in later {
-    if not @could_win(successes, length) or not @could_fill(branch.when, feature) { continue }
+  for (feature, successes) in @later_features(branch, edit counter) {
+    // A condition that every row meets adds nothing to another.
+    if features.all[feature].rows.size == @evidence.grid.row_count { continue }
+    if not @could_win(successes, length) { continue }
     limit = @limit(successes)
     if count_up_to(limit, branch.mistakes, row => features.holds(feature, row)) is some(mistakes) {
       draft = Draft { when: branch.when + [feature], change: @change }
@@ -181,6 +181,19 @@ pub fn Search.narrow(edit self, branch: Branch, edit counter: Counter) {
   @try_exceptions(branch, edit counter)
 }
 
+// Returns the features that could be added to the branch, with the successes that each would keep.
+// They're only added in ascending order, so each set of them is tried once, from its rarest.
+fn Search.later_features(self, branch: Branch, edit counter: Counter) -> List<(Feature, Size)> {
+  (last, minimum) = (branch.when[branch.when.size - 1], @settings.min_support)
+  opening = @opening else return counter.common(@evidence, branch.successes, minimum, after: last)
+
+  draft = Draft { when: branch.when, change: @change }
+  fixes = opening.fixes.filter(row => @evidence.matches(draft, row))
+  counter.common(@evidence, fixes, minimum, after: last).map(((feature, _)) => {
+    (feature, branch.successes.count(row => @evidence.features.holds(feature, row)))
+  })
+}
+
 // A condition that prevents no mistake can't make a rule better. But by leaving out other rows, it
 // can make one narrow enough for the opening, or let it pass the test for luck.
 fn Search.is_worth_narrowing(self, next: Branch, branch: Branch, edit counter: Counter) -> Bool {
@@ -195,7 +208,6 @@ fn Search.is_worth_narrowing(self, next: Branch, branch: Branch, edit counter: C
 // explained away, by something that happens to be in it.
 fn Search.try_exceptions(edit self, branch: Branch, edit counter: Counter) {
   if branch.mistakes.size < @settings.min_support { return }
-  features = @evidence.features
 
   // With any more slack than this, nearly every feature would have to be tried.
   excess = branch.mistakes.size - @settings.max_mistakes(branch.successes.size)
@@ -205,19 +217,32 @@ fn Search.try_exceptions(edit self, branch: Branch, edit counter: Counter) {
   // An exception has to cover all but `limit` of the mistakes, so a sample rules out most features.
   sample = branch.mistakes.first_items(2 * limit + exception_sample_margin)
   for (feature, _) in counter.common(@evidence, sample, sample.size - limit) {
-    // Many features cover nearly every row. Counting the successes first drops those cheaply.
-    successes = branch.successes.count(row => not features.holds(feature, row))
-    if not @could_win(successes, branch.when.size + 1) { continue }
-    mistakes = count_up_to(
-      @limit(successes),
-      branch.mistakes,
-      row => not features.holds(feature, row),
-    ) else continue
-
+    Counts { successes, mistakes } = @counts_without(feature, branch) else continue
     if branch.mistakes.size - mistakes < @settings.min_support { continue }
     draft = Draft { when: branch.when, change: @change, unless: feature }
     @offer(Found { draft, successes, mistakes }, edit counter)
   }
+}
+
+// Counts the branch's rows that lack the feature. It may return none if such a rule can't win.
+fn Search.counts_without(self, feature: Feature, branch: Branch) -> Counts? {
+  features = @evidence.features
+  rows = features.all[feature].rows
+
+  // A default can have thousands of rare features to try, so each is counted from its own rows.
+  if rows.size < branch.successes.size {
+    left_out = @evidence.count_among(Draft { when: branch.when, change: @change }, rows)
+    successes = branch.successes.size - left_out.successes
+    if not @could_win(successes, branch.when.size + 1) { return none }
+    return Counts { successes, mistakes: branch.mistakes.size - left_out.mistakes }
+  }
+
+  // Many features cover nearly every row. Counting the successes first drops those cheaply.
+  successes = branch.successes.count(row => not features.holds(feature, row))
+  if not @could_win(successes, branch.when.size + 1) { return none }
+  mistakes =
+    try count_up_to(@limit(successes), branch.mistakes, row => not features.holds(feature, row))
+  Counts { successes, mistakes }
 }
 
 // Any positive number gives the same rules. This only affects speed.
@@ -235,7 +260,10 @@ fn count_up_to(limit: Int, rows: [Row], counts: fn(Row) -> Bool) -> Size? {
 }
 
 // A rule with more mistakes than this is unacceptable, and stays so until the slack is used up.
-fn Search.limit(self, successes: Size) -> Int { @settings.max_mistakes(successes) + @slack }
+fn Search.limit(self, successes: Size) -> Int {
+  most = if @opening is some(opening) { min(successes, opening.broad_changes) } else { successes }
+  @settings.max_mistakes(most) + @slack
+}
 
 // Whether a rule of this length is allowed, and would reach the bar if it made no mistakes.
 pub fn Search.could_win(self, successes: Size, length: Int) -> Bool {
@@ -244,10 +272,8 @@ pub fn Search.could_win(self, successes: Size, length: Int) -> Bool {
     and F64(successes) / F64(length) >= @bar
 }
 
-// Whether a rule with these conditions, and one more, could be admitted by the opening.
-pub fn Search.could_fill(self, when: [Feature], feature: Feature) -> Bool {
-  opening = @opening else return true
-  opening.is_reached_by(Draft { when: when + [feature], change: @change }, @evidence, @settings)
+fn Search.is_led_by(self, found: Found) -> Bool {
+  found.height() >= @bar and found.beats(@best, @evidence)
 }
 
 fn Search.offer(edit self, take found: Found, edit counter: Counter) {
@@ -259,9 +285,9 @@ fn Search.offer(edit self, take found: Found, edit counter: Counter) {
   if @opening is some(opening) and not opening.admits(found, @evidence, @settings) { return }
 
   // Most rules lose even if they aren't fallbacks, which takes longer to find out.
-  if not found.beats(@best, @evidence) { return }
+  if not @is_led_by(found) { return }
   found.is_fallback = @evidence.is_fallback(found.draft, @settings.min_support)
-  if not found.beats(@best, @evidence) { return }
+  if not @is_led_by(found) { return }
 
   is_lucky = @settings.tests_for_luck
     and not is_more_than_luck(
