@@ -170,6 +170,42 @@ test "two broad rules can each wait for a narrower rule with the other's action"
   ]
 }
 
+test "a rule doesn't wait for a swap that can't run on its mistakes" {
+  // The first rule takes y in three records that were swapped, and which the second gets wrong.
+  history = fixed(40, "w=1|y=#|z=1#", "w=1|y=e|z=1#")
+    + fixed(3, "v=1|w=1|x=p|y=d#|z=e", "v=1|w=1|x=p|y=e|z=d#")
+    + fixed(20, "x=p|y=#|z=1#", "x=p|y=#|z=a")
+    + fixed(4, "v=1|y=#|z=1#", "v=1|y=1#|z=#")
+    + left_alone(40, "y=#|z=1#")
+
+  expect chosen(history, Settings { ..lenient, max_conditions: 1 }) == [
+    `When w is "1", set y to "e".`,
+    `When x is "p", set z to "a".`,
+    `When v is "1", swap y with z.`,
+  ]
+}
+
+test "two conditions that prevent no mistake can let a rule pass the test for luck" {
+  // The records with x=1 only stand out among those that have both of the others.
+  history = fixed(10, "x=1|y=2|z=3|t=old", "x=1|y=2|z=3|t=")
+    + left_alone(10, "y=2|z=3|t=old")
+    + ["y=2", "z=3"].flat_map(one => {
+      fixed(200, "{one}|t=old", "{one}|t=") + left_alone(15, "{one}|t=old")
+    })
+
+  settings = Settings { max_conditions: 3 }
+  rule = `When x is "1" and y is "2" and z is "3", clear t.`
+  others = fixed(1, "x=1|y=2|t=old", "x=1|y=2|t=") + fixed(1, "x=1|z=3|t=old", "x=1|z=3|t=")
+  expect chosen(history + others, settings) == [rule]
+
+  // It's the same if an earlier rule has taken the records that those conditions leave out.
+  taken = fixed(1, "x=1|y=2|t=odd", "x=1|y=2|t=")
+    + fixed(1, "x=1|z=3|t=odd", "x=1|z=3|t=")
+    + fixed(9, "t=odd", "t=")
+
+  expect chosen(history + taken, settings) == [`When t is "odd", clear t.`, rule]
+}
+
 // The rest are about ties. Where it can, each has the rule that should lose win on the later points
 // of preference.
 
