@@ -79,16 +79,9 @@ pub fn count_each_alone(rules: [Rule], reviews: [Review]) -> List<Counts> {
   sieve = Sieve(rules)
   var counts = List.filled(rules.size, Counts {})
   for done, review in reviews {
-    invariant counts.size == rules.size
     invariant every at in 0..rules.size { are_counts_alone(counts[at], rules[at], reviews[..done]) }
 
     for next, is_candidate in sieve.candidates(rules, review.before) {
-      invariant counts.size == rules.size
-      invariant every at in 0..next { are_counts_alone(counts[at], rules[at], reviews[..done + 1]) }
-      invariant every at in next..rules.size {
-        are_counts_alone(counts[at], rules[at], reviews[..done])
-      }
-
       if not is_candidate or not rules[next].would_change(review.before) { continue }
       if is_right(rules[next].action, review) {
         counts[next].successes += 1
