@@ -16,7 +16,7 @@
 9. Unless I turn the test off, every proposal passes the test for luck, or is exempt.
 
 ## Other rules
-The owner has settled these six:
+The owner has settled these:
 - The minimums don't apply to the held-aside reviews. A rule that does badly on them is still proposed, with its bad counts beside it.
 - Support is the records that a rule gets right, and not all those that it changes.
 - A rule doesn't see what earlier rules wrote. Conditions read the record as it arrived, and the first rule to change a field keeps it.
@@ -29,14 +29,13 @@ The rest are:
 - A "corrected" record that ends as it began counts as approved.
 - Each entry is one piece of evidence. Ids are only labels, so an entry that's given twice counts twice.
 - A rule's worth is its successes less its mistakes, doubled for a swap, and divided by its number of conditions. Of the rules for one action, the one that's worth most is taken. The list is built greedily from those, so it may not be the best possible list, or be strictly in order of worth.
-- A plain replacement of one known value, such as `When country is "UK", set country to "GB"`, is taken before any broader rule for the same action, if it meets the minimums.
+- A plain replacement of one known value, such as `When country is "UK", set country to "GB"`, is taken before any broader rule for the same action, if it meets the minimums. It still has to wait for any narrower rule that would put its mistakes right.
 - A rule puts right another's mistake if it's a success on that record and they change a field in common.
 - When a rule has to wait for narrower ones, they're added until none is left, and then it competes again. Their actions are taken in the usual order. If such an action has a better rule than the narrower one, that still comes first, unless it's waiting too.
 - When rules are compared, by worth or in a tie, a fallback counts as having one more condition, and never as a plain replacement. That doesn't count towards `max_conditions`.
 - Between rules of equal worth, the order of preference is fewer conditions, fewer mistakes, no exception, conditions on the changed field, and exact values over patterns. That holds between different actions too.
 - Of the conditions on one field that fit the same reviews, the one that's used is the first of: an exact value, the same as another field, a word, a prefix, a mark, all digits, some or no digits, and not blank. Of two words or two prefixes, it's the longer.
 - An exception has to prevent at least `min_support` mistakes, so that a few approved records can't be explained away by a coincidence.
-- A rule with an exception is never exempt from the test for luck. A rule that clears a field, or swaps it, can be.
 - Every proposal has at least one condition. None asks about a field that's blank in all of the earlier reviews, before and after editing.
 - The order of the entries, and of a record's fields, has no effect on the rules.
 - Words are separated by ASCII characters other than letters and digits. Digits and punctuation marks are ASCII too.

@@ -97,13 +97,13 @@ Each of a rule's conditions, and its exception, is compared with the shorter rul
 - The condition passes if the shorter rule meets the minimum accuracy.
 - Otherwise the rule has to be more accurate than the shorter one, and clearly so. Take the successes and mistakes in the records that it changes, and in the further ones that the shorter rule changes. Pearson's chi-square for that table, uncorrected, has to be at least the base-2 logarithm of the number of earlier reviews, rounded down.
 
-A rule is acceptable only if all of them pass. One whose only condition is an exact value of a field that it changes, blank included, is exempt.
+A rule is acceptable only if all of them pass. One with no exception, whose only condition is an exact value of a field that it changes, blank included, is exempt. A rule that fails can't pass by gaining a condition that leaves out no record.
 
 ## Limits
-- Some lucky rules still pass, and more do if you allow three conditions. The held-aside counts are how you spot them.
+- Some lucky rules still pass, and more do with each condition that you allow. The held-aside counts are how you spot them.
 - Some small real rules don't pass. If clerks make a fix for all 30 of Acme's invoices, and for 58 of the other 70, Acme gets no rule.
 - A fallback is a guess about records unlike any seen. It will put a new supplier wherever the leftover ones went, and if you drop a rule above it, that rule's records too.
-- A habit below the minimum accuracy shows only when you lower that. At the default, a fix that's made 9 times in 10 gets no rule.
+- A habit below the minimum accuracy shows only when you lower that. At the default, a fix that's made 9 times in 10 usually gets no rule.
 
 ## What's proved, and what isn't
 These are proved of the four calls above, for every call that returns:
@@ -129,5 +129,5 @@ The proofs stop at the search. One that found nothing would satisfy them all, an
 With 12 fields and 103 rules to find, bench/main.stet learns from 100,000 reviews in about 2 seconds, or 4 with three conditions, and uses 400 MB with its history. A million take about a minute and 4 GB. A `min_support` of 1 or 2 is far slower, since nearly every edit then gets a search and a rule. Memory grows with the reviews times the number of different field names, to 1 GB for 20,000 reviews with 3,000 names.
 
 Two things take much longer:
-- Thousands of rules for a few actions. With 100,000 reviews, 3,000 rules that put suppliers in ten accounts take about 11 seconds, and twice as many of both take 40. Rules that fit by chance count too: 13,000 of them take 90 seconds.
+- Thousands of rules for a few actions. With 100,000 reviews, 3,000 rules that put suppliers in ten accounts take about 11 seconds, and twice as many of both take 40. With the test for luck off, thousands of lucky rules can do the same.
 - Hundreds of fields that share a few values, as on a survey, since any two may be the same. With 5,000 reviews and some fixes that nothing predicts, 100 such fields take 10 seconds, and 200 take three minutes.

@@ -1,4 +1,5 @@
-// Builds the list of rules, by adding the best one that's left until none is good enough.
+// Builds the list of rules, by adding the best one that's left until none is good enough. A rule
+// has to wait while a narrower one would put enough of its mistakes right.
 
 import ./evidence { Draft, Evidence }
 import ./grid { Edit }

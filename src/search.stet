@@ -49,6 +49,7 @@ pub fn Found.flaws(self, evidence: Evidence) -> Flaws {
   (@length(), @mistakes, @draft.unless is not none, on_other_fields, ranks)
 }
 
+// Keeps what's needed for counting from one search to the next.
 pub type Counter {
   counts: List<u32>,  // How many of some rows have each feature. They're all 0 between calls.
   counted_alone: Map<Draft, Counts> = Map(),
@@ -272,7 +273,7 @@ pub fn Search.could_win(self, successes: Size, length: Int) -> Bool {
     and F64(successes) / F64(length) >= @bar
 }
 
-fn Search.is_led_by(self, found: Found) -> Bool {
+fn Search.would_lead(self, found: Found) -> Bool {
   found.height() >= @bar and found.beats(@best, @evidence)
 }
 
@@ -285,9 +286,9 @@ fn Search.offer(edit self, take found: Found, edit counter: Counter) {
   if @opening is some(opening) and not opening.admits(found, @evidence, @settings) { return }
 
   // Most rules lose even if they aren't fallbacks, which takes longer to find out.
-  if not @is_led_by(found) { return }
+  if not @would_lead(found) { return }
   found.is_fallback = @evidence.is_fallback(found.draft, @settings.min_support)
-  if not @is_led_by(found) { return }
+  if not @would_lead(found) { return }
 
   is_lucky = @settings.tests_for_luck
     and not is_more_than_luck(
