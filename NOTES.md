@@ -1,8 +1,7 @@
 # Notes
 
 ## Open questions
-- **Can a rule pass the test for luck by adding a condition that leaves out no record?** Not here: it's the same rule as the shorter one, and has to pass as that. By the test alone, `amount starts with "16" and amount starts with "167"` passes whenever each half is accurate by luck, and a 9-in-10 habit then gives 10 to 40 rules from 10,000 reviews, where five is the most that's wanted.
-- **When the minimum accuracy is a half or less, does a shorter rule that's right only half of the time meet it?** Not here, just as no proposal could. So the condition needs its chi-square. The alternative is that a minimum of 0 turns the test off.
+- **Should a joined action be proposed if its second half only undoes or redoes the first?** Not here. If clerks change both "St" and "Str" to "Street", then `replace the word "St" with "Str" and then replace the word "Str" with "Street"` meets the rule for joining, and is worth more than either plain rule. But no clerk wrote "Str", so you get the two plain rules. Such a pair still runs if you write it yourself.
 
 ## What must always hold
 1. Every rule that I'm shown meets my minimum support and accuracy, at its place in the list.
@@ -14,13 +13,21 @@
 7. Applying rules leaves alone every field that they don't name.
 8. Every fallback that I'm shown is marked, with exactly the counts that it has alone, and nothing else is marked.
 9. Unless I turn the test off, every proposal passes the test for luck, or is exempt.
+10. No rework or fill ever blanks a field, and a fill never overwrites a value or changes its source.
+11. I'm never shown a rework or a fill that lacks variety, or a joined action that too few records need.
+
+A *rework* is an action that tidies spaces, removes a character, keeps the digits, changes case or replaces a word, or two of those joined. A *fill* copies another field into a blank one.
 
 ## Other rules
 The owner has settled these:
 - The minimums don't apply to the held-aside reviews. A rule that does badly on them is still proposed, with its bad counts beside it.
 - Support is the records that a rule gets right, and not all those that it changes.
 - A rule doesn't see what earlier rules wrote. Conditions read the record as it arrived, and the first rule to change a field keeps it.
-- A replacement is of a whole value. Changing "St" to "Street" inside many different addresses isn't learned.
+- A rule that fails the test for luck can't pass by adding a condition that leaves out no record. It's the same rule as the shorter one, and has to pass as that.
+- With a minimum accuracy of a half or less, the test for luck's shorter rule still has to be right more often than wrong to meet it.
+- A rework or a fill is skipped if it would change nothing or leave the field blank, and later rules may then have that field. A fill reads its source as it arrived.
+- The halves of a joined action run in this order: tidy, remove, keep the digits, upper case, lower case, capitalize, replace a word. Two removals, or two word replacements, run in the code-point order of what they take out.
+- The successes of a rework or a fill have to leave at least `min_support` different values in the field, and at least two. A joined action also needs `min_support` successes that neither half would get alone. Both are counted on the earlier reviews, at the rule's place in the list.
 - Every pair of fields is compared, though that takes minutes for a survey with 200 fields.
 - Letters from different alphabets that look alike aren't marked, so a Cyrillic "А" and a Latin "A" read the same in a rule.
 
@@ -28,15 +35,16 @@ The rest are:
 - A review made exactly at the cutoff is held aside.
 - A "corrected" record that ends as it began counts as approved.
 - Each entry is one piece of evidence. Ids are only labels, so an entry that's given twice counts twice.
-- A rule's worth is its successes less its mistakes, doubled for a swap, and divided by its number of conditions. Of the rules for one action, the one that's worth most is taken. The list is built greedily from those, so it may not be the best possible list, or be strictly in order of worth.
+- A rule's worth is its successes less its mistakes, doubled for a swap, and divided by its number of conditions, or by one if it has none. Of the rules for one action, the one that's worth most is taken. The list is built greedily from those, so it may not be the best possible list, or be strictly in order of worth.
 - A plain replacement of one known value, such as `When country is "UK", set country to "GB"`, is taken before any broader rule for the same action, if it meets the minimums. It still has to wait for any narrower rule that would put its mistakes right.
 - A rule puts right another's mistake if it's a success on that record and they change a field in common.
 - When a rule has to wait for narrower ones, they're added until none is left, and then it competes again. Their actions are taken in the usual order. If such an action has a better rule than the narrower one, that still comes first, unless it's waiting too.
-- When rules are compared, by worth or in a tie, a fallback counts as having one more condition, and never as a plain replacement. That doesn't count towards `max_conditions`.
-- Between rules of equal worth, the order of preference is fewer conditions, fewer mistakes, no exception, conditions on the changed field, and exact values over patterns. That holds between different actions too.
+- When rules are compared, by worth or in a tie, a fallback counts as having one more condition, and never as a plain replacement. That doesn't count towards `max_conditions`. So a fallback with no condition keeps its worth, and loses only ties.
+- Between rules of equal worth, the order of preference is fewer conditions, fewer mistakes, no exception, conditions on the changed field, and exact values over patterns. That holds between different actions too. After that, a replacement, a clearing or a swap goes first, then a single rework in the order above, then a fill, and then a joined action, by the kind of its first half and then of its second.
 - Of the conditions on one field that fit the same reviews, the one that's used is the first of: an exact value, the same as another field, a word, a prefix, a mark, all digits, some or no digits, and not blank. Of two words or two prefixes, it's the longer.
 - An exception has to prevent at least `min_support` mistakes, so that a few approved records can't be explained away by a coincidence.
-- Every proposal has at least one condition. None asks about a field that's blank in all of the earlier reviews, before and after editing.
+- A rework or a fill may have no condition, with or without an exception. Every other proposal has at least one. None asks about a field that's blank in all of the earlier reviews, before and after editing.
 - The order of the entries, and of a record's fields, has no effect on the rules.
+- A saved rule doesn't load if its halves are out of order, if it removes an ASCII letter or digit, or if it replaces or writes anything but one word as a word.
 - Words are separated by ASCII characters other than letters and digits. Digits and punctuation marks are ASCII too.
 - A printed rule spells out any character that can't be seen, as in `"GB\u{200b}"`, and any accent that could have been joined to its letter and wasn't, as in `"Zoe\u{0308}"`.
