@@ -108,7 +108,7 @@ Report is Shown {
       }
     }
 
-    if @proposals.is_empty() { lines.push("No rule meets the minimums.") }
+    if @proposals.is_empty() { lines.push("No rule was found.") }
     lines.push("")
     lines.push("Earlier:    {@earlier}")
     lines.push("Held aside: {@held_aside}")

@@ -21,7 +21,7 @@ test "a report gives each rule's counts, and then the list's" {
   ]
 }
 
-expect learn([], day(0), Settings {}).text().starts_with("No rule meets the minimums.\n")
+expect learn([], day(0), Settings {}).text().starts_with("No rule was found.\n")
 
 test "every rule is printed, and numbered in order" {
   history = List.filled_by(12, n => corrected("x", "x=old{n}", "x=new{n}"))
