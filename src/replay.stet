@@ -5,7 +5,7 @@ part proofs/replay
 
 import ./history { Review }
 import ./records { are_alike, differences, unlike_fields, value_of }
-import ./rules { Action, Rule, apply_fired, fires, is_result_of }
+import ./rules { Action, Rule, apply_fired, filled_in, fires, is_result_of }
 import ./sieve { Sieve }
 import ./wording { named }
 
@@ -209,6 +209,7 @@ spec fn reviewer_agrees(action: Action, review: Review) -> Bool {
     :clear(field) => value_of(review.after, field) == ""
     :swap(a, b) => value_of(review.after, a) == value_of(review.before, b)
       and value_of(review.after, b) == value_of(review.before, a)
+    :fill(field, source) => value_of(review.after, field) == filled_in(review.before, field, source)
   }
 }
 
@@ -218,6 +219,7 @@ spec fn saving(action: Action, review: Review) -> Int {
     :clear(field) => saving_in(field, "", review)
     :swap(a, b) => saving_in(a, value_of(review.before, b), review)
       + saving_in(b, value_of(review.before, a), review)
+    :fill(field, source) => saving_in(field, filled_in(review.before, field, source), review)
   }
 }
 
@@ -269,6 +271,9 @@ spec fn left_to_fix(rules: [Rule], count: Int, review: Review) -> SpecSet<Text> 
     :swap(a, b) => {
       halfway = after_writing(wrong, a, value_of(review.before, b), review)
       after_writing(halfway, b, value_of(review.before, a), review)
+    }
+    :fill(field, source) => {
+      after_writing(wrong, field, filled_in(review.before, field, source), review)
     }
   }
 }

@@ -5,7 +5,12 @@ import ./conditions { Condition }
 import ./records { Record, value_of }
 import ./wording { named, quoted }
 
-pub type Action = replace(field: Text, value: Text) | clear(Text) | swap(Text, Text)
+pub type Action =
+  | replace(field: Text, value: Text)
+  | clear(Text)
+  | swap(Text, Text)
+  | fill(field: Text, source: Text)  // Copies the source, but only into a blank field.
+
 pub Action is Json
 
 // It matches a record that meets all of `when`, and doesn't meet `unless`.
@@ -15,7 +20,7 @@ pub Rule is Json
 // Returns the fields that the action writes.
 pub fn Action.fields(self) -> List<Text> {
   match self {
-    :replace(field, _) | :clear(field) => [field]
+    :replace(field, _) | :clear(field) | :fill(field, _) => [field]
     :swap(a, b) => [a, b]
   }
 }
@@ -24,7 +29,7 @@ pub fn Action.overlaps(self, other: Action) -> Bool {
   claim result == any field: Text { @names(field) and other.names(field) }
 
   match self {
-    :replace(field, _) | :clear(field) => other.writes(field)
+    :replace(field, _) | :clear(field) | :fill(field, _) => other.writes(field)
     :swap(a, b) => other.writes(a) or other.writes(b)
   }
 }
@@ -33,7 +38,7 @@ pub fn Action.writes(self, name: Str) -> Bool {
   claim result == @names(name)
 
   match self {
-    :replace(field, _) | :clear(field) => name == field
+    :replace(field, _) | :clear(field) | :fill(field, _) => name == field
     :swap(a, b) => name == a or name == b
   }
 }
@@ -44,23 +49,31 @@ pub spec fn Action.names(self, name: Str) -> Bool {
     :replace(field, _) => name == field
     :clear(field) => name == field
     :swap(a, b) => name == a or name == b
+    :fill(field, _) => name == field
   }
 }
 
-// Returns what the action would put in a field that it writes.
+// Returns what the action would leave in a field that it writes.
 pub fn Action.new_value(self, record: Record, field: Str) -> Str {
   claim match self {
     :replace(_, value) => result == value
     :clear(_) => result.size == 0
     :swap(a, b) => (field != a or result == value_of(record, b))
       and (field != b or result == value_of(record, a))
+    :fill(name, source) => result == filled_in(record, name, source)
   }
 
   match self {
     :replace(_, value) => value
     :clear(_) => ""
     :swap(a, b) => if field == a { value_of(record, b) } else { value_of(record, a) }
+    :fill(name, source) =>
+      value_of(record, if value_of(record, name) == "" { source } else { name })
   }
+}
+
+pub spec fn filled_in(record: Record, field: Str, source: Str) -> Str {
+  if value_of(record, field).size > 0 { value_of(record, field) } else { value_of(record, source) }
 }
 
 fn Action.would_change(self, record: Record) -> Bool {
@@ -72,6 +85,7 @@ fn Action.would_change(self, record: Record) -> Bool {
     :replace(field, value) => value_of(record, field) != value
     :clear(field) => value_of(record, field) != ""
     :swap(a, b) => value_of(record, a) != value_of(record, b)
+    :fill(field, source) => value_of(record, field) == "" and value_of(record, source) != ""
   }
 }
 
@@ -198,6 +212,7 @@ fn Action.carry_out(self, record: Record, edit fixed: Record) {
       fixed[a] = value_of(record, b)
       fixed[b] = value_of(record, a)
     }
+    :fill(field, _) => fixed[field] = @new_value(record, field)
   }
 }
 
@@ -207,6 +222,7 @@ Action is Shown {
       :replace(field, value) => "set {named(field)} to {quoted(value)}"
       :clear(field) => "clear {named(field)}"
       :swap(a, b) => "swap {named(a)} with {named(b)}"
+      :fill(field, source) => "fill in {named(field)} from {named(source)}"
     }
   }
 }

@@ -56,3 +56,17 @@ test "rules read as sentences" {
 
   expect "{rule}" == `When a is "1" and b is blank, clear a, unless c is "2".`
 }
+
+test "a fill copies its source as it arrived, into a blank field only" {
+  rules = [lookup("b", "1", "2"), Rule { when: [], action: :fill("a", "b") }]
+  expect rules[1].text() == "Always fill in a from b."
+  expect apply(rules, record("b=1")) == record("b=2|a=1")
+  expect apply(rules, record("b=5|a=")) == record("b=5|a=5")
+  expect apply(rules, record("b=5|a= ")) == record("b=5|a= ")
+}
+
+test "a fill from a blank field is skipped, and a later rule may have the field" {
+  rules = [Rule { when: [], action: :fill("a", "b") }, lookup("a", "", "none")]
+  expect apply(rules[..1], record("c=1")) == record("c=1")
+  expect apply(rules, record("c=1")) == record("c=1|a=none")
+}

@@ -6,7 +6,7 @@ data Picks { first: u8?, second: u8?, action: u8, unless: u8? }
 
 fn rule_of(picks: Picks) -> Rule {
   conditions = model.all_conditions()
-  actions = model.all_actions()
+  actions = model.all_actions() + model.all_fills()
   Rule {
     when: [picks.first, picks.second].filter_map(
       pick => conditions[Int(try pick) % conditions.size]

@@ -105,6 +105,12 @@ pub fn all_actions() -> List<Action> {
   actions
 }
 
+pub fn all_fills() -> List<Action> {
+  Field.all.flat_map(field => {
+    [Action.fill(field.name, next_field(field)), Action.fill(next_field(field), field.name)]
+  })
+}
+
 pub fn passes(condition: Condition, record: Record) -> Bool {
   value = cell(record, condition.field)
   if condition.test is :same_as(other) { return value != "" and value == cell(record, other) }
@@ -122,6 +128,7 @@ pub fn acted(action: Action, record: Record) -> Record {
       changed[first] = cell(record, second)
       changed[second] = cell(record, first)
     }
+    :fill(field, source) => if cell(record, field) == "" { changed[field] = cell(record, source) }
   }
 
   changed
@@ -129,7 +136,7 @@ pub fn acted(action: Action, record: Record) -> Record {
 
 pub fn fields_of(action: Action) -> List<Text> {
   match action {
-    :replace(field, _) | :clear(field) => [field]
+    :replace(field, _) | :clear(field) | :fill(field, _) => [field]
     :swap(first, second) => [first, second]
   }
 }
@@ -154,8 +161,15 @@ pub fn changes(rule: Rule, arrived: Record, current: Record) -> List<Text> {
 
 pub fn run(rules: [Rule], arrived: Record) -> Record {
   var current = copy arrived
-  for rule in rules {
-    if not changes(rule, arrived, current).is_empty() { current = acted(rule.action, current) }
+  for rule in rules { current = run_next(rule, arrived, current) }
+
+  current
+}
+
+// The rule takes its values from the record as it arrived.
+fn run_next(rule: Rule, arrived: Record, take current: Record) -> Record {
+  for field in changes(rule, arrived, current) {
+    current[field] = cell(acted(rule.action, arrived), field)
   }
 
   current
@@ -178,7 +192,7 @@ pub fn tally_after(earlier: [Rule], rule: Rule, history: [Entry]) -> Tally {
     fields = changes(rule, entry.record, current)
     if fields.is_empty() { continue }
 
-    still_wrong = unlike(acted(rule.action, current), wanted)
+    still_wrong = unlike(run_next(rule, entry.record, current), wanted)
     tally.edits_saved += unlike(current, wanted).size - still_wrong.size
     if fields.any(field => still_wrong.has(field)) {
       tally.mistakes.push(entry.id)

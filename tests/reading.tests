@@ -50,6 +50,8 @@ fn appearances(text: Str) -> List<Text> {
     :clear(text),
     :swap("a", text),
     :swap(text, "a"),
+    :fill("a", text),
+    :fill(text, "a"),
   ]
 
   printed = conditions.map(condition => condition.text())
