@@ -8,8 +8,13 @@ import ./src/history as histories
 import ./src/records
 import ./src/replay
 import ./src/report
+import ./src/reworks
 import ./src/rules as rule_lists
 import ./src/settings as user_settings
+
+pub type Word = reworks.Word
+
+pub type Removable = reworks.Removable
 
 // What goes in.
 pub type Record = records.Record
@@ -22,6 +27,8 @@ pub type Settings = user_settings.Settings
 // Rules.
 pub type Test = conditions.Test
 pub type Condition = conditions.Condition
+pub type Step = reworks.Step
+pub type Rework = reworks.Rework
 pub type Action = rule_lists.Action
 pub type Rule = rule_lists.Rule
 

@@ -46,7 +46,7 @@ fn has_word(value: Str, word: Str) -> Bool {
   value.bytes.split_where(b => word_breaks.has(b)).has(word.bytes)
 }
 
-const word_breaks = ascii_set_where(c => not c.is_letter() and not c.is_digit())
+pub const word_breaks = ascii_set_where(c => not c.is_letter() and not c.is_digit())
 
 // Words are separated by any ASCII character other than a letter or a digit.
 pub fn words_of(value: Str) -> List<Str> { value.split_in(word_breaks).filter(word => word != "") }

@@ -5,7 +5,7 @@ part proofs/replay
 
 import ./history { Review }
 import ./records { are_alike, differences, unlike_fields, value_of }
-import ./rules { Action, Rule, apply_fired, filled_in, fires, is_result_of }
+import ./rules { Action, Rule, apply_fired, filled_in, fires, is_result_of, reworked }
 import ./sieve { Sieve }
 import ./wording { named }
 
@@ -209,6 +209,7 @@ spec fn reviewer_agrees(action: Action, review: Review) -> Bool {
     :clear(field) => value_of(review.after, field) == ""
     :swap(a, b) => value_of(review.after, a) == value_of(review.before, b)
       and value_of(review.after, b) == value_of(review.before, a)
+    :rework(field, how) => value_of(review.after, field) == reworked(review.before, field, how)
     :fill(field, source) => value_of(review.after, field) == filled_in(review.before, field, source)
   }
 }
@@ -219,6 +220,7 @@ spec fn saving(action: Action, review: Review) -> Int {
     :clear(field) => saving_in(field, "", review)
     :swap(a, b) => saving_in(a, value_of(review.before, b), review)
       + saving_in(b, value_of(review.before, a), review)
+    :rework(field, how) => saving_in(field, reworked(review.before, field, how), review)
     :fill(field, source) => saving_in(field, filled_in(review.before, field, source), review)
   }
 }
@@ -272,6 +274,7 @@ spec fn left_to_fix(rules: [Rule], count: Int, review: Review) -> SpecSet<Text> 
       halfway = after_writing(wrong, a, value_of(review.before, b), review)
       after_writing(halfway, b, value_of(review.before, a), review)
     }
+    :rework(field, how) => after_writing(wrong, field, reworked(review.before, field, how), review)
     :fill(field, source) => {
       after_writing(wrong, field, filled_in(review.before, field, source), review)
     }

@@ -3,12 +3,14 @@
 import json { Json }
 import ./conditions { Condition }
 import ./records { Record, value_of }
+import ./reworks { Rework }
 import ./wording { named, quoted }
 
 pub type Action =
   | replace(field: Text, value: Text)
   | clear(Text)
   | swap(Text, Text)
+  | rework(field: Text, how: Rework)
   | fill(field: Text, source: Text)  // Copies the source, but only into a blank field.
 
 pub Action is Json
@@ -20,7 +22,7 @@ pub Rule is Json
 // Returns the fields that the action writes.
 pub fn Action.fields(self) -> List<Text> {
   match self {
-    :replace(field, _) | :clear(field) | :fill(field, _) => [field]
+    :replace(field, _) | :clear(field) | :rework(field, _) | :fill(field, _) => [field]
     :swap(a, b) => [a, b]
   }
 }
@@ -29,7 +31,7 @@ pub fn Action.overlaps(self, other: Action) -> Bool {
   claim result == any field: Text { @names(field) and other.names(field) }
 
   match self {
-    :replace(field, _) | :clear(field) | :fill(field, _) => other.writes(field)
+    :replace(field, _) | :clear(field) | :rework(field, _) | :fill(field, _) => other.writes(field)
     :swap(a, b) => other.writes(a) or other.writes(b)
   }
 }
@@ -38,7 +40,7 @@ pub fn Action.writes(self, name: Str) -> Bool {
   claim result == @names(name)
 
   match self {
-    :replace(field, _) | :clear(field) | :fill(field, _) => name == field
+    :replace(field, _) | :clear(field) | :rework(field, _) | :fill(field, _) => name == field
     :swap(a, b) => name == a or name == b
   }
 }
@@ -49,17 +51,19 @@ pub spec fn Action.names(self, name: Str) -> Bool {
     :replace(field, _) => name == field
     :clear(field) => name == field
     :swap(a, b) => name == a or name == b
+    :rework(field, _) => name == field
     :fill(field, _) => name == field
   }
 }
 
 // Returns what the action would leave in a field that it writes.
-pub fn Action.new_value(self, record: Record, field: Str) -> Str {
+pub fn Action.new_value(self, record: Record, field: Str) -> Text {
   claim match self {
     :replace(_, value) => result == value
     :clear(_) => result.size == 0
     :swap(a, b) => (field != a or result == value_of(record, b))
       and (field != b or result == value_of(record, a))
+    :rework(name, how) => result == reworked(record, name, how)
     :fill(name, source) => result == filled_in(record, name, source)
   }
 
@@ -67,9 +71,14 @@ pub fn Action.new_value(self, record: Record, field: Str) -> Str {
     :replace(_, value) => value
     :clear(_) => ""
     :swap(a, b) => if field == a { value_of(record, b) } else { value_of(record, a) }
+    :rework(name, how) => how.changed(value_of(record, name)) else value_of(record, name)
     :fill(name, source) =>
       value_of(record, if value_of(record, name) == "" { source } else { name })
   }
+}
+
+pub spec fn reworked(record: Record, field: Str, how: Rework) -> Str {
+  if how.changed(value_of(record, field)) is some(text) { text } else { value_of(record, field) }
 }
 
 pub spec fn filled_in(record: Record, field: Str, source: Str) -> Str {
@@ -85,6 +94,7 @@ fn Action.would_change(self, record: Record) -> Bool {
     :replace(field, value) => value_of(record, field) != value
     :clear(field) => value_of(record, field) != ""
     :swap(a, b) => value_of(record, a) != value_of(record, b)
+    :rework(field, how) => how.changed(value_of(record, field)) is not none
     :fill(field, source) => value_of(record, field) == "" and value_of(record, source) != ""
   }
 }
@@ -212,7 +222,7 @@ fn Action.carry_out(self, record: Record, edit fixed: Record) {
       fixed[a] = value_of(record, b)
       fixed[b] = value_of(record, a)
     }
-    :fill(field, _) => fixed[field] = @new_value(record, field)
+    :rework(field, _) | :fill(field, _) => fixed[field] = @new_value(record, field)
   }
 }
 
@@ -222,6 +232,7 @@ Action is Shown {
       :replace(field, value) => "set {named(field)} to {quoted(value)}"
       :clear(field) => "clear {named(field)}"
       :swap(a, b) => "swap {named(a)} with {named(b)}"
+      :rework(field, how) => how.phrase(field)
       :fill(field, source) => "fill in {named(field)} from {named(source)}"
     }
   }

@@ -1,12 +1,19 @@
-import fixrules { Rule }
+import fixrules { Action, Rework, Rule }
 import ./model { Case, Row }
 
 // Each number picks one of the model's conditions or actions.
 data Picks { first: u8?, second: u8?, action: u8, unless: u8? }
 
+// Each of these turns one of the model's values into another.
+const reworks: List<Action> = [
+  :rework("a", Rework { first: :keep_digits }),
+  :rework("b", Rework { first: :replace_word("x", "1") }),
+  :rework("c", Rework { first: :keep_digits, then: :replace_word("1", "x") }),
+]
+
 fn rule_of(picks: Picks) -> Rule {
   conditions = model.all_conditions()
-  actions = model.all_actions() + model.all_fills()
+  actions = model.all_actions() + model.all_fills() + reworks
   Rule {
     when: [picks.first, picks.second].filter_map(
       pick => conditions[Int(try pick) % conditions.size]

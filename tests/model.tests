@@ -1,7 +1,8 @@
 // A small world of records, and a slow, plain account of what rules do in it. It's written from the
 // README, and uses the package's data types but none of its functions.
 
-import fixrules { Action, Condition, Entry, Record, Rule, Share, Tally, Test }
+import fixrules { Action, Condition, Entry, Record, Rework, Rule, Share, Step, Tally, Test }
+import unicode
 
 // There are few fields and values, so that generated records often agree.
 pub type Field = a | b | c
@@ -119,6 +120,65 @@ pub fn passes(condition: Condition, record: Record) -> Bool {
   values.has(value)
 }
 
+// These are the steps that name no character or word.
+pub const plain_steps: List<Step> = [
+  :tidy_spaces,
+  :keep_digits,
+  :upper_case,
+  :lower_case,
+  :capitalize,
+]
+
+// Returns the step's number in the README, and what it takes out.
+pub fn order_of(step: Step) -> (Int, Text) {
+  match step {
+    :tidy_spaces => (1, "")
+    :remove(c) => (2, "{c}")
+    :keep_digits => (3, "")
+    :upper_case => (4, "")
+    :lower_case => (5, "")
+    :capitalize => (6, "")
+    :replace_word(word, _) => (7, word)
+  }
+}
+
+pub fn is_in_order(first: Step, then: Step) -> Bool { order_of(first) < order_of(then) }
+
+pub fn is_in_word(c: Char) -> Bool { Int(c) > 127 or c is '0'..='9' | 'A'..='Z' | 'a'..='z' }
+
+// Returns the value's words, and what's between them.
+pub fn runs_of(value: Str) -> List<Text> {
+  value.char_list().chunks_by(c => is_in_word(c)).map(run => Text.from_chars(run))
+}
+
+pub fn stepped(step: Step, value: Str) -> Text {
+  chars = value.char_list()
+  match step {
+    :tidy_spaces => {
+      var text = Text(value.trim_chars(" "))
+      while text.contains("  ") { text = text.replace("  ", " ") }
+      text
+    }
+    :remove(removed) => Text.from_chars(chars.filter(c => c != removed))
+    :keep_digits => Text.from_chars(chars.filter(c => "0123456789".contains("{c}")))
+    :upper_case => Text.from_chars(chars.map(c => unicode.upper_char(c)))
+    :lower_case => Text.from_chars(chars.map(c => unicode.lower_char(c)))
+    :capitalize => runs_of(value)
+      .map(run => {
+        first = run.first_chars(1)
+        stepped(:upper_case, first) + stepped(:lower_case, run[first.size..])
+      })
+      .join("")
+    :replace_word(word, by) =>
+      runs_of(value).map(run => Text(if run == word { by } else { run })).join("")
+  }
+}
+
+pub fn reworked(how: Rework, value: Str) -> Text {
+  halfway = stepped(how.first, value)
+  if how.then is some(step) { stepped(step, halfway) } else { halfway }
+}
+
 pub fn acted(action: Action, record: Record) -> Record {
   var changed = copy record
   match action {
@@ -128,6 +188,9 @@ pub fn acted(action: Action, record: Record) -> Record {
       changed[first] = cell(record, second)
       changed[second] = cell(record, first)
     }
+    :rework(field, how) => if reworked(how, cell(record, field)) != "" {
+      changed[field] = reworked(how, cell(record, field))
+    }
     :fill(field, source) => if cell(record, field) == "" { changed[field] = cell(record, source) }
   }
 
@@ -136,7 +199,7 @@ pub fn acted(action: Action, record: Record) -> Record {
 
 pub fn fields_of(action: Action) -> List<Text> {
   match action {
-    :replace(field, _) | :clear(field) | :fill(field, _) => [field]
+    :replace(field, _) | :clear(field) | :rework(field, _) | :fill(field, _) => [field]
     :swap(first, second) => [first, second]
   }
 }

@@ -1,6 +1,6 @@
 // People adopt rules by reading them, so what's printed has to show all that a rule says.
 
-import fixrules { Entry, Record, Rule, Tally }
+import fixrules { Entry, Record, Rework, Rule, Tally }
 import unicode
 import ./model
 import ./offices { cutoff }
@@ -50,6 +50,7 @@ fn appearances(text: Str) -> List<Text> {
     :clear(text),
     :swap("a", text),
     :swap(text, "a"),
+    :rework(text, Rework { first: :upper_case }),
     :fill("a", text),
     :fill(text, "a"),
   ]

@@ -26,3 +26,45 @@ test "saved rules keep their meaning" {
     `When a contains "@" and b is all digits and a is text with no digit, swap a with b.`,
   ]
 }
+
+test "saved reworks and fills keep their meaning" {
+  actions: List<(Str, Str)> = [
+    (`{"rework":["a",{"first":"tidy_spaces"}]}`, "tidy the spaces in a"),
+    (`{"rework":["a",{"first":{"remove":"-"}}]}`, `remove "-" from a`),
+    (`{"rework":["a",{"first":"keep_digits"}]}`, "keep only the digits in a"),
+    (`{"rework":["a",{"first":"upper_case"}]}`, "make a upper case"),
+    (`{"rework":["a",{"first":"lower_case"}]}`, "make a lower case"),
+    (`{"rework":["a",{"first":"capitalize"}]}`, "capitalize the words in a"),
+    (
+      `{"rework":["a",{"first":{"replace_word":["St","Street"]}}]}`,
+      `replace the word "St" with "Street" in a`,
+    ),
+    (
+      `{"rework":["a",{"first":{"remove":","},"then":{"remove":"£"}}]}`,
+      `remove "," from a and then remove "£" from a`,
+    ),
+    (`{"fill":["a","b"]}`, "fill in a from b"),
+  ]
+
+  for (action, phrase) in actions {
+    saved = "\{\"when\":[],\"action\":{action}}"
+    rule = json.decode_strict<Rule>(saved)
+    expect rule.text() == "Always {phrase}."
+    expect json.encode(rule) == saved
+  }
+}
+
+test "a rework that isn't one of those described doesn't load" {
+  saved = each(
+    `{"first":"upper_case","then":"tidy_spaces"}`,
+    `{"first":"upper_case","then":"upper_case"}`,
+    `{"first":{"remove":"£"},"then":{"remove":","}}`,
+    `{"first":{"replace_word":["St","Street"]},"then":{"replace_word":["Rd","Road"]}}`,
+    `{"first":{"remove":"a"}}`,
+    `{"first":{"remove":"--"}}`,
+    `{"first":{"replace_word":["St.","Street"]}}`,
+    `{"first":{"replace_word":["St",""]}}`,
+  )
+
+  expect json.decode_strict<fixrules.Rework>(saved) fails json.Error { .. }
+}
