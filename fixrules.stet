@@ -13,7 +13,6 @@ import ./src/rules as rule_lists
 import ./src/settings as user_settings
 
 pub type Word = reworks.Word
-
 pub type Removable = reworks.Removable
 
 // What goes in.

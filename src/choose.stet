@@ -122,14 +122,19 @@ fn Chooser.openings_in(self, broad: Draft) -> Map<Edit, Opening> {
   openings
 }
 
-// They're sorted so that ties don't depend on the order of the reviews.
+// The first wins a tie, so they're sorted by preference, and never by the order of the reviews.
 fn targets_in(evidence: Evidence, settings: Settings) -> List<Target> {
   var targets = List<Target>()
   for change, rows in evidence.grid.edits() {
-    if rows.size >= settings.min_support { targets.push(Target { leads: Leads(change, rows) }) }
+    if rows.size < settings.min_support { continue }
+    if not evidence.has_grounds(Draft { when: [], change }, rows, settings.min_support) { continue }
+    targets.push(Target { leads: Leads(change, rows) })
   }
 
-  targets.sorted_by(target => evidence.grid.action(target.leads.change).text())
+  targets.sorted_by(target => {
+    action = evidence.grid.action(target.leads.change)
+    (action.is_general(), action.text())
+  })
 }
 
 // Returns the target that promises most. One that had no rule comes last, but is still searched

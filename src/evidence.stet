@@ -1,7 +1,7 @@
 // The earlier reviews, as they look to the next rule in the list.
 
 import ./features { Feature, Features }
-import ./grid { Edit, Grid, Row }
+import ./grid { Edit, Grid, Row, Value, blank }
 import ./history { Review }
 import ./replay { Counts }
 import ./rules { Rule }
@@ -21,6 +21,7 @@ pub type Outcome = skipped | success | mistake
 pub type Evidence {
   pub readonly grid: Grid,
   pub readonly features: Features,
+  all_rows: List<Row>,
   is_taken: List<List<Bool>>,  // By column and row, whether a rule in the list has changed it.
   pub readonly changes: List<Size>,  // By feature, how often the list's rules change a row with it.
 }
@@ -29,7 +30,13 @@ pub fn Evidence.new(reviews: [Review], min_support: Int) -> Evidence {
   grid = Grid(reviews)
   features = Features(grid, min_support)
   is_taken = List.filled(grid.columns.size, List.filled(grid.row_count, false))
-  Evidence { changes: List.filled(features.all.size, 0), grid, features, is_taken }
+  all_rows = List.filled_by(grid.row_count, row => Row(row))
+  Evidence { changes: List.filled(features.all.size, 0), grid, features, all_rows, is_taken }
+}
+
+// Returns the rows that meet the first of the conditions, or every row if there are none.
+pub fn Evidence.rows_for(self, when: [Feature]) -> [Row] {
+  if when.first() is some(rarest) { @features.all[rarest].rows } else { @all_rows }
 }
 
 // Returns what would come of making the edit in this row, in a rule at the end of the list.
@@ -39,7 +46,7 @@ pub inline fn Evidence.outcome(self, change: Edit, row: Row) -> Outcome {
 
 inline fn Evidence.is_blocked(self, change: Edit, row: Row) -> Bool {
   match change {
-    :write(at, _) => @is_taken[at][row]
+    :write(at, _) | :fill(at, _) => @is_taken[at][row]
     :swap(first, second) => @is_taken[first][row] or @is_taken[second][row]
   }
 }
@@ -58,6 +65,12 @@ inline fn Evidence.outcome_alone(self, change: Edit, row: Row) -> Outcome {
       if a.before[row] == b.before[row] { return :skipped }
       is_swapped = a.after[row] == b.before[row] and b.after[row] == a.before[row]
       if is_swapped { :success } else { :mistake }
+    }
+    :fill(at, source) => {
+      column = @grid.columns[at]
+      value = @grid.columns[source].before[row]
+      if column.before[row] != blank or value == blank { return :skipped }
+      if column.after[row] == value { :success } else { :mistake }
     }
   }
 }
@@ -101,16 +114,30 @@ inline fn Evidence.count_row(self, draft: Draft, row: Row, edit counts: Counts) 
 
 // Whether the rule's only condition is an exact value of a field that it changes.
 pub fn Evidence.asks_only_for_own_value(self, draft: Draft) -> Bool {
-  indexed = @features.all[draft.when[0]]
+  indexed = @features.all[draft.when.first() else return false]
   draft.length() == 1
     and indexed.condition.test is :equals(_)
     and draft.change.columns().has(indexed.column)
 }
 
+// Whether the rule's successes among these rows have the variety that its edit needs, if any.
+pub fn Evidence.has_grounds(self, draft: Draft, rows: [Row], min_support: Int) -> Bool {
+  if not draft.change.is_general() { return true }
+  column = @grid.columns[draft.change.columns()[0]]
+  var values = Set<Value>()
+  for row in rows {
+    if @outcome(draft.change, row) != :success or not @matches(draft, row) { continue }
+    values.add(column.after[row])
+    if values.size >= max(min_support, 2) { return true }
+  }
+
+  false
+}
+
 // Whether the rules in the list spare this one at least `min_support` mistakes.
 pub fn Evidence.is_fallback(self, draft: Draft, min_support: Int) -> Bool {
   var spared = 0
-  for row in @features.all[draft.when[0]].rows {
+  for row in @rows_for(draft.when) {
     if not @is_blocked(draft.change, row) { continue }
     spared += Int(@outcome_alone(draft.change, row) == :mistake and @matches(draft, row))
     if spared >= min_support { return true }
@@ -121,7 +148,7 @@ pub fn Evidence.is_fallback(self, draft: Draft, min_support: Int) -> Bool {
 
 // Returns the rows that the rule would change, at the end of the list.
 pub fn Evidence.rows_changed_by(self, draft: Draft) -> List<Row> {
-  @features.all[draft.when[0]].rows.filter(row => {
+  @rows_for(draft.when).filter(row => {
     @matches(draft, row) and @outcome(draft.change, row) != :skipped
   })
 }

@@ -51,11 +51,17 @@ pub fn Grid.new(reviews: [Review]) -> Grid {
 }
 
 // An Action, in terms of the grid. Clearing a field is writing a blank.
-pub type Edit = write(column: Size, value: Value) | swap(first: Size, second: Size)
+pub type Edit =
+  | write(column: Size, value: Value)
+  | swap(first: Size, second: Size)
+  | fill(column: Size, source: Size)
+
+// A general edit needs variety, and doesn't need a condition.
+pub fn Edit.is_general(self) -> Bool { self is :fill(_, _) }
 
 pub fn Edit.columns(self) -> List<Size> {
   match self {
-    :write(column, _) => [column]
+    :write(column, _) | :fill(column, _) => [column]
     :swap(first, second) => [first, second]
   }
 }
@@ -69,11 +75,12 @@ pub fn Grid.action(self, change: Edit) -> Action {
     :write(column, value) if value == blank => :clear(@columns[column].name)
     :write(column, value) => :replace(@columns[column].name, @texts[value])
     :swap(first, second) => :swap(@columns[first].name, @columns[second].name)
+    :fill(column, source) => :fill(@columns[column].name, @columns[source].name)
   }
 }
 
 // Returns each edit that reviewers made, with the rows that they made it in. A swap is also listed
-// as two writes, since the search has yet to find which is the better account of it.
+// as two writes, and a fill as one, since the search has yet to find which is the better account.
 pub fn Grid.edits(self) -> Map<Edit, List<Row>> {
   @edits_in(List.filled_by(@row_count, row => Row(row)))
 }
@@ -94,6 +101,12 @@ pub fn Grid.edits_in(self, rows: [Row]) -> Map<Edit, List<Row>> {
       }
 
       changed.push(at)
+      if before != blank { continue }
+      for source, other in @columns {
+        if other.before[row] == after {
+          rows_by_edit.get_or_insert(:fill(at, source), []).push(row)
+        }
+      }
     }
   }
 

@@ -1,7 +1,7 @@
 import ./helpers { approved, corrected }
 import ./history { reviews_in }
 
-test "replacements, cleared fields and swaps are found, with their rows" {
+test "replacements, cleared fields, swaps and fills are found, with their rows" {
   history = [
     corrected("0", "b=UK|a=1", "b=GB|a=1"),
     approved("1", "a=1|b=UK"),
@@ -17,5 +17,6 @@ test "replacements, cleared fields and swaps are found, with their rows" {
     "clear b [3]",
     `set c to "x" [3]`,
     "swap b with c [3]",
+    "fill in c from b [3]",
   ]
 }

@@ -67,6 +67,11 @@ pub fn Leads.best_rule_for(
 fn Leads.winner_of(edit self, take contest: Contest, edit counter: Counter) -> Found? {
   (evidence, settings) = (contest.evidence, contest.settings)
   @fixes.retain(row => evidence.outcome(contest.change, row) == :success)
+  always = Draft { when: [], change: contest.change }
+  if not evidence.has_grounds(always, @fixes, settings.min_support) {
+    @forget_leads()
+    return none
+  }
 
   // Once half of the fixes are gone, most leads would promise far more than they have.
   is_listed = @fixes_when_listed is some(count) and @fixes.size * 2 > count
@@ -75,7 +80,10 @@ fn Leads.winner_of(edit self, take contest: Contest, edit counter: Counter) -> F
   // Replacing one known value with another can't reach a value that no reviewer has seen, so it
   // goes ahead of any broader rule for the same edit.
   contest.follow_all(edit @lookups, edit counter)
-  if contest.best is none { contest.follow_all(edit @others, edit counter) }
+  if contest.best is none {
+    if @change.is_general() { contest.try_always(edit counter) }
+    contest.follow_all(edit @others, edit counter)
+  }
 
   // Most edits have no rule, and their leads would only take up room.
   if contest.best is none { @forget_leads() }
@@ -118,6 +126,17 @@ type Contest {
   bar: F64 = 0.0,
 }
 
+fn Contest.new_search(self) -> Search {
+  Search { evidence: @evidence, settings: @settings, change: @change, opening: @opening, bar: @bar }
+}
+
+fn Contest.try_always(edit self, edit counter: Counter) {
+  var search = @new_search()
+  search.try_always(edit counter)
+  best = search.best
+  @enter(best)
+}
+
 fn Contest.follow_all(edit self, edit leads: [Lead], edit counter: Counter) {
   // A rule whose rows haven't changed is as good as it was, so it sets a bar with no search.
   for lead in leads {
@@ -130,14 +149,7 @@ fn Contest.follow_all(edit self, edit leads: [Lead], edit counter: Counter) {
 }
 
 fn Contest.follow(edit self, edit lead: Lead, edit counter: Counter) {
-  var search = Search {
-    evidence: @evidence,
-    settings: @settings,
-    change: @change,
-    opening: @opening,
-    bar: @bar,
-  }
-
+  var search = @new_search()
   if not search.could_win(lead.successes, if lead.kind == :longer { 2 } else { 1 }) { return }
   if @opening is some(opening) {
     broadest = Draft { when: [lead.feature], change: @change }
@@ -161,7 +173,7 @@ fn Contest.follow(edit self, edit lead: Lead, edit counter: Counter) {
     search.try_single(lead.feature, lead.successes, edit counter)
     if lead.kind == :lookup and search.best?.is_fallback == true { search.best = none }
   } else {
-    branch = search.first_branch(lead.feature)
+    branch = search.first_branch([lead.feature])
     mistakes = branch.mistakes.size
     lead.successes = branch.successes.size
     if is_beaten and edit lead.finding is some(finding) and mistakes >= finding.fewest_mistakes {

@@ -20,7 +20,7 @@ pub fn is_more_than_luck(
 
     // With a condition that leaves out no record, it's just the shorter rule, and has to pass as
     // that. Otherwise 'starts with "12" and starts with "123"' would vouch for each other.
-    is_padded = broader == counts and not shorter.when.is_empty()
+    is_padded = broader == counts and (shorter.change.is_general() or not shorter.when.is_empty())
     not is_padded and condition_passes(counts, broader, evidence.grid.row_count, settings)
   })
 }

@@ -1,5 +1,5 @@
-// Finds the best of the rules for one edit that start with one feature. It considers every rule
-// that the index allows, and skips only those that can't reach the bar.
+// Finds the best of the rules for one edit that start with one feature, or have no condition. It
+// considers every rule that the index allows, and skips only those that can't reach the bar.
 
 import ./evidence { Draft, Evidence }
 import ./features { Feature, rank }
@@ -13,6 +13,9 @@ pub data Found { draft: Draft, successes: Size, mistakes: Size, is_fallback: Boo
 // Relying on the rules above counts as a condition, though not towards the most that are allowed.
 fn Found.length(self) -> Int { @draft.length() + Int(@is_fallback) }
 
+// Worth is never divided by less than one.
+fn Found.divisor(self) -> Int { max(@length(), 1) }
+
 // A swap counts twice, so that it's preferred to writing each of its fields.
 fn Found.worth(self) -> Int {
   (@successes - @mistakes) * if @draft.change is :swap(_, _) { 2 } else { 1 }
@@ -21,11 +24,11 @@ fn Found.worth(self) -> Int {
 // Is positive if this rule is worth more for each of its conditions than the other. By worth alone,
 // a long rule would win by joining unrelated cases through a coincidence.
 pub fn Found.lead_over(self, other: Found) -> Int {
-  @worth() * other.length() - other.worth() * @length()
+  @worth() * other.divisor() - other.worth() * @divisor()
 }
 
 // The highest bar that this rule reaches. A swap isn't doubled, since a bar is for one edit.
-pub fn Found.height(self) -> F64 { F64(@successes - @mistakes) / F64(@length()) }
+pub fn Found.height(self) -> F64 { F64(@successes - @mistakes) / F64(@divisor()) }
 
 // Any two rules for an edit are told apart, so the best doesn't depend on the order of the search.
 pub fn Found.beats(self, rival: Found?, evidence: Evidence) -> Bool {
@@ -139,9 +142,10 @@ pub fn Search.try_single(edit self, feature: Feature, most: Size, edit counter: 
 // Some conditions, with the rows that a rule of just those would get right and wrong.
 pub data Branch { when: List<Feature>, successes: List<Row> = [], mistakes: List<Row> = [] }
 
-pub fn Search.first_branch(self, feature: Feature) -> Branch {
-  var branch = Branch { when: [feature] }
-  for row in @evidence.features.all[feature].rows {
+// `when` has one condition, or none.
+pub fn Search.first_branch(self, when: [Feature]) -> Branch {
+  var branch = Branch { when }
+  for row in @evidence.rows_for(when) {
     match @evidence.outcome(@change, row) {
       :success => branch.successes.push(row)
       :mistake => branch.mistakes.push(row)
@@ -152,11 +156,23 @@ pub fn Search.first_branch(self, feature: Feature) -> Branch {
   branch
 }
 
+// Tries the rule that has no condition, with and without an exception.
+pub fn Search.try_always(edit self, edit counter: Counter) {
+  branch = @first_branch([])
+  draft = Draft { when: [], change: @change }
+  @offer(
+    Found { draft, successes: branch.successes.size, mistakes: branch.mistakes.size },
+    edit counter,
+  )
+  if @could_win(branch.successes.size, 1) { @try_exceptions(branch, edit counter) }
+}
+
 // Tries the longer rules that start with the branch's conditions.
 // allow(may-not-terminate): each level adds a later feature.
 pub fn Search.narrow(edit self, branch: Branch, edit counter: Counter) {
   length = branch.when.size + 1
   if not @could_win(branch.successes.size, length) { return }
+  if not @has_grounds(Draft { when: branch.when, change: @change }, branch.successes) { return }
 
   features = @evidence.features
   for (feature, successes) in @later_features(branch, edit counter) {
@@ -273,6 +289,10 @@ pub fn Search.could_win(self, successes: Size, length: Int) -> Bool {
     and F64(successes) / F64(length) >= @bar
 }
 
+fn Search.has_grounds(self, draft: Draft, rows: [Row]) -> Bool {
+  @evidence.has_grounds(draft, rows, @settings.min_support)
+}
+
 fn Search.would_lead(self, found: Found) -> Bool {
   found.height() >= @bar and found.beats(@best, @evidence)
 }
@@ -287,6 +307,7 @@ fn Search.offer(edit self, take found: Found, edit counter: Counter) {
 
   // Most rules lose even if they aren't fallbacks, which takes longer to find out.
   if not @would_lead(found) { return }
+  if not @has_grounds(found.draft, @evidence.rows_for(found.draft.when)) { return }
   found.is_fallback = @evidence.is_fallback(found.draft, @settings.min_support)
   if not @would_lead(found) { return }
 

@@ -27,6 +27,28 @@ pub fn filed_for_strangers(count: Size, account: Str) -> List<Entry> {
   names.flat_map(name => filed(1, "{name}", account))
 }
 
+// Reads a record that's written as "city=Leeds|fax=", with a number in place of each #.
+pub fn numbered(fields: Str, number: Int) -> Record {
+  Map.of_pairs(fields.replace("#", "{number}").split('|').map(pair => {
+    (field, value) = pair.cut('=')
+    (Text(field), Text(value else panic("a field needs an =")))
+  }))
+}
+
+// In these two, the # runs from 1 to the count.
+pub fn changed(count: Size, before: Str, after: Str) -> List<Entry> {
+  List.filled_by(count, n => reviewed(1, numbered(before, n + 1), numbered(after, n + 1))[0])
+}
+
+pub fn approved(count: Size, fields: Str) -> List<Entry> { changed(count, fields, fields) }
+
+// Returns each rule, with its counts on the earlier reviews.
+pub fn counted_rules(history: [Entry], settings: Settings = Settings {}) -> List<(Text, Int, Int)> {
+  fixrules.learn(history, cutoff, settings).proposals.map(proposal => {
+    (proposal.rule.text(), proposal.earlier.successes.size, proposal.earlier.mistakes.size)
+  })
+}
+
 pub fn rules_from(history: [Entry], settings: Settings = Settings {}) -> List<Text> {
   fixrules.learn(history, cutoff, settings).rules().map(rule => rule.text())
 }

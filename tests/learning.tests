@@ -9,7 +9,13 @@ test "proposals meet the minimums, with the model's counts" (office: Office, dem
   for at, proposal in report.proposals {
     tally = model.tally_after(rules[..at], proposal.rule, history.filter(is_earlier))
     expect proposal.earlier == tally
-    expect 1 <= proposal.rule.when.size <= demands.length - Int(proposal.rule.unless is not none)
+    action = proposal.rule.action
+    fewest = if model.is_rework_or_fill(action) { 0 } else { 1 }
+    expect fewest
+      <= proposal.rule.when.size
+      <= demands.length - Int(proposal.rule.unless is not none)
+    successes = history.filter(entry => tally.successes.has(entry.id))
+    expect model.has_grounds(action, successes, demands.support)
     expect meets(demands, tally.successes.size, tally.mistakes.size) and tally.edits_saved > 0
     expect proposal.held_aside
       == model.tally_after(rules[..at], proposal.rule, history.filter(is_later))

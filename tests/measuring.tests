@@ -13,7 +13,7 @@ const reworks: List<Action> = [
 
 fn rule_of(picks: Picks) -> Rule {
   conditions = model.all_conditions()
-  actions = model.all_actions() + model.all_fills() + reworks
+  actions = model.all_actions() + reworks
   Rule {
     when: [picks.first, picks.second].filter_map(
       pick => conditions[Int(try pick) % conditions.size]

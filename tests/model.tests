@@ -15,7 +15,15 @@ pub table Value | written: Str {
 }
 
 pub data Row { a: Value, b: Value, c: Value }
-pub type Fate = unreviewed | approved | written(Field, Value) | swapped(Field) | redone(Row)
+
+pub type Fate =
+  | unreviewed
+  | approved
+  | written(Field, Value)
+  | swapped(Field)
+  | filled(Field)
+  | redone(Row)
+
 pub data Case { row: Row, fate: Fate, day: Day }
 pub type Day = Int where 0 <= it <= 3
 
@@ -55,6 +63,7 @@ pub fn history_of(cases: [Case]) -> List<Entry> {
         :approved => :approved(at)
         :written(field, value) => :corrected(at, acted(:replace(field.name, value.written), record))
         :swapped(field) => :corrected(at, acted(:swap(field.name, next_field(field)), record))
+        :filled(field) => :corrected(at, acted(:fill(field.name, next_field(field)), record))
         :redone(row) => :corrected(at, record_of(row))
       },
     })
@@ -100,16 +109,12 @@ pub fn all_actions() -> List<Action> {
   for field in Field.all {
     actions.push(:clear(field.name))
     actions.push(:swap(field.name, next_field(field)))
+    actions.push(:fill(field.name, next_field(field)))
+    actions.push(:fill(next_field(field), field.name))
     for value in ["1", "x", "x-1"] { actions.push(:replace(field.name, value)) }
   }
 
   actions
-}
-
-pub fn all_fills() -> List<Action> {
-  Field.all.flat_map(field => {
-    [Action.fill(field.name, next_field(field)), Action.fill(next_field(field), field.name)]
-  })
 }
 
 pub fn passes(condition: Condition, record: Record) -> Bool {
@@ -202,6 +207,17 @@ pub fn fields_of(action: Action) -> List<Text> {
     :replace(field, _) | :clear(field) | :rework(field, _) | :fill(field, _) => [field]
     :swap(first, second) => [first, second]
   }
+}
+
+// Only these may have no condition, and only these need variety.
+pub fn is_rework_or_fill(action: Action) -> Bool { action is :rework(_, _) | :fill(_, _) }
+
+// Whether a rule with this action and these successes has the variety that it needs.
+pub fn has_grounds(action: Action, successes: [Entry], support: Int) -> Bool {
+  if not is_rework_or_fill(action) { return true }
+  field = fields_of(action)[0]
+  values = Set.of(successes.map(entry => cell(acted(action, entry.record), field)))
+  values.size >= support and values.size >= 2
 }
 
 // Whether the rule's only condition is an exact value of a field that it changes.

@@ -77,7 +77,13 @@ pub fn acceptable(
       Choice { condition, passing, failing: passing.complement(history.size) }
     })
 
+  if model.is_rework_or_fill(action)
+      and meets(demands, always.here.right.count(), always.here.wrong.count()) {
+    rivals.push(always)
+  }
+
   add_rivals(always, choices, 0, demands, edit rivals)
+  rivals.retain(rival => rival.has_grounds(history, demands))
   if not demands.tests_for_luck { return rivals }
 
   by_condition = Map.of(choices, choice => (choice.condition, choice))
@@ -89,11 +95,20 @@ pub fn acceptable(
   })
 }
 
-// Whether a shorter rule that still has a condition changes the same records.
+pub fn Rival.has_grounds(self, history: [Entry], demands: Demands) -> Bool {
+  not model.is_rework_or_fill(@rule.action)
+    or model.has_grounds(@rule.action, @here.right.list().map(at => history[at]), demands.support)
+}
+
+fn has_enough_conditions(rule: Rule) -> Bool {
+  model.is_rework_or_fill(rule.action) or not rule.when.is_empty()
+}
+
+// Whether a shorter rule that still has the conditions it needs changes the same records.
 fn is_padded(rule: Rule, always: Effect, choices: Map<Condition, Choice>) -> Bool {
   counts = counts_within(always, rule, choices)
   model.shorter_rules(rule).any(shorter => {
-    not shorter.when.is_empty() and counts_within(always, shorter, choices) == counts
+    has_enough_conditions(shorter) and counts_within(always, shorter, choices) == counts
   })
 }
 
@@ -139,7 +154,7 @@ fn add_rivals(
       add_rivals(longer, choices, at + 1, demands, edit rivals)
     }
 
-    can_be_exception = not rule.when.is_empty() and wrong_in >= demands.support
+    can_be_exception = has_enough_conditions(rule) and wrong_in >= demands.support
     if can_be_exception and meets(demands, right - right_in, wrong - wrong_in) {
       rivals.push(so_far.narrowed_to(Rule { ..rule, unless: choice.condition }, choice.failing))
     }

@@ -31,7 +31,7 @@ fn score_of(rival: Rival, demands: Demands) -> Score {
 }
 
 fn Score.beats(self, other: Score) -> Bool {
-  lead = @net * other.length - other.net * @length
+  lead = @net * max(other.length, 1) - other.net * max(@length, 1)
   lead > 0 or (lead == 0 and @flaws() < other.flaws())
 }
 

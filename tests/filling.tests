@@ -1,0 +1,44 @@
+// Learning to fill in a blank field from another.
+
+import fixrules { Settings }
+import ./clerks { approved, changed, counted_rules, rules_from }
+
+test "a fill needs no condition, and the values that it leaves alone aren't its mistakes" {
+  history = changed(10, "street=# High Street", "street=# High Street|ship_to=# High Street")
+    + approved(10, "street=# High Street|ship_to=Depot")
+
+  expect counted_rules(history) == [("Always fill in ship_to from street.", 10, 0)]
+}
+
+test "a fill has to leave the minimum support of different values" {
+  often = changed(20, "a=1", "a=1|b=1")
+  expect rules_from(often + changed(4, "a=#", "a=#|b=#")) == [`When a is "1", set b to "1".`]
+  expect rules_from(often + changed(5, "a=#", "a=#|b=#")) == ["Always fill in b from a."]
+}
+
+test "a fill has to leave two different values, whatever the minimum support" {
+  settings = Settings { min_support: 1 }
+  expect rules_from(changed(1, "a=#", "a=#|b=#"), settings) == [`When b is blank, set b to "1".`]
+  expect rules_from(changed(2, "a=#", "a=#|b=#"), settings) == ["Always fill in b from a."]
+}
+
+test "a fill may have a condition, or just an exception" {
+  fills = changed(10, "a=#|by=web", "a=#|b=#|by=web")
+  others = approved(10, "a=#|by=post")
+  expect rules_from(fills + others) == [`When by is "web", fill in b from a.`]
+  expect rules_from(fills + others + changed(10, "a=#|by=fax", "a=#|b=#|by=fax"), Settings {
+    max_conditions: 1,
+  }) == [`Always fill in b from a, unless by is "post".`]
+}
+
+test "variety is counted among the records that meet a rule's conditions" {
+  history = changed(10, "a=1|by=web|n=#", "a=1|b=1|by=web|n=#")
+    + changed(9, "a=#|by=post", "a=#|b=#|by=post")
+    + approved(9, "a=#|by=post")
+
+  expect rules_from(history) == [`When by is "web", set b to "1".`]
+}
+
+test "a value that's moved is a swap, and not a fill" {
+  expect rules_from(changed(10, "a=#", "b=#")) == ["When b is blank, swap a with b."]
+}
