@@ -5,7 +5,8 @@ import ./evidence { Draft, Evidence }
 import ./grid { Edit }
 import ./history { Review }
 import ./leads { Leads }
-import ./rules { Rule }
+import ./reworks { place }
+import ./rules { Action, Rule }
 import ./search { Counter, Flaws, Found, Opening }
 import ./settings { Settings }
 
@@ -28,7 +29,9 @@ pub fn choose_rules(reviews: [Review], settings: Settings) -> List<Rule> {
   evidence = Evidence(reviews, settings.min_support)
   (counter, targets) = (Counter(evidence), targets_in(evidence, settings))
   var chooser = Chooser { evidence, settings, counter, targets }
-  for at in 0..chooser.targets.size { chooser.refresh(at) }
+  for at in 0..chooser.targets.size {
+    if chooser.targets[at].best is none { chooser.refresh(at) }
+  }
 
   while chooser.next_best() is some(best) {
     var has_waited = false
@@ -54,6 +57,12 @@ fn Chooser.add(edit self, draft: Draft) {
 
 fn Chooser.refresh(edit self, at: Size) {
   edit target = @targets[at]
+  change = target.leads.change
+  is_needed = @evidence.is_needed(Draft { when: [], change }, @settings.min_support)
+  if is_needed and @evidence.survey(change) is some(made_in) {
+    target.leads = Leads(change, made_in)
+  }
+
   target.best = target.leads.best_rule(@evidence, @settings, edit @counter)
     .map(found => Candidate { found, flaws: found.flaws(@evidence) })
   target.is_stale = false
@@ -111,7 +120,18 @@ fn Chooser.openings_in(self, broad: Draft) -> Map<Edit, Opening> {
   changed = @evidence.rows_changed_by(broad)
   mistakes = changed.filter(row => @evidence.outcome(broad.change, row) == :mistake)
   var openings = Map<Edit, Opening>()
-  for change, made_in in @evidence.grid.edits_in(mistakes) {
+  if mistakes.size < @settings.min_support { return openings }
+
+  var candidates = @evidence.grid.edits_in(mistakes)
+  for number, sighting in @evidence.sightings {
+    change = Edit.rework(sighting.column, number)
+    if not change.overlaps(broad.change) { continue }
+    if @evidence.is_needed(Draft { when: [], change }, @settings.min_support) {
+      candidates[change] = mistakes
+    }
+  }
+
+  for change, made_in in candidates {
     if not change.overlaps(broad.change) { continue }
     fixes = made_in.filter(row => @evidence.outcome(change, row) == :success)
     if fixes.size >= @settings.min_support {
@@ -131,10 +151,34 @@ fn targets_in(evidence: Evidence, settings: Settings) -> List<Target> {
     targets.push(Target { leads: Leads(change, rows) })
   }
 
+  // There can be thousands of reworks, whose rows mostly go to the first rule for their field. So
+  // each starts with the best that it could possibly do, and is searched only if that's enough.
+  for number, sighting in evidence.sightings {
+    draft = Draft { when: [], change: :rework(sighting.column, number) }
+    found = Found { draft, successes: sighting.most_successes, mistakes: 0 }
+    targets.push(Target {
+      leads: Leads(draft.change, sighting.needed_in),
+      best: Candidate { found, flaws: found.flaws(evidence) },
+    })
+  }
+
   targets.sorted_by(target => {
-    action = evidence.grid.action(target.leads.change)
-    (action.is_general(), action.text())
+    action = evidence.action(target.leads.change)
+    (preference(action), action.text())
   })
+}
+
+// Whole values and swaps come first, and then single reworks, fills and pairs.
+fn preference(action: Action) -> (Int, Int, Int) {
+  match action {
+    :replace(_, _) | :clear(_) | :swap(_, _) => (0, 0, 0)
+    :rework(_, how) => if how.then is some(second) {
+      (3, place(how.first), place(second))
+    } else {
+      (1, place(how.first), 0)
+    }
+    :fill(_, _) => (2, 0, 0)
+  }
 }
 
 // Returns the target that promises most. One that had no rule comes last, but is still searched

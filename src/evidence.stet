@@ -1,10 +1,12 @@
 // The earlier reviews, as they look to the next rule in the list.
 
+import bitset { BitSet }
 import ./features { Feature, Features }
-import ./grid { Edit, Grid, Row, Value, blank }
+import ./grid { Edit, Grid, Row, blank }
 import ./history { Review }
 import ./replay { Counts }
-import ./rules { Rule }
+import ./rules { Action, Rule }
+import ./sightings { Sighting, sightings_in }
 
 // A Rule, in terms of the index.
 pub data Draft { when: List<Feature>, change: Edit, unless: Feature? = none }
@@ -18,9 +20,14 @@ pub fn Draft.features(self) -> List<Feature> {
 
 pub type Outcome = skipped | success | mistake
 
+// The rows that a rework gets right and wrong, as the only rule.
+type Survey { right: BitSet = BitSet(), wrong: BitSet = BitSet() }
+
 pub type Evidence {
   pub readonly grid: Grid,
   pub readonly features: Features,
+  pub readonly sightings: List<Sighting>,
+  surveys: List<Survey?>,  // By sighting. Most are never needed.
   all_rows: List<Row>,
   is_taken: List<List<Bool>>,  // By column and row, whether a rule in the list has changed it.
   pub readonly changes: List<Size>,  // By feature, how often the list's rules change a row with it.
@@ -28,10 +35,20 @@ pub type Evidence {
 
 pub fn Evidence.new(reviews: [Review], min_support: Int) -> Evidence {
   grid = Grid(reviews)
+  sightings = sightings_in(grid, min_support)
+  surveys = List.filled<Survey?>(sightings.size, none)
   features = Features(grid, min_support)
   is_taken = List.filled(grid.columns.size, List.filled(grid.row_count, false))
   all_rows = List.filled_by(grid.row_count, row => Row(row))
-  Evidence { changes: List.filled(features.all.size, 0), grid, features, all_rows, is_taken }
+  Evidence {
+    changes: List.filled(features.all.size, 0),
+    grid,
+    features,
+    sightings,
+    surveys,
+    all_rows,
+    is_taken,
+  }
 }
 
 // Returns the rows that meet the first of the conditions, or every row if there are none.
@@ -46,7 +63,7 @@ pub inline fn Evidence.outcome(self, change: Edit, row: Row) -> Outcome {
 
 inline fn Evidence.is_blocked(self, change: Edit, row: Row) -> Bool {
   match change {
-    :write(at, _) | :fill(at, _) => @is_taken[at][row]
+    :write(at, _) | :rework(at, _) | :fill(at, _) => @is_taken[at][row]
     :swap(first, second) => @is_taken[first][row] or @is_taken[second][row]
   }
 }
@@ -66,6 +83,11 @@ inline fn Evidence.outcome_alone(self, change: Edit, row: Row) -> Outcome {
       is_swapped = a.after[row] == b.before[row] and b.after[row] == a.before[row]
       if is_swapped { :success } else { :mistake }
     }
+    :rework(_, sighting) => {
+      survey = @surveys[sighting] else return @outcome_of_running(sighting, row)
+      if survey.right.has(row) { return :success }
+      if survey.wrong.has(row) { :mistake } else { :skipped }
+    }
     :fill(at, source) => {
       column = @grid.columns[at]
       value = @grid.columns[source].before[row]
@@ -73,6 +95,32 @@ inline fn Evidence.outcome_alone(self, change: Edit, row: Row) -> Outcome {
       if column.after[row] == value { :success } else { :mistake }
     }
   }
+}
+
+fn Evidence.outcome_of_running(self, sighting: Size, row: Row) -> Outcome {
+  column = @grid.columns[@sightings[sighting].column]
+  written =
+    @sightings[sighting].rework.changed(@grid.texts[column.before[row]]) else return :skipped
+  if written == @grid.texts[column.after[row]] { :success } else { :mistake }
+}
+
+// Runs a rework over every row, so that its outcomes are quick to look up, and returns the rows
+// that it gets right. Returns none if that's been done, or if the edit isn't a rework.
+pub fn Evidence.survey(edit self, change: Edit) -> List<Row>? {
+  :rework(_, sighting) = change else return none
+  if @surveys[sighting] is not none { return none }
+  var survey = Survey {}
+  for row in @all_rows {
+    match @outcome_of_running(sighting, row) {
+      :success => survey.right.add(row)
+      :mistake => survey.wrong.add(row)
+      :skipped => {}
+    }
+  }
+
+  right = survey.right.list().map(row => Row(row))
+  @surveys[sighting] = survey
+  right
 }
 
 pub inline fn Evidence.matches(self, draft: Draft, row: Row) -> Bool {
@@ -120,15 +168,23 @@ pub fn Evidence.asks_only_for_own_value(self, draft: Draft) -> Bool {
     and draft.change.columns().has(indexed.column)
 }
 
-// Whether the rule's successes among these rows have the variety that its edit needs, if any.
+// Whether the rule has the variety that a general edit needs, and the records that a pair needs.
+// Its successes are all among `rows`. Losing some of them can never turn this from false to true.
 pub fn Evidence.has_grounds(self, draft: Draft, rows: [Row], min_support: Int) -> Bool {
   if not draft.change.is_general() { return true }
-  column = @grid.columns[draft.change.columns()[0]]
-  var values = Set<Value>()
-  for row in rows {
-    if @outcome(draft.change, row) != :success or not @matches(draft, row) { continue }
-    values.add(column.after[row])
-    if values.size >= max(min_support, 2) { return true }
+  @is_needed(draft, min_support)
+    and @grid.columns[draft.change.columns()[0]].has_variety(rows, min_support, row => {
+      @outcome(draft.change, row) == :success and @matches(draft, row)
+    })
+}
+
+// Whether the rule would get enough of the rows that its rework is needed in, if it has one.
+pub fn Evidence.is_needed(self, draft: Draft, min_support: Int) -> Bool {
+  :rework(at, sighting) = draft.change else return true
+  var count = 0
+  for row in @sightings[sighting].needed_in {
+    count += Int(not @is_taken[at][row] and @matches(draft, row))
+    if count >= min_support { return true }
   }
 
   false
@@ -171,7 +227,18 @@ pub fn Evidence.rule(self, draft: Draft) -> Rule {
   features = draft.when.sorted_by(feature => not columns.has(@features.all[feature].column))
   Rule {
     when: features.map(feature => @features.all[feature].condition),
-    action: @grid.action(draft.change),
+    action: @action(draft.change),
     unless: draft.unless.map(feature => @features.all[feature].condition),
+  }
+}
+
+pub fn Evidence.action(self, change: Edit) -> Action {
+  columns = @grid.columns
+  match change {
+    :write(at, value) if value == blank => :clear(columns[at].name)
+    :write(at, value) => :replace(columns[at].name, @grid.texts[value])
+    :swap(first, second) => :swap(columns[first].name, columns[second].name)
+    :rework(at, sighting) => :rework(columns[at].name, @sightings[sighting].rework)
+    :fill(at, source) => :fill(columns[at].name, columns[source].name)
   }
 }

@@ -2,7 +2,6 @@
 // position, and equal texts get equal numbers whichever field they're in.
 
 import ./history { Review }
-import ./rules { Action }
 
 pub type Row = u32
 pub type Value = u32
@@ -10,6 +9,19 @@ pub type Value = u32
 pub const blank: Value = 0
 
 pub data Column { name: Str, before: List<Value>, after: List<Value> }
+
+// Whether reviewers left enough different values for a general edit, in those of the rows that
+// count.
+pub fn Column.has_variety(self, rows: [Row], min_support: Int, counts: fn(Row) -> Bool) -> Bool {
+  var values = Set<Value>()
+  for row in rows {
+    if not counts(row) { continue }
+    values.add(@after[row])
+    if values.size >= max(min_support, 2) { return true }
+  }
+
+  false
+}
 
 // The columns are in order of name, so nothing depends on the order of a record's fields.
 pub data Grid { row_count: Size, columns: List<Column>, texts: List<Str> }
@@ -54,14 +66,15 @@ pub fn Grid.new(reviews: [Review]) -> Grid {
 pub type Edit =
   | write(column: Size, value: Value)
   | swap(first: Size, second: Size)
+  | rework(column: Size, sighting: Size)
   | fill(column: Size, source: Size)
 
 // A general edit needs variety, and doesn't need a condition.
-pub fn Edit.is_general(self) -> Bool { self is :fill(_, _) }
+pub fn Edit.is_general(self) -> Bool { self is :rework(_, _) | :fill(_, _) }
 
 pub fn Edit.columns(self) -> List<Size> {
   match self {
-    :write(column, _) | :fill(column, _) => [column]
+    :write(column, _) | :rework(column, _) | :fill(column, _) => [column]
     :swap(first, second) => [first, second]
   }
 }
@@ -70,17 +83,9 @@ pub fn Edit.overlaps(self, other: Edit) -> Bool {
   @columns().any(column => other.columns().has(column))
 }
 
-pub fn Grid.action(self, change: Edit) -> Action {
-  match change {
-    :write(column, value) if value == blank => :clear(@columns[column].name)
-    :write(column, value) => :replace(@columns[column].name, @texts[value])
-    :swap(first, second) => :swap(@columns[first].name, @columns[second].name)
-    :fill(column, source) => :fill(@columns[column].name, @columns[source].name)
-  }
-}
-
 // Returns each edit that reviewers made, with the rows that they made it in. A swap is also listed
 // as two writes, and a fill as one, since the search has yet to find which is the better account.
+// Reworks are left to sightings.stet.
 pub fn Grid.edits(self) -> Map<Edit, List<Row>> {
   @edits_in(List.filled_by(@row_count, row => Row(row)))
 }

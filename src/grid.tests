@@ -1,3 +1,4 @@
+import ./evidence { Evidence }
 import ./helpers { approved, corrected }
 import ./history { reviews_in }
 
@@ -10,8 +11,8 @@ test "replacements, cleared fields, swaps and fills are found, with their rows" 
   ]
 
   reviews = reviews_in(history)
-  grid = Grid(reviews)
-  expect grid.edits().map((change, rows) => "{grid.action(change)} {rows}") == [
+  evidence = Evidence(reviews, 1)
+  expect evidence.grid.edits().map((change, rows) => "{evidence.action(change)} {rows}") == [
     `set b to "GB" [0, 2]`,
     "clear a [2]",
     "clear b [3]",

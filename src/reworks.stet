@@ -45,6 +45,11 @@ pub data Rework { first: Step, then: Step? = none }
 
 pub Rework is Json
 
+// Returns each half of a pair as a rework of its own. A single step has none.
+pub fn Rework.halves(self) -> List<Rework> {
+  if @then is some(second) { [Rework { first: @first }, Rework { first: second }] } else { [] }
+}
+
 // Returns none if the rework is skipped, since it would change nothing or leave the value blank.
 pub fn Rework.changed(self, value: Str) -> Text? {
   claim if result is some(text) { text.size > 0 and text != value }

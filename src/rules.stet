@@ -27,9 +27,6 @@ pub fn Action.fields(self) -> List<Text> {
   }
 }
 
-// A general action is one that's only proposed for a variety of values.
-pub fn Action.is_general(self) -> Bool { self is :rework(_, _) | :fill(_, _) }
-
 pub fn Action.overlaps(self, other: Action) -> Bool {
   claim result == any field: Text { @names(field) and other.names(field) }
 
