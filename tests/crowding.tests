@@ -1,9 +1,11 @@
 // A broad rule has to wait for the narrower ones that would put its mistakes right.
 
-import fixrules { Counts }
+import fixrules { Action, Counts, Entry }
 import ./clerks { filed, filed_for_strangers, rules_from }
+import ./model
 import ./offices { Demands, Office, cutoff, history_of, is_earlier, settings_of }
 import ./rivals { rival_of }
+import ./typists { Typists }
 
 test "a small supplier's rule goes ahead of one that would misfile its invoices" {
   history = filed(960, "Acme", "41") + filed(40, "Birch", "99")
@@ -31,9 +33,18 @@ test "a default goes after each of its exceptions" {
 }
 
 test "no rule crowds out a narrower one" (office: Office, demands: Demands) {
-  history = history_of(office).filter(is_earlier)
+  expect_no_crowding(history_of(office).filter(is_earlier), model.all_actions(), demands)
+}
+
+test "no rule crowds out a narrower one, with reworks" (staff: Typists, demands: Demands) {
+  history = typists.history_of(staff)
+  expect_no_crowding(history, typists.actions_in(history, demands.support), demands)
+}
+
+fn expect_no_crowding(history: [Entry], actions: [Action], demands: Demands) {
   rules = fixrules.learn(history, cutoff, settings_of(demands)).rules()
   for at, rule in rules {
-    expect rival_of(rules[..at], rule, history).crowds_out(rules[..at], history, demands) == []
+    expect rival_of(rules[..at], rule, history).crowds_out(actions, rules[..at], history, demands)
+      == []
   }
 }

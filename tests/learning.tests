@@ -1,9 +1,17 @@
 import fixrules { Entry, Record, Settings }
 import ./model { Case, Row }
 import ./offices { Demands, Office, cutoff, history_of, is_earlier, is_later, meets, settings_of }
+import ./typists { Typists }
 
 test "proposals meet the minimums, with the model's counts" (office: Office, demands: Demands) {
-  history = history_of(office)
+  expect_the_models_counts(history_of(office), demands)
+}
+
+test "reworks meet the minimums, with the model's counts" (staff: Typists, demands: Demands) {
+  expect_the_models_counts(typists.history_of(staff), demands)
+}
+
+fn expect_the_models_counts(history: [Entry], demands: Demands) {
   report = fixrules.learn(history, cutoff, settings_of(demands))
   rules = report.rules()
   for at, proposal in report.proposals {
@@ -42,7 +50,17 @@ test "unreviewed copies of the records change nothing" (office: Office, demands:
 }
 
 test "the order of records and fields doesn't matter" (office: Office, demands: Demands) {
-  history = history_of(office)
+  expect_the_same_backward(history_of(office), demands)
+}
+
+test "the order of records and fields doesn't matter to reworks" (
+  staff: Typists,
+  demands: Demands,
+) {
+  expect_the_same_backward(typists.history_of(staff), demands)
+}
+
+fn expect_the_same_backward(history: [Entry], demands: Demands) {
   backward = history.reversed().map(entry => {
     Entry { ..entry, record: Map.of_pairs(entry.record.into_list().reversed()) }
   })

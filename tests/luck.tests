@@ -5,6 +5,7 @@ import random
 import ./clerks { invoice, reviewed, rules_from }
 import ./model
 import ./offices { Demands, Office, cutoff, history_of, is_earlier, settings_of }
+import ./typists { Typists }
 
 // Clerks set the terms on all 30 of Acme's invoices, and on this many of Birch's 70.
 fn terms_history(birch_fixed: Size) -> List<Entry> {
@@ -91,7 +92,14 @@ test "a fix that's made 9 times in 10 gives five rules at most, from 10,000 revi
 }
 
 test "every proposal passes the test for luck, or is exempt" (office: Office, demands: Demands) {
-  history = history_of(office)
+  expect_no_luck(history_of(office), demands)
+}
+
+test "every rework passes the test for luck" (staff: Typists, demands: Demands) {
+  expect_no_luck(typists.history_of(staff), demands)
+}
+
+fn expect_no_luck(history: [Entry], demands: Demands) {
   earlier = history.filter(is_earlier)
   settings = Settings { ..settings_of(demands), tests_for_luck: true }
   for rule in fixrules.learn(history, cutoff, settings).rules() {

@@ -74,34 +74,39 @@ pub fn history_of(cases: [Case]) -> List<Entry> {
 
 pub const field_names: List<Text> = ["a", "b", "c"]
 
-// Every test that says something about these values, with the values that pass it.
-const value_tests: List<(Test, List<Text>)> = [
-  (:equals(""), [""]),
-  (:equals("1"), ["1"]),
-  (:equals("x"), ["x"]),
-  (:equals("x-1"), ["x-1"]),
-  (:has_word("1"), ["1", "x-1"]),
-  (:has_word("x"), ["x", "x-1"]),
-  (:starts_with("1"), ["1"]),
-  (:starts_with("x"), ["x", "x-1"]),
-  (:starts_with("x-"), ["x-1"]),
-  (:starts_with("x-1"), ["x-1"]),
-  (:contains("-"), ["x-1"]),
-  (:all_digits, ["1"]),
-  (:has_digit, ["1", "x-1"]),
-  (:has_no_digit, ["x"]),
-  (:filled, ["1", "x", "x-1"]),
-]
+// Returns every test that the value passes, apart from those that name another field.
+fn tests_passed_by(value: Str) -> List<Test> {
+  var tests: List<Test> = [:equals(value)]
+  if value == "" { return tests }
 
-pub fn all_conditions() -> List<Condition> {
+  digits = value.char_list().count(c => c is '0'..='9')
+  tests += [Test.filled, if digits > 0 { :has_digit } else { :has_no_digit }]
+  if digits == value.char_count() { tests.push(:all_digits) }
+  for word in words_of(value) { tests.push(:has_word(word)) }
+  for length in 1..=4 { tests.push(:starts_with(value.first_chars(length))) }
+  for c in value.chars {
+    if not is_in_word(c) { tests.push(:contains("{c}")) }
+  }
+
+  tests
+}
+
+// Returns every condition that says something about the values that `values_in` gives a field.
+pub fn conditions_on(values_in: fn(Str) -> List<Text>) -> List<Condition> {
   var conditions = List<Condition>()
   for field in Field.all {
     conditions.push(Condition { field: field.name, test: :same_as(next_field(field)) })
     conditions.push(Condition { field: next_field(field), test: :same_as(field.name) })
-    for (test, _) in value_tests { conditions.push(Condition { field: field.name, test }) }
+    for test in Set.of(values_in(field.name).flat_map(value => tests_passed_by(value))) {
+      conditions.push(Condition { field: field.name, test })
+    }
   }
 
   conditions
+}
+
+pub fn all_conditions() -> List<Condition> {
+  conditions_on(_ => Value.all.map(value => Text(value.written)))
 }
 
 pub fn all_actions() -> List<Action> {
@@ -120,9 +125,7 @@ pub fn all_actions() -> List<Action> {
 pub fn passes(condition: Condition, record: Record) -> Bool {
   value = cell(record, condition.field)
   if condition.test is :same_as(other) { return value != "" and value == cell(record, other) }
-  (_, values) =
-    value_tests.first_where(pair => pair.0 == condition.test) else panic("an unknown test")
-  values.has(value)
+  tests_passed_by(value).has(condition.test)
 }
 
 // These are the steps that name no character or word.
@@ -154,6 +157,10 @@ pub fn is_in_word(c: Char) -> Bool { Int(c) > 127 or c is '0'..='9' | 'A'..='Z' 
 // Returns the value's words, and what's between them.
 pub fn runs_of(value: Str) -> List<Text> {
   value.char_list().chunks_by(c => is_in_word(c)).map(run => Text.from_chars(run))
+}
+
+pub fn words_of(value: Str) -> List<Text> {
+  runs_of(value).filter(run => run.chars.all(c => is_in_word(c)))
 }
 
 pub fn stepped(step: Step, value: Str) -> Text {
@@ -212,12 +219,20 @@ pub fn fields_of(action: Action) -> List<Text> {
 // Only these may have no condition, and only these need variety.
 pub fn is_rework_or_fill(action: Action) -> Bool { action is :rework(_, _) | :fill(_, _) }
 
-// Whether a rule with this action and these successes has the variety that it needs.
+// Whether a rule with this action and these successes has the variety that it needs, and if
+// it's joined, enough that neither half would get.
 pub fn has_grounds(action: Action, successes: [Entry], support: Int) -> Bool {
   if not is_rework_or_fill(action) { return true }
   field = fields_of(action)[0]
   values = Set.of(successes.map(entry => cell(acted(action, entry.record), field)))
-  values.size >= support and values.size >= 2
+  if values.size < support or values.size < 2 { return false }
+
+  :rework(_, how) = action else return true
+  then = how.then else return true
+  support <= successes.count(entry => {
+    value = cell(entry.record, field)
+    [how.first, then].all(half => stepped(half, value) != reworked(how, value))
+  })
 }
 
 // Whether the rule's only condition is an exact value of a field that it changes.

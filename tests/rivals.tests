@@ -70,7 +70,8 @@ pub fn acceptable(
   always = rival_of(earlier, Rule { when: [], action }, history)
   if always.here.right.count() < demands.support { return rivals }
 
-  choices = model.all_conditions()
+  choices = model
+    .conditions_on(field => history.map(entry => model.cell(entry.record, field)))
     .filter(condition => is_ever_filled(condition.field, history))
     .map(condition => {
       passing = positions(history, entry => model.passes(condition, entry.record))
@@ -121,10 +122,16 @@ fn counts_within(always: Effect, rule: Rule, choices: Map<Condition, Choice>) ->
 
 // Returns the acceptable rules that change fewer records, and would put enough of its mistakes
 // right.
-pub fn Rival.crowds_out(self, earlier: [Rule], history: [Entry], demands: Demands) -> List<Rule> {
+pub fn Rival.crowds_out(
+  self,
+  actions: [Action],
+  earlier: [Rule],
+  history: [Entry],
+  demands: Demands,
+) -> List<Rule> {
   if @here.wrong.count() < demands.support { return [] }
   fields = model.fields_of(@rule.action)
-  model.all_actions()
+  actions
     .filter(action => model.fields_of(action).any(field => fields.has(field)))
     .flat_map(action => acceptable(action, earlier, history, demands))
     .filter(other => other.here.changes() < @here.changes())
