@@ -43,6 +43,30 @@ fn history_of(muddle: Muddle, edit rng: random.Rng) -> List<Entry> {
 
 test "an edit's best rule is the same as if nothing had been remembered" (muddle: Muddle) {
   var rng = random.new(muddle.seed)
+  history = history_of(muddle, edit rng)
+  expect_no_effect_of_memory(muddle, history, edit rng)
+}
+
+test "a rework's or a fill's best rule is the same too" (muddle: Muddle) {
+  var rng = random.new(muddle.seed)
+  history = history_of(muddle, edit rng).map(entry => {
+    :corrected(at, after) = entry.status else panic("they're all corrected")
+    var typed = copy entry.record, fixed = copy entry.record
+    typed["name"] = ["a", "B ", "c d", "e "][rng.below(4)] + "{rng.below(3)} ".repeat(rng.below(2))
+    fixed["name"] = match after["x"] {
+      "q" => typed["name"].trim().upper_ascii()
+      "" => typed["name"].upper_ascii()
+      else => typed["name"]
+    }
+
+    if after["x"] == "q" { fixed["copy"] = typed["ref"] }
+    Entry { ..entry, record: typed, status: :corrected(at, fixed) }
+  })
+
+  expect_no_effect_of_memory(muddle, history, edit rng)
+}
+
+fn expect_no_effect_of_memory(muddle: Muddle, history: [Entry], edit rng: random.Rng) {
   accuracies: List<Share> = [0.5, 0.6, 0.75, 0.9, 1]
   settings = Settings {
     min_support: muddle.support,
@@ -51,10 +75,14 @@ test "an edit's best rule is the same as if nothing had been remembered" (muddle
     tests_for_luck: muddle.tests_for_luck,
   }
 
-  history = history_of(muddle, edit rng)
   reviews = reviews_in(history)
   var evidence = Evidence(reviews, settings.min_support), counter = Counter(evidence)
-  edits = evidence.grid.edits()
+  var edits = evidence.grid.edits()
+  for number in 0..evidence.sightings.size {
+    change = Edit.rework(evidence.sightings[number].column, number)
+    edits[change] = evidence.survey(change) else panic("it's the first survey")
+  }
+
   var all_leads = edits.map((change, rows) => Leads(change, rows))
   for _ in 0..20 {
     var choices = List<Found>()

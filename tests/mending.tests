@@ -88,3 +88,73 @@ test "two independent faults in 10,000 postcodes get one rule" {
   expect report.rules().map(rule => rule.text()) == [postcode_rule]
   expect report.proposals[0].earlier.mistakes.is_empty() and report.earlier.edits_left == 0
 }
+
+test "a pair's need is counted among the records that meet its rule's conditions" {
+  // Just one record that comes by web has both faults.
+  by_web = changed(20, "a=x#|by=web", "a=X#|by=web")
+    + changed(20, "a=X# |by=web", "a=X#|by=web")
+    + changed(1, "a=x# |by=web", "a=X#|by=web")
+  by_post = changed(9, "a=x# |by=post", "a=X#|by=post") + approved(40, "a=x# |by=post")
+  expect not rules_from(by_web + by_post).any(rule => rule.contains("and then"))
+}
+
+test "a rework waits for a narrower rule that puts its mistakes right" {
+  history = changed(200, "a=x#", "a=X#") + changed(6, "a=x0", "a=") + changed(5, "a=x999", "a=")
+  expect counted_rules(history) == [
+    (`When a is "x0", clear a.`, 6, 0),
+    (`When a is "x999", clear a.`, 5, 0),
+    ("Always make a upper case.", 200, 0),
+  ]
+  expect fixrules.learn(history, cutoff).proposals[2].fallback
+    == fixrules.Counts { successes: 200, mistakes: 11 }
+}
+
+test "a broad rule waits for a rework that puts its mistakes right" {
+  history = changed(200, "a=x#|by=web", "a=|by=web") + changed(5, "a=x#-0|by=web", "a=x#0|by=web")
+  expect rules_from(history).first() == `Always remove "-" from a.`
+}
+
+test "a word that's replaced twice isn't proposed, though it would be worth more" {
+  history = changed(10, "a=# St", "a=# Street") + changed(9, "a=# Str", "a=# Street")
+  expect rules_from(history) == [
+    `Always replace the word "St" with "Street" in a.`,
+    `Always replace the word "Str" with "Street" in a.`,
+  ]
+}
+
+test "two words are replaced by one action only if enough values have both" {
+  apart = changed(10, "a=# St", "a=# Street") + changed(9, "a=N #", "a=North #")
+  expect rules_from(apart + changed(5, "a=St # N", "a=Street # North")) == [
+    `Always replace the word "N" with "North" in a and then replace the word "St" with "Street" in a.`,
+  ]
+}
+
+test "ties go to single reworks in their order, then to fills, and then to pairs" {
+  history = changed(10, "a= x#", "a=X#")
+    + changed(10, "z=#", "b=#|z=#")
+    + changed(10, "c=# St", "c=# Street")
+    + changed(10, "d=xX Y#", "d=Xx Y#")
+    + changed(10, "e=xX Y#", "e=xx y#")
+    + changed(10, "f=xX y#", "f=XX Y#")
+    + changed(10, "g=x#", "g=#")
+    + changed(10, "h=x-#", "h=x#")
+    + changed(10, "i= x #", "i=x #")
+
+  expect rules_from(history) == [
+    "Always tidy the spaces in i.",
+    `Always remove "-" from h.`,
+    "Always keep only the digits in g.",
+    "Always make f upper case.",
+    "Always make e lower case.",
+    "Always capitalize the words in d.",
+    `Always replace the word "St" with "Street" in c.`,
+    "Always fill in b from z.",
+    "Always tidy the spaces in a and then make a upper case.",
+  ]
+}
+
+test "an old action wins a tie with a new one" {
+  history = changed(10, "a=x#|by=web|z=#", "a=X#|by=web") + approved(10, "a=x#|by=post|z=#")
+  expect rules_from(history)
+    == [`When by is "web", clear z.`, `When by is "web", make a upper case.`]
+}
