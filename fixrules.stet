@@ -4,6 +4,7 @@ pub module
 
 import ./src/choose
 import ./src/conditions
+import ./src/grounds
 import ./src/history as histories
 import ./src/records
 import ./src/replay
@@ -46,6 +47,7 @@ pub fn learn(history: [Entry], cutoff: Moment, settings: Settings = Settings {})
   spec held_aside = histories.reviews_from(history, cutoff)
 
   claim report.all_meet(result.proposals, settings)
+  claim grounds.are_grounded(result.rules(), earlier, settings.min_support)
   claim report.has_exact_counts(result, earlier, held_aside)
   claim report.marks_fallbacks(result.proposals, earlier, settings)
   claim result.unreviewed == history.count(entry => not histories.is_reviewed(entry))

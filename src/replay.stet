@@ -113,7 +113,7 @@ fn is_approval(review: Review) -> Bool {
   differences(review.before, review.after).is_empty()
 }
 
-fn is_right(action: Action, review: Review) -> Bool {
+pub fn is_right(action: Action, review: Review) -> Bool {
   claim result == reviewer_agrees(action, review)
 
   action.fields().all(field => {
@@ -203,7 +203,7 @@ pub spec fn mistakes_alone(rule: Rule, reviews: [Review]) -> Int {
   })
 }
 
-spec fn reviewer_agrees(action: Action, review: Review) -> Bool {
+pub spec fn reviewer_agrees(action: Action, review: Review) -> Bool {
   match action {
     :replace(field, value) => value_of(review.after, field) == value
     :clear(field) => value_of(review.after, field) == ""

@@ -1,6 +1,7 @@
 // Learns from the earlier reviews, and measures the result on them and on those held aside.
 
 import ./choose { choose_rules }
+import ./grounds { all_have_grounds, are_grounded }
 import ./history { Entry, Review, is_reviewed, reviews_before, reviews_from }
 import ./replay { Counts, Tally, Totals, are_exact_totals, is_exact, measure, owns_up }
 import ./rules { Rule }
@@ -20,6 +21,7 @@ pub data Report { proposals: List<Proposal>, earlier: Totals, held_aside: Totals
 
 pub fn learn(history: [Entry], cutoff: Moment, settings: Settings) -> Report {
   claim all_meet(result.proposals, settings)
+  claim are_grounded(result.rules(), reviews_before(history, cutoff), settings.min_support)
   claim has_exact_counts(result, reviews_before(history, cutoff), reviews_from(history, cutoff))
   claim marks_fallbacks(result.proposals, reviews_before(history, cutoff), settings)
   claim result.unreviewed == history.count(entry => not is_reviewed(entry))
@@ -32,7 +34,9 @@ pub fn learn(history: [Entry], cutoff: Moment, settings: Settings) -> Report {
   alone = replay.count_each_alone(rules, earlier_reviews)
 
   // The search keeps counts of its own, but only the replay's are trusted.
-  if not earlier.tallies.all(tally => is_good_enough(tally, settings)) {
+  is_borne_out = earlier.tallies.all(tally => is_good_enough(tally, settings))
+    and all_have_grounds(rules, earlier_reviews, settings.min_support)
+  if not is_borne_out {
     panic("the search chose a rule that the replay doesn't bear out")
   }
 

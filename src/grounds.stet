@@ -1,0 +1,88 @@
+// Checks, by a replay, that a list's reworks and fills have the variety that they need, and that
+// enough records need each joined action. It shares no counts with the search.
+
+import ./history { Review }
+import ./records { value_of }
+import ./replay { is_right, reviewer_agrees }
+import ./reworks { Rework, Step }
+import ./rules { Action, Rule, fires }
+import ./sieve { Sieve }
+
+pub fn all_have_grounds(rules: [Rule], reviews: [Review], min_support: Int) -> Bool {
+  claim result == are_grounded(rules, reviews, min_support)
+
+  if not rules.any(rule => is_general(rule.action)) { return true }
+  for at, successes in successes_by_rule(rules, reviews) {
+    if not has_grounds(rules[at].action, successes, min_support) { return false }
+  }
+
+  true
+}
+
+fn is_general(action: Action) -> Bool { action is :rework(_, _) | :fill(_, _) }
+
+fn successes_by_rule(rules: [Rule], reviews: [Review]) -> List<List<Review>> {
+  claim result.size == rules.size
+  claim every at in 0..rules.size { identical(result[at], successes_of(rules, at, reviews)) }
+
+  sieve = Sieve(rules)
+  var successes = List.filled(rules.size, List<Review>())
+  for review in reviews {
+    for at, did_fire in sieve.firings(rules, review.before) {
+      if did_fire and is_right(rules[at].action, review) { successes[at].push(review) }
+    }
+  }
+
+  successes
+}
+
+fn has_grounds(action: Action, successes: [Review], min_support: Int) -> Bool {
+  claim result == is_grounded(action, successes, min_support)
+
+  :rework(field, _) | :fill(field, _) = action else return true
+  values = Set.of(successes.map(review => value_of(review.after, field)))
+  if values.size < max(min_support, 2) { return false }
+
+  :rework(_, how) = action else return true
+  second = how.then else return true
+  successes.count(review => {
+    not is_enough(how.first, field, review) and not is_enough(second, field, review)
+  }) >= min_support
+}
+
+fn is_enough(half: Step, field: Str, review: Review) -> Bool {
+  claim result == gets_alone(half, field, review)
+
+  Rework { first: half }.changed(value_of(review.before, field)) == value_of(review.after, field)
+}
+
+// The claims above are written in terms of these definitions.
+
+pub spec fn are_grounded(rules: [Rule], reviews: [Review], min_support: Int) -> Bool {
+  every at in 0..rules.size {
+    is_grounded(rules[at].action, successes_of(rules, at, reviews), min_support)
+  }
+}
+
+spec fn successes_of(rules: [Rule], at: Int, reviews: [Review]) -> [Review] {
+  reviews.filter(
+    review => fires(rules, at, review.before) and reviewer_agrees(rules[at].action, review)
+  )
+}
+
+spec fn is_grounded(action: Action, successes: [Review], min_support: Int) -> Bool {
+  :rework(field, _) | :fill(field, _) = action else return true
+  variety = SpecSet.of(successes.map(review => value_of(review.after, field))).size()
+  if variety < min_support or variety < 2 { return false }
+
+  :rework(_, how) = action else return true
+  second = how.then else return true
+  successes.count(review => {
+    not gets_alone(how.first, field, review) and not gets_alone(second, field, review)
+  }) >= min_support
+}
+
+spec fn gets_alone(half: Step, field: Str, review: Review) -> Bool {
+  Rework { first: half }.changed(value_of(review.before, field)) is some(written)
+    and written == value_of(review.after, field)
+}
