@@ -2,7 +2,7 @@
 
 import bitset { BitSet }
 import ./features { Feature, Features }
-import ./grid { Edit, Grid, Row, blank }
+import ./grid { Edit, Grid, Row, blank, is_among }
 import ./history { Review }
 import ./replay { Counts }
 import ./rules { Action, Rule }
@@ -181,9 +181,12 @@ pub fn Evidence.has_grounds(self, draft: Draft, rows: [Row], min_support: Int) -
 // Whether the rule would get enough of the rows that its rework is needed in, if it has one.
 pub fn Evidence.is_needed(self, draft: Draft, min_support: Int) -> Bool {
   :rework(at, sighting) = draft.change else return true
+  (needed_in, rows) = (@sightings[sighting].needed_in, @rows_for(draft.when))
+
+  // Either list may be thousands of times as long as the other.
   var count = 0
-  for row in @sightings[sighting].needed_in {
-    count += Int(not @is_taken[at][row] and @matches(draft, row))
+  for row in if rows.size < needed_in.size { rows } else { needed_in } {
+    count += Int(not @is_taken[at][row] and @matches(draft, row) and is_among(row, needed_in))
     if count >= min_support { return true }
   }
 

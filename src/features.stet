@@ -2,7 +2,7 @@
 
 import bitset { BitSet }
 import ./conditions { Condition, Test, words_of }
-import ./grid { Grid, Row, Value, blank }
+import ./grid { Grid, Row, Value, blank, is_among }
 
 // A feature is a condition's position in the index. Rarer ones come first.
 pub type Feature = u32
@@ -42,7 +42,7 @@ pub fn Features.new(grid: Grid, min_rows: Int) -> Features {
 pub inline fn Features.holds(self, feature: Feature, row: Row) -> Bool {
   indexed = @all[feature]
   if indexed.row_set is some(rows) { return rows.has(row) }
-  indexed.rows.get(indexed.rows.partition_point(other => other < row)) == row
+  is_among(row, indexed.rows)
 }
 
 // When tests do equally well, the one with the lower rank reads better or reaches less far.

@@ -8,6 +8,10 @@ pub type Value = u32
 
 pub const blank: Value = 0
 
+pub inline fn is_among(row: Row, ascending: [Row]) -> Bool {
+  ascending.get(ascending.partition_point(other => other < row)) == row
+}
+
 pub data Column { name: Str, before: List<Value>, after: List<Value> }
 
 // Whether reviewers left enough different values for a general edit, in those of the rows that

@@ -100,7 +100,12 @@ fn Leads.forget_leads(edit self) {
 fn Leads.list_leads(edit self, evidence: Evidence, settings: Settings, edit counter: Counter) {
   @forget_leads()
   @fixes_when_listed = @fixes.size
-  common = counter.common(evidence, @fixes, settings.min_support)
+
+  // A pair may be needed in just a few of its fixes, and then most features lead nowhere.
+  common = counter.common(evidence, @fixes, settings.min_support).filter(((feature, _)) => {
+    evidence.is_needed(Draft { when: [feature], change: @change }, settings.min_support)
+  })
+
   for (feature, successes) in common {
     lead = Lead { feature, kind: :single, successes }
     if is_lookup(evidence, @change, feature) { @lookups.push(Lead { ..lead, kind: :lookup }) }

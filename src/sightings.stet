@@ -8,7 +8,8 @@ pub data Sighting {
   column: Size,
   rework: Rework,
 
-  // The rows that it gets right. For a pair, they're just those that neither half would get.
+  // The rows that it gets right, ascending. For a pair, they're just those that neither half would
+  // get.
   needed_in: List<Row>,
 
   // This counts those of the halves too.
@@ -24,7 +25,12 @@ pub fn sightings_in(grid: Grid, min_support: Int) -> List<Sighting> {
       var rows = copy needed_in
       for half in rework.halves() { rows.extend(rows_by_rework.get(half) else continue) }
       if column.has_variety(rows, min_support, _ => true) {
-        sightings.push(Sighting { column: at, rework, needed_in, most_successes: rows.size })
+        sightings.push(Sighting {
+          column: at,
+          rework,
+          needed_in: needed_in.sorted(),
+          most_successes: rows.size,
+        })
       }
     }
   }
