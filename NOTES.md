@@ -2,6 +2,7 @@
 
 ## Open questions
 - **Should a joined action be proposed if its second half only undoes or redoes the first?** Not here. If clerks change both "St" and "Str" to "Street", then `replace the word "St" with "Str" and then replace the word "Str" with "Street"` meets the rule for joining, and is worth more than either plain rule. But no clerk wrote "Str", so you get the two plain rules. Such a pair still runs if you write it yourself.
+- **Should a rework have to wait for a narrower one whose condition is arbitrary?** It does here, as the ticket says. If one field has three or more kinds of fault, each pair gets some records wrong that another pair would put right, and no condition may describe those. A rule such as `When currency is "USD", tidy the spaces in street and then capitalize the words in street` is then acceptable and narrower, so it goes first. Its counts are true, but its condition means nothing. The alternative is not to wait for a rule that would be as accurate without its conditions.
 
 ## What must always hold
 1. Every rule that I'm shown meets my minimum support and accuracy, at its place in the list.
@@ -39,6 +40,7 @@ The rest are:
 - A plain replacement of one known value, such as `When country is "UK", set country to "GB"`, is taken before any broader rule for the same action, if it meets the minimums. It still has to wait for any narrower rule that would put its mistakes right.
 - A rule puts right another's mistake if it's a success on that record and they change a field in common.
 - When a rule has to wait for narrower ones, they're added until none is left, and then it competes again. Their actions are taken in the usual order. If such an action has a better rule than the narrower one, that still comes first, unless it's waiting too.
+- There's one change to that order. A rework or a fill comes last if it repeats more of the waiting rule's successes than it puts mistakes right, as two pairs do that both tidy spaces. If such rules wait for each other, the narrowest that has one condition goes first, such as `When street has the word "Rd"`, whatever it's worth.
 - When rules are compared, by worth or in a tie, a fallback counts as having one more condition, and never as a plain replacement. That doesn't count towards `max_conditions`. So a fallback with no condition keeps its worth, and loses only ties.
 - Between rules of equal worth, the order of preference is fewer conditions, fewer mistakes, no exception, conditions on the changed field, and exact values over patterns. That holds between different actions too. After that, a replacement, a clearing or a swap goes first, then a single rework in the order above, then a fill, and then a joined action, by the kind of its first half and then of its second.
 - Of the conditions on one field that fit the same reviews, the one that's used is the first of: an exact value, the same as another field, a word, a prefix, a mark, all digits, some or no digits, and not blank. Of two words or two prefixes, it's the longer.

@@ -7,7 +7,7 @@ import ./history { Review }
 import ./leads { Leads }
 import ./reworks { place }
 import ./rules { Action, Rule }
-import ./search { Counter, Flaws, Found, Opening }
+import ./search { Counter, Flaws, Found, Opening, count_up_to }
 import ./settings { Settings }
 
 // An edit that reviewers made often enough to have a rule. Its best rule goes stale when the list
@@ -80,19 +80,22 @@ fn Chooser.next_best(edit self) -> Found? {
 // Returns the rule to add next, if this one has to wait for a narrower one. That may have to wait
 // in its turn.
 fn Chooser.rule_ahead_of(edit self, draft: Draft) -> Draft? {
-  var waiting: List<Draft> = [draft]
-  var next = try @makes_way_for(draft, waiting)
+  var queue = Queue { waiting: [draft] }
+  var next = try @makes_way_for(draft, edit queue)
   loop {
-    waiting.push(next)
-    next = @makes_way_for(next, waiting) else return next
+    queue.waiting.push(next)
+    next = @makes_way_for(next, edit queue) else return next
   }
 }
 
+// Each rule waits for the next. If they come round in a circle, the narrowest way out is taken.
+type Queue { waiting: List<Draft>, ways_out: List<Found> = [] }
+
 // Finds an edit with a narrower rule that would put this one's mistakes right. That edit's best
 // rule goes first, as it always does, unless it's waiting too.
-fn Chooser.makes_way_for(edit self, broad: Draft, waiting: [Draft]) -> Draft? {
+fn Chooser.makes_way_for(edit self, broad: Draft, edit queue: Queue) -> Draft? {
   var openings = @openings_in(broad)
-  while next_target(@targets, change => openings.has(change)) is some(at) {
+  while @next_opening(openings) is some(at) {
     // An edit that had no rule is slow to search in full, so that's put off until it's needed.
     if @targets[at].is_stale and @targets[at].best is not none {
       @refresh(at)
@@ -100,19 +103,40 @@ fn Chooser.makes_way_for(edit self, broad: Draft, waiting: [Draft]) -> Draft? {
     }
 
     target = @targets[at]
-    opening = openings.swap_remove(target.leads.change) else panic("only these were allowed")
+    change = target.leads.change
+    opening = openings.swap_remove(change) else panic("only these were allowed")
+    aimed = if opening.is_echo {
+      opening.rule_aimed_at(change, @evidence, @settings, edit @counter)
+    } else {
+      none
+    }
+
+    if aimed is some(found) { queue.ways_out.push(found) }
     if target.best is some(best) and opening.admits(best.found, @evidence, @settings) {
       return best.found.draft
     }
 
-    narrower =
-      target.leads.best_rule_for(opening, @evidence, @settings, edit @counter) else continue
+    narrower = aimed
+      else target.leads.best_rule_for(opening, @evidence, @settings, edit @counter)
+      else continue
     if target.is_stale { @refresh(at) }
     best = @targets[at].best else panic("the edit has at least the narrower rule")
-    return if waiting.has(best.found.draft) { narrower.draft } else { best.found.draft }
+    if not queue.waiting.has(best.found.draft) { return best.found.draft }
+    if queue.ways_out.min_by(found => found.changes()) is some(way_out) {
+      if way_out.changes() < narrower.changes() { return way_out.draft }
+    }
+
+    return narrower.draft
   }
 
   none
+}
+
+// An echo owes its worth to records that the broad rule gets right too. Going by that worth would
+// split those records among many arbitrary rules, so echoes come last.
+fn Chooser.next_opening(self, openings: Map<Edit, Opening>) -> Size? {
+  next_target(@targets, change => openings.get(change)?.is_echo == false)
+    else next_target(@targets, change => openings.has(change))
 }
 
 // Returns the edits that would put right at least the minimum support of the rule's mistakes.
@@ -134,9 +158,14 @@ fn Chooser.openings_in(self, broad: Draft) -> Map<Edit, Opening> {
   for change, made_in in candidates {
     if not change.overlaps(broad.change) { continue }
     fixes = made_in.filter(row => @evidence.outcome(change, row) == :success)
-    if fixes.size >= @settings.min_support {
-      openings[change] = Opening { fixes, broad_changes: changed.size }
-    }
+    if fixes.size < @settings.min_support { continue }
+    is_echo = change.is_general()
+      and count_up_to(fixes.size, changed, row => {
+        @evidence.outcome(broad.change, row) == :success
+          and @evidence.outcome(change, row) == :success
+      }) is none
+
+    openings[change] = Opening { fixes, broad_changes: changed.size, is_echo }
   }
 
   openings

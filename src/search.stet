@@ -10,6 +10,8 @@ import ./settings { Settings }
 
 pub data Found { draft: Draft, successes: Size, mistakes: Size, is_fallback: Bool = false }
 
+pub fn Found.changes(self) -> Int { @successes + @mistakes }
+
 // Relying on the rules above counts as a condition, though not towards the most that are allowed.
 fn Found.length(self) -> Int { @draft.length() + Int(@is_fallback) }
 
@@ -95,17 +97,42 @@ pub fn Counter.common(
 }
 
 // Some of a broad rule's mistakes, which another edit would put right.
-pub data Opening { fixes: List<Row>, broad_changes: Size }
+pub data Opening {
+  fixes: List<Row>,
+  broad_changes: Size,
+
+  // Whether it's a general edit that repeats more of the broad rule's successes than it has fixes,
+  // as two pairs do if they both tidy spaces.
+  is_echo: Bool,
+}
 
 // Whether the broad rule has to wait for this one, if it's acceptable.
 pub fn Opening.admits(self, found: Found, evidence: Evidence, settings: Settings) -> Bool {
-  found.successes + found.mistakes < @broad_changes
-    and @is_reached_by(found.draft, evidence, settings)
+  found.changes() < @broad_changes and @is_reached_by(found.draft, evidence, settings)
 }
 
 // Whether the rule would put right the minimum support of them.
 pub fn Opening.is_reached_by(self, draft: Draft, evidence: Evidence, settings: Settings) -> Bool {
   count_up_to(settings.min_support - 1, @fixes, row => evidence.matches(draft, row)) is none
+}
+
+// Returns an acceptable rule that it admits, whatever that rule is worth. It has the one condition
+// that reaches most of the fixes, and the rarest if several do.
+pub fn Opening.rule_aimed_at(
+  self,
+  change: Edit,
+  evidence: Evidence,
+  settings: Settings,
+  edit counter: Counter,
+) -> Found? {
+  common = counter.common(evidence, @fixes, settings.min_support)
+  for (feature, _) in common.sorted_by(((feature, reached)) => (-reached, feature)) {
+    var search = Search { evidence, settings, change, opening: self, bar: 0.0 }
+    search.try_single(feature, evidence.features.all[feature].rows.size, edit counter)
+    if search.best is some(found) { return found }
+  }
+
+  none
 }
 
 pub data Search {
@@ -266,7 +293,7 @@ fn Search.counts_without(self, feature: Feature, branch: Branch) -> Counts? {
 const exception_sample_margin = 8
 
 // Returns none as soon as the count passes the limit, which is how most rules are turned down.
-fn count_up_to(limit: Int, rows: [Row], counts: fn(Row) -> Bool) -> Size? {
+pub fn count_up_to(limit: Int, rows: [Row], counts: fn(Row) -> Bool) -> Size? {
   var count = 0
   for row in rows {
     count += Int(counts(row))

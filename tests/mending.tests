@@ -158,3 +158,39 @@ test "an old action wins a tie with a new one" {
   expect rules_from(history)
     == [`When by is "web", clear z.`, `When by is "web", make a upper case.`]
 }
+
+test "pairs that share a half take their own records, and leave the rest to one broad rule" {
+  var history = List<Entry>()
+  for (short, long, count) in [
+    ("St", "Street", 9),
+    ("Rd", "Road", 8),
+    ("Av", "Avenue", 7),
+    ("Sq", "Square", 6),
+  ] {
+    history += changed(200, "a=# {long} ", "a=# {long}")
+      + changed(count, "a=# {short} ", "a=# {long}")
+  }
+
+  pair = "tidy the spaces in a and then replace the word"
+  expect counted_rules(history) == [
+    ("When a has the word \"Av\", {pair} \"Av\" with \"Avenue\" in a.", 7, 0),
+    ("When a has the word \"Sq\", {pair} \"Sq\" with \"Square\" in a.", 6, 0),
+    ("When a has the word \"Rd\", {pair} \"Rd\" with \"Road\" in a.", 8, 0),
+    ("Always {pair} \"St\" with \"Street\" in a.", 809, 0),
+  ]
+}
+
+test "whole values with a stray space go ahead of the pairs that could mend them" {
+  history = changed(400, "a=City# |n=#", "a=City#|n=#")
+    + ["777", "888", "999"].flat_map(name => changed(6, "a=City{name} |n=#", "a=Town{name}|n=#"))
+
+  expect counted_rules(history) == [
+    (`When a is "City999 ", set a to "Town999".`, 6, 0),
+    (`When a is "City888 ", set a to "Town888".`, 6, 0),
+    (
+      `Always tidy the spaces in a and then replace the word "City777" with "Town777" in a.`,
+      406,
+      0,
+    ),
+  ]
+}
