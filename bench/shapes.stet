@@ -20,6 +20,10 @@ table Shape       | reviews: Size | suppliers: Size {
   many_fields     | 20_000        | 20
   // Each record has a text of 100 words.
   long_notes      | 20_000        | 20
+  // Clerks retype several fields in ways that no rework explains.
+  retyped_values  | 60_000        | 20
+  // Several fields are badly typed, and one has dozens of pairs that wait for each other.
+  typing_faults   | 100_000       | 20
 }
 
 // Returns the record as it arrived, and as a clerk left it.
@@ -27,10 +31,14 @@ fn review(shape: Shape, number: Int, edit rng: random.Rng) -> (Record, Record) {
   var record = arriving_record(number, shape.suppliers, edit rng)
   record["account"] = ""
   match shape {
-    :shared_accounts | :own_accounts | :big_default => {}
+    :shared_accounts | :own_accounts | :big_default | :retyped_values => {}
     :stray_default => if number % 2 == 0 { record["supplier"] = "Supplier {number * 10} Ltd" }
     :missed_fixes => record["terms"] = "none"
     :many_fields => for _ in 0..5 { record["extra{rng.below(3000)}"] = "{rng.below(20)}" }
+    :typing_faults => {
+      word = if rng.below(10) == 0 { 0 } else { rng.below(abbreviations) }
+      record["street"] = "{rng.below(200)} Road{rng.below(3000)} Long{word}"
+    }
     :long_notes => {
       record["note"] = List.filled_by(100, _ => "word{rng.below(1 + rng.below(5000))}").join(" ")
     }
@@ -44,7 +52,25 @@ fn review(shape: Shape, number: Int, edit rng: random.Rng) -> (Record, Record) {
   }
 
   if record.has("terms") and rng.below(10) != 0 { fixed["terms"] = "30 days" }
+  if shape == :typing_faults { mistype(edit record, edit fixed, edit rng) }
+  if shape == :retyped_values {
+    other = arriving_record(number, shape.suppliers, edit rng)
+    for field in ["street", "postcode", "email", "amount"] {
+      if rng.below(4) == 0 { fixed[field] = other[field] }
+    }
+  }
+
   (record, fixed)
+}
+
+const abbreviations = 20
+
+fn mistype(edit record: Record, edit fixed: Record, edit rng: random.Rng) {
+  if rng.below(10) == 0 { record["postcode"] = record["postcode"].lower_ascii() }
+  if rng.below(10) == 0 { record["postcode"] += " " }
+  if rng.below(30) == 0 { record["street"] = record["street"].replace("Long", "Short") }
+  if rng.below(10) == 0 { record["street"] += " " }
+  fixed["reply_to"] = record["email"]
 }
 
 fn account_of(shape: Shape, supplier: Int) -> Text? {
@@ -61,6 +87,18 @@ fn account_of(shape: Shape, supplier: Int) -> Text? {
 fn planted_rules(shape: Shape) -> List<Text> {
   var rules: List<Text> = [`When country is "UK", set country to "GB".`]
   if shape == :big_default { rules.push(`When account is blank, set account to "99".`) }
+  if shape == :typing_faults {
+    rules.push("Always tidy the spaces in postcode and then make postcode upper case.")
+    rules.push("Always fill in reply_to from email.")
+    for n in 0..abbreviations {
+      // The first is the commonest, so its rule also takes the streets that only need tidying.
+      start = if n == 0 { "Always" } else { "When street has the word \"Short{n}\"," }
+      rules.push(
+        "{start} tidy the spaces in street and then replace the word \"Short{n}\" with \"Long{n}\" in street."
+      )
+    }
+  }
+
   for supplier in 0..shape.suppliers {
     account = account_of(shape, supplier) else continue
     if account == "99" { continue }
