@@ -83,6 +83,20 @@ pub fn apply(rules: [Rule], record: Record) -> Record {
     result.get(field) == record.get(field) or rules.any(rule => rule.action.names(field))
   }
 
+  // No rework or fill blanks a field.
+  claim every field: Text {
+    if records.value_of(record, field) != "" and records.value_of(result, field) == "" {
+      rules.any(rule => rule.action.names(field) and rule.action is not :rework(_, _) | :fill(_, _))
+    }
+  }
+
+  // No fill changes a field that has a value, so none changes its source either.
+  claim every field: Text {
+    if records.value_of(record, field) != "" and result.get(field) != record.get(field) {
+      rules.any(rule => rule.action.names(field) and rule.action is not :fill(_, _))
+    }
+  }
+
   rule_lists.apply(rules, record)
 }
 

@@ -40,14 +40,29 @@ fn has_grounds(action: Action, successes: [Review], min_support: Int) -> Bool {
   claim result == is_grounded(action, successes, min_support)
 
   :rework(field, _) | :fill(field, _) = action else return true
-  values = Set.of(successes.map(review => value_of(review.after, field)))
-  if values.size < max(min_support, 2) { return false }
+  if count_values(field, successes) < max(min_support, 2) { return false }
 
   :rework(_, how) = action else return true
   second = how.then else return true
   successes.count(review => {
     not is_enough(how.first, field, review) and not is_enough(second, field, review)
   }) >= min_support
+}
+
+fn count_values(field: Str, reviews: [Review]) -> Size {
+  claim result == values_left(field, reviews).size()
+
+  var values = Set<Text>()
+  for done, review in reviews {
+    invariant values.size == values_left(field, reviews[..done]).size()
+    invariant every value: Text {
+      values.has(value) == values_left(field, reviews[..done]).has(value)
+    }
+
+    values.add(value_of(review.after, field))
+  }
+
+  values.size
 }
 
 fn is_enough(half: Step, field: Str, review: Review) -> Bool {
@@ -72,7 +87,7 @@ spec fn successes_of(rules: [Rule], at: Int, reviews: [Review]) -> [Review] {
 
 spec fn is_grounded(action: Action, successes: [Review], min_support: Int) -> Bool {
   :rework(field, _) | :fill(field, _) = action else return true
-  variety = SpecSet.of(successes.map(review => value_of(review.after, field))).size()
+  variety = values_left(field, successes).size()
   if variety < min_support or variety < 2 { return false }
 
   :rework(_, how) = action else return true
@@ -80,6 +95,11 @@ spec fn is_grounded(action: Action, successes: [Review], min_support: Int) -> Bo
   successes.count(review => {
     not gets_alone(how.first, field, review) and not gets_alone(second, field, review)
   }) >= min_support
+}
+
+spec fn values_left(field: Str, reviews: [Review]) -> SpecSet<Text> {
+  last = reviews.last() else return SpecSet()
+  values_left(field, reviews[..reviews.size - 1]).with_key(value_of(last.after, field))
 }
 
 spec fn gets_alone(half: Step, field: Str, review: Review) -> Bool {
