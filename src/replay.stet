@@ -79,6 +79,7 @@ pub fn count_each_alone(rules: [Rule], reviews: [Review]) -> List<Counts> {
   sieve = Sieve(rules)
   var counts = List.filled(rules.size, Counts {})
   for done, review in reviews {
+    // The prover can find this by itself. It's here to show what each review adds to.
     invariant every at in 0..rules.size { are_counts_alone(counts[at], rules[at], reviews[..done]) }
 
     for next, is_candidate in sieve.candidates(rules, review.before) {
