@@ -1,6 +1,6 @@
 // Learning to fill in a blank field from another.
 
-import fixrules { Settings }
+import fixrules { Entry, Settings }
 import ./clerks { approved, changed, counted_rules, rules_from }
 
 test "a fill needs no condition, and the values that it leaves alone aren't its mistakes" {
@@ -41,4 +41,22 @@ test "variety is counted among the records that meet a rule's conditions" {
 
 test "a value that's moved is a swap, and not a fill" {
   expect rules_from(changed(10, "a=#", "b=#")) == ["When b is blank, swap a with b."]
+}
+
+// Clerks fill b in the first `filled` of these, and approve the rest. No word or prefix picks out
+// values of a.
+fn sent(fields: Str, filled: Size, left: Size) -> List<Entry> {
+  List.filled_by(filled + left, n => {
+    value = Char.of(u32(0x4e00 + n)) else panic("too many values")
+    before = "{fields}|a={value}"
+    changed(1, before, if n < filled { "{before}|b={value}" } else { before })[0]
+  })
+}
+
+test "an exception that fails the test for luck can't pass with a condition that adds nothing" {
+  // All that don't come by post are paid, and the paid ones just meet the minimum accuracy.
+  history = sent("by=web|paid=yes", 40, 1)
+    + sent("by=post|paid=yes", 100, 6)
+    + sent("by=post|paid=no", 50, 4)
+  expect rules_from(history).is_empty()
 }
