@@ -3,6 +3,7 @@
 ## Open questions
 - **Should a joined action be proposed if its second half only undoes or redoes the first?** Not here. If clerks change both "St" and "Str" to "Street", then `replace the word "St" with "Str" and then replace the word "Str" with "Street"` meets the rule for joining, and is worth more than either plain rule. But no clerk wrote "Str", so you get the two plain rules. Such a pair still runs if you write it yourself.
 - **Should a rework have to wait for a narrower one whose condition is arbitrary?** It does here, as the ticket says. If one field has three or more kinds of fault, each pair gets some records wrong that another pair would put right, and no condition may describe those. A rule such as `When currency is "USD", tidy the spaces in street and then capitalize the words in street` is then acceptable and narrower, so it goes first. Its counts are true, but its condition means nothing. The alternative is not to wait for a rule that would be as accurate without its conditions.
+- **May a small real fill be missed on a survey, to keep learning as fast as it was?** Here it may. If over ten fields hold what clerks put in a blank only as often as chance would, none of those is tried as a source, unless the test for luck is off. Trying them all made a survey of 100 fields over 14 times as slow.
 
 ## What must always hold
 1. Every rule that I'm shown meets my minimum support and accuracy, at its place in the list.

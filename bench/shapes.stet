@@ -24,6 +24,8 @@ table Shape       | reviews: Size | suppliers: Size {
   retyped_values  | 60_000        | 20
   // Several fields are badly typed, and one has dozens of pairs that wait for each other.
   typing_faults   | 100_000       | 20
+  // Many fields share a few values, and nothing predicts how clerks fill in a blank one.
+  survey          | 5000          | 20
 }
 
 // Returns the record as it arrived, and as a clerk left it.
@@ -35,6 +37,10 @@ fn review(shape: Shape, number: Int, edit rng: random.Rng) -> (Record, Record) {
     :stray_default => if number % 2 == 0 { record["supplier"] = "Supplier {number * 10} Ltd" }
     :missed_fixes => record["terms"] = "none"
     :many_fields => for _ in 0..5 { record["extra{rng.below(3000)}"] = "{rng.below(20)}" }
+    :survey => {
+      for question in 1..80 { record["q{question}"] = "{rng.below(5)}" }
+      if rng.below(10) != 0 { record["q0"] = "{rng.below(5)}" }
+    }
     :typing_faults => {
       word = if rng.below(10) == 0 { 0 } else { rng.below(abbreviations) }
       record["street"] = "{rng.below(200)} Road{rng.below(3000)} Long{word}"
@@ -52,6 +58,7 @@ fn review(shape: Shape, number: Int, edit rng: random.Rng) -> (Record, Record) {
   }
 
   if record.has("terms") and rng.below(10) != 0 { fixed["terms"] = "30 days" }
+  if shape == :survey and not record.has("q0") { fixed["q0"] = "{rng.below(5)}" }
   if shape == :typing_faults { mistype(edit record, edit fixed, edit rng) }
   if shape == :retyped_values {
     other = arriving_record(number, shape.suppliers, edit rng)

@@ -9,6 +9,7 @@ import ./reworks { place }
 import ./rules { Action, Rule }
 import ./search { Counter, Flaws, Found, Opening, count_up_to }
 import ./settings { Settings }
+import ./sources { drop_chance_fills }
 
 // An edit that reviewers made often enough to have a rule. Its best rule goes stale when the list
 // gains one for the same field, and then serves only as a guess at what it has to offer.
@@ -173,12 +174,14 @@ fn Chooser.openings_in(self, broad: Draft) -> Map<Edit, Opening> {
 
 // The first wins a tie, so they're sorted by preference, and never by the order of the reviews.
 fn targets_in(evidence: Evidence, settings: Settings) -> List<Target> {
-  var targets = List<Target>()
-  for change, rows in evidence.grid.edits() {
-    if rows.size < settings.min_support { continue }
-    if not evidence.has_grounds(Draft { when: [], change }, rows, settings.min_support) { continue }
-    targets.push(Target { leads: Leads(change, rows) })
-  }
+  var edits = evidence.grid.edits()
+  edits.retain((change, rows) => {
+    rows.size >= settings.min_support
+      and evidence.has_grounds(Draft { when: [], change }, rows, settings.min_support)
+  })
+
+  if settings.tests_for_luck { drop_chance_fills(edit edits, evidence.grid) }
+  var targets = edits.map((change, rows) => Target { leads: Leads(change, rows) })
 
   // There can be thousands of reworks, whose rows mostly go to the first rule for their field. So
   // each starts with the best that it could possibly do, and is searched only if that's enough.
