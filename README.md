@@ -50,7 +50,7 @@ Held aside: 2 reviews, edits go from 1 to 1, 1 of 1 corrected records finished, 
 Not used:   1 unreviewed record
 UK becomes UK
 ```
-demo/main.stet is a larger example, with each kind of rule. To run it: `stet build demo/main.stet -o tmp/demo && tmp/demo`.
+demo/main.stet is a larger example. To run it: `stet build demo/main.stet -o tmp/demo && tmp/demo`.
 
 | Call | What it does |
 |-|-|
@@ -69,7 +69,7 @@ A `Record` is a `Map<Text, Text>`, in which a missing field is the same as an em
 | `tests_for_luck` | true | Whether a rule has to pass the test for luck, below. |
 
 ## Rules and their counts
-A rule replaces a field's whole value, clears it, or swaps two fields. Its conditions ask whether a field is some value, is blank or isn't, is the same as another field, has a word, starts with up to four characters, contains a punctuation mark or a space, or has some, only or no digits. It may have one exception, as in `When country is "UK", set country to "GB", unless source is "customs".` Text is compared exactly, and numbers are just text.
+A rule replaces a field's whole value, clears it, swaps two fields, reworks a value or fills in a blank. Its conditions ask whether a field is some value, is blank or isn't, is the same as another field, has a word, starts with up to four characters, contains a punctuation mark or a space, or has some, only or no digits. It may have one exception, as in `When country is "UK", set country to "GB", unless source is "customs".` Text is compared exactly, and numbers are just text.
 
 Rules run in order. Each reads the record as it arrived, and is skipped if it would change nothing, or if an earlier rule has changed one of its fields.
 
@@ -90,6 +90,26 @@ A rule is a **fallback** if it makes at least `min_support` more mistakes alone,
 | `overreaches` | The ids of those mistakes that were on records approved unchanged. |
 | `edits_saved` | The fields that it put right, less the right ones that it made wrong. |
 
+## Reworks and fills
+These make the fixes in which every value differs. The first seven are **reworks**, and the last is a **fill**.
+
+| | As printed | In code | What it does |
+|-|-|-|-|
+| 1 | `tidy the spaces in contact` | `:tidy_spaces` | Drops ordinary spaces at both ends, and shortens each other run to one. |
+| 2 | `remove "-" from phone` | `:remove('-')` | Drops every occurrence of one character, which isn't an ASCII letter or digit. |
+| 3 | `keep only the digits in phone` | `:keep_digits` | Keeps 0 to 9. |
+| 4 | `make postcode upper case` | `:upper_case` | Changes case by Unicode, one character for one, so "é" becomes "É" and "ß" stays. |
+| 5 | `make email lower case` | `:lower_case` | Does the same the other way. |
+| 6 | `capitalize the words in contact` | `:capitalize` | Makes each word's first character upper case, and its others lower. |
+| 7 | `replace the word "St" with "Street" in street` | `:replace_word("St", "Street")` | Changes every occurrence of one whole word to another word. |
+| 8 | `fill in ship_to from street` | `:fill("ship_to", "street")` | Copies street as it arrived, only where ship_to is blank. |
+
+Any two reworks of one field may be **joined** by `and then`, and are then one action. They run in the order above. Two removals, or two word replacements, run in the code-point order of what they take out. A rework's action is written `:rework("postcode", Rework { first: :tidy_spaces, then: :upper_case })`, where `then` is optional. Halves that are out of order panic in code, and don't load from JSON.
+
+A rework or a fill is skipped if it would change nothing or leave the field blank. Its rule may have no condition, and then begins `Always`. To be proposed, it needs two more things, counted on the earlier reviews at its place in the list:
+- **Variety.** Its successes leave at least `min_support` different values in the field, and at least two.
+- **Joining.** If it's joined, at least `min_support` of its successes are ones that neither half would get alone.
+
 ## The test for luck
 The search tries a great many rules, so some meet the minimums by chance. Without this test, a fix that clerks make 9 times in 10 gives some 500 rules from 10,000 reviews. With it, that's usually none.
 
@@ -100,6 +120,10 @@ Each of a rule's conditions, and its exception, is compared with the shorter rul
 A rule is acceptable only if all of them pass. One with no exception, whose only condition is an exact value of a field that it changes, blank included, is exempt. A rule that fails can't pass by gaining a condition that leaves out no record.
 
 ## Limits
+- No rule mends three faults in a value. The first rule to change a field keeps it, so a second rule can't finish the job.
+- A fill misses corrections to its source. If one rule makes the street "7 Mill Street", a fill still copies "7 Mill St".
+- Where one field has three or more kinds of fault, some of its rules may have conditions that mean nothing, since each pair has to wait for any narrower one. Their counts are still exact.
+- Three things aren't looked for. One is a pair whose second half replaces the word that its first half wrote. One is a pair that removes a character from outside ASCII, unless that's at the first or last difference, other than of case, between the values before and after, and is nowhere in the second. The last is a fill from a field that matches no more often than chance would, if over ten such fields could fill the same one and the test for luck is on.
 - Some lucky rules still pass, and more do with each condition that you allow. The held-aside counts are how you spot them.
 - Some small real rules don't pass. If clerks make a fix for all 30 of Acme's invoices, and for 58 of the other 70, Acme gets no rule.
 - A fallback is a guess about records unlike any seen. It will put a new supplier wherever the leftover ones went, and if you drop a rule above it, that rule's records too.
@@ -114,12 +138,14 @@ These are proved of the four calls above, for every call that returns:
 - For a given cutoff, held-aside reviews have no effect on the rules, their order or those marks.
 - Unreviewed records have no effect on what `learn` proposes, or on any of its counts but their own, which is exact.
 - `apply` writes the values of the same rules that the counts credit or blame, and changes nothing else.
+- In `apply`, no rework or fill blanks a field, and no fill changes a field that has a value, or any field but its own.
 - `cutoff_for_latest` gives the latest cutoff that holds aside at least the share that you ask for. A share of 0 holds none aside, unless a review is dated at the very last `Moment`, some 18,000 years from now.
 
-This is checked on every call: each proposal meets your minimum support and accuracy on the earlier reviews, and saves more edits there than it adds. It's proved that no report skips the check, and so that the whole list saves work on those reviews. A search that chose a rule which fails the check would make `learn` panic.
+This is checked on every call: each proposal meets your minimum support and accuracy on the earlier reviews, and saves more edits there than it adds. Each rework or fill has variety, and enough records need each joined one. It's proved that no report skips the check, and so that the whole list saves work on those reviews. A search that chose a rule which fails the check would make `learn` panic.
 
 The proofs stop at the search. One that found nothing would satisfy them all, and they don't show that a call ends or never panics. These are only tested:
-- No rule goes ahead of a narrower one that it should wait for. Otherwise the search takes the best rule for each action, and starts the list with the best of those. It stops only when no acceptable rule could be added at the end. That's all compared with trying every rule on small histories. It adds one rule at a time, so it doesn't always make the best list.
+- What each rework makes of a text. The proofs show only that `apply` and the counts agree on it.
+- No rule goes ahead of a narrower one that it should wait for. Otherwise the search takes the best rule for each action, and starts the list with the best of those. It stops only when no acceptable rule could be added at the end, apart from the three things under Limits. That's all compared with trying every rule on small histories. It adds one rule at a time, so it doesn't always make the best list.
 - Unless you turn the test off, every proposal passes the test for luck, or is exempt. That's compared with a plain version of the test, on small histories.
 - It offers every kind of condition, keeps to `max_conditions`, gives an exception the minimum support, and breaks ties as NOTES.md says.
 - The order of entries and fields has no effect on the rules, and nor does whether a blank field is empty or missing.
@@ -128,6 +154,9 @@ The proofs stop at the search. One that found nothing would satisfy them all, an
 ## Size
 With 12 fields and 103 rules to find, bench/main.stet learns from 100,000 reviews in about 2 seconds, or 4 with three conditions, and uses 400 MB with its history. A million take about a minute and 4 GB. A `min_support` of 1 or 2 is far slower, since nearly every edit then gets a search and a rule. Memory grows with the reviews times the number of different field names, to 1 GB for 20,000 reviews with 3,000 names.
 
-Two things take much longer:
+With stray spaces, lower case, 20 abbreviations and a fill to find, 100,000 reviews take about 5 seconds, and a million take 40 and 5 GB.
+
+Three things take much longer:
+- Hundreds of words that clerks replace, in a field that often has another fault too, since each makes a pair to search. With 100,000 reviews, 300 such words and a stray space in half of the values, that's from 25 seconds to two minutes.
 - Thousands of rules for a few actions. With 100,000 reviews, 3,000 rules that put suppliers in ten accounts take about 11 seconds, and twice as many of both take 40. With the test for luck off, thousands of lucky rules can do the same.
 - Hundreds of fields that share a few values, as on a survey, since any two may be the same. With 5,000 reviews and some fixes that nothing predicts, 100 such fields take 10 seconds, and 200 take three minutes.
