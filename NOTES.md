@@ -1,9 +1,8 @@
 # Notes
 
 ## Open questions
-- **Should a joined action be proposed if its second half only undoes or redoes the first?** Not here. If clerks change both "St" and "Str" to "Street", then `replace the word "St" with "Str" and then replace the word "Str" with "Street"` meets the rule for joining, and is worth more than either plain rule. But no clerk wrote "Str", so you get the two plain rules. Such a pair still runs if you write it yourself.
-- **Should a rework have to wait for a narrower one whose condition is arbitrary?** It does here, as the ticket says. If one field has three or more kinds of fault, each pair gets some records wrong that another pair would put right, and no condition may describe those. A rule such as `When currency is "USD", tidy the spaces in street and then capitalize the words in street` is then acceptable and narrower, so it goes first. Its counts are true, but its condition means nothing. The alternative is not to wait for a rule that would be as accurate without its conditions.
-- **May a small real fill be missed on a survey, to keep learning as fast as it was?** Here it may. If over ten fields hold what clerks put in a blank only as often as chance would, none of those is tried as a source, unless the test for luck is off. Trying them all made a survey of 100 fields over 14 times as slow.
+- **What becomes of a rule that relied on one that I've turned down?** Say Acme's and Birch's invoices have a rule each, above `When account is blank, set account to "99"`, which has 60 right and none wrong. With Acme's rule turned down, the last one gets Acme's 20 invoices wrong, and is right only 75 times in 100. The ticket says that the other rules stay, but rule 1 below outranks it, so here that rule is left out too. The same goes for rules 6 and 11. The `Left out` line counts only the proposals that matched my list, as the ticket says, so nothing in the report mentions the other rule. Should it get a line of its own?
+- **Is `a is the same as b` the same condition as `b is the same as a`?** Not here, since the ticket excuses only the order of the conditions and of a swap's fields. They match the same records, and either may be proposed, so a rule that I've turned down could come back the other way round. Turning down both stops that.
 
 ## What must always hold
 1. Every rule that I'm shown meets my minimum support and accuracy, at its place in the list.
@@ -17,6 +16,9 @@
 9. Unless I turn the test off, every proposal passes the test for luck, or is exempt.
 10. No rework or fill ever blanks a field, and a fill never overwrites a value or changes its source.
 11. I'm never shown a rework or a fill that lacks variety, or a joined action that too few records need.
+12. I'm never shown a rule that I've turned down.
+13. Turning rules down never brings in a rule that I wouldn't otherwise be shown, or reorders the rest.
+14. If no proposal is one that I've turned down, the report is just as it would be with none turned down.
 
 A *rework* is an action that tidies spaces, removes a character, keeps the digits, changes case or replaces a word, or two of those joined. A *fill* copies another field into a blank one.
 
@@ -32,6 +34,11 @@ The owner has settled these:
 - The successes of a rework or a fill have to leave at least `min_support` different values in the field, and at least two. A joined action also needs `min_support` successes that neither half would get alone. Both are counted on the earlier reviews, at the rule's place in the list.
 - Every pair of fields is compared, though that takes minutes for a survey with 200 fields.
 - Letters from different alphabets that look alike aren't marked, so a Cyrillic "А" and a Latin "A" read the same in a rule.
+- A joined action isn't proposed if its second half only undoes or redoes the first. If clerks change both "St" and "Str" to "Street", I get the two plain rules, and not `replace the word "St" with "Str" and then replace the word "Str" with "Street"`, since no clerk wrote "Str". Such a pair still runs if I write it myself.
+- A rework has to wait for a narrower one even if that one's condition is arbitrary, as in `When currency is "USD", tidy the spaces in street and then capitalize the words in street`.
+- A small real fill may be missed on a survey, to keep learning fast. If over ten fields hold what clerks put in a blank only as often as chance would, none of those is tried as a source, unless the test for luck is off.
+- A proposal that I've turned down is left out, and nothing is proposed in its place. The totals take no credit for it, and the report counts the proposals that matched my list.
+- Two rules are the same if they have the same action, conditions and exception. The order of the conditions doesn't matter, and nor does that of a swap's two fields.
 
 The rest are:
 - A review made exactly at the cutoff is held aside.
@@ -47,6 +54,8 @@ The rest are:
 - Of the conditions on one field that fit the same reviews, the one that's used is the first of: an exact value, the same as another field, a word, a prefix, a mark, all digits, some or no digits, and not blank. Of two words or two prefixes, it's the longer.
 - An exception has to prevent at least `min_support` mistakes, so that a few approved records can't be explained away by a coincidence.
 - A rework or a fill may have no condition, with or without an exception. Every other proposal has at least one. None asks about a field that's blank in all of the earlier reviews, before and after editing.
+- Once a proposal is turned down, the others are judged from the top, each after those that have stayed. One is left out only if it no longer meets the minimums there, or lacks variety or records that need both of its halves. One that stays has the counts and the fallback mark of its new place, and doesn't wait again for narrower rules.
+- A condition that's written twice in a rule that I've turned down counts once.
 - The order of the entries, and of a record's fields, has no effect on the rules.
 - A saved rule doesn't load if its halves are out of order, if it removes an ASCII letter or digit, or if it replaces or writes anything but one word as a word.
 - Words are separated by ASCII characters other than letters and digits. Digits and punctuation marks are ASCII too.
