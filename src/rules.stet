@@ -19,6 +19,32 @@ pub Action is Json
 pub data Rule { when: List<Condition>, action: Action, unless: Condition? = none }
 pub Rule is Json
 
+// The order of the conditions doesn't matter, and nor does that of a swap's fields.
+pub fn Rule.is_same_as(self, other: Rule) -> Bool {
+  claim result == are_same(self, other)
+
+  @action.is_same_as(other.action)
+    and @unless == other.unless
+    and @when.all(condition => other.when.has(condition))
+    and other.when.all(condition => @when.has(condition))
+}
+
+fn Action.is_same_as(self, other: Action) -> Bool {
+  self == other or (self is :swap(a, b) and other is :swap(c, d) and a == d and b == c)
+}
+
+// The same thing, as a definition for claims.
+pub spec fn are_same(one: Rule, other: Rule) -> Bool {
+  has_same_action = match one.action {
+    :swap(a, b) => other.action == :swap(a, b) or other.action == :swap(b, a)
+    else => other.action == one.action
+  }
+
+  has_same_action
+    and one.unless == other.unless
+    and every condition: Condition { one.when.has(condition) == other.when.has(condition) }
+}
+
 // Returns the fields that the action writes.
 pub fn Action.fields(self) -> List<Text> {
   match self {

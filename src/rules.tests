@@ -70,3 +70,39 @@ test "a fill from a blank field is skipped, and a later rule may have the field"
   expect apply(rules[..1], record("c=1")) == record("c=1")
   expect apply(rules, record("c=1")) == record("c=1|a=none")
 }
+
+test "rules are the same whatever the order of their conditions, or of a swap's fields" {
+  (x, y) = (equals("x", "1"), equals("y", "2"))
+  rule = Rule { when: [x, y], action: :swap("a", "b"), unless: equals("z", "3") }
+  other = each(
+    rule,
+    Rule { ..rule, when: [y, x] },
+    Rule { ..rule, when: [y, x, y] },
+    Rule { ..rule, action: :swap("b", "a") },
+  )
+
+  expect rule.is_same_as(other) and other.is_same_as(rule)
+}
+
+test "any other difference makes another rule" {
+  (x, y, z) = (equals("x", "1"), equals("y", "2"), equals("z", "3"))
+  rule = Rule { when: [x, y], action: :swap("a", "b"), unless: z }
+  other = each(
+    Rule { ..rule, when: [] },
+    Rule { ..rule, when: [x, x] },
+    Rule { ..rule, when: [x, y, z] },
+    Rule { ..rule, when: [x, z], unless: y },
+    Rule { ..rule, unless: none },
+    Rule { ..rule, unless: equals("z", "4") },
+    Rule { ..rule, action: :swap("b", "c") },
+    Rule { ..rule, action: :swap("c", "a") },
+    Rule { ..rule, action: :fill("b", "a") },
+  )
+
+  expect not rule.is_same_as(other) and not other.is_same_as(rule)
+}
+
+test "a fill has a direction" {
+  rule = Rule { when: [], action: :fill("a", "b") }
+  expect not rule.is_same_as(Rule { when: [], action: :fill("b", "a") })
+}
