@@ -2,7 +2,6 @@
 
 pub module
 
-import ./src/choose
 import ./src/conditions
 import ./src/grounds
 import ./src/history as histories
@@ -12,6 +11,7 @@ import ./src/report
 import ./src/reworks
 import ./src/rules as rule_lists
 import ./src/settings as user_settings
+import ./src/sifting
 
 pub type Word = reworks.Word
 pub type Removable = reworks.Removable
@@ -41,7 +41,8 @@ pub type Proposal = report.Proposal
 pub type Report = report.Report
 
 // Proposes rules from the reviews made before the cutoff. Those made at it or later are held aside,
-// and only measure the rules. Unreviewed records are counted, and otherwise ignored.
+// and only measure the rules. Unreviewed records are counted, and otherwise ignored. A
+// proposal that's turned down is left out, and so is any that isn't good enough without it.
 pub fn learn(history: [Entry], cutoff: Moment, settings: Settings = Settings {}) -> Report {
   spec earlier = histories.reviews_before(history, cutoff)
   spec held_aside = histories.reviews_from(history, cutoff)
@@ -55,8 +56,9 @@ pub fn learn(history: [Entry], cutoff: Moment, settings: Settings = Settings {})
   // The list never adds work on the reviews that it came from.
   claim result.earlier.edits_left <= result.earlier.edits_made - result.proposals.size
 
-  // An empty list would satisfy all of those. This says that nothing the search found is lost.
-  claim result.rules() == choose.choose_rules(earlier, settings)
+  // An empty list would satisfy all of those. This says that only sifting loses what the search
+  // found.
+  claim result.rules() == sifting.sift(report.propose(earlier, settings), earlier, settings)
 
   report.learn(history, cutoff, settings)
 }

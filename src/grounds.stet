@@ -36,7 +36,7 @@ fn successes_by_rule(rules: [Rule], reviews: [Review]) -> List<List<Review>> {
   successes
 }
 
-fn has_grounds(action: Action, successes: [Review], min_support: Int) -> Bool {
+pub fn has_grounds(action: Action, successes: [Review], min_support: Int) -> Bool {
   claim result == is_grounded(action, successes, min_support)
 
   :rework(field, _) | :fill(field, _) = action else return true

@@ -6,6 +6,7 @@ import ./history { Entry, Review, is_reviewed, reviews_before, reviews_from }
 import ./replay { Counts, Tally, Totals, are_exact_totals, is_exact, measure, owns_up }
 import ./rules { Rule }
 import ./settings { Settings }
+import ./sifting { sift }
 
 pub data Proposal {
   rule: Rule,
@@ -17,7 +18,13 @@ pub data Proposal {
 }
 
 // The proposals are in the order in which they're meant to run.
-pub data Report { proposals: List<Proposal>, earlier: Totals, held_aside: Totals, unreviewed: Int }
+pub data Report {
+  proposals: List<Proposal>,
+  earlier: Totals,
+  held_aside: Totals,
+  unreviewed: Int,
+  left_out: Int = 0,  // How many proposals matched a rule that was turned down.
+}
 
 pub fn learn(history: [Entry], cutoff: Moment, settings: Settings) -> Report {
   claim all_meet(result.proposals, settings)
@@ -25,10 +32,15 @@ pub fn learn(history: [Entry], cutoff: Moment, settings: Settings) -> Report {
   claim has_exact_counts(result, reviews_before(history, cutoff), reviews_from(history, cutoff))
   claim marks_fallbacks(result.proposals, reviews_before(history, cutoff), settings)
   claim result.unreviewed == history.count(entry => not is_reviewed(entry))
-  claim result.rules() == choose_rules(reviews_before(history, cutoff), settings)
+  claim result.rules() == sift(
+    propose(reviews_before(history, cutoff), settings),
+    reviews_before(history, cutoff),
+    settings,
+  )
 
   earlier_reviews = reviews_before(history, cutoff)
-  rules = choose_rules(earlier_reviews, settings)
+  proposed = propose(earlier_reviews, settings)
+  rules = sift(proposed, earlier_reviews, settings)
   earlier = measure(rules, earlier_reviews)
   held_aside = measure(rules, reviews_from(history, cutoff))
   alone = replay.count_each_alone(rules, earlier_reviews)
@@ -50,7 +62,13 @@ pub fn learn(history: [Entry], cutoff: Moment, settings: Settings) -> Report {
     earlier: earlier.totals,
     held_aside: held_aside.totals,
     unreviewed: history.count(entry => entry.status is :unreviewed),
+    left_out: proposed.count(rule => settings.turns_down(rule)),
   }
+}
+
+// The search never sees what was turned down, so it can't offer the same idea in other words.
+pub fn propose(reviews: [Review], settings: Settings) -> List<Rule> {
+  choose_rules(reviews, Settings { ..settings, turned_down: [] })
 }
 
 fn is_good_enough(tally: Tally, settings: Settings) -> Bool {
@@ -117,6 +135,12 @@ Report is Shown {
     lines.push("Earlier:    {@earlier}")
     lines.push("Held aside: {@held_aside}")
     lines.push("Not used:   {@unreviewed.with_noun("unreviewed record", "unreviewed records")}")
+    if @left_out > 0 {
+      lines.push(
+        "Left out:   {@left_out.with_noun("rule that was", "rules that were")} turned down"
+      )
+    }
+
     lines.join("\n")
   }
 }

@@ -1,6 +1,7 @@
 // What the user asks of a rule.
 
 import ./history { Share, whole_share }
+import ./rules { Rule }
 
 pub type Positive = Int where it >= 1
 
@@ -9,6 +10,11 @@ pub data Settings {
   min_accuracy: Share = 0.95,    // Successes, as a share of the records that the rule changes.
   max_conditions: Positive = 2,  // An exception is one too. More make the search much slower.
   tests_for_luck: Bool = true,   // Whether each condition has to matter more than luck would.
+  turned_down: List<Rule> = [],  // These are left out of the report, and nothing takes their place.
+}
+
+pub fn Settings.turns_down(self, rule: Rule) -> Bool {
+  @turned_down.any(unwanted => unwanted.is_same_as(rule))
 }
 
 // Whatever the minimum accuracy, a rule has to be right more often than it's wrong. Otherwise it

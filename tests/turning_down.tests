@@ -1,0 +1,157 @@
+// A proposal that the user has turned down is left out, and nothing takes its place.
+
+import fixrules { Condition, Entry, Report, Rule, Settings }
+import json
+import ./clerks { approved, changed, filed, filed_for_strangers, rules_from }
+import ./offices { cutoff }
+
+fn equals(field: Str, value: Str) -> Condition { Condition { field, test: :equals(value) } }
+
+fn learn_without(turned_down: [Rule], history: [Entry]) -> Report {
+  fixrules.learn(history, cutoff, Settings { turned_down })
+}
+
+const country_rule = Rule { when: [equals("country", "UK")], action: :replace("country", "GB") }
+const phone_rule = Rule { when: [equals("phone", "N/A")], action: :clear("phone") }
+
+fn fixes(countries: Size, phones: Size) -> List<Entry> {
+  changed(countries, "country=UK", "country=GB") + changed(phones, "phone=N/A", "phone=")
+}
+
+fn addresses() -> List<Entry> { fixes(20, 10) + approved(10, "country=FR|phone=0113") }
+
+test "a rule that's turned down is left out, and the totals take no credit for it" {
+  expect fixrules.learn(addresses(), cutoff).rules() == [country_rule, phone_rule]
+
+  report = learn_without([country_rule], addresses())
+  expect report.rules() == [phone_rule] and report.left_out == 1
+  expect report.text().lines() == [
+    `1. When phone is "N/A", clear phone.`,
+    "   Earlier:    10 right, 0 wrong, saves 10 edits",
+    "   Held aside: 0 right, 0 wrong, saves 0 edits",
+    "",
+    "Earlier:    40 reviews, edits go from 30 to 20, 10 of 30 corrected records finished, "
+      + "0 of 10 approved records changed",
+    "Held aside: 0 reviews, edits go from 0 to 0, 0 of 0 corrected records finished, "
+      + "0 of 0 approved records changed",
+    "Not used:   0 unreviewed records",
+    "Left out:   1 rule that was turned down",
+  ]
+}
+
+test "a rule that's turned down twice is counted once" {
+  report = learn_without([country_rule, phone_rule, country_rule], addresses())
+  expect report.text().starts_with("No rule was found.\n")
+  expect (report.earlier.edits_made, report.earlier.edits_left) == (30, 30)
+  expect report.text().ends_with("\nLeft out:   2 rules that were turned down")
+}
+
+test "turning down rules that aren't proposed changes nothing" {
+  near_misses = [
+    Rule { ..country_rule, when: [equals("country", "uk")] },
+    Rule { ..country_rule, action: :replace("country", "IE") },
+    Rule { ..country_rule, unless: equals("phone", "0113") },
+  ]
+
+  report = learn_without(near_misses, addresses())
+  expect report == fixrules.learn(addresses(), cutoff)
+  expect report.rules() == [country_rule, phone_rule] and report.left_out == 0
+  expect report.text().ends_with("\nNot used:   0 unreviewed records")
+}
+
+test "the held-aside totals take no credit either" {
+  later = fixes(4, 3).map(entry => {
+    :corrected(_, after) = entry.status else panic("these were all corrected")
+    Entry { ..entry, status: :corrected(cutoff, after) }
+  })
+
+  report = learn_without([country_rule], addresses() + later)
+  tally = report.proposals[0].held_aside
+  expect report.rules() == [phone_rule] and (tally.successes.size, tally.mistakes.size) == (3, 0)
+  expect report.held_aside
+    == fixrules.Totals { reviews: 7, corrected: 7, finished: 3, edits_made: 7, edits_left: 4 }
+}
+
+fn expect_only_rule_is_left_out(wording: Str, turned_down: Rule, history: [Entry]) {
+  expect rules_from(history) == [wording]
+
+  report = learn_without([turned_down], history)
+  expect report.proposals.is_empty() and report.left_out == 1
+}
+
+test "the order of a rule's conditions doesn't matter" {
+  history = changed(20, "source=web|supplier=Acme", "source=web|supplier=Acme|account=4100")
+    + approved(20, "source=post|supplier=Acme")
+    + approved(20, "source=web|supplier=Bolt")
+
+  expect_only_rule_is_left_out(
+    `When source is "web" and supplier is "Acme", set account to "4100".`,
+    Rule {
+      when: [equals("supplier", "Acme"), equals("source", "web")],
+      action: :replace("account", "4100"),
+    },
+    history,
+  )
+}
+
+test "the order of a swap's fields doesn't matter" {
+  expect_only_rule_is_left_out(
+    `When phone has the word "x", swap email with phone.`,
+    Rule {
+      when: [Condition { field: "phone", test: :has_word("x") }],
+      action: :swap("phone", "email"),
+    },
+    changed(10, "email=0#|phone=u#@x", "email=u#@x|phone=0#") + approved(10, "email=u#@x|phone=0#"),
+  )
+}
+
+test "a saved rule can be turned down, and doesn't come back in other words" {
+  history = ["ny", "ca", "tx", "fl"].flat_map(
+    state => changed(10, "state={state}", "state={state.upper_ascii()}")
+  ) + changed(1, "state=wa", "state=WA")
+
+  saved = json.encode(fixrules.learn(history, cutoff).rules()[0])
+  rule = json.decode_strict<Rule>(saved)
+  expect_only_rule_is_left_out("Always make state upper case.", rule, history)
+}
+
+fn filing(supplier: Str, account: Str) -> Rule {
+  Rule { when: [equals("supplier", supplier)], action: :replace("account", account) }
+}
+
+const default_rule = Rule { when: [equals("account", "")], action: :replace("account", "99") }
+
+fn invoices(strangers: Size) -> List<Entry> {
+  filed(20, "Acme", "41") + filed(10, "Birch", "42") + filed_for_strangers(strangers, "99")
+}
+
+test "a rule that falls below the minimum accuracy goes too, and isn't counted as turned down" {
+  (acme, birch) = (filing("Acme", "41"), filing("Birch", "42"))
+
+  // 379 is one short of 95 in 100. With two conditions, its default would have Acme as an
+  // exception.
+  (strangers, max_conditions) = each((60, 2), (379, 1))
+  (history, settings) = (invoices(strangers), Settings { max_conditions })
+  expect fixrules.learn(history, cutoff, settings).rules() == [acme, birch, default_rule]
+
+  report = fixrules.learn(history, cutoff, Settings { ..settings, turned_down: [acme] })
+  expect report.rules() == [birch] and report.left_out == 1
+  expect report.earlier.edits_made - report.earlier.edits_left == 10
+}
+
+test "a rule that's still accurate enough stays, with the counts and the mark of its new place" {
+  (acme, birch) = (filing("Acme", "41"), filing("Birch", "42"))
+  expect learn_without([acme], invoices(380)).rules() == [birch, default_rule]
+
+  marked = learn_without([acme], invoices(380)).proposals[1]
+  expect (marked.earlier.successes.size, marked.earlier.mistakes.size) == (380, 20)
+  expect marked.fallback == fixrules.Counts { successes: 380, mistakes: 30 }
+
+  unmarked = learn_without([acme, birch], invoices(570)).proposals[0]
+  expect (unmarked.earlier.successes.size, unmarked.earlier.mistakes.size) == (570, 30)
+  expect unmarked.fallback is none
+}
+
+test "a rule that's turned down is counted, even if it would have gone anyway" {
+  expect learn_without([filing("Acme", "41"), default_rule], invoices(60)).left_out == 2
+}
