@@ -53,6 +53,11 @@ pub fn learn(history: [Entry], cutoff: Moment, settings: Settings = Settings {})
   claim report.marks_fallbacks(result.proposals, earlier, settings)
   claim result.unreviewed == history.count(entry => not histories.is_reviewed(entry))
 
+  // No rule that was turned down is shown, and those that the search found are counted.
+  claim every proposal in result.proposals { not settings.is_against(proposal.rule) }
+  claim result.left_out
+    == report.propose(earlier, settings).count(rule => settings.is_against(rule))
+
   // The list never adds work on the reviews that it came from.
   claim result.earlier.edits_left <= result.earlier.edits_made - result.proposals.size
 

@@ -2,6 +2,7 @@
 
 import ./fixrules { Entry, Settings, learn }
 import ./src/history { is_earlier, is_held_aside, is_reviewed }
+import ./src/sifting { is_drawn_from }
 
 // Histories with the same earlier reviews get the same rules and fallbacks, whatever else they
 // have.
@@ -18,9 +19,11 @@ pub proof fn held_aside_reviews_choose_nothing(
 
   claim if learn(a, cutoff, settings) returns first {
     if learn(b, cutoff, settings) returns second {
-      first.rules() == second.rules() and every at, proposal in first.proposals {
-        proposal.fallback == second.proposals[at].fallback
-      }
+      first.rules() == second.rules()
+        and first.left_out == second.left_out
+        and every at, proposal in first.proposals {
+          proposal.fallback == second.proposals[at].fallback
+        }
     }
   }
 }
@@ -39,11 +42,32 @@ pub proof fn unreviewed_records_count_for_nothing(
       first.proposals == second.proposals
         and first.earlier == second.earlier
         and first.held_aside == second.held_aside
+        and first.left_out == second.left_out
     }
   }
 
   both_sides_are_reviewed(a, cutoff)
   both_sides_are_reviewed(b, cutoff)
+}
+
+// Compared with turning nothing down, no rule comes in or moves, and the count is of the rules
+// that would have been shown.
+pub proof fn turning_down_only_takes_away(history: [Entry], cutoff: Moment, settings: Settings) {
+  claim if learn(history, cutoff, Settings { ..settings, turned_down: [] }) returns usual {
+    if learn(history, cutoff, settings) returns sifted {
+      is_drawn_from(sifted.rules(), usual.rules())
+        and sifted.left_out == usual.rules().count(rule => settings.is_against(rule))
+    }
+  }
+}
+
+// Turning down rules that wouldn't have been shown has no effect at all.
+pub proof fn other_rules_change_nothing(history: [Entry], cutoff: Moment, settings: Settings) {
+  claim if learn(history, cutoff, Settings { ..settings, turned_down: [] }) returns usual {
+    if learn(history, cutoff, settings) returns sifted {
+      usual.rules().any(rule => settings.is_against(rule)) or sifted == usual
+    }
+  }
 }
 
 proof fn both_sides_are_reviewed(history: [Entry], cutoff: Moment) {

@@ -37,6 +37,8 @@ pub fn learn(history: [Entry], cutoff: Moment, settings: Settings) -> Report {
     reviews_before(history, cutoff),
     settings,
   )
+  claim result.left_out
+    == propose(reviews_before(history, cutoff), settings).count(rule => settings.is_against(rule))
 
   earlier_reviews = reviews_before(history, cutoff)
   proposed = propose(earlier_reviews, settings)

@@ -1,7 +1,7 @@
 // What the user asks of a rule.
 
 import ./history { Share, whole_share }
-import ./rules { Rule }
+import ./rules { Rule, are_same }
 
 pub type Positive = Int where it >= 1
 
@@ -14,7 +14,14 @@ pub data Settings {
 }
 
 pub fn Settings.turns_down(self, rule: Rule) -> Bool {
+  claim result == @is_against(rule)
+
   @turned_down.any(unwanted => unwanted.is_same_as(rule))
+}
+
+// The same thing, as a definition for claims.
+pub spec fn Settings.is_against(self, rule: Rule) -> Bool {
+  any unwanted in @turned_down { are_same(unwanted, rule) }
 }
 
 // Whatever the minimum accuracy, a rule has to be right more often than it's wrong. Otherwise it
