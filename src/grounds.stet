@@ -85,7 +85,7 @@ spec fn successes_of(rules: [Rule], at: Int, reviews: [Review]) -> [Review] {
   )
 }
 
-spec fn is_grounded(action: Action, successes: [Review], min_support: Int) -> Bool {
+pub spec fn is_grounded(action: Action, successes: [Review], min_support: Int) -> Bool {
   :rework(field, _) | :fill(field, _) = action else return true
   variety = values_left(field, successes).size()
   if variety < min_support or variety < 2 { return false }
