@@ -84,7 +84,6 @@ proof fn free_rows_fire(
     prove fires(kept + [rule], kept.size, reviews[count - 1].before)
       == (rule.would_change(reviews[count - 1].before)
         and is_free(changed_by[count - 1], kept, rule))
-    prove identical(reviews[..count], reviews[..count - 1] + [reviews[count - 1]])
   }
 }
 
@@ -107,7 +106,5 @@ proof fn one_more_rule(
     every at in 0..kept.size {
       fires(kept + [rule], at, review.before) == fires(kept, at, review.before)
     }
-  } by {
-    above_are_unmoved(kept, rule, kept.size, review)
   }
 }
