@@ -67,13 +67,27 @@ A `Record` is a `Map<Text, Text>`, in which a missing field is the same as an em
 | `min_accuracy` | 0.95 | The least share of a rule's changes that are successes. However low it's set, a rule has to be right more often than wrong. |
 | `max_conditions` | 2 | The most conditions in a rule, counting its exception. |
 | `tests_for_luck` | true | Whether a rule has to pass the test for luck, below. |
+| `turned_down` | `[]` | The rules that you don't want to be shown again. |
+
+## Turning a rule down
+Put it in `turned_down`. It's an ordinary rule, so you can take it from an old report, read it back from JSON or write it yourself.
+```stet
+saved = json.encode([last_week.proposals[0].rule])
+turned_down = json.decode_strict<List<fixrules.Rule>>(saved)
+report = fixrules.learn(history, cutoff, Settings { turned_down })
+```
+A proposal is left out if it has the same action, conditions and exception as one of those. The order of the conditions doesn't matter, and nor does that of a swap's two fields. Nothing is proposed in its place, and the other rules keep their order. `report.left_out` counts the proposals that matched, and if there are any, the printed report ends with a line like this:
+```text
+Left out:   1 rule that was turned down
+```
+The counts, the totals and the fallback marks are those of the list that you're shown. A left-out rule's records pass to the rules after it, which may get them wrong. **If a later rule then misses your minimums, it's left out too,** as is one that no longer has the variety or the joining described below. That's usually a fallback. `left_out` doesn't count such a rule, and nothing else in the report mentions it.
 
 ## Rules and their counts
 A rule replaces a field's whole value, clears it, swaps two fields, reworks a value or fills in a blank. Its conditions ask whether a field is some value, is blank or isn't, is the same as another field, has a word, starts with up to four characters, contains a punctuation mark or a space, or has some, only or no digits. It may have one exception, as in `When country is "UK", set country to "GB", unless source is "customs".` Text is compared exactly, and numbers are just text.
 
 Rules run in order. Each reads the record as it arrived, and is skipped if it would change nothing, or if an earlier rule has changed one of its fields.
 
-A rule doesn't take a place in the list while another acceptable rule, which changes fewer records there, would put right at least `min_support` of its mistakes. The narrower rule goes first.
+A rule doesn't take a place in the list while another acceptable rule, which changes fewer records there, would put right at least `min_support` of its mistakes. The narrower rule goes first. The order is settled before any rule is left out, so a broad rule may stay when you turn the narrower one down.
 
 A rule is a **fallback** if it makes at least `min_support` more mistakes alone, as the only rule, than at its place in the list. Its proposal's `fallback` has its `successes` and `mistakes` alone, on the earlier reviews, and is none for any other proposal. The report gives it one more line:
 ```text
@@ -137,15 +151,17 @@ These are proved of the four calls above, for every call that returns:
 - Every fallback is marked in its proposal, with exactly the counts that it has alone, and nothing else is marked.
 - For a given cutoff, held-aside reviews have no effect on the rules, their order or those marks.
 - Unreviewed records have no effect on what `learn` proposes, or on any of its counts but their own, which is exact.
+- No proposal is the same as a rule that you've turned down. Compared with turning none down, no rule comes in or changes order, and `left_out` is the number of those proposals that match your list. If none does, the two reports are equal.
+- Any other proposal is left out only if, after the rules above it that stay, it misses the minimums, variety or joining.
 - `apply` writes the values of the same rules that the counts credit or blame, and changes nothing else.
 - In `apply`, no rework or fill blanks a field, and no fill changes a field that has a value, or any field but its own.
 - `cutoff_for_latest` gives the latest cutoff that holds aside at least the share that you ask for. A share of 0 holds none aside, unless a review is dated at the very last `Moment`, some 18,000 years from now.
 
-This is checked on every call: each proposal meets your minimum support and accuracy on the earlier reviews, and saves more edits there than it adds. Each rework or fill has variety, and enough records need each joined one. It's proved that no report skips the check, and so that the whole list saves work on those reviews. A search that chose a rule which fails the check would make `learn` panic.
+This is checked on every call: each proposal meets your minimum support and accuracy on the earlier reviews, and saves more edits there than it adds. Each rework or fill has variety, and enough records need each joined one. It's proved that no report skips the check, and so that the whole list saves work on those reviews. A search that chose a rule which fails the check would make `learn` panic, unless a proposal is turned down, when that rule would be left out.
 
 The proofs stop at the search. One that found nothing would satisfy them all, and they don't show that a call ends or never panics. These are only tested:
 - What each rework makes of a text. The proofs show only that `apply` and the counts agree on it.
-- No rule goes ahead of a narrower one that it should wait for. Otherwise the search takes the best rule for each action, and starts the list with the best of those. It stops only when no acceptable rule could be added at the end, apart from the three things under Limits. That's all compared with trying every rule on small histories. It adds one rule at a time, so it doesn't always make the best list.
+- With nothing turned down, no rule goes ahead of a narrower one that it should wait for. Otherwise the search takes the best rule for each action, and starts the list with the best of those. It stops only when no acceptable rule could be added at the end, apart from the three things under Limits. That's all compared with trying every rule on small histories. It adds one rule at a time, so it doesn't always make the best list.
 - Unless you turn the test off, every proposal passes the test for luck, or is exempt. That's compared with a plain version of the test, on small histories.
 - It offers every kind of condition, keeps to `max_conditions`, gives an exception the minimum support, and breaks ties as NOTES.md says.
 - The order of entries and fields has no effect on the rules, and nor does whether a blank field is empty or missing.
@@ -155,6 +171,8 @@ The proofs stop at the search. One that found nothing would satisfy them all, an
 With 12 fields and 103 rules to find, bench/main.stet learns from 100,000 reviews in about 2 seconds, or 4 with three conditions, and uses 400 MB with its history. A million take about a minute and 4 GB. A `min_support` of 1 or 2 is far slower, since nearly every edit then gets a search and a rule. Memory grows with the reviews times the number of different field names, to 1 GB for 20,000 reviews with 3,000 names.
 
 With stray spaces, lower case, 20 abbreviations and a fill to find, 100,000 reviews take about 5 seconds, and a million take 40 and 5 GB.
+
+Turning rules down adds little. With 100,000 reviews and 2,000 rules, learning takes about 6 seconds, whether you turn down none, half of them, or one that nearly all the others rely on.
 
 Three things take much longer:
 - Hundreds of words that clerks replace, in a field that often has another fault too, since each makes a pair to search. With 100,000 reviews, 300 such words and a stray space in half of the values, that's from 25 seconds to two minutes.
