@@ -151,15 +151,16 @@ These are proved of the four calls above, for every call that returns:
 - Every fallback is marked in its proposal, with exactly the counts that it has alone, and nothing else is marked.
 - For a given cutoff, held-aside reviews have no effect on the rules, their order or those marks.
 - Unreviewed records have no effect on what `learn` proposes, or on any of its counts but their own, which is exact.
-- No proposal is the same as a rule that you've turned down. Compared with turning none down, no rule comes in or changes order, and `left_out` is the number of those proposals that match your list. If none does, the two reports are equal.
-- Any other proposal is left out only if, after the rules above it that stay, it misses the minimums, variety or joining.
-- `apply` writes the values of the same rules that the counts credit or blame, and changes nothing else.
+- You're never shown a rule with the same action, conditions and exception as one that you've turned down. A similar rule can still be shown, even if it changes the same records.
+- Turning rules down never brings in a rule, or reorders the rest. `left_out` is exactly the number of proposals that matched your list. If none did, the report is just as it would be with nothing turned down.
+- A rule that you haven't turned down is left out only if it's no longer good enough without the left-out rules above it. That means it misses your minimums, or what a rework or a fill needs for variety or joining.
+- `apply` makes exactly the changes that the counts are based on, and no others.
 - In `apply`, no rework or fill blanks a field, and no fill changes a field that has a value, or any field but its own.
 - `cutoff_for_latest` gives the latest cutoff that holds aside at least the share that you ask for. A share of 0 holds none aside, unless a review is dated at the very last `Moment`, some 18,000 years from now.
 
-This is checked on every call: each proposal meets your minimum support and accuracy on the earlier reviews, and saves more edits there than it adds. Each rework or fill has variety, and enough records need each joined one. It's proved that no report skips the check, and so that the whole list saves work on those reviews. A search that chose a rule which fails the check would make `learn` panic, unless a proposal is turned down, when that rule would be left out.
+This is checked on every call: each proposal meets your minimum support and accuracy on the earlier reviews, and saves more edits there than it adds. Each rework or fill has variety, and enough records need each joined one. It's proved that no report skips the check, and so that the whole list saves work on those reviews. If the search chose a rule that fails the check, `learn` would panic. If you had also turned down one of the proposals, it would leave the failing rule out instead.
 
-The proofs stop at the search. One that found nothing would satisfy them all, and they don't show that a call ends or never panics. These are only tested:
+It isn't proved that the search finds good rules, or any at all. Nor is it proved that a call ends, or never panics. These are only tested:
 - What each rework makes of a text. The proofs show only that `apply` and the counts agree on it.
 - With nothing turned down, no rule goes ahead of a narrower one that it should wait for. Otherwise the search takes the best rule for each action, and starts the list with the best of those. It stops only when no acceptable rule could be added at the end, apart from the three things under Limits. That's all compared with trying every rule on small histories. It adds one rule at a time, so it doesn't always make the best list.
 - Unless you turn the test off, every proposal passes the test for luck, or is exempt. That's compared with a plain version of the test, on small histories.
