@@ -2,6 +2,7 @@
 
 import fixrules { Entry, Record, Rework, Rule, Tally }
 import unicode
+import ./clerks { approved, changed, rules_from }
 import ./model
 import ./offices { cutoff }
 
@@ -19,6 +20,17 @@ test rule_for {
   "\u{feff}GB", "GB"  => `When name is "\u{feff}GB", set name to "GB".`
   "GB", "G\u{ad}B"    => `When name is "GB", set name to "G\u{00ad}B".`
   "Zoe\u{308}", "Zoë" => `When name is "Zoe\u{0308}", set name to "Zoë".`
+}
+
+test "the blank braille pattern is spelled out" {
+  history = changed(5, "country=GB\u{2800}", "country=GB") + approved(5, "country=GB")
+  expect rules_from(history) == [`When country is "GB\u{2800}", set country to "GB".`]
+}
+
+test "an accent that's removed is spelled out" {
+  names = ["Rene", "Jose", "Andre", "Chloe", "Zoe"]
+  history = names.flat_map(name => changed(1, "name={name}\u{301}", "name={name}"))
+  expect rules_from(history) == [`Always remove "\u{0301}" from name.`]
 }
 
 // What a screen shows of a text. Some characters draw nothing, any space looks like any other, and
