@@ -33,13 +33,24 @@ test "an accent that's removed is spelled out" {
   expect rules_from(history) == [`Always remove "\u{0301}" from name.`]
 }
 
+// Unicode files these under letters, marks and symbols, but a font has no ink for them.
+table Inkless           | drawn: Char {
+  blank_braille         | '\u{2800}'
+  object_replacement    | '\u{fffc}'
+  full_blank_hieroglyph | '\u{13441}'
+  half_blank_hieroglyph | '\u{13442}'
+  khitan_filler         | '\u{16fe4}'
+  null_notehead         | '\u{1d159}'
+}
+
 // What a screen shows of a text. Some characters draw nothing, any space looks like any other, and
 // an accent looks the same whether or not it's joined to its letter.
 fn as_seen(text: Str) -> Text {
   var seen = ""
   for c in text.chars {
     if unicode.is_default_ignorable(c) or unicode.category(c) is :format | :control { continue }
-    seen.push_char(if c.is_space() { ' ' } else { c })
+    is_gap = c.is_space() or Inkless.all.any(blank => blank.drawn == c)
+    seen.push_char(if is_gap { ' ' } else { c })
   }
 
   unicode.nfc(seen)
@@ -82,20 +93,25 @@ table Piece        | written: Str {
   dot_below        | "\u{323}"
   space            | " "
   no_break_space   | "\u{a0}"
+  blank_braille    | "\u{2800}"
   zero_width_space | "\u{200b}"
   soft_hyphen      | "\u{ad}"
   selector         | "\u{fe0f}"
   an_escape        | `\u{200b}`
 }
 
-test "different texts never look the same, wherever they're printed" {
+fn texts_of_up_to_three_pieces() -> List<Text> {
   var texts: List<Text> = [""]
   for _ in 0..3 {
     texts = [Text("")] + texts.flat_map(text => Piece.all.map(piece => text + piece.written))
   }
 
+  texts
+}
+
+test "different texts never look the same, wherever they're printed" {
   var text_by_look = Map<(Int, Text), Text>()
-  for text in texts {
+  for text in texts_of_up_to_three_pieces() {
     for place, look in appearances(text) {
       expect text_by_look.get_or_insert((place, look), text) == text
     }
@@ -110,6 +126,30 @@ test "every character can be told from every other, and from none" {
     if unicode.category(c) is :unassigned | :private_use { continue }
     look = as_seen(fixrules.Action.replace("a", "x{c}").text())
     expect code_by_look.get_or_insert(look, code) == code
+  }
+}
+
+fn is_accent(c: Char) -> Bool { unicode.category(c).label.starts_with("M") }
+
+// An accent is drawn on whatever comes before it. That mustn't be a quote or the end of an escape.
+fn expect_no_stray_accent(line: Str) {
+  chars = line.char_list()
+  for at in 1..chars.size {
+    expect not (is_accent(chars[at]) and chars[at - 1] is '"' | '}')
+  }
+}
+
+test "an accent is only ever drawn on the record's own text, wherever it's printed" {
+  for text in texts_of_up_to_three_pieces() {
+    for look in appearances(text) { expect_no_stray_accent(look) }
+  }
+}
+
+test "no character that's removed is drawn on the opening quote" {
+  for code in 128..0x110000 {
+    c = Char.of(u32(code)) else continue
+    if unicode.category(c) is :unassigned | :private_use { continue }
+    expect_no_stray_accent(fixrules.Action.rework("a", Rework { first: :remove(c) }).text())
   }
 }
 
