@@ -59,4 +59,4 @@ The rest are:
 - The order of the entries, and of a record's fields, has no effect on the rules.
 - A saved rule doesn't load if its halves are out of order, if it removes an ASCII letter or digit, or if it replaces or writes anything but one word as a word.
 - Words are separated by ASCII characters other than letters and digits. Digits and punctuation marks are ASCII too.
-- A printed rule spells out any character that can't be seen, as in `"GB\u{200b}"`, and any accent that could have been joined to its letter and wasn't, as in `"Zoe\u{0308}"`.
+- A printed rule spells out any character that can't be seen or is drawn blank, other than an ordinary space, as in `"GB\u{200b}"` and `"GB\u{2800}"`. It spells out any accent that could have been joined to its letter and wasn't, as in `"Zoe\u{0308}"`, and any that begins the quoted text or follows a character that's spelled out.

@@ -133,7 +133,8 @@ fn is_accent(c: Char) -> Bool { unicode.category(c).label.starts_with("M") }
 
 // An accent is drawn on whatever comes before it. That mustn't be a quote or the end of an escape.
 fn expect_no_stray_accent(line: Str) {
-  chars = line.char_list()
+  // With two backslashes, it isn't an escape, and the brace is the record's own.
+  chars = line.replace(`\\u{200b}`, "x").char_list()
   for at in 1..chars.size {
     expect not (is_accent(chars[at]) and chars[at - 1] is '"' | '}')
   }
