@@ -155,3 +155,24 @@ test "a rule that's still accurate enough stays, with the counts and the mark of
 test "a rule that's turned down is counted, even if it would have gone anyway" {
   expect learn_without([filing("Acme", "41"), default_rule], invoices(60)).left_out == 2
 }
+
+fn three_accounts() -> List<Entry> {
+  filed(20, "Acme", "1") + filed(20, "Birch", "2") + filed_for_strangers(60, "99")
+}
+
+test "the report says when a rule goes because it relied on one that was turned down" {
+  (acme, birch) = (filing("Acme", "1"), filing("Birch", "2"))
+  expect fixrules.learn(three_accounts(), cutoff).rules() == [acme, birch, default_rule]
+
+  report = learn_without([acme], three_accounts())
+  expect report.rules() == [birch]
+  expect report.text().lines().last_items(2) == [
+    "Left out:   1 rule that was turned down",
+    "Also out:   1 rule that relied on a turned-down one",
+  ]
+}
+
+test "a rule that's turned down isn't also out" {
+  report = learn_without([filing("Acme", "1"), default_rule], three_accounts())
+  expect report.text().ends_with("\nLeft out:   2 rules that were turned down")
+}
