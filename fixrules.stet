@@ -58,6 +58,10 @@ pub fn learn(history: [Entry], cutoff: Moment, settings: Settings = Settings {})
   claim result.left_out
     == report.propose(earlier, settings).count(rule => settings.is_against(rule))
 
+  // No rule goes without being counted.
+  claim result.proposals.size + result.left_out + result.also_out
+    == report.propose(earlier, settings).size
+
   // The list never adds work on the reviews that it came from.
   claim result.earlier.edits_left <= result.earlier.edits_made - result.proposals.size
 

@@ -21,6 +21,7 @@ pub proof fn held_aside_reviews_choose_nothing(
     if learn(b, cutoff, settings) returns second {
       first.rules() == second.rules()
         and first.left_out == second.left_out
+        and first.also_out == second.also_out
         and every at, proposal in first.proposals {
           proposal.fallback == second.proposals[at].fallback
         }
@@ -43,6 +44,7 @@ pub proof fn unreviewed_records_count_for_nothing(
         and first.earlier == second.earlier
         and first.held_aside == second.held_aside
         and first.left_out == second.left_out
+        and first.also_out == second.also_out
     }
   }
 
@@ -50,13 +52,14 @@ pub proof fn unreviewed_records_count_for_nothing(
   both_sides_are_reviewed(b, cutoff)
 }
 
-// Compared with turning nothing down, no rule comes in or moves, and the count is of the rules
-// that would have been shown.
+// Compared with turning nothing down, no rule comes in or moves, and each rule that would have been
+// shown is still shown or is counted.
 pub proof fn turning_down_only_takes_away(history: [Entry], cutoff: Moment, settings: Settings) {
   claim if learn(history, cutoff, Settings { ..settings, turned_down: [] }) returns usual {
     if learn(history, cutoff, settings) returns sifted {
       is_drawn_from(sifted.rules(), usual.rules())
         and sifted.left_out == usual.rules().count(rule => settings.is_against(rule))
+        and sifted.proposals.size + sifted.left_out + sifted.also_out == usual.proposals.size
     }
   }
 }

@@ -24,6 +24,7 @@ pub data Report {
   held_aside: Totals,
   unreviewed: Int,
   left_out: Int = 0,  // How many proposals matched a rule that was turned down.
+  also_out: Int = 0,  // How many others are left out, as they weren't good enough without those.
 }
 
 pub fn learn(history: [Entry], cutoff: Moment, settings: Settings) -> Report {
@@ -39,6 +40,8 @@ pub fn learn(history: [Entry], cutoff: Moment, settings: Settings) -> Report {
   )
   claim result.left_out
     == propose(reviews_before(history, cutoff), settings).count(rule => settings.is_against(rule))
+  claim result.proposals.size + result.left_out + result.also_out
+    == propose(reviews_before(history, cutoff), settings).size
 
   earlier_reviews = reviews_before(history, cutoff)
   proposed = propose(earlier_reviews, settings)

@@ -17,16 +17,20 @@ test "the reworks that stay are the model's" (staff: Typists, demands: Demands, 
 fn expect_the_models_list(history: [Entry], demands: Demands, seed: u32) {
   earlier = history.filter(is_earlier)
   var rng = random.new(seed), turned_down = List<Rule>(), staying = List<Rule>()
+  var also_out = 0
   for rule in fixrules.learn(history, cutoff, settings_of(demands)).rules() {
     if rng.below(3) == 0 {
       turned_down.push(written_backward(rule))
     } else if holds_up_after(staying, rule, earlier, demands) {
       staying.push(rule)
+    } else {
+      also_out += 1
     }
   }
 
   report = fixrules.learn(history, cutoff, Settings { ..settings_of(demands), turned_down })
   expect report.rules() == staying and report.left_out == turned_down.size
+  expect report.also_out == also_out
   expect_fresh_counts(report, history, demands)
 }
 
