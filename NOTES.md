@@ -1,8 +1,7 @@
 # Notes
 
 ## Open questions
-- **What becomes of a rule that relied on one that I've turned down?** Say Acme's and Birch's invoices have a rule each, above `When account is blank, set account to "99"`, which has 60 right and none wrong. With Acme's rule turned down, the last one gets Acme's 20 invoices wrong, and is right only 75 times in 100. The ticket says that the other rules stay, but rule 1 below outranks it, so here that rule is left out too. The same goes for rules 6 and 11. The `Left out` line counts only the proposals that matched my list, as the ticket says, so nothing in the report mentions the other rule. Should it get a line of its own?
-- **Is `a is the same as b` the same condition as `b is the same as a`?** Not here, since the ticket excuses only the order of the conditions and of a swap's fields. They match the same records, and either may be proposed, so a rule that I've turned down could come back the other way round. Turning down both stops that.
+None.
 
 ## What must always hold
 1. Every rule that I'm shown meets my minimum support and accuracy, at its place in the list.
@@ -19,6 +18,7 @@
 12. I'm never shown a rule that I've turned down.
 13. Turning rules down never brings in a rule that I wouldn't otherwise be shown, or reorders the rest.
 14. If no proposal is one that I've turned down, the report is just as it would be with none turned down.
+15. The rules that I'm shown, with those counted as left out and as also out, add up to the rules that I'd get with none turned down.
 
 A *rework* is an action that tidies spaces, removes a character, keeps the digits, changes case or replaces a word, or two of those joined. A *fill* copies another field into a blank one.
 
@@ -39,6 +39,8 @@ The owner has settled these:
 - A small real fill may be missed on a survey, to keep learning fast. If over ten fields hold what clerks put in a blank only as often as chance would, none of those is tried as a source, unless the test for luck is off.
 - A proposal that I've turned down is left out, and nothing is proposed in its place. The totals take no credit for it, and the report counts the proposals that matched my list.
 - Two rules are the same if they have the same action, conditions and exception. The order of the conditions doesn't matter, and nor does that of a swap's two fields.
+- `a is the same as b` isn't the same condition as `b is the same as a`, though they match the same records. Either may be proposed, so I have to turn down both.
+- A rule that isn't good enough without one that I've turned down is left out too, since rules 1, 6 and 11 still hold. The report counts it as also out, unless it matched my list.
 
 The rest are:
 - A review made exactly at the cutoff is held aside.

@@ -76,11 +76,16 @@ saved = json.encode([last_week.proposals[0].rule])
 turned_down = json.decode_strict<List<fixrules.Rule>>(saved)
 report = fixrules.learn(history, cutoff, Settings { turned_down })
 ```
-A proposal is left out if it has the same action, conditions and exception as one of those. The order of the conditions doesn't matter, and nor does that of a swap's two fields. Nothing is proposed in its place, and the other rules keep their order. `report.left_out` counts the proposals that matched, and if there are any, the printed report ends with a line like this:
+A proposal is left out if it has the same action, conditions and exception as one of those. The order of the conditions doesn't matter, and nor does that of a swap's two fields. But `a is the same as b` and `b is the same as a` are different conditions, and either may be proposed, so **turn down both forms** of such a rule.
+
+Nothing is proposed in a left-out rule's place, and the other rules keep their order. `report.left_out` counts the proposals that matched, and if there are any, the printed report says so:
 ```text
 Left out:   1 rule that was turned down
 ```
-The counts, the totals and the fallback marks are those of the list that you're shown. A left-out rule's records pass to the rules after it, which may get them wrong. **If a later rule then misses your minimums, it's left out too,** as is one that no longer has the variety or the joining described below. That's usually a fallback. `left_out` doesn't count such a rule, and nothing else in the report mentions it.
+The counts, the totals and the fallback marks are those of the list that you're shown. A left-out rule's records pass to the rules after it, which may get them wrong. **If a later rule then misses your minimums, it's left out too,** as is one that no longer has the variety or the joining described below. That's usually a fallback. `report.also_out` counts such rules, unless they matched your list too. If there are any, the report ends with a line like this:
+```text
+Also out:   1 rule that relied on a turned-down one
+```
 
 ## Rules and their counts
 A rule replaces a field's whole value, clears it, swaps two fields, reworks a value or fills in a blank. Its conditions ask whether a field is some value, is blank or isn't, is the same as another field, has a word, starts with up to four characters, contains a punctuation mark or a space, or has some, only or no digits. It may have one exception, as in `When country is "UK", set country to "GB", unless source is "customs".` Text is compared exactly, and numbers are just text.
@@ -152,7 +157,7 @@ These are proved of the four calls above, for every call that returns:
 - For a given cutoff, held-aside reviews have no effect on the rules, their order or those marks.
 - Unreviewed records have no effect on what `learn` proposes, or on any of its counts but their own, which is exact.
 - You're never shown a rule with the same action, conditions and exception as one that you've turned down. A similar rule can still be shown, even if it changes the same records.
-- Turning rules down never brings in a rule, or reorders the rest. `left_out` is exactly the number of proposals that matched your list. If none did, the report is just as it would be with nothing turned down.
+- Turning rules down never brings in a rule, or reorders the rest. `left_out` is exactly the number of proposals that matched your list, and that, `also_out` and the rules that you're shown add up to the rules that you'd get with nothing turned down. If none matched, the report is just as it would be with nothing turned down.
 - A rule that you haven't turned down is left out only if it's no longer good enough without the left-out rules above it. That means it misses your minimums, or what a rework or a fill needs for variety or joining.
 - `apply` makes exactly the changes that the counts are based on, and no others.
 - In `apply`, no rework or fill blanks a field, and no fill changes a field that has a value, or any field but its own.

@@ -57,6 +57,7 @@ pub fn learn(history: [Entry], cutoff: Moment, settings: Settings) -> Report {
     panic("the search chose a rule that the replay doesn't bear out")
   }
 
+  left_out = proposed.count(rule => settings.turns_down(rule))
   Report {
     proposals: List.filled_by(rules.size, at => Proposal {
       rule: rules[at],
@@ -67,7 +68,8 @@ pub fn learn(history: [Entry], cutoff: Moment, settings: Settings) -> Report {
     earlier: earlier.totals,
     held_aside: held_aside.totals,
     unreviewed: history.count(entry => entry.status is :unreviewed),
-    left_out: proposed.count(rule => settings.turns_down(rule)),
+    left_out,
+    also_out: proposed.size - left_out - rules.size,
   }
 }
 
@@ -143,6 +145,12 @@ Report is Shown {
     if @left_out > 0 {
       lines.push(
         "Left out:   {@left_out.with_noun("rule that was", "rules that were")} turned down"
+      )
+    }
+
+    if @also_out > 0 {
+      lines.push(
+        "Also out:   {@also_out.with_noun("rule", "rules")} that relied on a turned-down one"
       )
     }
 

@@ -165,7 +165,7 @@ test "the report says when a rule goes because it relied on one that was turned 
   expect fixrules.learn(three_accounts(), cutoff).rules() == [acme, birch, default_rule]
 
   report = learn_without([acme], three_accounts())
-  expect report.rules() == [birch]
+  expect report.rules() == [birch] and report.also_out == 1
   expect report.text().lines().last_items(2) == [
     "Left out:   1 rule that was turned down",
     "Also out:   1 rule that relied on a turned-down one",
@@ -174,5 +174,22 @@ test "the report says when a rule goes because it relied on one that was turned 
 
 test "a rule that's turned down isn't also out" {
   report = learn_without([filing("Acme", "1"), default_rule], three_accounts())
+  expect report.also_out == 0
   expect report.text().ends_with("\nLeft out:   2 rules that were turned down")
+}
+
+test "each rule that relied on a turned-down one is counted" {
+  history = [("Acme", "1"), ("Birch", "2")].flat_map(((supplier, account)) => {
+    before = "supplier={supplier}|source=web"
+    changed(30, before, "{before}|account={account}") + changed(
+      10,
+      "supplier={supplier}|source=customs",
+      "supplier={supplier}|source=customs|account=9",
+    )
+  })
+
+  customs = Rule { when: [equals("source", "customs")], action: :replace("account", "9") }
+  report = fixrules.learn(history, cutoff, Settings { max_conditions: 1, turned_down: [customs] })
+  expect report.proposals.is_empty() and (report.left_out, report.also_out) == (1, 2)
+  expect report.text().ends_with("\nAlso out:   2 rules that relied on a turned-down one")
 }
