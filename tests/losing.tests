@@ -1,0 +1,78 @@
+// A rule can be right about its own field, and still erase a value that reviewers moved elsewhere.
+
+import fixrules { Entry, Report, Settings }
+import ./clerks { approved, changed }
+import ./offices { cutoff }
+
+// Returns the report's lines about its proposals.
+fn proposal_lines(report: Report) -> List<Text> {
+  report.text().cut_text("\n\n").0.lines().map(line => Text(line))
+}
+
+fn held_aside(history: [Entry]) -> List<Entry> {
+  history.map(entry => {
+    :corrected(_, after) = entry.status else panic("these were all corrected")
+    Entry { ..entry, status: :corrected(cutoff, after) }
+  })
+}
+
+fn moved_emails(arrives_as: Str) -> List<Entry> {
+  changed(20, "email={arrives_as}|notes=u#@x.org", "email=u#@x.org|notes=")
+    + approved(20, "email=v#@x.org|notes=call first")
+    + held_aside(changed(5, "email={arrives_as}|notes=w#@x.org", "email=w#@x.org|notes="))
+}
+
+test "a rule that erases a moved value is proposed with a warning" {
+  expect proposal_lines(fixrules.learn(moved_emails("unknown"), cutoff)) == [
+    `1. When notes has the word "org", clear notes.`,
+    "   Earlier:    20 right, 0 wrong, saves 20 edits",
+    "   Held aside: 5 right, 0 wrong, saves 5 edits",
+    "   Loses:      a value that reviewers moved, in 20 earlier and 5 held-aside reviews",
+  ]
+}
+
+test "a swap that makes the move loses nothing" {
+  expect proposal_lines(fixrules.learn(moved_emails(""), cutoff)) == [
+    "1. When email is blank, swap email with notes.",
+    "   Earlier:    20 right, 0 wrong, saves 40 edits",
+    "   Held aside: 5 right, 0 wrong, saves 10 edits",
+  ]
+}
+
+test "when an address moves up a line, only the rule that erases the town is blamed" {
+  var history = List<Entry>()
+  for n in 0..20 {
+    town = ["Leeds", "York", "Hull", "Bath", "Ely"][n % 5]
+    moved_up = "line1={n + 1} Mill Road|line2={town}|line3="
+    history += changed(1, "line1=|line2={n + 1} Mill Road|line3={town}", moved_up)
+    history += approved(1, moved_up)
+  }
+
+  expect proposal_lines(fixrules.learn(history, cutoff)) == [
+    "1. Always fill in line1 from line2.",
+    "   Earlier:    20 right, 0 wrong, saves 20 edits",
+    "   Held aside: 0 right, 0 wrong, saves 0 edits",
+    "2. When line3 is text with no digit, clear line3.",
+    "   Earlier:    20 right, 0 wrong, saves 20 edits",
+    "   Held aside: 0 right, 0 wrong, saves 0 edits",
+    "   Loses:      a value that reviewers moved, in 20 earlier and 0 held-aside reviews",
+  ]
+}
+
+test "a value isn't lost if a later rule writes it, until that one is turned down" {
+  history = changed(10, "priority=normal|notes=urgent", "priority=urgent|notes=")
+    + approved(10, "priority=normal|notes=none")
+
+  report = fixrules.learn(history, cutoff)
+  expect not report.text().contains("Loses")
+  expect report.rules().map(rule => rule.text())
+    == [`When notes is "urgent", clear notes.`, `When notes is "urgent", set priority to "urgent".`]
+
+  turned_down = report.rules()[1..]
+  expect proposal_lines(fixrules.learn(history, cutoff, Settings { turned_down })) == [
+    `1. When notes is "urgent", clear notes.`,
+    "   Earlier:    10 right, 0 wrong, saves 10 edits",
+    "   Held aside: 0 right, 0 wrong, saves 0 edits",
+    "   Loses:      a value that reviewers moved, in 10 earlier and 0 held-aside reviews",
+  ]
+}
