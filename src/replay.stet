@@ -4,6 +4,7 @@
 part proofs/replay
 
 import ./history { Review }
+import ./losses { loses }
 import ./records { are_alike, differences, unlike_fields, value_of }
 import ./rules { Action, Rule, apply_fired, filled_in, fires, is_result_of, reworked }
 import ./sieve { Sieve }
@@ -15,6 +16,10 @@ pub data Tally {
   mistakes: List<Text> = [],  // These are all the other records that it changed.
   overreaches: List<Text> = [],  // These are the mistakes on records that were approved unchanged.
   edits_saved: Int = 0,  // Fields that it put right, less those that were right until it ran.
+
+  // These are the records in which it overwrote a value that the reviewer moved to another field,
+  // and which the whole list leaves in none. Each is also a success or a mistake.
+  losses: List<Text> = [],
 }
 
 // What the whole list did. An edit is a change to one field of one record.
@@ -187,6 +192,7 @@ pub spec fn is_exact(tally: Tally, rules: [Rule], at: Int, reviews: [Review]) ->
     and tally.mistakes == wrong.map(review => review.id)
     and tally.overreaches == approved.map(review => review.id)
     and tally.edits_saved == changed.sum(review => saving(action, review))
+    and tally.losses == reviews.filter(review => loses(rules, at, review)).map(review => review.id)
 }
 
 pub spec fn are_counts_alone(counts: Counts, rule: Rule, reviews: [Review]) -> Bool {

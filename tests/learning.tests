@@ -15,7 +15,7 @@ fn expect_the_models_counts(history: [Entry], demands: Demands) {
   report = fixrules.learn(history, cutoff, settings_of(demands))
   rules = report.rules()
   for at, proposal in report.proposals {
-    tally = model.tally_after(rules[..at], proposal.rule, history.filter(is_earlier))
+    tally = model.tally_in(rules, at, history.filter(is_earlier))
     expect proposal.earlier == tally
     action = proposal.rule.action
     fewest = if model.is_rework_or_fill(action) { 0 } else { 1 }
@@ -25,8 +25,7 @@ fn expect_the_models_counts(history: [Entry], demands: Demands) {
     successes = history.filter(entry => tally.successes.has(entry.id))
     expect model.has_grounds(action, successes, demands.support)
     expect meets(demands, tally.successes.size, tally.mistakes.size) and tally.edits_saved > 0
-    expect proposal.held_aside
-      == model.tally_after(rules[..at], proposal.rule, history.filter(is_later))
+    expect proposal.held_aside == model.tally_in(rules, at, history.filter(is_later))
   }
 
   expect report.earlier == fixrules.measure(rules, history.filter(is_earlier)).totals

@@ -33,8 +33,7 @@ test "measuring rules agrees with the model" (picks: List<Picks>, cases: List<Ca
   rules = picks.map(rule_of)
   history = model.history_of(cases)
   measured = fixrules.measure(rules, history)
-  expect measured.tallies
-    == List.filled_by(rules.size, at => model.tally_after(rules[..at], rules[at], history))
+  expect measured.tallies == List.filled_by(rules.size, at => model.tally_in(rules, at, history))
 
   // For each review, these are the edits that it took, and those that it would take now.
   edits = history.filter_map(entry => {
@@ -57,4 +56,18 @@ test "measuring rules agrees with the model" (picks: List<Picks>, cases: List<Ca
 
   // No saved edit is counted twice, and none is missed.
   expect measured.tallies.sum(tally => tally.edits_saved) == totals.edits_made - totals.edits_left
+}
+
+// This doesn't use the model's account of which rule loses what.
+test "no moved value vanishes without a rule being blamed" (picks: List<Picks>, cases: List<Case>) {
+  rules = picks.map(rule_of)
+  history = model.history_of(cases)
+  blamed = fixrules.measure(rules, history).tallies.flat_map(tally => tally.losses)
+  for entry in history {
+    wanted = model.approved_as(entry) else entry.record
+    put_in = model.unlike(entry.record, wanted).map(field => model.cell(wanted, field))
+    (had, has) = (entry.record.values(), fixrules.apply(rules, entry.record).values())
+    expect blamed.has(entry.id)
+      == put_in.any(value => value != "" and had.has(value) and not has.has(value))
+  }
 }

@@ -277,7 +277,24 @@ pub fn approved_as(entry: Entry) -> Record? {
   }
 }
 
-// Returns what the rule does when it comes after the earlier ones.
+// Returns what one rule of a list does.
+pub fn tally_in(rules: [Rule], at: Size, history: [Entry]) -> Tally {
+  losses = history.filter(entry => loses_value(rules, at, entry)).map(entry => entry.id)
+  Tally { ..tally_after(rules[..at], rules[at], history), losses }
+}
+
+fn loses_value(rules: [Rule], at: Size, entry: Entry) -> Bool {
+  wanted = approved_as(entry) else return false
+  changes(rules[at], entry.record, run(rules[..at], entry.record)).any(field => {
+    value = cell(entry.record, field)
+    value != ""
+      and unlike(entry.record, wanted).any(other => other != field and cell(wanted, other) == value)
+      and field_names.all(holder => cell(run(rules, entry.record), holder) != value)
+  })
+}
+
+// Returns what the rule does when it comes after the earlier ones. It leaves out the losses, which
+// depend on the later ones too.
 pub fn tally_after(earlier: [Rule], rule: Rule, history: [Entry]) -> Tally {
   var tally = Tally {}
   for entry in history {

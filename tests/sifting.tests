@@ -50,8 +50,8 @@ fn holds_up_after(above: [Rule], rule: Rule, history: [Entry], demands: Demands)
 fn expect_fresh_counts(report: Report, history: [Entry], demands: Demands) {
   (rules, earlier, later) = (report.rules(), history.filter(is_earlier), history.filter(is_later))
   for at, proposal in report.proposals {
-    expect proposal.earlier == model.tally_after(rules[..at], proposal.rule, earlier)
-    expect proposal.held_aside == model.tally_after(rules[..at], proposal.rule, later)
+    expect proposal.earlier == model.tally_in(rules, at, earlier)
+    expect proposal.held_aside == model.tally_in(rules, at, later)
 
     wrong_alone = model.tally_after([], proposal.rule, earlier).mistakes.size
     expect (proposal.fallback is not none)
