@@ -19,6 +19,9 @@ None.
 13. Turning rules down never brings in a rule that I wouldn't otherwise be shown, or reorders the rest.
 14. If no proposal is one that I've turned down, the report is just as it would be with none turned down.
 15. The rules that I'm shown, with those counted as left out and as also out, add up to the rules that I'd get with none turned down.
+16. Every value that a rule loses is reported against that rule, and nothing else is.
+
+A rule *loses* a value in a review if it changes a field that wasn't blank, the reviewer changed another field to exactly the value that this one arrived with, and once the whole list has run, no field has exactly that value.
 
 A *rework* is an action that tidies spaces, removes a character, keeps the digits, changes case or replaces a word, or two of those joined. A *fill* copies another field into a blank one.
 
@@ -41,6 +44,7 @@ The owner has settled these:
 - Two rules are the same if they have the same action, conditions and exception. The order of the conditions doesn't matter, and nor does that of a swap's two fields.
 - `a is the same as b` isn't the same condition as `b is the same as a`, though they match the same records. Either may be proposed, so I have to turn down both.
 - A rule that isn't good enough without one that I've turned down is left out too, since rules 1, 6 and 11 still hold. The report counts it as also out, unless it matched my list.
+- A rule that loses a value is still proposed, with the same counts.
 
 The rest are:
 - A review made exactly at the cutoff is held aside.
@@ -57,6 +61,7 @@ The rest are:
 - An exception has to prevent at least `min_support` mistakes, so that a few approved records can't be explained away by a coincidence.
 - A rework or a fill may have no condition, with or without an exception. Every other proposal has at least one. None asks about a field that's blank in all of the earlier reviews, before and after editing.
 - Once a proposal is turned down, the others are judged from the top, each after those that have stayed. One is left out only if it no longer meets the minimums there, or lacks variety or records that need both of its halves. One that stays has the counts and the fallback mark of its new place, and doesn't wait again for narrower rules.
+- If two rules overwrite the only two copies of a value that the reviewer moved, both lose it.
 - A condition that's written twice in a rule that I've turned down counts once.
 - The order of the entries, and of a record's fields, has no effect on the rules.
 - A saved rule doesn't load if its halves are out of order, if it removes an ASCII letter or digit, or if it replaces or writes anything but one word as a word.

@@ -3,9 +3,40 @@
 
 import ./history { Review }
 import ./records { Record, value_of }
-import ./rules { Rule, fires }
+import ./rules { Rule, apply_fired, are_firings, fires }
 
-// Whether the rule at this place loses a value in the review, as a definition for claims.
+// `fired` says which of the rules change the record, and the one at this place is among them.
+pub fn loses_value(rules: [Rule], fired: [Bool], at: Size, review: Review) -> Bool {
+  proved require are_firings(fired, rules, review.before)
+  proved require at < rules.size and fired[at]
+
+  claim result == loses(rules, at, review)
+
+  rules[at].action.fields().any(field => {
+    value = value_of(review.before, field)
+    value != "" and was_moved(value, review) and not is_kept(value, rules, fired, review.before)
+  })
+}
+
+fn was_moved(value: Str, review: Review) -> Bool {
+  proved require value.size > 0
+
+  claim result == is_moved(value, review)
+
+  review.after.any((other, wanted) => wanted == value and value_of(review.before, other) != value)
+}
+
+fn is_kept(value: Str, rules: [Rule], fired: [Bool], record: Record) -> Bool {
+  proved require value.size > 0, are_firings(fired, rules, record)
+
+  claim result == any holder: Text { ends_with(value, holder, rules, record) }
+
+  apply_fired(rules, fired, record).any((_, held) => held == value)
+}
+
+// The claims above are written in terms of these definitions.
+
+// Whether the rule at this place loses a value in the review.
 pub spec fn loses(rules: [Rule], at: Int, review: Review) -> Bool {
   fires(rules, at, review.before) and any field: Text {
     value = value_of(review.before, field)

@@ -4,7 +4,7 @@
 part proofs/replay
 
 import ./history { Review }
-import ./losses { loses }
+import ./losses { loses, loses_value }
 import ./records { are_alike, differences, unlike_fields, value_of }
 import ./rules { Action, Rule, apply_fired, filled_in, fires, is_result_of, reworked }
 import ./sieve { Sieve }
@@ -63,12 +63,17 @@ fn tally_rules(rules: [Rule], reviews: [Review]) -> List<Tally> {
     // The prover can find this by itself. It's here to show what the inner loop moves forward.
     invariant are_exact(tallies, rules, reviews[..done])
 
-    for next, did_fire in sieve.firings(rules, review.before) {
+    fired = sieve.firings(rules, review.before)
+    for next, did_fire in fired {
       invariant every at in 0..next { is_exact(tallies[at], rules, at, reviews[..done + 1]) }
       invariant every at in next..rules.size { is_exact(tallies[at], rules, at, reviews[..done]) }
 
       spec so_far = tallies[next]
-      if did_fire { tallies[next].count_change(rules[next].action, review) }
+      if did_fire {
+        is_loss = loses_value(rules, fired, next, review)
+        tallies[next].count_change(rules[next].action, review, is_loss)
+      }
+
       proof one_more_review(so_far, tallies[next], rules, next, reviews, done)
     }
   }
@@ -100,8 +105,8 @@ pub fn count_each_alone(rules: [Rule], reviews: [Review]) -> List<Counts> {
   counts
 }
 
-fn Tally.count_change(edit self, action: Action, review: Review) {
-  claim adds_change(old self, self, action, review)
+fn Tally.count_change(edit self, action: Action, review: Review, is_loss: Bool) {
+  claim adds_change(old self, self, action, review, is_loss)
 
   if is_right(action, review) {
     @successes.push(review.id)
@@ -111,6 +116,7 @@ fn Tally.count_change(edit self, action: Action, review: Review) {
   }
 
   @edits_saved += edits_saved(action, review)
+  if is_loss { @losses.push(review.id) }
 }
 
 fn is_approval(review: Review) -> Bool {
@@ -301,7 +307,13 @@ spec fn after_writing(
   }
 }
 
-spec fn adds_change(before: Tally, after: Tally, action: Action, review: Review) -> Bool {
+spec fn adds_change(
+  before: Tally,
+  after: Tally,
+  action: Action,
+  review: Review,
+  is_loss: Bool,
+) -> Bool {
   is_success = reviewer_agrees(action, review)
   is_overreach = not is_success and are_alike(review.before, review.after)
   after.successes == (if is_success { before.successes + [review.id] } else { before.successes })
@@ -309,6 +321,7 @@ spec fn adds_change(before: Tally, after: Tally, action: Action, review: Review)
     and after.overreaches
       == (if is_overreach { before.overreaches + [review.id] } else { before.overreaches })
     and after.edits_saved == before.edits_saved + saving(action, review)
+    and after.losses == (if is_loss { before.losses + [review.id] } else { before.losses })
 }
 
 Counts is Shown {

@@ -135,6 +135,14 @@ Report is Shown {
       if proposal.fallback is some(alone) {
         lines.push("   Fallback:   {alone} without the rules above")
       }
+
+      (earlier, held_aside) = (proposal.earlier.losses.size, proposal.held_aside.losses.size)
+      if earlier > 0 or held_aside > 0 {
+        lines.push(
+          "   Loses:      a value that reviewers moved, "
+            + "in {earlier.with_commas()} earlier and {held_aside.with_commas()} held-aside reviews"
+        )
+      }
     }
 
     if @proposals.is_empty() { lines.push("No rule was found.") }

@@ -65,6 +65,13 @@ test "just the fallbacks are marked, with their counts alone" (office: Office, d
     if wrong >= proposal.earlier.mistakes.size + demands.support {
       expected.push("   Fallback:   {right} right, {wrong} wrong without the rules above")
     }
+
+    (earlier, later) = (proposal.earlier.losses.size, proposal.held_aside.losses.size)
+    if earlier + later > 0 {
+      expected.push(
+        "   Loses:      a value that reviewers moved, in {earlier} earlier and {later} held-aside reviews"
+      )
+    }
   }
 
   if not expected.is_empty() {

@@ -1,6 +1,6 @@
 // A rule can be right about its own field, and still erase a value that reviewers moved elsewhere.
 
-import fixrules { Entry, Report, Settings }
+import fixrules { Entry, Report, Rule, Settings }
 import ./clerks { approved, changed }
 import ./offices { cutoff }
 
@@ -29,6 +29,45 @@ test "a rule that erases a moved value is proposed with a warning" {
     "   Held aside: 5 right, 0 wrong, saves 5 edits",
     "   Loses:      a value that reviewers moved, in 20 earlier and 5 held-aside reviews",
   ]
+}
+
+test "a program can read the ids of the reviews in which a value is lost" {
+  var history = moved_emails("unknown")
+  for number, edit entry in history { entry.id = "r{number}" }
+  ids = history.map(entry => entry.id)
+
+  proposal = fixrules.learn(history, cutoff).proposals[0]
+  expect proposal.earlier.losses == ids[..20] and proposal.held_aside.losses == ids[40..]
+  expect fixrules.measure([proposal.rule], history).tallies[0].losses == ids[..20] + ids[40..]
+}
+
+test "a loss in the held-aside reviews alone gets a warning" {
+  history = changed(5, "notes=x", "notes=") + held_aside(changed(1, "notes=x", "code=x"))
+  expect proposal_lines(fixrules.learn(history, cutoff)).last()
+    == "   Loses:      a value that reviewers moved, in 0 earlier and 1 held-aside reviews"
+}
+
+// Counts the losses of a rule that always clears a, in one review.
+fn losses_of_clearing(before: Str, after: Str) -> Int {
+  rule = Rule { when: [], action: :clear("a") }
+  fixrules.measure([rule], changed(1, before, after)).tallies[0].losses.size
+}
+
+test losses_of_clearing {
+  "a=x", "b=x|c=x"     => 1  // A review counts once.
+  "a=x", "a=x|b=x"     => 1  // The reviewer kept a copy, so the rule is a mistake too.
+  "a=x", "a=x"         => 0  // It's a mistake, but nothing was moved.
+  "a=x", "b=X"         => 0
+  "a=x y", "b=x|c=y"   => 0
+  "a=x|c=x", "b=x|c=x" => 0  // Another field still has it.
+  "a=|b=x", "a=|b="    => 0
+}
+
+test "two rules that erase both copies of a value lose it, but only if it was moved" {
+  rules = [Rule { when: [], action: :clear("a") }, Rule { when: [], action: :clear("b") }]
+  (after, losses) = each(("c=x", 1), ("b=x", 0))
+  tallies = fixrules.measure(rules, changed(1, "a=x|b=x", after)).tallies
+  expect tallies.map(tally => tally.losses.size) == [losses, losses]
 }
 
 test "a swap that makes the move loses nothing" {

@@ -279,17 +279,24 @@ pub fn approved_as(entry: Entry) -> Record? {
 
 // Returns what one rule of a list does.
 pub fn tally_in(rules: [Rule], at: Size, history: [Entry]) -> Tally {
-  losses = history.filter(entry => loses_value(rules, at, entry)).map(entry => entry.id)
-  Tally { ..tally_after(rules[..at], rules[at], history), losses }
+  var tally = tally_after(rules[..at], rules[at], history)
+  for entry in history {
+    is_changed = tally.successes.has(entry.id) or tally.mistakes.has(entry.id)
+    if is_changed and loses_value(rules[at], rules, entry) { tally.losses.push(entry.id) }
+  }
+
+  tally
 }
 
-fn loses_value(rules: [Rule], at: Size, entry: Entry) -> Bool {
+// The rule is one of the list's, and changes this record.
+fn loses_value(rule: Rule, rules: [Rule], entry: Entry) -> Bool {
   wanted = approved_as(entry) else return false
-  changes(rules[at], entry.record, run(rules[..at], entry.record)).any(field => {
+  left = run(rules, entry.record)
+  fields_of(rule.action).any(field => {
     value = cell(entry.record, field)
     value != ""
       and unlike(entry.record, wanted).any(other => other != field and cell(wanted, other) == value)
-      and field_names.all(holder => cell(run(rules, entry.record), holder) != value)
+      and field_names.all(holder => cell(left, holder) != value)
   })
 }
 

@@ -12,7 +12,7 @@ proof fn one_more_review(
 ) {
   require 0 <= done < reviews.size, is_exact(before, rules, at, reviews[..done])
   require if fires(rules, at, reviews[done].before) {
-    adds_change(before, after, rules[at].action, reviews[done])
+    adds_change(before, after, rules[at].action, reviews[done], loses(rules, at, reviews[done]))
   } else {
     after == before
   }
