@@ -29,12 +29,13 @@ fn main() {
   report = fixrules.learn(history, day(7), Settings { min_support: 2, min_accuracy: 0.9 })
   Console.print("{report}")
 
-  // Bad held-aside counts never filter the list, so choose what to adopt. A dropped rule's records
-  // pass to the rules after it, so measure again each time that you drop one.
+  // Bad held-aside counts and lost values never filter the list, so choose what to adopt. Dropping
+  // a rule can change what the others do, so measure again each time that you drop one.
   var adopted = report.rules()
   loop {
     tallies = fixrules.measure(adopted, history).tallies
-    _ = adopted.remove(tallies.find_where(tally => not tally.mistakes.is_empty()) else break)
+    harmful = tallies.find_where(tally => tally.mistakes.size > 0 or tally.losses.size > 0)
+    _ = adopted.remove(harmful else break)
   }
 
   Console.print("UK becomes {fixrules.apply(adopted, address("UK"))["country"]}")
@@ -57,7 +58,7 @@ demo/main.stet is a larger example. To run it: `stet build demo/main.stet -o tmp
 | `learn(history, cutoff, settings)` | Proposes rules from the reviews before the cutoff, and measures them on both sides of it. |
 | `cutoff_for_latest(history, 0.2)` | Finds the cutoff that holds aside the latest 20% of reviews. Those made at the same moment stay together, so it may hold more, or even all of them. It's none if there are no reviews. |
 | `apply(rules, record)` | Returns the record as the rules leave it. `report.rules()` is the whole list. |
-| `measure(rules, history)` | Counts what any list does on all of a history's reviews. Dropping or moving a rule can change the counts of those after it, so measure the list that you adopt. |
+| `measure(rules, history)` | Counts what any list does on all of a history's reviews. Dropping or moving a rule can change the counts of those after it, and the losses of any, so measure the list that you adopt. |
 
 A `Record` is a `Map<Text, Text>`, in which a missing field is the same as an empty one. So give `:corrected` the whole record, and not just the fields that changed. Leave out fields such as "edited by", which would make every review a correction. Rules can be saved with `json.encode`. Read them back with `json.decode_strict`, since `json.decode` would skip a misspelled `unless`.
 
@@ -102,12 +103,26 @@ A rule is a **fallback** if it makes at least `min_support` more mistakes alone,
    Fallback:   60 right, 40 wrong without the rules above
 ```
 
+A rule can make no mistakes and still destroy data. Say that clerks move an address from notes to email, and the list only clears notes. A rule **loses** a value in a review if all of these are so:
+- It changes a field that wasn't blank, at its place in the list.
+- The reviewer changed another field to exactly the value that this one arrived with.
+- Once the whole list has run, no field has exactly that value.
+
+Such a rule is still proposed, with its usual counts. It gets a last line, after any `Fallback` line:
+```text
+1. When notes has the word "org", clear notes.
+   Earlier:    20 right, 0 wrong, saves 20 edits
+   Held aside: 5 right, 0 wrong, saves 5 edits
+   Loses:      a value that reviewers moved, in 20 earlier and 5 held-aside reviews
+```
+
 | A `Tally` has | Which is |
 |-|-|
 | `successes` | The ids of the records where all that the rule wrote is what the reviewer left there. |
 | `mistakes` | The ids of the other records that it changed. |
 | `overreaches` | The ids of those mistakes that were on records approved unchanged. |
 | `edits_saved` | The fields that it put right, less the right ones that it made wrong. |
+| `losses` | The ids of the reviews in which it loses a value, each once. They're among its successes and mistakes. |
 
 ## Reworks and fills
 These make the fixes in which every value differs. The first seven are **reworks**, and the last is a **fill**.
@@ -139,6 +154,7 @@ Each of a rule's conditions, and its exception, is compared with the shorter rul
 A rule is acceptable only if all of them pass. One with no exception, whose only condition is an exact value of a field that it changes, blank included, is exempt. A rule that fails can't pass by gaining a condition that leaves out no record.
 
 ## Limits
+- Only a whole value that's moved exactly is noticed as lost. If clerks move part of a value, or retype it as they move it, a rule may erase it with no warning. And a coincidence can look like a move, as when clerks untick one box and tick another.
 - No rule mends three faults in a value. The first rule to change a field keeps it, so a second rule can't finish the job.
 - A fill misses corrections to its source. If one rule makes the street "7 Mill Street", a fill still copies "7 Mill St".
 - Where one field has three or more kinds of fault, some of its rules may have conditions that mean nothing, since each pair has to wait for any narrower one. Their counts are still exact.
@@ -152,6 +168,7 @@ A rule is acceptable only if all of them pass. One with no exception, whose only
 These are proved of the four calls above, for every call that returns:
 - A condition matches just the records that it describes, for every kind of condition and any text.
 - Each rule's successes, mistakes, overreaches and saved edits are exactly those of running the list in order, on the earlier and on the held-aside reviews, and in `measure`. Changing an approved record always counts as an overreach.
+- Every value that a rule loses is reported against that rule, and nothing else is, on both sides of the cutoff and in `measure`.
 - The totals for the whole list are exact too. The edits that its rules save add up to the edits that the list saves, and every approved record that a rule changes is counted.
 - Every fallback is marked in its proposal, with exactly the counts that it has alone, and nothing else is marked.
 - For a given cutoff, held-aside reviews have no effect on the rules, their order or those marks.

@@ -67,7 +67,8 @@ fn year_of_invoices() -> List<Entry> {
 }
 
 // Which proposals to adopt is a person's decision. This one wants nine right in ten, on both sides
-// of the cutoff. A dropped rule's records pass to the rules after it, so those are measured again.
+// of the cutoff, and no lost values. Dropping a rule can change what the others do, so they're
+// measured again.
 fn rules_to_adopt(report: Report, history: [Entry], cutoff: Moment) -> List<Rule> {
   earlier =
     history.filter(entry => entry.status is :approved(at) | :corrected(at, _) and at < cutoff)
@@ -84,7 +85,9 @@ fn rules_to_adopt(report: Report, history: [Entry], cutoff: Moment) -> List<Rule
 
 fn first_weak_rule(rules: [Rule], history: [Entry]) -> Size? {
   tallies = fixrules.measure(rules, history).tallies
-  tallies.find_where(tally => tally.successes.size <= 9 * tally.mistakes.size)
+  tallies.find_where(tally => {
+    tally.successes.size <= 9 * tally.mistakes.size or not tally.losses.is_empty()
+  })
 }
 
 fn main() {

@@ -55,6 +55,18 @@ test "turning down a supplier's rule doesn't leave its invoices to a fallback" {
   expect adopted_from(history).is_empty()
 }
 
+test "a rule that erases a value which clerks moved isn't adopted" {
+  history = [(0, 20), (1, 5)].flat_map(((day, count)) => List.filled_by(count, n => {
+    address = "u{day}{n}@mail"
+    moved = invoice("Acme", "web", "GB", "", address)
+    record = invoice("Acme", "web", "GB", address, "unknown")
+    Entry { id: address, record, status: :corrected(Moment.epoch() + 24h * day, moved) }
+  }))
+
+  expect fixrules.learn(history, test_cutoff).rules().map(rule => rule.action) == [:clear("phone")]
+  expect adopted_from(history).is_empty()
+}
+
 // A supplier's invoices, and whether it has moved to another account in the held-aside ones.
 data Supplier { earlier: Copies, later: Copies, has_moved: Bool }
 type Copies = Int where 0 <= it <= 20
