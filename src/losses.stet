@@ -38,6 +38,8 @@ fn is_kept(value: Str, rules: [Rule], fired: [Bool], record: Record) -> Bool {
 
 // Whether the rule at this place loses a value in the review.
 pub spec fn loses(rules: [Rule], at: Int, review: Review) -> Bool {
+  opaque
+
   fires(rules, at, review.before) and any field: Text {
     value = value_of(review.before, field)
     rules[at].action.names(field)
