@@ -1,0 +1,33 @@
+// Prints the rules and counts for a made-up history in which a great many rules come close, so that
+// the search can rule few of them out. Its arguments are the kind of history, and a seed.
+
+import fixrules { Entry, Settings }
+import random
+import ./forms { Forms }
+
+type Kind = | tick_boxes
+
+fn case_of(kind: Kind, edit rng: random.Rng) -> (List<Entry>, Settings) {
+  match kind {
+    :tick_boxes => (Forms {}.history(edit rng), Settings {})
+  }
+}
+
+fn usage() -> u8 {
+  Log.line("usage: near_misses {Kind.all.map(kind => kind.name).join("|")} SEED")
+  2
+}
+
+fn main() -> u8 {
+  [name, number] = Env.args() else return usage()
+  kind = Kind.from_name("{name}") else return usage()
+  seed = u32.of(number.to_int() else return usage()) else return usage()
+
+  var rng = random.new(seed)
+  (history, settings) = case_of(kind, edit rng)
+  start = Clock.monotonic()
+  report = fixrules.learn(history, Moment.epoch() + 1m, settings)
+  Log.line("{kind.name} {seed}: {report.proposals.size} rules in {Clock.monotonic() - start}")
+  for proposal in report.proposals { Console.print("{proposal.rule} {proposal.earlier}") }
+  0
+}
