@@ -14,6 +14,17 @@ pub data Forms {
   ticked_by_clerks: Size = 0,  // The share of forms in which they tick a box themselves.
 }
 
+pub fn Forms.drawn(edit rng: random.Rng) -> Forms {
+  Forms {
+    reviews: 3000 + rng.below(4000),
+    boxes: 50 + rng.below(20),
+    ticked: 3 + rng.below(15),
+    kinds_of_tick: 1 + rng.below(4),
+    terms_set: 70 + rng.below(22),
+    ticked_by_clerks: rng.below(4),
+  }
+}
+
 pub fn Forms.history(self, edit rng: random.Rng) -> List<Entry> {
   List.filled_by(@reviews, number => {
     var record = Record()

@@ -5,11 +5,13 @@ import fixrules { Entry, Settings }
 import random
 import ./forms { Forms }
 
-type Kind = | tick_boxes
+// The seed of a drawn history also chooses its size and its habits.
+type Kind = tick_boxes | drawn_forms
 
 fn case_of(kind: Kind, edit rng: random.Rng) -> (List<Entry>, Settings) {
   match kind {
     :tick_boxes => (Forms {}.history(edit rng), Settings {})
+    :drawn_forms => (Forms.drawn(edit rng).history(edit rng), Settings {})
   }
 }
 

@@ -18,4 +18,7 @@ check() {
 }
 
 check tick_boxes 2 30 2021717617
+check drawn_forms 1 60 4249054648
+check drawn_forms 2 60 4294967295
+check drawn_forms 4 60 157127882
 exit $status
