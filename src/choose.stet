@@ -6,8 +6,9 @@ import ./grid { Edit }
 import ./history { Review }
 import ./leads { Leads }
 import ./reworks { place }
+import ./row_sets { count_up_to }
 import ./rules { Action, Rule }
-import ./search { Counter, Flaws, Found, Opening, count_up_to }
+import ./search { Counter, Flaws, Found, Opening }
 import ./settings { Settings }
 import ./sources { drop_chance_fills }
 

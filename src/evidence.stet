@@ -5,6 +5,7 @@ import ./features { Feature, Features }
 import ./grid { Edit, Grid, Row, blank, is_among }
 import ./history { Review }
 import ./replay { Counts }
+import ./row_sets { RowSet }
 import ./rules { Action, Rule }
 import ./sightings { Sighting, sightings_in }
 
@@ -51,9 +52,12 @@ pub fn Evidence.new(reviews: [Review], min_support: Int) -> Evidence {
   }
 }
 
+// The search keeps few sets at a time, so all but the smallest can have bits.
+pub fn Evidence.set_of(self, take rows: List<Row>) -> RowSet { RowSet(rows, @grid.row_count, 1024) }
+
 // Returns the rows that meet the first of the conditions, or every row if there are none.
 pub fn Evidence.rows_for(self, when: [Feature]) -> [Row] {
-  if when.first() is some(rarest) { @features.all[rarest].rows } else { @all_rows }
+  if when.first() is some(rarest) { @features.all[rarest].rows.list } else { @all_rows }
 }
 
 // Returns what would come of making the edit in this row, in a rule at the end of the list.
@@ -133,19 +137,9 @@ pub fn Evidence.count_alone(self, draft: Draft) -> Counts {
   var counts = Counts {}
   if draft.when.first() is some(rarest) {
     rest = Draft { ..draft, when: draft.when[1..] }
-    for row in @features.all[rarest].rows { @count_row(rest, row, edit counts) }
+    for row in @features.all[rarest].rows.list { @count_row(rest, row, edit counts) }
   } else {
     for row in 0..@grid.row_count { @count_row(draft, Row(row), edit counts) }
-  }
-
-  counts
-}
-
-// Counts what the rule would do to these rows, at the end of the list.
-pub fn Evidence.count_among(self, draft: Draft, rows: [Row]) -> Counts {
-  var counts = Counts {}
-  for row in rows {
-    if not @is_blocked(draft.change, row) { @count_row(draft, row, edit counts) }
   }
 
   counts

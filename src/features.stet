@@ -1,20 +1,22 @@
 // The conditions that are common enough to be in a rule, indexed both ways.
 
-import bitset { BitSet }
 import ./conditions { Condition, Test, words_of }
-import ./grid { Grid, Row, Value, blank, is_among }
+import ./grid { Grid, Row, Value, blank }
+import ./row_sets { RowSet }
 
 // A feature is a condition's position in the index. Rarer ones come first.
 pub type Feature = u32
 
-// `row_set` has the same rows again, if they're so many that it takes less room than the list.
-pub data Indexed { condition: Condition, column: Size, rows: List<Row>, row_set: BitSet? }
+pub data Indexed { condition: Condition, column: Size, rows: RowSet }
 
-// The lists of rows and of features are all ascending.
+// Each row's features are ascending.
 pub data Features { all: List<Indexed>, of_row: List<List<Feature>> }
 
 // Prefixes are meant to catch the area of a postcode or the class of an account.
 const longest_prefix = 4
+
+// With one row in this many, a feature's bits take no more room than its list.
+const sparsest_with_bits = 32
 
 // A condition that holds for fewer than `min_rows` rows is left out.
 pub fn Features.new(grid: Grid, min_rows: Int) -> Features {
@@ -23,26 +25,26 @@ pub fn Features.new(grid: Grid, min_rows: Int) -> Features {
   for at, column in grid.columns {
     for (test, rows) in take distinct_tests(common_tests(grid, at, filled, min_rows)) {
       condition = Condition { field: column.name, test }
-      is_dense = rows.size * 32 >= grid.row_count
-      row_set = if is_dense { some(BitSet.of(rows.map(row => Size(row)))) } else { none }
-      all.push(Indexed { condition, column: at, rows, row_set })
+      all.push(Indexed {
+        condition,
+        column: at,
+        rows: RowSet(rows, grid.row_count, sparsest_with_bits),
+      })
     }
   }
 
-  all.sort_by(feature => (feature.rows.size, feature.condition.text()))
+  all.sort_by(feature => (feature.rows.size(), feature.condition.text()))
 
   var of_row = List.filled(grid.row_count, List<Feature>())
   for number, feature in all {
-    for row in feature.rows { of_row[row].push(Feature(number)) }
+    for row in feature.rows.list { of_row[row].push(Feature(number)) }
   }
 
   Features { all, of_row }
 }
 
 pub inline fn Features.holds(self, feature: Feature, row: Row) -> Bool {
-  indexed = @all[feature]
-  if indexed.row_set is some(rows) { return rows.has(row) }
-  is_among(row, indexed.rows)
+  @all[feature].rows.has(row)
 }
 
 // When tests do equally well, the one with the lower rank reads better or reaches less far.

@@ -6,7 +6,7 @@ test "rare conditions are left out, and so are those that only repeat a better o
   history = ["BT1", "BT2", "BT2", "BS1", "", "L1"].map(code => approved("x", "code={code}"))
   reviews = reviews_in(history)
   grid = Grid(reviews)
-  expect Features(grid, 2).all.map(feature => "{feature.condition} {feature.rows}") == [
+  expect Features(grid, 2).all.map(feature => "{feature.condition} {feature.rows.list}") == [
     `code is "BT2" [1, 2]`,
     `code starts with "BT" [0, 1, 2]`,
     `code starts with "B" [0, 1, 2, 3]`,
@@ -28,11 +28,11 @@ test "the index agrees with the conditions themselves, for any text" (pairs: Lis
   grid = Grid(reviews)
   features = Features(grid, 1)
   for number, feature in features.all {
-    expect feature.rows.is_sorted()
+    expect feature.rows.list.is_sorted()
     for row, review in reviews {
       holds = feature.condition.holds(review.before)
       expect features.holds(Feature(number), Row(row)) == holds
-      expect feature.rows.count(other => other == row) == Int(holds)
+      expect feature.rows.list.count(other => other == row) == Int(holds)
     }
   }
 }
@@ -97,7 +97,8 @@ test "the index has every allowed condition that's common enough, and no other" 
 
     // Tests that pass the same rows are indexed as one.
     indexed = features.all.filter(feature => feature.condition.field == column.name)
-    expect Set.of(indexed.map(feature => feature.rows)) == common and indexed.size == common.size
+    expect Set.of(indexed.map(feature => feature.rows.list)) == common
+      and indexed.size == common.size
     expect indexed.all(feature => allowed.has(feature.condition.test))
   }
 }

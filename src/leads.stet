@@ -102,7 +102,8 @@ fn Leads.list_leads(edit self, evidence: Evidence, settings: Settings, edit coun
   @fixes_when_listed = @fixes.size
 
   // A pair may be needed in just a few of its fixes, and then most features lead nowhere.
-  common = counter.common(evidence, @fixes, settings.min_support).filter(((feature, _)) => {
+  fixes = evidence.set_of(@fixes)
+  common = counter.common(evidence, fixes, settings.min_support).filter(((feature, _)) => {
     evidence.is_needed(Draft { when: [feature], change: @change }, settings.min_support)
   })
 
@@ -179,8 +180,8 @@ fn Contest.follow(edit self, edit lead: Lead, edit counter: Counter) {
     if lead.kind == :lookup and search.best?.is_fallback == true { search.best = none }
   } else {
     branch = search.first_branch([lead.feature])
-    mistakes = branch.mistakes.size
-    lead.successes = branch.successes.size
+    mistakes = branch.mistakes.size()
+    lead.successes = branch.successes.size()
     if is_beaten and edit lead.finding is some(finding) and mistakes >= finding.fewest_mistakes {
       finding.holds_until = now + mistakes - finding.fewest_mistakes
       return

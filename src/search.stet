@@ -6,6 +6,7 @@ import ./features { Feature, rank }
 import ./grid { Edit, Row }
 import ./luck { is_more_than_luck }
 import ./replay { Counts }
+import ./row_sets { RowSet, count_up_to }
 import ./settings { Settings }
 
 pub data Found { draft: Draft, successes: Size, mistakes: Size, is_fallback: Bool = false }
@@ -74,26 +75,54 @@ fn Counter.alone(edit self, evidence: Evidence, draft: Draft) -> Counts {
 pub fn Counter.common(
   edit self,
   evidence: Evidence,
-  rows: [Row],
+  rows: RowSet,
   minimum: Int,
   after: Int = -1,
 ) -> List<(Feature, Size)> {
-  var seen = List<Feature>(), common = List<(Feature, Size)>()
-  for row in rows {
-    for feature in reverse evidence.features.of_row[row] {
-      if feature <= after { break }
-      if @counts[feature] == 0 { seen.push(feature) }
-      @counts[feature] += 1
-    }
+  require minimum >= 1
+
+  // A feature is quicker to count by its bits if it's likely to have one of the rows in every 64.
+  (all, row_count) = (evidence.features.all, evidence.grid.row_count)
+  first_by_bits = after + 1 + all[after + 1..].partition_point(feature => {
+    not (rows.has_bits() and feature.rows.has_bits())
+      or rows.size() * feature.rows.size() / row_count * 64 < row_count
+  })
+
+  var common = List<(Feature, Size)>()
+  for feature in first_by_bits..all.size {
+    count = rows.count_shared(all[feature].rows)
+    if count >= minimum { common.push((Feature(feature), count)) }
   }
 
-  for feature in seen {
+  for feature in @count_by_row(evidence, rows.list, after + 1, first_by_bits) {
     if @counts[feature] >= minimum { common.push((feature, @counts[feature])) }
     @counts[feature] = 0
   }
 
   common.sort_by_int(((_, count)) => -count)
   common
+}
+
+// Counts the features from `start` to before `end`, and returns those that any of the rows has.
+fn Counter.count_by_row(
+  edit self,
+  evidence: Evidence,
+  rows: [Row],
+  start: Int,
+  end: Int,
+) -> List<Feature> {
+  var seen = List<Feature>()
+  if start == end { return seen }
+  for row in rows {
+    features = evidence.features.of_row[row]
+    for feature in reverse features[..features.partition_point(each => each < end)] {
+      if feature < start { break }
+      if @counts[feature] == 0 { seen.push(feature) }
+      @counts[feature] += 1
+    }
+  }
+
+  seen
 }
 
 // Some of a broad rule's mistakes, which another edit would put right.
@@ -125,10 +154,10 @@ pub fn Opening.rule_aimed_at(
   settings: Settings,
   edit counter: Counter,
 ) -> Found? {
-  common = counter.common(evidence, @fixes, settings.min_support)
+  common = counter.common(evidence, evidence.set_of(@fixes), settings.min_support)
   for (feature, _) in common.sorted_by(((feature, reached)) => (-reached, feature)) {
     var search = Search { evidence, settings, change, opening: self, bar: 0.0 }
-    search.try_single(feature, evidence.features.all[feature].rows.size, edit counter)
+    search.try_single(feature, evidence.features.all[feature].rows.size(), edit counter)
     if search.best is some(found) { return found }
   }
 
@@ -155,7 +184,7 @@ pub data Search {
 
 // Tries the rule that has just this condition. It has at most `most` successes.
 pub fn Search.try_single(edit self, feature: Feature, most: Size, edit counter: Counter) {
-  rows = @evidence.features.all[feature].rows
+  rows = @evidence.features.all[feature].rows.list
   mistakes =
     count_up_to(@limit(most), rows, row => @evidence.outcome(@change, row) == :mistake) else return
 
@@ -167,20 +196,20 @@ pub fn Search.try_single(edit self, feature: Feature, most: Size, edit counter: 
 }
 
 // Some conditions, with the rows that a rule of just those would get right and wrong.
-pub data Branch { when: List<Feature>, successes: List<Row> = [], mistakes: List<Row> = [] }
+pub data Branch { when: List<Feature>, successes: RowSet, mistakes: RowSet }
 
 // `when` has one condition, or none.
 pub fn Search.first_branch(self, when: [Feature]) -> Branch {
-  var branch = Branch { when }
+  var successes = List<Row>(), mistakes = List<Row>()
   for row in @evidence.rows_for(when) {
     match @evidence.outcome(@change, row) {
-      :success => branch.successes.push(row)
-      :mistake => branch.mistakes.push(row)
+      :success => successes.push(row)
+      :mistake => mistakes.push(row)
       :skipped => {}
     }
   }
 
-  branch
+  Branch { when, successes: @evidence.set_of(successes), mistakes: @evidence.set_of(mistakes) }
 }
 
 // Tries the rule that has no condition, with and without an exception.
@@ -188,26 +217,28 @@ pub fn Search.try_always(edit self, edit counter: Counter) {
   branch = @first_branch([])
   draft = Draft { when: [], change: @change }
   @offer(
-    Found { draft, successes: branch.successes.size, mistakes: branch.mistakes.size },
+    Found { draft, successes: branch.successes.size(), mistakes: branch.mistakes.size() },
     edit counter,
   )
-  if @could_win(branch.successes.size, 1) { @try_exceptions(branch, edit counter) }
+  if @could_win(branch.successes.size(), 1) { @try_exceptions(branch, edit counter) }
 }
 
 // Tries the longer rules that start with the branch's conditions.
 // allow(may-not-terminate): each level adds a later feature.
 pub fn Search.narrow(edit self, branch: Branch, edit counter: Counter) {
   length = branch.when.size + 1
-  if not @could_win(branch.successes.size, length) { return }
-  if not @has_grounds(Draft { when: branch.when, change: @change }, branch.successes) { return }
+  if not @could_win(branch.successes.size(), length) { return }
+  if not @has_grounds(Draft { when: branch.when, change: @change }, branch.successes.list) {
+    return
+  }
 
-  features = @evidence.features
   for (feature, successes) in @later_features(branch, edit counter) {
+    rows = @evidence.features.all[feature].rows
+
     // A condition that every row meets adds nothing to another.
-    if features.all[feature].rows.size == @evidence.grid.row_count { continue }
+    if rows.size() == @evidence.grid.row_count { continue }
     if not @could_win(successes, length) { continue }
-    limit = @limit(successes)
-    if count_up_to(limit, branch.mistakes, row => features.holds(feature, row)) is some(mistakes) {
+    if branch.mistakes.count_on(:inside, rows, @limit(successes)) is some(mistakes) {
       draft = Draft { when: branch.when + [feature], change: @change }
       @offer(Found { draft, successes, mistakes }, edit counter)
     }
@@ -215,8 +246,8 @@ pub fn Search.narrow(edit self, branch: Branch, edit counter: Counter) {
     if not @could_win(successes, length + 1) { continue }
     next = Branch {
       when: copy branch.when + [feature],
-      successes: branch.successes.filter(row => features.holds(feature, row)),
-      mistakes: branch.mistakes.filter(row => features.holds(feature, row)),
+      successes: @evidence.set_of(branch.successes.list.filter(row => rows.has(row))),
+      mistakes: @evidence.set_of(branch.mistakes.list.filter(row => rows.has(row))),
     }
 
     if @is_worth_narrowing(next, branch, edit counter) { @narrow(next, edit counter) }
@@ -232,18 +263,18 @@ fn Search.later_features(self, branch: Branch, edit counter: Counter) -> List<(F
   opening = @opening else return counter.common(@evidence, branch.successes, minimum, after: last)
 
   draft = Draft { when: branch.when, change: @change }
-  fixes = opening.fixes.filter(row => @evidence.matches(draft, row))
+  fixes = @evidence.set_of(opening.fixes.filter(row => @evidence.matches(draft, row)))
   counter.common(@evidence, fixes, minimum, after: last).map(((feature, _)) => {
-    (feature, branch.successes.count(row => @evidence.features.holds(feature, row)))
+    (feature, branch.successes.count_shared(@evidence.features.all[feature].rows))
   })
 }
 
 // A condition that prevents no mistake can't make a rule better. But by leaving out other rows, it
 // can make one narrow enough for the opening, or let it pass the test for luck.
 fn Search.is_worth_narrowing(self, next: Branch, branch: Branch, edit counter: Counter) -> Bool {
-  if next.mistakes.size < branch.mistakes.size { return true }
+  if next.mistakes.size() < branch.mistakes.size() { return true }
   if @opening is none and not @settings.tests_for_luck { return false }
-  next.successes.size < branch.successes.size
+  next.successes.size() < branch.successes.size()
     or @evidence.count_alone(Draft { when: next.when, change: @change })
       != counter.alone(@evidence, Draft { when: branch.when, change: @change })
 }
@@ -251,18 +282,24 @@ fn Search.is_worth_narrowing(self, next: Branch, branch: Branch, edit counter: C
 // An exception needs as much support as a rule does. Otherwise any approved record could be
 // explained away, by something that happens to be in it.
 fn Search.try_exceptions(edit self, branch: Branch, edit counter: Counter) {
-  if branch.mistakes.size < @settings.min_support { return }
+  if branch.mistakes.size() < @settings.min_support { return }
 
   // With any more slack than this, nearly every feature would have to be tried.
-  excess = branch.mistakes.size - @settings.max_mistakes(branch.successes.size)
+  excess = branch.mistakes.size() - @settings.max_mistakes(branch.successes.size())
   @slack = (excess / 4).clamp(0, @slack)
-  limit = @limit(branch.successes.size)
+  limit = @limit(branch.successes.size())
 
   // An exception has to cover all but `limit` of the mistakes, so a sample rules out most features.
-  sample = branch.mistakes.first_items(2 * limit + exception_sample_margin)
-  for (feature, _) in counter.common(@evidence, sample, sample.size - limit) {
+  sample = @evidence.set_of(branch.mistakes.list.first_items(2 * limit + exception_sample_margin))
+  unsampled = branch.mistakes.size() - sample.size()
+  minimum = max(sample.size() - limit, @settings.min_support - unsampled)
+  for (feature, covered) in counter.common(@evidence, sample, minimum) {
+    // A very common feature leaves few rows to get right, and so room for few mistakes.
+    rows_left = @evidence.grid.row_count - @evidence.features.all[feature].rows.size()
+    if sample.size() - covered > @limit(rows_left) { continue }
+
     Counts { successes, mistakes } = @counts_without(feature, branch) else continue
-    if branch.mistakes.size - mistakes < @settings.min_support { continue }
+    if branch.mistakes.size() - mistakes < @settings.min_support { continue }
     draft = Draft { when: branch.when, change: @change, unless: feature }
     @offer(Found { draft, successes, mistakes }, edit counter)
   }
@@ -270,38 +307,16 @@ fn Search.try_exceptions(edit self, branch: Branch, edit counter: Counter) {
 
 // Counts the branch's rows that lack the feature. It may return none if such a rule can't win.
 fn Search.counts_without(self, feature: Feature, branch: Branch) -> Counts? {
-  features = @evidence.features
-  rows = features.all[feature].rows
-
-  // A default can have thousands of rare features to try, so each is counted from its own rows.
-  if rows.size < branch.successes.size {
-    left_out = @evidence.count_among(Draft { when: branch.when, change: @change }, rows)
-    successes = branch.successes.size - left_out.successes
-    if not @could_win(successes, branch.when.size + 1) { return none }
-    return Counts { successes, mistakes: branch.mistakes.size - left_out.mistakes }
-  }
+  rows = @evidence.features.all[feature].rows
 
   // Many features cover nearly every row. Counting the successes first drops those cheaply.
-  successes = branch.successes.count(row => not features.holds(feature, row))
+  successes = branch.successes.size() - branch.successes.count_shared(rows)
   if not @could_win(successes, branch.when.size + 1) { return none }
-  mistakes =
-    try count_up_to(@limit(successes), branch.mistakes, row => not features.holds(feature, row))
-  Counts { successes, mistakes }
+  Counts { successes, mistakes: try branch.mistakes.count_on(:outside, rows, @limit(successes)) }
 }
 
 // Any positive number gives the same rules. This only affects speed.
 const exception_sample_margin = 8
-
-// Returns none as soon as the count passes the limit, which is how most rules are turned down.
-pub fn count_up_to(limit: Int, rows: [Row], counts: fn(Row) -> Bool) -> Size? {
-  var count = 0
-  for row in rows {
-    count += Int(counts(row))
-    if count > limit { return none }
-  }
-
-  count
-}
 
 // A rule with more mistakes than this is unacceptable, and stays so until the slack is used up.
 fn Search.limit(self, successes: Size) -> Int {
