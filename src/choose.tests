@@ -259,6 +259,15 @@ test "a match with another field comes after an exact value, and before a word" 
   expect chosen(varied) == ["When z is the same as x, clear z."]
 }
 
+test "of the fields that fit the same reviews, the first is used, unless another is being changed" {
+  history = fixed(3, "a=p#|b=q|c=r|z=#", "a=p#|b=q|c=r|z=new") + left_alone(3, "a=s#|b=t|c=u|z=#")
+  expect chosen(history) == [`When b is "q", set z to "new".`]
+
+  cleared = fixed(3, "b=#|c=#", "b=#|c=") + fixed(3, "x=#|y=#", "x=|y=#")
+  expect chosen(cleared + left_alone(3, "b=#|c=1#|x=#|y=1#"))
+    == ["When c is the same as b, clear c.", "When x is the same as y, clear x."]
+}
+
 test "rules of equal worth for different actions are put in the same order of preference" {
   // Setting z to "a" would get five right, and get wrong one that the other rule puts right.
   history = fixed(5, "x=p|z=#", "x=p|z=a")

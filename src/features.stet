@@ -1,13 +1,20 @@
 // The conditions that are common enough to be in a rule, indexed both ways.
 
 import ./conditions { Condition, Test, words_of }
-import ./grid { Grid, Row, Value, blank }
+import ./grid { Edit, Grid, Row, Value, blank }
 import ./row_sets { RowSet }
 
 // A feature is a condition's position in the index. Rarer ones come first.
 pub type Feature = u32
 
-pub data Indexed { condition: Condition, column: Size, rows: RowSet }
+pub data Indexed {
+  condition: Condition,
+  column: Size,
+  rows: RowSet,
+
+  // Whether another column has a feature with the same rows, and a lower rank or else number.
+  is_repeat: Bool = false,
+}
 
 // Each row's features are ascending.
 pub data Features { all: List<Indexed>, of_row: List<List<Feature>> }
@@ -34,6 +41,7 @@ pub fn Features.new(grid: Grid, min_rows: Int) -> Features {
   }
 
   all.sort_by(feature => (feature.rows.size(), feature.condition.text()))
+  for number in repeats_in(all) { all[number].is_repeat = true }
 
   var of_row = List.filled(grid.row_count, List<Feature>())
   for number, feature in all {
@@ -45,6 +53,20 @@ pub fn Features.new(grid: Grid, min_rows: Int) -> Features {
 
 pub inline fn Features.holds(self, feature: Feature, row: Row) -> Bool {
   @all[feature].rows.has(row)
+}
+
+// Whether the feature could be in the best rule for the edit. A repeat gives the same counts as the
+// feature that it repeats, and loses the tie unless it asks about a field that's being changed.
+pub inline fn Features.is_worth_trying(self, feature: Feature, change: Edit) -> Bool {
+  not @all[feature].is_repeat or change.writes(@all[feature].column)
+}
+
+fn repeats_in(all: [Indexed]) -> List<Int> {
+  var seen = Set<([Row], [u64])>()
+  List
+    .filled_by(all.size, number => number)
+    .sorted_by(number => rank(all[number].condition.test))
+    .filter(number => not seen.add(all[number].rows.key()))
 }
 
 // When tests do equally well, the one with the lower rank reads better or reaches less far.

@@ -83,6 +83,13 @@ pub fn Edit.columns(self) -> List<Size> {
   }
 }
 
+pub fn Edit.writes(self, column: Size) -> Bool {
+  match self {
+    :write(at, _) | :rework(at, _) | :fill(at, _) => at == column
+    :swap(first, second) => first == column or second == column
+  }
+}
+
 pub fn Edit.overlaps(self, other: Edit) -> Bool {
   @columns().any(column => other.columns().has(column))
 }

@@ -103,7 +103,7 @@ fn Leads.list_leads(edit self, evidence: Evidence, settings: Settings, edit coun
 
   // A pair may be needed in just a few of its fixes, and then most features lead nowhere.
   fixes = evidence.set_of(@fixes)
-  common = counter.common(evidence, fixes, settings.min_support).filter(((feature, _)) => {
+  common = counter.common(evidence, fixes, settings.min_support, @change).filter(((feature, _)) => {
     evidence.is_needed(Draft { when: [feature], change: @change }, settings.min_support)
   })
 

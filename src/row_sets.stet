@@ -23,6 +23,12 @@ pub inline fn RowSet.has(self, row: Row) -> Bool {
   if @bits is some(bits) { bits.has(row) } else { is_among(row, @list) }
 }
 
+// Is the same for two sets just if their rows are, so long as they were made with the same
+// sparsest.
+pub fn RowSet.key(self) -> ([Row], [u64]) {
+  if @bits is some(bits) { ([], bits.key()) } else { (@list, []) }
+}
+
 // Whether comparing its bits with another set's takes no more than this many steps.
 fn RowSet.has_words_within(self, steps: Int) -> Bool {
   @bits is some(bits) and bits.key().size <= steps

@@ -71,12 +71,13 @@ fn Counter.alone(edit self, evidence: Evidence, draft: Draft) -> Counts {
 }
 
 // Returns the features that at least `minimum` of the rows have, with their counts, commonest
-// first. It leaves out those up to `after`.
+// first. It leaves out those up to `after`, and if there's an edit, those not worth trying for it.
 pub fn Counter.common(
   edit self,
   evidence: Evidence,
   rows: RowSet,
   minimum: Int,
+  change: Edit?,
   after: Int = -1,
 ) -> List<(Feature, Size)> {
   require minimum >= 1
@@ -90,17 +91,25 @@ pub fn Counter.common(
 
   var common = List<(Feature, Size)>()
   for feature in first_by_bits..all.size {
+    if not is_wanted(Feature(feature), change, evidence) { continue }
     count = rows.count_shared(all[feature].rows)
     if count >= minimum { common.push((Feature(feature), count)) }
   }
 
   for feature in @count_by_row(evidence, rows.list, after + 1, first_by_bits) {
-    if @counts[feature] >= minimum { common.push((feature, @counts[feature])) }
+    if @counts[feature] >= minimum and is_wanted(feature, change, evidence) {
+      common.push((feature, @counts[feature]))
+    }
+
     @counts[feature] = 0
   }
 
   common.sort_by_int(((_, count)) => -count)
   common
+}
+
+fn is_wanted(feature: Feature, change: Edit?, evidence: Evidence) -> Bool {
+  evidence.features.is_worth_trying(feature, change else return true)
 }
 
 // Counts the features from `start` to before `end`, and returns those that any of the rows has.
@@ -154,7 +163,8 @@ pub fn Opening.rule_aimed_at(
   settings: Settings,
   edit counter: Counter,
 ) -> Found? {
-  common = counter.common(evidence, evidence.set_of(@fixes), settings.min_support)
+  // This takes the first that's acceptable and not the best, so a repeat may be the one.
+  common = counter.common(evidence, evidence.set_of(@fixes), settings.min_support, change: none)
   for (feature, _) in common.sorted_by(((feature, reached)) => (-reached, feature)) {
     var search = Search { evidence, settings, change, opening: self, bar: 0.0 }
     search.try_single(feature, evidence.features.all[feature].rows.size(), edit counter)
@@ -260,11 +270,12 @@ pub fn Search.narrow(edit self, branch: Branch, edit counter: Counter) {
 // They're only added in ascending order, so each set of them is tried once, from its rarest.
 fn Search.later_features(self, branch: Branch, edit counter: Counter) -> List<(Feature, Size)> {
   (last, minimum) = (branch.when[branch.when.size - 1], @settings.min_support)
-  opening = @opening else return counter.common(@evidence, branch.successes, minimum, after: last)
+  opening =
+    @opening else return counter.common(@evidence, branch.successes, minimum, @change, after: last)
 
   draft = Draft { when: branch.when, change: @change }
   fixes = @evidence.set_of(opening.fixes.filter(row => @evidence.matches(draft, row)))
-  counter.common(@evidence, fixes, minimum, after: last).map(((feature, _)) => {
+  counter.common(@evidence, fixes, minimum, @change, after: last).map(((feature, _)) => {
     (feature, branch.successes.count_shared(@evidence.features.all[feature].rows))
   })
 }
@@ -293,7 +304,7 @@ fn Search.try_exceptions(edit self, branch: Branch, edit counter: Counter) {
   sample = @evidence.set_of(branch.mistakes.list.first_items(2 * limit + exception_sample_margin))
   unsampled = branch.mistakes.size() - sample.size()
   minimum = max(sample.size() - limit, @settings.min_support - unsampled)
-  for (feature, covered) in counter.common(@evidence, sample, minimum) {
+  for (feature, covered) in counter.common(@evidence, sample, minimum, @change) {
     // A very common feature leaves few rows to get right, and so room for few mistakes.
     rows_left = @evidence.grid.row_count - @evidence.features.all[feature].rows.size()
     if sample.size() - covered > @limit(rows_left) { continue }

@@ -24,7 +24,7 @@ test "the common features are those that enough of the rows have" (census: Censu
       if count >= census.minimum { expected.push((Feature(number), count)) }
     }
 
-    expect counter.common(evidence, evidence.set_of(rows), census.minimum, after).sorted()
+    expect counter.common(evidence, evidence.set_of(rows), census.minimum, none, after).sorted()
       == expected
   }
 }
