@@ -21,4 +21,5 @@ check tick_boxes 2 30 2021717617
 check drawn_forms 1 60 4249054648
 check drawn_forms 2 60 4294967295
 check drawn_forms 4 60 157127882
+check abbreviations 2 30 1239599176
 exit $status
