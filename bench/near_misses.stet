@@ -7,13 +7,14 @@ import ./forms { Forms }
 import ./orders { Orders }
 
 // The seed of a drawn history also chooses its size and its habits.
-type Kind = tick_boxes | drawn_forms | abbreviations
+type Kind = tick_boxes | drawn_forms | abbreviations | drawn_orders
 
 fn case_of(kind: Kind, edit rng: random.Rng) -> (List<Entry>, Settings) {
   match kind {
     :tick_boxes => (Forms {}.history(edit rng), Settings {})
     :drawn_forms => (Forms.drawn(edit rng).history(edit rng), Settings {})
     :abbreviations => (Orders {}.history(edit rng), Settings { min_accuracy: 0.8 })
+    :drawn_orders => (Orders.drawn(edit rng).history(edit rng), Settings { min_accuracy: 0.75 })
   }
 }
 

@@ -11,6 +11,15 @@ pub data Orders {
   abbreviated: Size = 15,  // How many words in 100.
 }
 
+pub fn Orders.drawn(edit rng: random.Rng) -> Orders {
+  Orders {
+    reviews: 60_000 + rng.below(40_000),
+    abbreviations: 14 + rng.below(10),
+    words: 2 + rng.below(2),
+    abbreviated: 8 + rng.below(8),
+  }
+}
+
 pub fn Orders.history(self, edit rng: random.Rng) -> List<Entry> {
   List.filled_by(@reviews, number => {
     var record = Record()

@@ -22,4 +22,7 @@ check drawn_forms 1 60 4249054648
 check drawn_forms 2 60 4294967295
 check drawn_forms 4 60 157127882
 check abbreviations 2 30 1239599176
+check drawn_orders 1 40 4108932462
+check drawn_orders 3 40 462400522
+check drawn_orders 5 40 4167130399
 exit $status
