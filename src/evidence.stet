@@ -22,7 +22,15 @@ pub fn Draft.features(self) -> List<Feature> {
 pub type Outcome = skipped | success | mistake
 
 // The rows that a rework gets right and wrong, as the only rule.
-type Survey { right: BitSet = BitSet(), wrong: BitSet = BitSet() }
+type Survey {
+  right: BitSet = BitSet(),
+  wrong: BitSet = BitSet(),
+  changed: List<Row>? = none,  // Both together, if they're no more than a quarter of the rows.
+}
+
+// Rows among which are all that a rule would change alone. It changes just those that its edit
+// would, and that match `rest`.
+pub data Scope { rows: [Row], rest: Draft }
 
 pub type Evidence {
   pub readonly grid: Grid,
@@ -55,9 +63,21 @@ pub fn Evidence.new(reviews: [Review], min_support: Int) -> Evidence {
 // The search keeps few sets at a time, so all but the smallest can have bits.
 pub fn Evidence.set_of(self, take rows: List<Row>) -> RowSet { RowSet(rows, @grid.row_count, 1024) }
 
-// Returns the rows that meet the first of the conditions, or every row if there are none.
-pub fn Evidence.rows_for(self, when: [Feature]) -> [Row] {
-  if when.first() is some(rarest) { @features.all[rarest].rows.list } else { @all_rows }
+// Uses the rows of the rule's first condition, or those that its rework changes if they're fewer.
+pub fn Evidence.scope_of(self, draft: Draft) -> Scope {
+  rows = if draft.when.first() is some(rarest) {
+    @features.all[rarest].rows.list
+  } else {
+    @all_rows
+  }
+
+  if draft.change is :rework(_, sighting) and @surveys[sighting] is some(survey) {
+    if survey.changed is some(changed) and changed.size < rows.size {
+      return Scope { rows: changed, rest: draft }
+    }
+  }
+
+  Scope { rows, rest: Draft { ..draft, when: draft.when[min(1, draft.when.size)..] } }
 }
 
 // Returns what would come of making the edit in this row, in a rule at the end of the list.
@@ -113,15 +133,18 @@ fn Evidence.outcome_of_running(self, sighting: Size, row: Row) -> Outcome {
 pub fn Evidence.survey(edit self, change: Edit) -> List<Row>? {
   :rework(_, sighting) = change else return none
   if @surveys[sighting] is not none { return none }
-  var survey = Survey {}
+  var survey = Survey {}, changed = List<Row>()
   for row in @all_rows {
     match @outcome_of_running(sighting, row) {
       :success => survey.right.add(row)
       :mistake => survey.wrong.add(row)
-      :skipped => {}
+      :skipped => continue
     }
+
+    changed.push(row)
   }
 
+  if changed.size * 4 <= @grid.row_count { survey.changed = changed }
   right = survey.right.list().map(row => Row(row))
   @surveys[sighting] = survey
   right
@@ -132,26 +155,25 @@ pub inline fn Evidence.matches(self, draft: Draft, row: Row) -> Bool {
     and not (draft.unless is some(exception) and @features.holds(exception, row))
 }
 
+// Returns what the rule would do to this row, at the end of the list.
+pub inline fn Evidence.outcome_for(self, draft: Draft, row: Row) -> Outcome {
+  if @matches(draft, row) { @outcome(draft.change, row) } else { :skipped }
+}
+
 // Counts what the rule would do as the only one. It may have no conditions.
 pub fn Evidence.count_alone(self, draft: Draft) -> Counts {
   var counts = Counts {}
-  if draft.when.first() is some(rarest) {
-    rest = Draft { ..draft, when: draft.when[1..] }
-    for row in @features.all[rarest].rows.list { @count_row(rest, row, edit counts) }
-  } else {
-    for row in 0..@grid.row_count { @count_row(draft, Row(row), edit counts) }
+  Scope { rows, rest } = @scope_of(draft)
+  for row in rows {
+    if not @matches(rest, row) { continue }
+    match @outcome_alone(draft.change, row) {
+      :success => counts.successes += 1
+      :mistake => counts.mistakes += 1
+      :skipped => {}
+    }
   }
 
   counts
-}
-
-inline fn Evidence.count_row(self, draft: Draft, row: Row, edit counts: Counts) {
-  if not @matches(draft, row) { return }
-  match @outcome_alone(draft.change, row) {
-    :success => counts.successes += 1
-    :mistake => counts.mistakes += 1
-    :skipped => {}
-  }
 }
 
 // Whether the rule's only condition is an exact value of a field that it changes.
@@ -175,7 +197,7 @@ pub fn Evidence.has_grounds(self, draft: Draft, rows: [Row], min_support: Int) -
 // Whether the rule would get enough of the rows that its rework is needed in, if it has one.
 pub fn Evidence.is_needed(self, draft: Draft, min_support: Int) -> Bool {
   :rework(at, sighting) = draft.change else return true
-  (needed_in, rows) = (@sightings[sighting].needed_in, @rows_for(draft.when))
+  (needed_in, rows) = (@sightings[sighting].needed_in, @scope_of(draft).rows)
 
   // Either list may be thousands of times as long as the other.
   var count = 0
@@ -190,9 +212,10 @@ pub fn Evidence.is_needed(self, draft: Draft, min_support: Int) -> Bool {
 // Whether the rules in the list spare this one at least `min_support` mistakes.
 pub fn Evidence.is_fallback(self, draft: Draft, min_support: Int) -> Bool {
   var spared = 0
-  for row in @rows_for(draft.when) {
+  Scope { rows, rest } = @scope_of(draft)
+  for row in rows {
     if not @is_blocked(draft.change, row) { continue }
-    spared += Int(@outcome_alone(draft.change, row) == :mistake and @matches(draft, row))
+    spared += Int(@outcome_alone(draft.change, row) == :mistake and @matches(rest, row))
     if spared >= min_support { return true }
   }
 
@@ -201,9 +224,8 @@ pub fn Evidence.is_fallback(self, draft: Draft, min_support: Int) -> Bool {
 
 // Returns the rows that the rule would change, at the end of the list.
 pub fn Evidence.rows_changed_by(self, draft: Draft) -> List<Row> {
-  @rows_for(draft.when).filter(row => {
-    @matches(draft, row) and @outcome(draft.change, row) != :skipped
-  })
+  Scope { rows, rest } = @scope_of(draft)
+  rows.filter(row => @outcome_for(rest, row) != :skipped)
 }
 
 // Puts the rule at the end of the list, so that later rules can't have the fields that it changes.

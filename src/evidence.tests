@@ -1,3 +1,4 @@
+import random
 import ./helpers { corrected }
 import ./history { reviews_in }
 
@@ -21,4 +22,29 @@ test "a pair is needed only in rows that need both halves, and that no earlier r
 
   evidence.add_rule(narrow)
   expect evidence.is_needed(always, 2) and not evidence.is_needed(always, 3)
+}
+
+// Few values have any one fault, so that a rework changes fewer rows than most conditions have.
+test "a rework's rules have the same counts once it has been surveyed" (seed: u32) {
+  var rng = random.new(seed)
+  history = List.filled_by(60, _ => {
+    words = List.filled_by(2, _ => if rng.below(5) == 0 { "s{rng.below(3)}" } else { "-" })
+    value = words.join(" ") + " ".repeat(rng.below(8) / 7)
+    by = "by={rng.below(3)}"
+    corrected("", "x={value}|{by}", "x={value.replace("s", "t").trim()}|{by}")
+  })
+
+  reviews = reviews_in(history)
+  plain = Evidence(reviews, 1)
+  var surveyed = Evidence(reviews, 1)
+  for number, sighting in plain.sightings {
+    change = Edit.rework(sighting.column, number)
+    _ = surveyed.survey(change)
+    pick = Feature(rng.below(plain.features.all.size))
+    for when in [List<Feature>(), [pick]] {
+      draft = Draft { when, change }
+      expect surveyed.count_alone(draft) == plain.count_alone(draft)
+      expect surveyed.rows_changed_by(draft) == plain.rows_changed_by(draft)
+    }
+  }
 }

@@ -1,7 +1,7 @@
 // Finds the best of the rules for one edit that start with one feature, or have no condition. It
 // considers every rule that the index allows, and skips only those that can't reach the bar.
 
-import ./evidence { Draft, Evidence }
+import ./evidence { Draft, Evidence, Scope }
 import ./features { Feature, rank }
 import ./grid { Edit, Row }
 import ./luck { is_more_than_luck }
@@ -194,15 +194,13 @@ pub data Search {
 
 // Tries the rule that has just this condition. It has at most `most` successes.
 pub fn Search.try_single(edit self, feature: Feature, most: Size, edit counter: Counter) {
-  rows = @evidence.features.all[feature].rows.list
+  draft = Draft { when: [feature], change: @change }
+  Scope { rows, rest } = @evidence.scope_of(draft)
   mistakes =
-    count_up_to(@limit(most), rows, row => @evidence.outcome(@change, row) == :mistake) else return
+    count_up_to(@limit(most), rows, row => @evidence.outcome_for(rest, row) == :mistake) else return
 
-  successes = rows.count(row => @evidence.outcome(@change, row) == :success)
-  @offer(
-    Found { draft: Draft { when: [feature], change: @change }, successes, mistakes },
-    edit counter,
-  )
+  successes = rows.count(row => @evidence.outcome_for(rest, row) == :success)
+  @offer(Found { draft, successes, mistakes }, edit counter)
 }
 
 // Some conditions, with the rows that a rule of just those would get right and wrong.
@@ -211,8 +209,9 @@ pub data Branch { when: List<Feature>, successes: RowSet, mistakes: RowSet }
 // `when` has one condition, or none.
 pub fn Search.first_branch(self, when: [Feature]) -> Branch {
   var successes = List<Row>(), mistakes = List<Row>()
-  for row in @evidence.rows_for(when) {
-    match @evidence.outcome(@change, row) {
+  Scope { rows, rest } = @evidence.scope_of(Draft { when, change: @change })
+  for row in rows {
+    match @evidence.outcome_for(rest, row) {
       :success => successes.push(row)
       :mistake => mistakes.push(row)
       :skipped => {}
@@ -360,7 +359,7 @@ fn Search.offer(edit self, take found: Found, edit counter: Counter) {
 
   // Most rules lose even if they aren't fallbacks, which takes longer to find out.
   if not @would_lead(found) { return }
-  if not @has_grounds(found.draft, @evidence.rows_for(found.draft.when)) { return }
+  if not @has_grounds(found.draft, @evidence.scope_of(found.draft).rows) { return }
   found.is_fallback = @evidence.is_fallback(found.draft, @settings.min_support)
   if not @would_lead(found) { return }
 
