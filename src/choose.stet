@@ -2,7 +2,7 @@
 // has to wait while a narrower one would put enough of its mistakes right.
 
 import ./evidence { Draft, Evidence }
-import ./grid { Edit }
+import ./grid { Edit, Row }
 import ./history { Review }
 import ./leads { Leads }
 import ./reworks { place }
@@ -25,6 +25,10 @@ type Chooser {
   counter: Counter,
   targets: List<Target>,
   rules: List<Rule> = [],
+
+  // By column and row, the needed reworks that would put it right, as of the first time that it was
+  // a mistake. As the list grows, they can only get fewer.
+  mends: Map<(Size, Row), List<Edit>> = Map(),
 }
 
 pub fn choose_rules(reviews: [Review], settings: Settings) -> List<Rule> {
@@ -142,19 +146,15 @@ fn Chooser.next_opening(self, openings: Map<Edit, Opening>) -> Size? {
 }
 
 // Returns the edits that would put right at least the minimum support of the rule's mistakes.
-fn Chooser.openings_in(self, broad: Draft) -> Map<Edit, Opening> {
+fn Chooser.openings_in(edit self, broad: Draft) -> Map<Edit, Opening> {
   changed = @evidence.rows_changed_by(broad)
   mistakes = changed.filter(row => @evidence.outcome(broad.change, row) == :mistake)
   var openings = Map<Edit, Opening>()
   if mistakes.size < @settings.min_support { return openings }
 
   var candidates = @evidence.grid.edits_in(mistakes)
-  for number, sighting in @evidence.sightings {
-    change = Edit.rework(sighting.column, number)
-    if not change.overlaps(broad.change) { continue }
-    if @evidence.is_needed(Draft { when: [], change }, @settings.min_support) {
-      candidates[change] = mistakes
-    }
+  for column in broad.change.columns() {
+    for change, rows in take @reworks_in(column, mistakes) { candidates[change] = rows }
   }
 
   for change, made_in in candidates {
@@ -171,6 +171,31 @@ fn Chooser.openings_in(self, broad: Draft) -> Map<Edit, Opening> {
   }
 
   openings
+}
+
+// Returns the column's reworks that are still needed, each with those of the rows that it gets
+// right.
+fn Chooser.reworks_in(edit self, column: Size, rows: [Row]) -> Map<Edit, List<Row>> {
+  var rows_by_rework = Map<Edit, List<Row>>()
+  for number, sighting in @evidence.sightings {
+    draft = Draft { when: [], change: :rework(sighting.column, number) }
+    if sighting.column == column and @evidence.is_needed(draft, @settings.min_support) {
+      rows_by_rework[draft.change] = []
+    }
+  }
+
+  needed = rows_by_rework.keys()
+  for row in rows {
+    mends = @mends.get_or_insert_by((column, row), () => {
+      needed.filter(change => @evidence.outcome(change, row) == :success)
+    })
+
+    for change in mends {
+      if edit rows_by_rework.get(change) is some(mended) { mended.push(row) }
+    }
+  }
+
+  rows_by_rework
 }
 
 // The first wins a tie, so they're sorted by preference, and never by the order of the reviews.

@@ -5,6 +5,7 @@ import ./features { Feature, Features }
 import ./grid { Edit, Grid, Row, blank, is_among }
 import ./history { Review }
 import ./replay { Counts }
+import ./reworks { Rework }
 import ./row_sets { RowSet }
 import ./rules { Action, Rule }
 import ./sightings { Sighting, sightings_in }
@@ -36,7 +37,8 @@ pub type Evidence {
   pub readonly grid: Grid,
   pub readonly features: Features,
   pub readonly sightings: List<Sighting>,
-  surveys: List<Survey?>,  // By sighting. Most are never needed.
+  surveys: List<Survey?>,                                // By sighting. Most are never needed.
+  changed_by_half: Map<(Size, Rework), BitSet> = Map(),  // By column, for the surveys of pairs.
   all_rows: List<Row>,
   is_taken: List<List<Bool>>,  // By column and row, whether a rule in the list has changed it.
   pub readonly changes: List<Size>,  // By feature, how often the list's rules change a row with it.
@@ -128,13 +130,13 @@ fn Evidence.outcome_of_running(self, sighting: Size, row: Row) -> Outcome {
   if written == @grid.texts[column.after[row]] { :success } else { :mistake }
 }
 
-// Runs a rework over every row, so that its outcomes are quick to look up, and returns the rows
+// Runs a rework over the rows, so that its outcomes are quick to look up, and returns the rows
 // that it gets right. Returns none if that's been done, or if the edit isn't a rework.
 pub fn Evidence.survey(edit self, change: Edit) -> List<Row>? {
   :rework(_, sighting) = change else return none
   if @surveys[sighting] is not none { return none }
   var survey = Survey {}, changed = List<Row>()
-  for row in @all_rows {
+  for row in @rows_to_survey(sighting) {
     match @outcome_of_running(sighting, row) {
       :success => survey.right.add(row)
       :mistake => survey.wrong.add(row)
@@ -148,6 +150,30 @@ pub fn Evidence.survey(edit self, change: Edit) -> List<Row>? {
   right = survey.right.list().map(row => Row(row))
   @surveys[sighting] = survey
   right
+}
+
+// A pair can only change a row that one of its halves would, and many pairs share each half.
+fn Evidence.rows_to_survey(edit self, sighting: Size) -> List<Row> {
+  (column, halves) = (@sightings[sighting].column, @sightings[sighting].rework.halves())
+  if halves.is_empty() { return @all_rows }
+
+  var rows = BitSet()
+  for half in halves {
+    rows.add_all(@changed_by_half.get_or_insert_by((column, half), () => {
+      rows_changed_in(@grid, column, half)
+    }))
+  }
+
+  rows.list().map(row => Row(row))
+}
+
+fn rows_changed_in(grid: Grid, column: Size, how: Rework) -> BitSet {
+  var rows = BitSet()
+  for row, value in grid.columns[column].before {
+    if how.changed(grid.texts[value]) is not none { rows.add(row) }
+  }
+
+  rows
 }
 
 pub inline fn Evidence.matches(self, draft: Draft, row: Row) -> Bool {
@@ -207,6 +233,13 @@ pub fn Evidence.is_needed(self, draft: Draft, min_support: Int) -> Bool {
   }
 
   false
+}
+
+// Returns those of the edit's successes that count towards its being needed. Only a pair has
+// others.
+pub fn Evidence.needed_among(self, change: Edit, successes: RowSet) -> List<Row> {
+  :rework(_, sighting) = change else return successes.list
+  @sightings[sighting].needed_in.filter(row => successes.has(row))
 }
 
 // Whether the rules in the list spare this one at least `min_support` mistakes.

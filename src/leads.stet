@@ -103,9 +103,15 @@ fn Leads.list_leads(edit self, evidence: Evidence, settings: Settings, edit coun
 
   // A pair may be needed in just a few of its fixes, and then most features lead nowhere.
   fixes = evidence.set_of(@fixes)
-  common = counter.common(evidence, fixes, settings.min_support, @change).filter(((feature, _)) => {
-    evidence.is_needed(Draft { when: [feature], change: @change }, settings.min_support)
-  })
+  needed = evidence.set_of(evidence.needed_among(@change, fixes))
+  var common = counter.common(evidence, needed, settings.min_support, @change)
+  if needed.size() < fixes.size() {
+    common = common.map(((feature, _)) => {
+      (feature, fixes.count_shared(evidence.features.all[feature].rows))
+    })
+
+    common.sort_by_int(((_, successes)) => -successes)
+  }
 
   for (feature, successes) in common {
     lead = Lead { feature, kind: :single, successes }
