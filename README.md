@@ -195,9 +195,15 @@ With 12 fields and 103 rules to find, bench/main.stet learns from 100,000 review
 
 With stray spaces, lower case, 20 abbreviations and a fill to find, 100,000 reviews take about 5 seconds, and a million take 40 and 5 GB.
 
+If a value can have two of 20 abbreviations, each pair makes mistakes that another would put right. With 15 words in 100 abbreviated and a `min_accuracy` of 0.8, 100,000 reviews take about 7 seconds. With 25 in 100 and an accuracy of 0.7, they take 20 to 30. A million reviews, with 4 in 100 and the default settings, take about 25.
+
+A form with 60 tick boxes, and a fix that nothing predicts, takes about 2 seconds for 5,000 reviews.
+
 Turning rules down adds little. With 100,000 reviews and 2,000 rules, learning takes about 6 seconds, whether you turn down none, half of them, or one that nearly all the others rely on.
 
-Three things take much longer:
+These take much longer:
 - Hundreds of words that clerks replace, in a field that often has another fault too, since each makes a pair to search. With 100,000 reviews, 300 such words and a stray space in half of the values, that's from 25 seconds to two minutes.
 - Thousands of rules for a few actions. With 100,000 reviews, 3,000 rules that put suppliers in ten accounts take about 11 seconds, and twice as many of both take 40. With the test for luck off, thousands of lucky rules can do the same.
-- Hundreds of fields that share a few values, as on a survey, since any two may be the same. With 5,000 reviews and some fixes that nothing predicts, 100 such fields take 10 seconds, and 200 take three minutes.
+- Hundreds of fields that share a few values, as on a survey, since any two may be the same. With 5,000 reviews and some fixes that nothing predicts, 100 such fields take 10 seconds, and 200 take over two minutes.
+- More tick boxes, or more reviews of them. With 5,000 reviews, 100 boxes take 10 seconds, and 200 take over five minutes. With 100,000 reviews, 60 boxes take 45 seconds and 5 GB. With three conditions, even 30 boxes take over a minute for 5,000 reviews.
+- A low `min_accuracy`, if it lets in hundreds of rules that wait for each other. Say that 50,000 invoices each carry 12 fields of their supplier's details, and clerks use the supplier's usual account about 7 times in 10. That takes 4 seconds at the default, a minute at 0.6 and four minutes at 0.5.
