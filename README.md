@@ -168,13 +168,14 @@ A rule is acceptable only if all of them pass. One with no exception, whose only
 These are proved of the four calls above, for every call that returns:
 - A condition matches just the records that it describes, for every kind of condition and any text.
 - Each rule's successes, mistakes, overreaches and saved edits are exactly those of running the list in order, on the earlier and on the held-aside reviews, and in `measure`. Changing an approved record always counts as an overreach.
-- Every value that a rule loses is reported against that rule, and nothing else is, on both sides of the cutoff and in `measure`.
+- A rule's `losses` has every review in which it loses a value, and no other, on both sides of the cutoff and in `measure`. Printing the `Loses` line from those is only tested.
 - The totals for the whole list are exact too. The edits that its rules save add up to the edits that the list saves, and every approved record that a rule changes is counted.
 - Every fallback is marked in its proposal, with exactly the counts that it has alone, and nothing else is marked.
 - For a given cutoff, held-aside reviews have no effect on the rules, their order or those marks.
 - Unreviewed records have no effect on what `learn` proposes, or on any of its counts but their own, which is exact.
 - You're never shown a rule with the same action, conditions and exception as one that you've turned down. A similar rule can still be shown, even if it changes the same records.
-- Turning rules down never brings in a rule, or reorders the rest. `left_out` is exactly the number of proposals that matched your list, and that, `also_out` and the rules that you're shown add up to the rules that you'd get with nothing turned down. If none matched, the report is just as it would be with nothing turned down.
+- Turning rules down never brings in a rule, or reorders the rest. `left_out` is exactly the number of proposals that matched your list. If none did, the report is just as it would be with nothing turned down.
+- The rules that you're shown, `left_out` and `also_out` add up to the rules that you'd get with nothing turned down.
 - A rule that you haven't turned down is left out only if it's no longer good enough without the left-out rules above it. That means it misses your minimums, or what a rework or a fill needs for variety or joining.
 - `apply` makes exactly the changes that the counts are based on, and no others.
 - In `apply`, no rework or fill blanks a field, and no fill changes a field that has a value, or any field but its own.
