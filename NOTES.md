@@ -53,10 +53,12 @@ The rest are:
 - A rule's worth is its successes less its mistakes, doubled for a swap, and divided by its number of conditions, or by one if it has none. Of the rules for one action, the one that's worth most is taken. The list is built greedily from those, so it may not be the best possible list, or be strictly in order of worth.
 - A plain replacement of one known value, such as `When country is "UK", set country to "GB"`, is taken before any broader rule for the same action, if it meets the minimums. It still has to wait for any narrower rule that would put its mistakes right.
 - A rule puts right another's mistake if it's a success on that record and they change a field in common.
-- When a rule has to wait for narrower ones, they're added until none is left, and then it competes again. Their actions are taken in the usual order. If such an action has a better rule than the narrower one, that still comes first, unless it's waiting too.
-- There's one change to that order. A rework or a fill comes last if it repeats more of the waiting rule's successes than it puts mistakes right, as two pairs do that both tidy spaces. If such rules wait for each other, the narrowest that has one condition goes first, such as `When street has the word "Rd"`, whatever it's worth.
+- When a rule has to wait for narrower ones, they're added until none is left, and then it competes again.
+- The actions that have a narrower rule are taken in the usual order, except that echoes come last. An *echo* is a rework or a fill that repeats more of the waiting rule's successes than it puts mistakes right, as two pairs do that both tidy spaces.
+- The first such action's best rule goes ahead, even if it isn't the narrower one, and may have to wait in its turn. But if it isn't the narrower one and is waiting already, the rules have come round in a *circle*, and the narrower one goes ahead.
+- In a circle, an echo's narrower rule has one condition if it can, such as `When street has the word "Rd"`, whatever it's worth. That's the condition that puts the most mistakes right, then the one that fits the fewest reviews, and then the one whose wording sorts first. If an echo that was met on the way round has such a rule that's narrower still, the narrowest goes ahead.
 - When rules are compared, by worth or in a tie, a fallback counts as having one more condition, and never as a plain replacement. That doesn't count towards `max_conditions`. So a fallback with no condition keeps its worth, and loses only ties.
-- Between rules of equal worth, the order of preference is fewer conditions, fewer mistakes, no exception, conditions on the changed field, and exact values over patterns. That holds between different actions too. After that, a replacement, a clearing or a swap goes first, then a single rework in the order above, then a fill, and then a joined action, by the kind of its first half and then of its second.
+- Between rules of equal worth, the order of preference is fewer conditions, fewer mistakes, no exception, conditions on the changed field, and exact values over patterns. That holds between different actions too. After that, a replacement, a clearing or a swap goes first, then a single rework in the order above, then a fill, and then a joined action, by the kind of its first half and then of its second. None of this applies to the condition that an echo gets in a circle, so `area starts with "p"` can win there over `by is "fax"`.
 - Of the conditions on one field that fit the same reviews, the one that's used is the first of: an exact value, the same as another field, a word, a prefix, a mark, all digits, some or no digits, and not blank. Of two words or two prefixes, it's the longer.
 - An exception has to prevent at least `min_support` mistakes, so that a few approved records can't be explained away by a coincidence.
 - A rework or a fill may have no condition, with or without an exception. Every other proposal has at least one. None asks about a field that's blank in all of the earlier reviews, before and after editing.
