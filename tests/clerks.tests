@@ -21,10 +21,13 @@ pub fn filed(copies: Size, supplier: Str, account: Str, arrives_as: Str = "") ->
   reviewed(copies, invoice(supplier, "account", arrives_as), invoice(supplier, "account", account))
 }
 
-// Each supplier is a different Chinese character, so no word or prefix picks these out.
+// Returns different Chinese characters, so that no word or prefix picks out several of them.
+pub fn unrelated_values(count: Size) -> List<Text> {
+  List.filled_by(count, n => "{Char.of(u32(0x4e00 + n)) else panic("too many values")}")
+}
+
 pub fn filed_for_strangers(count: Size, account: Str) -> List<Entry> {
-  names = List.filled_by(count, n => Char.of(u32(0x4e00 + n)) else panic("too many strangers"))
-  names.flat_map(name => filed(1, "{name}", account))
+  unrelated_values(count).flat_map(name => filed(1, name, account))
 }
 
 // Reads a record that's written as "city=Leeds|fax=", with a number in place of each #.

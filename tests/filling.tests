@@ -1,7 +1,7 @@
 // Learning to fill in a blank field from another.
 
 import fixrules { Entry, Settings }
-import ./clerks { approved, changed, counted_rules, rules_from }
+import ./clerks { approved, changed, counted_rules, rules_from, unrelated_values }
 
 test "a fill needs no condition, and the values that it leaves alone aren't its mistakes" {
   history = changed(10, "street=# High Street", "street=# High Street|ship_to=# High Street")
@@ -46,10 +46,10 @@ test "a value that's moved is a swap, and not a fill" {
 // Clerks fill b in the first `filled` of these, and approve the rest. No word or prefix picks out
 // values of a.
 fn sent(fields: Str, filled: Size, left: Size) -> List<Entry> {
-  List.filled_by(filled + left, n => {
-    value = Char.of(u32(0x4e00 + n)) else panic("too many values")
-    before = "{fields}|a={value}"
-    changed(1, before, if n < filled { "{before}|b={value}" } else { before })[0]
+  values = unrelated_values(filled + left)
+  List.filled_by(values.size, n => {
+    before = "{fields}|a={values[n]}"
+    changed(1, before, if n < filled { "{before}|b={values[n]}" } else { before })[0]
   })
 }
 
@@ -59,4 +59,26 @@ test "an exception that fails the test for luck can't pass with a condition that
     + sent("by=post|paid=yes", 100, 6)
     + sent("by=post|paid=no", 50, 4)
   expect rules_from(history).is_empty()
+}
+
+// All of a record's questions have the same digit. By web, clerks copy that into the answer. By
+// post, they give every answer for every digit, so each question matches only as chance would.
+fn survey(questions: Size) -> List<Entry> {
+  var history = List<Entry>()
+  for digit in 0..5 {
+    asked = List.filled_by(questions, n => "q{n + 1}={digit}").join("|")
+    history += changed(1, "{asked}|by=web", "{asked}|by=web|answer={digit}")
+    for answer in 0..5 {
+      history += changed(1, "{asked}|by=post", "{asked}|by=post|answer={answer}")
+    }
+  }
+
+  history
+}
+
+test "a small fill is missed among over ten chance sources, unless the test for luck is off" {
+  rule = `When by is "web", fill in answer from q1.`
+  expect rules_from(survey(11)).is_empty()
+  expect counted_rules(survey(11), Settings { tests_for_luck: false }) == [(rule, 5, 0)]
+  expect counted_rules(survey(10)) == [(rule, 5, 0)]
 }

@@ -1,7 +1,7 @@
 // A rule can be right about its own field, and still erase a value that reviewers moved elsewhere.
 
 import fixrules { Entry, Report, Rule, Settings }
-import ./clerks { approved, changed }
+import ./clerks { approved, changed, unrelated_values }
 import ./offices { cutoff }
 
 // Returns the report's lines about its proposals.
@@ -45,6 +45,21 @@ test "a loss in the held-aside reviews alone gets a warning" {
   history = changed(5, "notes=x", "notes=") + held_aside(changed(1, "notes=x", "code=x"))
   expect proposal_lines(fixrules.learn(history, cutoff)).last()
     == "   Loses:      a value that reviewers moved, in 0 earlier and 1 held-aside reviews"
+}
+
+test "the warning comes after a fallback's line, and its counts have commas" {
+  history = changed(10, "ref=none|notes=rush", "ref=none|notes=Rush order")
+    + unrelated_values(1200).flat_map(ref => changed(1, "ref=none|notes={ref}", "ref={ref}|notes="))
+
+  lines = proposal_lines(fixrules.learn(history, cutoff))
+  expect lines[0] == `1. When notes is "rush", set notes to "Rush order".`
+  expect lines[3..] == [
+    "2. When notes is text with no digit, clear notes.",
+    "   Earlier:    1,200 right, 0 wrong, saves 1,200 edits",
+    "   Held aside: 0 right, 0 wrong, saves 0 edits",
+    "   Fallback:   1,200 right, 10 wrong without the rules above",
+    "   Loses:      a value that reviewers moved, in 1,200 earlier and 0 held-aside reviews",
+  ]
 }
 
 // Counts the losses of a rule that always clears a, in one review.

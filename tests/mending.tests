@@ -180,6 +180,22 @@ test "pairs that share a half take their own records, and leave the rest to one 
   ]
 }
 
+test "in a circle, a pair gets the condition whose wording sorts first, of those that fit alike" {
+  history = ["Street", "Road", "Avenue"].flat_map(
+    word => changed(200, "street=# {word} ", "street=# {word}")
+  )
+    + changed(9, "street=# St ", "street=# Street")
+    + changed(8, "street=# Rd ", "street=# Road")
+    + changed(7, "street=# Av |area=p#|by=fax", "street=# Avenue|area=p#|by=fax")
+
+  pair = "tidy the spaces in street and then replace the word"
+  expect counted_rules(history) == [
+    ("When area starts with \"p\", {pair} \"Av\" with \"Avenue\" in street.", 7, 0),
+    ("When street has the word \"Rd\", {pair} \"Rd\" with \"Road\" in street.", 8, 0),
+    ("Always {pair} \"St\" with \"Street\" in street.", 609, 0),
+  ]
+}
+
 test "whole values with a stray space go ahead of the pairs that could mend them" {
   history = changed(400, "a=City# |n=#", "a=City#|n=#")
     + ["777", "888", "999"].flat_map(name => changed(6, "a=City{name} |n=#", "a=Town{name}|n=#"))

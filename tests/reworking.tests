@@ -19,6 +19,7 @@ test reworked {
   :remove('-'), "-0113--496-"                      => "0113496"
   :remove('£'), "£1¢£"                             => "1¢"
   :keep_digits, "(0113) ٣ 497"                     => "0113497"
+  :keep_digits, "+44 (113) 496-٣0"                 => "441134960"
   :upper_case, "é1 ß"                              => "É1 ß"
   :lower_case, "ÉVA@X"                             => "éva@x"
   :lower_case, "İ ΟΣ"                              => "i οσ"
@@ -26,6 +27,11 @@ test reworked {
   :capitalize, "élan ßa a\u{a0}b"                  => "Élan ßa A\u{a0}b"
   :replace_word("St", "Street"), "St St. Stone st" => "Street Street. Stone st"
   :replace_word("St", "Street"), "éSt 1St,St"      => "éSt 1St,Street"
+
+  // Capitalizing can spoil a name. The last of these has an en dash.
+  :capitalize, "o'brien's cafe"                    => "O'Brien'S Cafe"
+  :capitalize, "ΝΙΚΟΣ"                             => "Νικοσ"
+  :capitalize, "jean–luc"                          => "Jean–luc"
 
   // These would leave the field blank.
   :keep_digits, "ask Ann"                          => "ask Ann"

@@ -2,7 +2,7 @@
 
 import fixrules { Condition, Entry, Report, Rule, Settings }
 import json
-import ./clerks { approved, changed, filed, filed_for_strangers, rules_from }
+import ./clerks { approved, changed, filed, filed_for_strangers, rules_from, unrelated_values }
 import ./offices { cutoff }
 
 fn equals(field: Str, value: Str) -> Condition { Condition { field, test: :equals(value) } }
@@ -113,6 +113,43 @@ test "a saved rule can be turned down, and doesn't come back in other words" {
   saved = json.encode(fixrules.learn(history, cutoff).rules()[0])
   rule = json.decode_strict<Rule>(saved)
   expect_only_rule_is_left_out("Always make state upper case.", rule, history)
+}
+
+fn phones() -> List<Entry> {
+  changed(10, "phone=N/A", "phone=") + approved(10, "phone=0113")
+}
+
+test "setting a field to nothing isn't the same action as clearing it" {
+  report = learn_without([Rule { ..phone_rule, action: :replace("phone", "") }], phones())
+  expect report.rules() == [phone_rule] and report.left_out == 0
+}
+
+test "one more review can bring a turned-down rule back in broader words" {
+  expect_only_rule_is_left_out(`When phone is "N/A", clear phone.`, phone_rule, phones())
+
+  report = learn_without([phone_rule], phones() + changed(1, "phone=N/K", "phone="))
+  [proposal] = report.proposals else panic("there should be one proposal")
+  expect proposal.rule.text() == `When phone has the word "N", clear phone.`
+  expect (proposal.earlier.successes.size, proposal.earlier.mistakes.size) == (11, 0)
+  expect report.left_out == 0
+}
+
+fn clearing_if_same(field: Str, other: Str) -> Rule {
+  Rule { when: [Condition { field, test: :same_as(other) }], action: :clear("c") }
+}
+
+test "a match between two fields is turned down only in the form that's proposed" {
+  var history = List<Entry>()
+  values = unrelated_values(11)
+  for n in 0..10 {
+    same = "a={values[n]}|b={values[n]}"
+    history += changed(1, "{same}|c=x", "{same}|c=")
+    history += approved(1, "a={values[n]}|b={values[n + 1]}|c=x")
+  }
+
+  wording = "When a is the same as b, clear c."
+  expect_only_rule_is_left_out(wording, clearing_if_same("a", "b"), history)
+  expect learn_without([clearing_if_same("b", "a")], history) == fixrules.learn(history, cutoff)
 }
 
 fn filing(supplier: Str, account: Str) -> Rule {
