@@ -12,9 +12,14 @@ import ./search { Counter, Flaws, Found, Opening }
 import ./settings { Settings }
 import ./sources { drop_chance_fills }
 
-// An edit that reviewers made often enough to have a rule. Its best rule goes stale when the list
-// gains one for the same field, and then serves only as a guess at what it has to offer.
-type Target { leads: Leads, best: Candidate? = none, is_stale: Bool = true }
+// An edit that reviewers made often enough to have a rule. Unless it's fresh, `best` is only a hint
+// of what it has to offer.
+type Target { leads: Leads, best: Candidate? = none, state: State = :stale }
+
+type State =
+  | guessed  // It's a rework that has yet to be run over the rows.
+  | stale    // It hasn't been searched since the list last gained a rule for one of its fields.
+  | fresh
 
 // Its flaws are worked out once, since it's compared with the others for each rule in the list.
 type Candidate { found: Found, flaws: Flaws }
@@ -57,28 +62,33 @@ fn Chooser.add(edit self, draft: Draft) {
   @evidence.add_rule(draft)
   @rules.push(@evidence.rule(draft))
   for edit target in @targets {
-    if target.leads.change.overlaps(draft.change) { target.is_stale = true }
+    if target.state == :fresh and target.leads.change.overlaps(draft.change) {
+      target.state = :stale
+    }
   }
 }
 
 fn Chooser.refresh(edit self, at: Size) {
   edit target = @targets[at]
   change = target.leads.change
-  is_needed = @evidence.is_needed(Draft { when: [], change }, @settings.min_support)
-  if is_needed and @evidence.survey(change) is some(made_in) {
-    target.leads = Leads(change, made_in)
+
+  // A rework that's no longer needed can never have a rule, so it isn't worth running.
+  always = Draft { when: [], change }
+  if target.state == :guessed and @evidence.is_needed(always, @settings.min_support) {
+    @evidence.cache_outcomes(change)
+    target.leads = Leads(change, @evidence.rows_made_in(change))
   }
 
   target.best = target.leads.best_rule(@evidence, @settings, edit @counter)
     .map(found => Candidate { found, flaws: found.flaws(@evidence) })
-  target.is_stale = false
+  target.state = :fresh
 }
 
 // Returns the best rule of the edit that promises most.
 fn Chooser.next_best(edit self) -> Found? {
   loop {
     at = try next_target(@targets, _ => true)
-    if not @targets[at].is_stale and @targets[at].best is some(best) { return best.found }
+    if @targets[at].state == :fresh and @targets[at].best is some(best) { return best.found }
     @refresh(at)
   }
 }
@@ -103,7 +113,7 @@ fn Chooser.makes_way_for(edit self, broad: Draft, edit queue: Queue) -> Draft? {
   var openings = @openings_in(broad)
   while @next_opening(openings) is some(at) {
     // An edit that had no rule is slow to search in full, so that's put off until it's needed.
-    if @targets[at].is_stale and @targets[at].best is not none {
+    if @targets[at].state != :fresh and @targets[at].best is not none {
       @refresh(at)
       continue
     }
@@ -125,7 +135,7 @@ fn Chooser.makes_way_for(edit self, broad: Draft, edit queue: Queue) -> Draft? {
     narrower = aimed
       else target.leads.best_rule_for(opening, @evidence, @settings, edit @counter)
       else continue
-    if target.is_stale { @refresh(at) }
+    if target.state != :fresh { @refresh(at) }
     best = @targets[at].best else panic("the edit has at least the narrower rule")
     if not queue.waiting.has(best.found.draft) { return best.found.draft }
     if queue.ways_out.min_by(found => found.changes()) is some(way_out) {
@@ -217,6 +227,7 @@ fn targets_in(evidence: Evidence, settings: Settings) -> List<Target> {
     targets.push(Target {
       leads: Leads(draft.change, sighting.needed_in),
       best: Candidate { found, flaws: found.flaws(evidence) },
+      state: :guessed,
     })
   }
 
@@ -244,7 +255,7 @@ fn preference(action: Action) -> (Int, Int, Int) {
 fn next_target(targets: [Target], is_allowed: fn(Edit) -> Bool) -> Size? {
   var next: Size? = none
   for at, target in targets {
-    if target.best is none and not target.is_stale { continue }
+    if target.best is none and target.state == :fresh { continue }
     if not is_allowed(target.leads.change) { continue }
     if next is some(leader) and not target.promises_more(targets[leader]) { continue }
     next = at

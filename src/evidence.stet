@@ -23,7 +23,7 @@ pub fn Draft.features(self) -> List<Feature> {
 pub type Outcome = skipped | success | mistake
 
 // The rows that a rework gets right and wrong, as the only rule.
-type Survey {
+type Outcomes {
   right: BitSet = BitSet(),
   wrong: BitSet = BitSet(),
   changed: List<Row>? = none,  // Both together, if they're no more than a quarter of the rows.
@@ -37,8 +37,8 @@ pub type Evidence {
   pub readonly grid: Grid,
   pub readonly features: Features,
   pub readonly sightings: List<Sighting>,
-  surveys: List<Survey?>,                                // By sighting. Most are never needed.
-  changed_by_half: Map<(Size, Rework), BitSet> = Map(),  // By column, for the surveys of pairs.
+  cached_outcomes: List<Outcomes?>,                      // By sighting. Most are never needed.
+  changed_by_half: Map<(Size, Rework), BitSet> = Map(),  // By column, for the outcomes of pairs.
   all_rows: List<Row>,
   is_taken: List<List<Bool>>,  // By column and row, whether a rule in the list has changed it.
   pub readonly changes: List<Size>,  // By feature, how often the list's rules change a row with it.
@@ -47,7 +47,7 @@ pub type Evidence {
 pub fn Evidence.new(reviews: [Review], min_support: Int) -> Evidence {
   grid = Grid(reviews)
   sightings = sightings_in(grid, min_support)
-  surveys = List.filled<Survey?>(sightings.size, none)
+  cached_outcomes = List.filled<Outcomes?>(sightings.size, none)
   features = Features(grid, min_support)
   is_taken = List.filled(grid.columns.size, List.filled(grid.row_count, false))
   all_rows = List.filled_by(grid.row_count, row => Row(row))
@@ -56,7 +56,7 @@ pub fn Evidence.new(reviews: [Review], min_support: Int) -> Evidence {
     grid,
     features,
     sightings,
-    surveys,
+    cached_outcomes,
     all_rows,
     is_taken,
   }
@@ -73,8 +73,8 @@ pub fn Evidence.scope_of(self, draft: Draft) -> Scope {
     @all_rows
   }
 
-  if draft.change is :rework(_, sighting) and @surveys[sighting] is some(survey) {
-    if survey.changed is some(changed) and changed.size < rows.size {
+  if draft.change is :rework(_, sighting) and @cached_outcomes[sighting] is some(outcomes) {
+    if outcomes.changed is some(changed) and changed.size < rows.size {
       return Scope { rows: changed, rest: draft }
     }
   }
@@ -110,9 +110,9 @@ inline fn Evidence.outcome_alone(self, change: Edit, row: Row) -> Outcome {
       if is_swapped { :success } else { :mistake }
     }
     :rework(_, sighting) => {
-      survey = @surveys[sighting] else return @outcome_of_running(sighting, row)
-      if survey.right.has(row) { return :success }
-      if survey.wrong.has(row) { :mistake } else { :skipped }
+      outcomes = @cached_outcomes[sighting] else return @outcome_of_running(sighting, row)
+      if outcomes.right.has(row) { return :success }
+      if outcomes.wrong.has(row) { :mistake } else { :skipped }
     }
     :fill(at, source) => {
       column = @grid.columns[at]
@@ -130,30 +130,27 @@ fn Evidence.outcome_of_running(self, sighting: Size, row: Row) -> Outcome {
   if written == @grid.texts[column.after[row]] { :success } else { :mistake }
 }
 
-// Runs a rework over the rows, so that its outcomes are quick to look up, and returns the rows
-// that it gets right. Returns none if that's been done, or if the edit isn't a rework.
-pub fn Evidence.survey(edit self, change: Edit) -> List<Row>? {
-  :rework(_, sighting) = change else return none
-  if @surveys[sighting] is not none { return none }
-  var survey = Survey {}, changed = List<Row>()
-  for row in @rows_to_survey(sighting) {
+// Runs a rework over the rows, so that its outcomes are quick to look up. This only affects speed,
+// and other edits are quick already.
+pub fn Evidence.cache_outcomes(edit self, change: Edit) {
+  :rework(_, sighting) = change else return
+  var outcomes = Outcomes {}, changed = List<Row>()
+  for row in @rows_it_might_change(sighting) {
     match @outcome_of_running(sighting, row) {
-      :success => survey.right.add(row)
-      :mistake => survey.wrong.add(row)
+      :success => outcomes.right.add(row)
+      :mistake => outcomes.wrong.add(row)
       :skipped => continue
     }
 
     changed.push(row)
   }
 
-  if changed.size * 4 <= @grid.row_count { survey.changed = changed }
-  right = survey.right.list().map(row => Row(row))
-  @surveys[sighting] = survey
-  right
+  if changed.size * 4 <= @grid.row_count { outcomes.changed = changed }
+  @cached_outcomes[sighting] = outcomes
 }
 
 // A pair can only change a row that one of its halves would, and many pairs share each half.
-fn Evidence.rows_to_survey(edit self, sighting: Size) -> List<Row> {
+fn Evidence.rows_it_might_change(edit self, sighting: Size) -> List<Row> {
   (column, halves) = (@sightings[sighting].column, @sightings[sighting].rework.halves())
   if halves.is_empty() { return @all_rows }
 
@@ -184,6 +181,12 @@ pub inline fn Evidence.matches(self, draft: Draft, row: Row) -> Bool {
 // Returns what the rule would do to this row, at the end of the list.
 pub inline fn Evidence.outcome_for(self, draft: Draft, row: Row) -> Outcome {
   if @matches(draft, row) { @outcome(draft.change, row) } else { :skipped }
+}
+
+// Returns the rows in which reviewers made the edit, even those that a rule has taken.
+pub fn Evidence.rows_made_in(self, change: Edit) -> List<Row> {
+  rows = @scope_of(Draft { when: [], change }).rows
+  rows.filter(row => @outcome_alone(change, row) == :success)
 }
 
 // Counts what the rule would do as the only one. It may have no conditions.

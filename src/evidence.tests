@@ -25,7 +25,7 @@ test "a pair is needed only in rows that need both halves, and that no earlier r
 }
 
 // Few values have any one fault, so that a rework changes fewer rows than most conditions have.
-test "a rework's rules have the same counts once it has been surveyed" (seed: u32) {
+test "a rework's rules have the same counts once its outcomes are cached" (seed: u32) {
   var rng = random.new(seed)
   history = List.filled_by(60, _ => {
     words = List.filled_by(2, _ => if rng.below(5) == 0 { "s{rng.below(3)}" } else { "-" })
@@ -36,15 +36,16 @@ test "a rework's rules have the same counts once it has been surveyed" (seed: u3
 
   reviews = reviews_in(history)
   plain = Evidence(reviews, 1)
-  var surveyed = Evidence(reviews, 1)
+  var cached = Evidence(reviews, 1)
   for number, sighting in plain.sightings {
     change = Edit.rework(sighting.column, number)
-    _ = surveyed.survey(change)
+    cached.cache_outcomes(change)
+    expect cached.rows_made_in(change) == plain.rows_made_in(change)
     pick = Feature(rng.below(plain.features.all.size))
     for when in [List<Feature>(), [pick]] {
       draft = Draft { when, change }
-      expect surveyed.count_alone(draft) == plain.count_alone(draft)
-      expect surveyed.rows_changed_by(draft) == plain.rows_changed_by(draft)
+      expect cached.count_alone(draft) == plain.count_alone(draft)
+      expect cached.rows_changed_by(draft) == plain.rows_changed_by(draft)
     }
   }
 }

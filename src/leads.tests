@@ -80,7 +80,8 @@ fn expect_no_effect_of_memory(muddle: Muddle, history: [Entry], edit rng: random
   var edits = evidence.grid.edits()
   for number in 0..evidence.sightings.size {
     change = Edit.rework(evidence.sightings[number].column, number)
-    edits[change] = evidence.survey(change) else panic("it's the first survey")
+    evidence.cache_outcomes(change)
+    edits[change] = evidence.rows_made_in(change)
   }
 
   var all_leads = edits.map((change, rows) => Leads(change, rows))
