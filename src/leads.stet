@@ -6,7 +6,9 @@
 import ./evidence { Draft, Evidence }
 import ./features { Feature }
 import ./grid { Edit, Row, blank }
-import ./search { Counter, Found, Opening, Search }
+import ./openings { Opening }
+import ./ranking { Found }
+import ./search { Counter, Search }
 import ./settings { Settings }
 
 pub type Leads {

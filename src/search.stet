@@ -2,58 +2,14 @@
 // considers every rule that the index allows, and skips only those that can't reach the bar.
 
 import ./evidence { Draft, Evidence, Scope }
-import ./features { Feature, rank }
+import ./features { Feature }
 import ./grid { Edit, Row }
 import ./luck { is_more_than_luck }
+import ./openings { Opening }
+import ./ranking { Found }
 import ./replay { Counts }
 import ./row_sets { RowSet, count_up_to }
 import ./settings { Settings }
-
-pub data Found { draft: Draft, successes: Size, mistakes: Size, is_fallback: Bool = false }
-
-pub fn Found.changes(self) -> Int { @successes + @mistakes }
-
-// Relying on the rules above counts as a condition, though not towards the most that are allowed.
-fn Found.length(self) -> Int { @draft.length() + Int(@is_fallback) }
-
-// Worth is never divided by less than one.
-fn Found.divisor(self) -> Int { max(@length(), 1) }
-
-// A swap counts twice, so that it's preferred to writing each of its fields.
-fn Found.worth(self) -> Int {
-  (@successes - @mistakes) * if @draft.change is :swap(_, _) { 2 } else { 1 }
-}
-
-// Is positive if this rule is worth more for each of its conditions than the other. By worth alone,
-// a long rule would win by joining unrelated cases through a coincidence.
-pub fn Found.lead_over(self, other: Found) -> Int {
-  @worth() * other.divisor() - other.worth() * @divisor()
-}
-
-// The highest bar that this rule reaches. A swap isn't doubled, since a bar is for one edit.
-pub fn Found.height(self) -> F64 { F64(@successes - @mistakes) / F64(@divisor()) }
-
-// Any two rules for an edit are told apart, so the best doesn't depend on the order of the search.
-pub fn Found.beats(self, rival: Found?, evidence: Evidence) -> Bool {
-  other = rival else return true
-  lead = @lead_over(other)
-  if lead != 0 { return lead > 0 }
-  (@flaws(evidence), @draft.length(), @draft.features())
-    < (other.flaws(evidence), other.draft.length(), other.draft.features())
-}
-
-// Between rules of equal worth, the one with the lesser of these is preferred. They are its length,
-// its mistakes, whether it has an exception, its conditions on other fields, and its tests' ranks.
-pub type Flaws = (Int, Int, Bool, Int, Int)
-
-pub fn Found.flaws(self, evidence: Evidence) -> Flaws {
-  features = @draft.features()
-  all = evidence.features.all
-  columns = @draft.change.columns()
-  on_other_fields = features.count(feature => not columns.has(all[feature].column))
-  ranks = features.sum(feature => rank(all[feature].condition.test))
-  (@length(), @mistakes, @draft.unless is not none, on_other_fields, ranks)
-}
 
 // Keeps what's needed for counting from one search to the next.
 pub type Counter {
@@ -134,49 +90,9 @@ fn Counter.count_by_row(
   seen
 }
 
-// Some of a broad rule's mistakes, which another edit would put right.
-pub data Opening {
-  fixes: List<Row>,
-  broad_changes: Size,
-
-  // Whether it's a general edit that repeats more of the broad rule's successes than it has fixes,
-  // as two pairs do if they both tidy spaces.
-  is_echo: Bool,
-}
-
-// Whether the broad rule has to wait for this one, if it's acceptable.
-pub fn Opening.admits(self, found: Found, evidence: Evidence, settings: Settings) -> Bool {
-  found.changes() < @broad_changes and @is_reached_by(found.draft, evidence, settings)
-}
-
-// Whether the rule would put right the minimum support of them.
-pub fn Opening.is_reached_by(self, draft: Draft, evidence: Evidence, settings: Settings) -> Bool {
-  count_up_to(settings.min_support - 1, @fixes, row => evidence.matches(draft, row)) is none
-}
-
-// Returns an acceptable rule that it admits, whatever that rule is worth. It has the one condition
-// that reaches most of the fixes, and the rarest if several do.
-pub fn Opening.rule_aimed_at(
-  self,
-  change: Edit,
-  evidence: Evidence,
-  settings: Settings,
-  edit counter: Counter,
-) -> Found? {
-  // This takes the first that's acceptable and not the best, so a repeat may be the one.
-  common = counter.common(evidence, evidence.set_of(@fixes), settings.min_support, change: none)
-  for (feature, _) in common.sorted_by(((feature, reached)) => (-reached, feature)) {
-    var search = Search { evidence, settings, change, opening: self, bar: 0.0 }
-    search.try_single(feature, evidence.features.all[feature].rows.size(), edit counter)
-    if search.best is some(found) { return found }
-  }
-
-  none
-}
-
 pub data Search {
   evidence: read Evidence,
-  settings: Settings,
+  settings: read Settings,
   change: Edit,
 
   // If there is one, only the rules that it admits are wanted.

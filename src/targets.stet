@@ -5,15 +5,18 @@ import ./evidence { Draft, Evidence }
 import ./grid { Edit }
 import ./history { Review }
 import ./leads { Leads }
+import ./openings { Opening }
+import ./ranking { Flaws, Found }
 import ./reworks { place }
-import ./rules { Action }
-import ./search { Counter, Flaws, Found, Opening }
+import ./rules { Action, Rule }
+import ./search { Counter }
 import ./settings { Settings }
 import ./sources { drop_chance_fills }
 
 pub type Targets {
   pub readonly evidence: Evidence,
   pub readonly settings: Settings,
+  pub readonly rules: List<Rule> = [],  // The list so far.
   pub counter: Counter,
   all: List<Target>,
 }
@@ -86,6 +89,7 @@ fn preference(action: Action) -> (Int, Int, Int) {
 // Puts the rule at the end of the list.
 pub fn Targets.add_rule(edit self, draft: Draft) {
   @evidence.add_rule(draft)
+  @rules.push(@evidence.rule(draft))
   for edit target in @all {
     if target.state == :fresh and target.leads.change.overlaps(draft.change) {
       target.state = :stale
