@@ -8,7 +8,7 @@ import ./features { Feature }
 import ./grid { Edit, Row, blank }
 import ./openings { Opening }
 import ./ranking { Found }
-import ./search { Counter, Search }
+import ./search { Search, Workspace }
 import ./settings { Settings }
 
 pub type Leads {
@@ -49,9 +49,9 @@ pub fn Leads.best_rule(
   edit self,
   evidence: Evidence,
   settings: Settings,
-  edit counter: Counter,
+  edit work: Workspace,
 ) -> Found? {
-  @winner_of(Contest { evidence, settings, change: @change, opening: none }, edit counter)
+  @winner_of(Contest { evidence, settings, change: @change, opening: none }, edit work)
 }
 
 // Returns the best of the rules that the opening admits. What's remembered doesn't hold for those.
@@ -60,13 +60,13 @@ pub fn Leads.best_rule_for(
   opening: Opening,
   evidence: Evidence,
   settings: Settings,
-  edit counter: Counter,
+  edit work: Workspace,
 ) -> Found? {
   var afresh = Leads(@change, @fixes)
-  afresh.winner_of(Contest { evidence, settings, change: @change, opening }, edit counter)
+  afresh.winner_of(Contest { evidence, settings, change: @change, opening }, edit work)
 }
 
-fn Leads.winner_of(edit self, take contest: Contest, edit counter: Counter) -> Found? {
+fn Leads.winner_of(edit self, take contest: Contest, edit work: Workspace) -> Found? {
   (evidence, settings) = (contest.evidence, contest.settings)
   @fixes.retain(row => evidence.outcome(contest.change, row) == :success)
   always = Draft { when: [], change: contest.change }
@@ -77,14 +77,14 @@ fn Leads.winner_of(edit self, take contest: Contest, edit counter: Counter) -> F
 
   // Once half of the fixes are gone, most leads would promise far more than they have.
   is_listed = @fixes_when_listed is some(count) and @fixes.size * 2 > count
-  if not is_listed { @list_leads(evidence, settings, edit counter) }
+  if not is_listed { @list_leads(evidence, settings, edit work) }
 
   // Replacing one known value with another can't reach a value that no reviewer has seen, so it
   // goes ahead of any broader rule for the same edit.
-  contest.follow_all(edit @lookups, edit counter)
+  contest.follow_all(edit @lookups, edit work)
   if contest.best is none {
-    if @change.is_general() { contest.try_always(edit counter) }
-    contest.follow_all(edit @others, edit counter)
+    if @change.is_general() { contest.try_always(edit work) }
+    contest.follow_all(edit @others, edit work)
   }
 
   // Most edits have no rule, and their leads would only take up room.
@@ -99,14 +99,14 @@ fn Leads.forget_leads(edit self) {
 }
 
 // Single conditions come first, since they're quick to try and set a bar for the longer rules.
-fn Leads.list_leads(edit self, evidence: Evidence, settings: Settings, edit counter: Counter) {
+fn Leads.list_leads(edit self, evidence: Evidence, settings: Settings, edit work: Workspace) {
   @forget_leads()
   @fixes_when_listed = @fixes.size
 
   // A pair may be needed in just a few of its fixes, and then most features lead nowhere.
   fixes = evidence.set_of(@fixes)
   needed = evidence.set_of(evidence.needed_among(@change, fixes))
-  var common = counter.common(evidence, needed, settings.min_support, @change)
+  var common = work.counter.worth_trying(evidence, needed, settings.min_support, @change)
   if needed.size() < fixes.size() {
     common = common.map(((feature, _)) => {
       (feature, fixes.count_shared(evidence.features.all[feature].rows))
@@ -144,14 +144,14 @@ fn Contest.new_search(self) -> Search {
   Search { evidence: @evidence, settings: @settings, change: @change, opening: @opening, bar: @bar }
 }
 
-fn Contest.try_always(edit self, edit counter: Counter) {
+fn Contest.try_always(edit self, edit work: Workspace) {
   var search = @new_search()
-  search.try_always(edit counter)
+  search.try_always(edit work)
   best = search.best
   @enter(best)
 }
 
-fn Contest.follow_all(edit self, edit leads: [Lead], edit counter: Counter) {
+fn Contest.follow_all(edit self, edit leads: [Lead], edit work: Workspace) {
   // A rule whose rows haven't changed is as good as it was, so it sets a bar with no search.
   for lead in leads {
     if lead.finding is some(finding) and finding.searched_at == @evidence.changes[lead.feature] {
@@ -159,10 +159,10 @@ fn Contest.follow_all(edit self, edit leads: [Lead], edit counter: Counter) {
     }
   }
 
-  for edit lead in leads { @follow(edit lead, edit counter) }
+  for edit lead in leads { @follow(edit lead, edit work) }
 }
 
-fn Contest.follow(edit self, edit lead: Lead, edit counter: Counter) {
+fn Contest.follow(edit self, edit lead: Lead, edit work: Workspace) {
   var search = @new_search()
   if not search.could_win(lead.successes, if lead.kind == :longer { 2 } else { 1 }) { return }
   if @opening is some(opening) {
@@ -184,7 +184,7 @@ fn Contest.follow(edit self, edit lead: Lead, edit counter: Counter) {
   bar = search.bar
   var fewest_mistakes = 0
   if lead.kind != :longer {
-    search.try_single(lead.feature, lead.successes, edit counter)
+    search.try_single(lead.feature, lead.successes, edit work)
     if lead.kind == :lookup and search.best?.is_fallback == true { search.best = none }
   } else {
     branch = search.first_branch([lead.feature])
@@ -195,7 +195,7 @@ fn Contest.follow(edit self, edit lead: Lead, edit counter: Counter) {
       return
     }
 
-    search.narrow(branch, edit counter)
+    search.narrow(branch, edit work)
     fewest_mistakes = mistakes - search.slack
   }
 

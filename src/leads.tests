@@ -76,7 +76,7 @@ fn expect_no_effect_of_memory(muddle: Muddle, history: [Entry], edit rng: random
   }
 
   reviews = reviews_in(history)
-  var evidence = Evidence(reviews, settings.min_support), counter = Counter(evidence)
+  var evidence = Evidence(reviews, settings.min_support), work = Workspace(evidence)
   var edits = evidence.grid.edits()
   for number in 0..evidence.sightings.size {
     change = Edit.rework(evidence.sightings[number].column, number)
@@ -89,8 +89,8 @@ fn expect_no_effect_of_memory(muddle: Muddle, history: [Entry], edit rng: random
     var choices = List<Found>()
     for edit leads in all_leads {
       var afresh = Leads(leads.change, edits[leads.change])
-      best = leads.best_rule(evidence, settings, edit counter)
-      expect best == afresh.best_rule(evidence, settings, edit counter)
+      best = leads.best_rule(evidence, settings, edit work)
+      expect best == afresh.best_rule(evidence, settings, edit work)
       if best is some(found) { choices.push(found) }
     }
 

@@ -6,17 +6,25 @@ import ./evidence { Draft, Evidence }
 import ./replay { Counts }
 import ./settings { Settings }
 
-// `alone` counts a rule as the only one.
+// What rules do alone. That never changes, and many rules share a shorter one.
+pub type AloneCache { counts: Map<Draft, Counts> }
+
+pub fn AloneCache.new() -> AloneCache { AloneCache { counts: Map() } }
+
+pub fn AloneCache.count(edit self, evidence: Evidence, draft: Draft) -> Counts {
+  @counts.get_or_insert_by(draft, () => evidence.count_alone(draft))
+}
+
 pub fn is_more_than_luck(
   draft: Draft,
   evidence: Evidence,
   settings: Settings,
-  alone: fn(Draft) -> Counts,
+  edit alone: AloneCache,
 ) -> Bool {
   if evidence.asks_only_for_own_value(draft) { return true }
   counts = evidence.count_alone(draft)
   shorter_drafts(draft).all(shorter => {
-    broader = alone(shorter)
+    broader = alone.count(evidence, shorter)
 
     // With a condition that leaves out no record, it's just the shorter rule, and has to pass as
     // that. Otherwise 'starts with "12" and starts with "123"' would vouch for each other.

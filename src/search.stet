@@ -1,93 +1,22 @@
 // Finds the best of the rules for one edit that start with one feature, or have no condition. It
 // considers every rule that the index allows, and skips only those that can't reach the bar.
 
+import ./counting { FeatureCounter }
 import ./evidence { Draft, Evidence, Scope }
 import ./features { Feature }
 import ./grid { Edit, Row }
-import ./luck { is_more_than_luck }
+import ./luck { AloneCache, is_more_than_luck }
 import ./openings { Opening }
 import ./ranking { Found }
 import ./replay { Counts }
 import ./row_sets { RowSet, count_up_to }
 import ./settings { Settings }
 
-// Keeps what's needed for counting from one search to the next.
-pub type Counter {
-  counts: List<u32>,  // How many of some rows have each feature. They're all 0 between calls.
-  counted_alone: Map<Draft, Counts> = Map(),
-}
+// What's kept from one search to the next. It only affects speed.
+pub data Workspace { counter: FeatureCounter, alone: AloneCache }
 
-pub fn Counter.new(evidence: Evidence) -> Counter {
-  Counter { counts: List.filled(evidence.features.all.size, u32(0)) }
-}
-
-// Counts the rule as the only one. That never changes, and many rules share a shorter one.
-fn Counter.alone(edit self, evidence: Evidence, draft: Draft) -> Counts {
-  @counted_alone.get_or_insert_by(draft, () => evidence.count_alone(draft))
-}
-
-// Returns the features that at least `minimum` of the rows have, with their counts, commonest
-// first. It leaves out those up to `after`, and if there's an edit, those not worth trying for it.
-pub fn Counter.common(
-  edit self,
-  evidence: Evidence,
-  rows: RowSet,
-  minimum: Int,
-  change: Edit?,
-  after: Int = -1,
-) -> List<(Feature, Size)> {
-  require minimum >= 1
-
-  // A feature is quicker to count by its bits if it's likely to have one of the rows in every 64.
-  (all, row_count) = (evidence.features.all, evidence.grid.row_count)
-  first_by_bits = after + 1 + all[after + 1..].partition_point(feature => {
-    not (rows.has_bits() and feature.rows.has_bits())
-      or rows.size() * feature.rows.size() / row_count * 64 < row_count
-  })
-
-  var common = List<(Feature, Size)>()
-  for feature in first_by_bits..all.size {
-    if not is_wanted(Feature(feature), change, evidence) { continue }
-    count = rows.count_shared(all[feature].rows)
-    if count >= minimum { common.push((Feature(feature), count)) }
-  }
-
-  for feature in @count_by_row(evidence, rows.list, after + 1, first_by_bits) {
-    if @counts[feature] >= minimum and is_wanted(feature, change, evidence) {
-      common.push((feature, @counts[feature]))
-    }
-
-    @counts[feature] = 0
-  }
-
-  common.sort_by_int(((_, count)) => -count)
-  common
-}
-
-fn is_wanted(feature: Feature, change: Edit?, evidence: Evidence) -> Bool {
-  evidence.features.is_worth_trying(feature, change else return true)
-}
-
-// Counts the features from `start` to before `end`, and returns those that any of the rows has.
-fn Counter.count_by_row(
-  edit self,
-  evidence: Evidence,
-  rows: [Row],
-  start: Int,
-  end: Int,
-) -> List<Feature> {
-  var seen = List<Feature>()
-  if start == end { return seen }
-  for row in rows {
-    features = evidence.features.of_row[row]
-    for feature in reverse features[..features.partition_point(each => each < end)] {
-      if feature < start { break }
-      if @counts[feature] == 0 { seen.push(feature) }
-      @counts[feature] += 1
-    }
-  }
-
-  seen
+pub fn Workspace.new(evidence: Evidence) -> Workspace {
+  Workspace { counter: FeatureCounter(evidence), alone: AloneCache() }
 }
 
 pub data Search {
@@ -109,14 +38,14 @@ pub data Search {
 }
 
 // Tries the rule that has just this condition. It has at most `most` successes.
-pub fn Search.try_single(edit self, feature: Feature, most: Size, edit counter: Counter) {
+pub fn Search.try_single(edit self, feature: Feature, most: Size, edit work: Workspace) {
   draft = Draft { when: [feature], change: @change }
   Scope { rows, rest } = @evidence.scope_of(draft)
   mistakes =
     count_up_to(@limit(most), rows, row => @evidence.outcome_for(rest, row) == :mistake) else return
 
   successes = rows.count(row => @evidence.outcome_for(rest, row) == :success)
-  @offer(Found { draft, successes, mistakes }, edit counter)
+  @offer(Found { draft, successes, mistakes }, edit work)
 }
 
 // Some conditions, with the rows that a rule of just those would get right and wrong.
@@ -138,26 +67,26 @@ pub fn Search.first_branch(self, when: [Feature]) -> Branch {
 }
 
 // Tries the rule that has no condition, with and without an exception.
-pub fn Search.try_always(edit self, edit counter: Counter) {
+pub fn Search.try_always(edit self, edit work: Workspace) {
   branch = @first_branch([])
   draft = Draft { when: [], change: @change }
   @offer(
     Found { draft, successes: branch.successes.size(), mistakes: branch.mistakes.size() },
-    edit counter,
+    edit work,
   )
-  if @could_win(branch.successes.size(), 1) { @try_exceptions(branch, edit counter) }
+  if @could_win(branch.successes.size(), 1) { @try_exceptions(branch, edit work) }
 }
 
 // Tries the longer rules that start with the branch's conditions.
 // allow(may-not-terminate): each level adds a later feature.
-pub fn Search.narrow(edit self, branch: Branch, edit counter: Counter) {
+pub fn Search.narrow(edit self, branch: Branch, edit work: Workspace) {
   length = branch.when.size + 1
   if not @could_win(branch.successes.size(), length) { return }
   if not @has_grounds(Draft { when: branch.when, change: @change }, branch.successes.list) {
     return
   }
 
-  for (feature, successes) in @later_features(branch, edit counter) {
+  for (feature, successes) in @later_features(branch, edit work) {
     rows = @evidence.features.all[feature].rows
 
     // A condition that every row meets adds nothing to another.
@@ -165,7 +94,7 @@ pub fn Search.narrow(edit self, branch: Branch, edit counter: Counter) {
     if not @could_win(successes, length) { continue }
     if branch.mistakes.count_on(:inside, rows, @limit(successes)) is some(mistakes) {
       draft = Draft { when: branch.when + [feature], change: @change }
-      @offer(Found { draft, successes, mistakes }, edit counter)
+      @offer(Found { draft, successes, mistakes }, edit work)
     }
 
     if not @could_win(successes, length + 1) { continue }
@@ -175,39 +104,44 @@ pub fn Search.narrow(edit self, branch: Branch, edit counter: Counter) {
       mistakes: @evidence.set_of(branch.mistakes.list.filter(row => rows.has(row))),
     }
 
-    if @is_worth_narrowing(next, branch, edit counter) { @narrow(next, edit counter) }
+    if @is_worth_narrowing(next, branch, edit work) { @narrow(next, edit work) }
   }
 
-  @try_exceptions(branch, edit counter)
+  @try_exceptions(branch, edit work)
 }
 
 // Returns the features that could be added to the branch, with the successes that each would keep.
 // They're only added in ascending order, so each set of them is tried once, from its rarest.
-fn Search.later_features(self, branch: Branch, edit counter: Counter) -> List<(Feature, Size)> {
+fn Search.later_features(self, branch: Branch, edit work: Workspace) -> List<(Feature, Size)> {
   (last, minimum) = (branch.when[branch.when.size - 1], @settings.min_support)
-  opening =
-    @opening else return counter.common(@evidence, branch.successes, minimum, @change, after: last)
+  opening = @opening else return work.counter.worth_trying(
+    @evidence,
+    branch.successes,
+    minimum,
+    @change,
+    after: last,
+  )
 
   draft = Draft { when: branch.when, change: @change }
   fixes = @evidence.set_of(opening.fixes.filter(row => @evidence.matches(draft, row)))
-  counter.common(@evidence, fixes, minimum, @change, after: last).map(((feature, _)) => {
+  work.counter.worth_trying(@evidence, fixes, minimum, @change, after: last).map(((feature, _)) => {
     (feature, branch.successes.count_shared(@evidence.features.all[feature].rows))
   })
 }
 
 // A condition that prevents no mistake can't make a rule better. But by leaving out other rows, it
 // can make one narrow enough for the opening, or let it pass the test for luck.
-fn Search.is_worth_narrowing(self, next: Branch, branch: Branch, edit counter: Counter) -> Bool {
+fn Search.is_worth_narrowing(self, next: Branch, branch: Branch, edit work: Workspace) -> Bool {
   if next.mistakes.size() < branch.mistakes.size() { return true }
   if @opening is none and not @settings.tests_for_luck { return false }
   next.successes.size() < branch.successes.size()
     or @evidence.count_alone(Draft { when: next.when, change: @change })
-      != counter.alone(@evidence, Draft { when: branch.when, change: @change })
+      != work.alone.count(@evidence, Draft { when: branch.when, change: @change })
 }
 
 // An exception needs as much support as a rule does. Otherwise any approved record could be
 // explained away, by something that happens to be in it.
-fn Search.try_exceptions(edit self, branch: Branch, edit counter: Counter) {
+fn Search.try_exceptions(edit self, branch: Branch, edit work: Workspace) {
   if branch.mistakes.size() < @settings.min_support { return }
 
   // With any more slack than this, nearly every feature would have to be tried.
@@ -219,7 +153,7 @@ fn Search.try_exceptions(edit self, branch: Branch, edit counter: Counter) {
   sample = @evidence.set_of(branch.mistakes.list.first_items(2 * limit + exception_sample_margin))
   unsampled = branch.mistakes.size() - sample.size()
   minimum = max(sample.size() - limit, @settings.min_support - unsampled)
-  for (feature, covered) in counter.common(@evidence, sample, minimum, @change) {
+  for (feature, covered) in work.counter.worth_trying(@evidence, sample, minimum, @change) {
     // A very common feature leaves few rows to get right, and so room for few mistakes.
     rows_left = @evidence.grid.row_count - @evidence.features.all[feature].rows.size()
     if sample.size() - covered > @limit(rows_left) { continue }
@@ -227,7 +161,7 @@ fn Search.try_exceptions(edit self, branch: Branch, edit counter: Counter) {
     Counts { successes, mistakes } = @counts_without(feature, branch) else continue
     if branch.mistakes.size() - mistakes < @settings.min_support { continue }
     draft = Draft { when: branch.when, change: @change, unless: feature }
-    @offer(Found { draft, successes, mistakes }, edit counter)
+    @offer(Found { draft, successes, mistakes }, edit work)
   }
 }
 
@@ -265,7 +199,7 @@ fn Search.would_lead(self, found: Found) -> Bool {
   found.height() >= @bar and found.beats(@best, @evidence)
 }
 
-fn Search.offer(edit self, take found: Found, edit counter: Counter) {
+fn Search.offer(edit self, take found: Found, edit work: Workspace) {
   if found.mistakes > 0 {
     @slack = (found.mistakes - @settings.max_mistakes(found.successes) - 1).clamp(0, @slack)
   }
@@ -280,12 +214,7 @@ fn Search.offer(edit self, take found: Found, edit counter: Counter) {
   if not @would_lead(found) { return }
 
   is_lucky = @settings.tests_for_luck
-    and not is_more_than_luck(
-      found.draft,
-      @evidence,
-      @settings,
-      shorter => counter.alone(@evidence, shorter),
-    )
+    and not is_more_than_luck(found.draft, @evidence, @settings, edit work.alone)
   if is_lucky { return }
 
   @bar = max(@bar, found.height())

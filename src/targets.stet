@@ -9,7 +9,7 @@ import ./openings { Opening }
 import ./ranking { Flaws, Found }
 import ./reworks { place }
 import ./rules { Action, Rule }
-import ./search { Counter }
+import ./search { Workspace }
 import ./settings { Settings }
 import ./sources { drop_chance_fills }
 
@@ -17,7 +17,7 @@ pub type Targets {
   pub readonly evidence: Evidence,
   pub readonly settings: Settings,
   pub readonly rules: List<Rule> = [],  // The list so far.
-  pub counter: Counter,
+  pub work: Workspace,
   all: List<Target>,
 }
 
@@ -35,8 +35,8 @@ type Candidate { found: Found, flaws: Flaws }
 
 pub fn Targets.new(reviews: [Review], settings: Settings) -> Targets {
   evidence = Evidence(reviews, settings.min_support)
-  (counter, all) = (Counter(evidence), targets_in(evidence, settings))
-  var targets = Targets { evidence, settings, counter, all }
+  (work, all) = (Workspace(evidence), targets_in(evidence, settings))
+  var targets = Targets { evidence, settings, work, all }
   for at in 0..targets.all.size {
     if targets.all[at].state != :guessed { targets.refresh(at) }
   }
@@ -141,7 +141,7 @@ pub fn Targets.best_rule(edit self, at: Size) -> Found? {
 
 // Returns the best of the target's rules that the opening admits.
 pub fn Targets.best_rule_for(edit self, at: Size, opening: Opening) -> Found? {
-  @all[at].leads.best_rule_for(opening, @evidence, @settings, edit @counter)
+  @all[at].leads.best_rule_for(opening, @evidence, @settings, edit @work)
 }
 
 fn Targets.refresh(edit self, at: Size) {
@@ -155,7 +155,7 @@ fn Targets.refresh(edit self, at: Size) {
     target.leads = Leads(change, @evidence.rows_made_in(change))
   }
 
-  target.best = target.leads.best_rule(@evidence, @settings, edit @counter)
+  target.best = target.leads.best_rule(@evidence, @settings, edit @work)
     .map(found => Candidate { found, flaws: found.flaws(@evidence) })
   target.state = :fresh
 }

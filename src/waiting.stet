@@ -76,10 +76,10 @@ fn rule_aimed_at(opening: Opening, at: Size, edit targets: Targets) -> Found? {
 
   // This takes the first that's acceptable and not the best, so a repeat may be the one.
   fixes = evidence.set_of(opening.fixes)
-  common = targets.counter.common(evidence, fixes, settings.min_support, change: none)
+  common = targets.work.counter.common(evidence, fixes, settings.min_support, _ => true)
   for (feature, _) in common.sorted_by(((feature, reached)) => (-reached, feature)) {
     var search = Search { evidence, settings, change, opening, bar: 0.0 }
-    search.try_single(feature, evidence.features.all[feature].rows.size(), edit targets.counter)
+    search.try_single(feature, evidence.features.all[feature].rows.size(), edit targets.work)
     if search.best is some(found) { return found }
   }
 

@@ -16,7 +16,7 @@ test "the common features are those that enough of the rows have" (census: Censu
   evidence = Evidence(reviews, 1)
   rows = List.filled_by(history.size, row => Row(row)).filter(_ => rng.below(census.rarity) == 0)
 
-  var counter = Counter(evidence)
+  var counter = FeatureCounter(evidence)
   for after in [-1, rng.below(evidence.features.all.size)] {
     var expected = List<(Feature, Size)>()
     for number in after + 1..evidence.features.all.size {
@@ -24,7 +24,9 @@ test "the common features are those that enough of the rows have" (census: Censu
       if count >= census.minimum { expected.push((Feature(number), count)) }
     }
 
-    expect counter.common(evidence, evidence.set_of(rows), census.minimum, none, after).sorted()
+    expect counter
+        .common(evidence, evidence.set_of(rows), census.minimum, _ => true, after)
+        .sorted()
       == expected
   }
 }
