@@ -36,8 +36,8 @@ type Finding {
   searched_at: Size,
   holds_until: Int,
 
-  // After that, it still holds if this many of those rows would be mistakes.
-  fewest_mistakes: Int,
+  // After that, a longer lead's still holds if this many of those rows would be mistakes.
+  fewest_mistakes: Int = 0,
 }
 
 // `made_in` has the rows in which reviewers made the edit.
@@ -51,7 +51,7 @@ pub fn Leads.best_rule(
   settings: Settings,
   edit work: Workspace,
 ) -> Found? {
-  @winner_of(Contest { evidence, settings, change: @change, opening: none }, edit work)
+  @winner_of(Search { evidence, settings, change: @change }, edit work)
 }
 
 // Returns the best of the rules that the opening admits. What's remembered doesn't hold for those.
@@ -63,13 +63,13 @@ pub fn Leads.best_rule_for(
   edit work: Workspace,
 ) -> Found? {
   var afresh = Leads(@change, @fixes)
-  afresh.winner_of(Contest { evidence, settings, change: @change, opening }, edit work)
+  afresh.winner_of(Search { evidence, settings, change: @change, opening }, edit work)
 }
 
-fn Leads.winner_of(edit self, take contest: Contest, edit work: Workspace) -> Found? {
-  (evidence, settings) = (contest.evidence, contest.settings)
-  @fixes.retain(row => evidence.outcome(contest.change, row) == :success)
-  always = Draft { when: [], change: contest.change }
+fn Leads.winner_of(edit self, take search: Search, edit work: Workspace) -> Found? {
+  (evidence, settings) = (search.evidence, search.settings)
+  @fixes.retain(row => evidence.outcome(search.change, row) == :success)
+  always = Draft { when: [], change: search.change }
   if not evidence.has_grounds(always, @fixes, settings.min_support) {
     @forget_leads()
     return none
@@ -81,15 +81,15 @@ fn Leads.winner_of(edit self, take contest: Contest, edit work: Workspace) -> Fo
 
   // Replacing one known value with another can't reach a value that no reviewer has seen, so it
   // goes ahead of any broader rule for the same edit.
-  contest.follow_all(edit @lookups, edit work)
-  if contest.best is none {
-    if @change.is_general() { contest.try_always(edit work) }
-    contest.follow_all(edit @others, edit work)
+  follow_all(edit @lookups, edit search, edit work)
+  if search.best is none {
+    if @change.is_general() { search.try_always(edit work) }
+    follow_all(edit @others, edit search, edit work)
   }
 
   // Most edits have no rule, and their leads would only take up room.
-  if contest.best is none { @forget_leads() }
-  contest.best
+  if search.best is none { @forget_leads() }
+  search.best
 }
 
 fn Leads.forget_leads(edit self) {
@@ -130,87 +130,77 @@ fn is_lookup(evidence: Evidence, change: Edit, feature: Feature) -> Bool {
     and evidence.asks_only_for_own_value(Draft { when: [feature], change })
 }
 
-// One search for an edit's best rule. The bar is the height of the best so far.
-type Contest {
-  evidence: read Evidence,
-  settings: Settings,
-  change: Edit,
-  opening: read Opening?,
-  best: Found? = none,
-  bar: F64 = 0.0,
-}
-
-fn Contest.new_search(self) -> Search {
-  Search { evidence: @evidence, settings: @settings, change: @change, opening: @opening, bar: @bar }
-}
-
-fn Contest.try_always(edit self, edit work: Workspace) {
-  var search = @new_search()
-  search.try_always(edit work)
-  best = search.best
-  @enter(best)
-}
-
-fn Contest.follow_all(edit self, edit leads: [Lead], edit work: Workspace) {
+fn follow_all(edit leads: [Lead], edit search: Search, edit work: Workspace) {
   // A rule whose rows haven't changed is as good as it was, so it sets a bar with no search.
   for lead in leads {
-    if lead.finding is some(finding) and finding.searched_at == @evidence.changes[lead.feature] {
-      @enter(finding.best)
+    if lead.finding is some(finding) and finding.searched_at == lead.now(search.evidence) {
+      search.keep_if_better(finding.best)
     }
   }
 
-  for edit lead in leads { @follow(edit lead, edit work) }
-}
-
-fn Contest.follow(edit self, edit lead: Lead, edit work: Workspace) {
-  var search = @new_search()
-  if not search.could_win(lead.successes, if lead.kind == :longer { 2 } else { 1 }) { return }
-  if @opening is some(opening) {
-    broadest = Draft { when: [lead.feature], change: @change }
-    if not opening.is_reached_by(broadest, @evidence, @settings) { return }
-  }
-
-  now = @evidence.changes[lead.feature]
-  is_beaten = lead.finding is some(finding) and finding.bar <= @bar and not @is_led_by(finding.best)
-  if is_beaten and lead.finding is some(finding) and now <= finding.holds_until { return }
-
-  // A lead that's searched twice is likely to come up again, so it's searched with room to spare.
-  // These amounts only affect speed.
-  if lead.finding is not none {
-    search.bar *= 0.7
-    search.slack = lead.successes
-  }
-
-  bar = search.bar
-  var fewest_mistakes = 0
-  if lead.kind != :longer {
-    search.try_single(lead.feature, lead.successes, edit work)
-    if lead.kind == :lookup and search.best?.is_fallback == true { search.best = none }
-  } else {
-    branch = search.first_branch([lead.feature])
-    mistakes = branch.mistakes.size()
-    lead.successes = branch.successes.size()
-    if is_beaten and edit lead.finding is some(finding) and mistakes >= finding.fewest_mistakes {
-      finding.holds_until = now + mistakes - finding.fewest_mistakes
-      return
+  for edit lead in leads {
+    if not lead.could_win(search) or lead.is_known_to_lose(search) { continue }
+    finding = match lead.kind {
+      :lookup | :single => lead.search_single(search, edit work)
+      :longer => lead.search_longer(search, edit work)
     }
 
-    search.narrow(branch, edit work)
-    fewest_mistakes = mistakes - search.slack
+    search.keep_if_better(finding.best)
+    lead.finding = finding
   }
-
-  (best, holds_until) = (search.best, now + search.slack)
-  @enter(best)
-  lead.finding = Finding { best, bar, searched_at: now, holds_until, fewest_mistakes }
 }
 
-fn Contest.is_led_by(self, rule: Found?) -> Bool {
-  rule is some(found) and found.beats(@best, @evidence)
+// A lead tells the time by how often the list has changed a row that has its feature.
+fn Lead.now(self, evidence: Evidence) -> Size { evidence.changes[@feature] }
+
+fn Lead.could_win(self, search: Search) -> Bool {
+  if not search.could_win(@successes, if @kind == :longer { 2 } else { 1 }) { return false }
+  opening = search.opening else return true
+  broadest = Draft { when: [@feature], change: search.change }
+  opening.is_reached_by(broadest, search.evidence, search.settings)
 }
 
-fn Contest.enter(edit self, rule: Found?) {
-  if rule is some(found) and found.beats(@best, @evidence) {
-    @best = found
-    @bar = found.height()
+fn Lead.is_known_to_lose(self, search: Search) -> Bool {
+  @finding is some(finding)
+    and finding.loses_in(search)
+    and @now(search.evidence) <= finding.holds_until
+}
+
+// Whether none of its lead's rules could improve the search, for as long as it holds.
+fn Finding.loses_in(self, search: Search) -> Bool {
+  @bar <= search.bar and not search.is_improved_by(@best)
+}
+
+// Returns a search for the lead's own best rule. A lead that's searched twice is likely to come up
+// again, so it's searched with room to spare. These amounts only affect speed.
+fn Lead.own_search(self, whole: Search) -> Search {
+  from whole
+
+  if @finding is none { return Search { ..whole, best: none } }
+  Search { ..whole, best: none, bar: whole.bar * 0.7, slack: @successes }
+}
+
+fn Lead.search_single(self, whole: Search, edit work: Workspace) -> Finding {
+  var search = @own_search(whole)
+  (bar, now) = (search.bar, @now(whole.evidence))
+  search.try_single(@feature, @successes, edit work)
+  if @kind == :lookup and search.best?.is_fallback == true { search.best = none }
+  Finding { best: search.best, bar, searched_at: now, holds_until: now + search.slack }
+}
+
+fn Lead.search_longer(edit self, whole: Search, edit work: Workspace) -> Finding {
+  var search = @own_search(whole)
+  (bar, now) = (search.bar, @now(whole.evidence))
+  branch = search.first_branch([@feature])
+  mistakes = branch.mistakes.size()
+  @successes = branch.successes.size()
+
+  // If other rules have taken few of the mistakes, the last finding holds for a while longer.
+  if @finding is some(last) and last.loses_in(whole) and mistakes >= last.fewest_mistakes {
+    return Finding { ..last, holds_until: now + mistakes - last.fewest_mistakes }
   }
+
+  search.narrow(branch, edit work)
+  (holds_until, fewest_mistakes) = (now + search.slack, mistakes - search.slack)
+  Finding { best: search.best, bar, searched_at: now, holds_until, fewest_mistakes }
 }

@@ -1,4 +1,4 @@
-// Finds the best of the rules for one edit that start with one feature, or have no condition. It
+// Finds the best of some rules for one edit, such as those that start with one feature. It
 // considers every rule that the index allows, and skips only those that can't reach the bar.
 
 import ./counting { FeatureCounter }
@@ -25,16 +25,32 @@ pub data Search {
   change: Edit,
 
   // If there is one, only the rules that it admits are wanted.
-  opening: read Opening?,
+  opening: read Opening? = none,
 
-  // Rules that would have fewer successes than this for each condition are skipped.
-  bar: F64,
+  // Rules that would have fewer successes than this for each condition are skipped. It rises to
+  // the height of the best so far.
+  bar: F64 = 0.0,
 
   // How many of the first feature's mistakes other rules could take, without making any rule here
   // acceptable or better. The search lowers it as far as it has to.
   slack: Int = 0,
 
   best: Found? = none,
+}
+
+// Whether the rule is better than the best so far.
+pub fn Search.is_improved_by(self, rule: Found?) -> Bool {
+  rule is some(found) and found.beats(@best, @evidence)
+}
+
+// Takes a rule that another search has accepted, if it's better than the best so far.
+pub fn Search.keep_if_better(edit self, rule: Found?) {
+  if rule is some(found) and found.beats(@best, @evidence) { @keep(found) }
+}
+
+fn Search.keep(edit self, take found: Found) {
+  @bar = found.height()
+  @best = found
 }
 
 // Tries the rule that has just this condition. It has at most `most` successes.
@@ -195,7 +211,7 @@ fn Search.has_grounds(self, draft: Draft, rows: [Row]) -> Bool {
   @evidence.has_grounds(draft, rows, @settings.min_support)
 }
 
-fn Search.would_lead(self, found: Found) -> Bool {
+fn Search.would_be_best(self, found: Found) -> Bool {
   found.height() >= @bar and found.beats(@best, @evidence)
 }
 
@@ -208,15 +224,12 @@ fn Search.offer(edit self, take found: Found, edit work: Workspace) {
   if @opening is some(opening) and not opening.admits(found, @evidence, @settings) { return }
 
   // Most rules lose even if they aren't fallbacks, which takes longer to find out.
-  if not @would_lead(found) { return }
+  if not @would_be_best(found) { return }
   if not @has_grounds(found.draft, @evidence.scope_of(found.draft).rows) { return }
   found.is_fallback = @evidence.is_fallback(found.draft, @settings.min_support)
-  if not @would_lead(found) { return }
+  if not @would_be_best(found) { return }
 
   is_lucky = @settings.tests_for_luck
     and not is_more_than_luck(found.draft, @evidence, @settings, edit work.alone)
-  if is_lucky { return }
-
-  @bar = max(@bar, found.height())
-  @best = found
+  if not is_lucky { @keep(found) }
 }

@@ -78,7 +78,7 @@ fn rule_aimed_at(opening: Opening, at: Size, edit targets: Targets) -> Found? {
   fixes = evidence.set_of(opening.fixes)
   common = targets.work.counter.common(evidence, fixes, settings.min_support, _ => true)
   for (feature, _) in common.sorted_by(((feature, reached)) => (-reached, feature)) {
-    var search = Search { evidence, settings, change, opening, bar: 0.0 }
+    var search = Search { evidence, settings, change, opening }
     search.try_single(feature, evidence.features.all[feature].rows.size(), edit targets.work)
     if search.best is some(found) { return found }
   }
