@@ -1,5 +1,7 @@
 // Builds the list of rules, by adding the best one that's left until none is good enough. A rule
 // has to wait while a narrower one would put enough of its mistakes right.
+//
+// The search starts here. SEARCH.md relates its parts, and says what its words mean.
 
 import ./evidence { Draft }
 import ./history { Review }

@@ -41,7 +41,9 @@ pub type Evidence {
   changed_by_half: Map<(Size, Rework), BitSet> = Map(),  // By column, for the outcomes of pairs.
   all_rows: List<Row>,
   is_taken: List<List<Bool>>,  // By column and row, whether a rule in the list has changed it.
-  pub readonly changes: List<Size>,  // By feature, how often the list's rules change a row with it.
+
+  // By feature, how often a rule in the list has taken a row that has it.
+  pub readonly times_taken: List<Size>,
 }
 
 pub fn Evidence.new(reviews: [Review], min_support: Int) -> Evidence {
@@ -52,7 +54,7 @@ pub fn Evidence.new(reviews: [Review], min_support: Int) -> Evidence {
   is_taken = List.filled(grid.columns.size, List.filled(grid.row_count, false))
   all_rows = List.filled_by(grid.row_count, row => Row(row))
   Evidence {
-    changes: List.filled(features.all.size, 0),
+    times_taken: List.filled(features.all.size, 0),
     grid,
     features,
     sightings,
@@ -213,10 +215,11 @@ pub fn Evidence.asks_only_for_own_value(self, draft: Draft) -> Bool {
     and draft.change.columns().has(indexed.column)
 }
 
-// Whether the rule has the variety that a general edit needs, and the records that a pair needs.
-// Its successes are all among `rows`. Losing some of them can never turn this from false to true.
+// Whether the rule has the variety that a rework or a fill needs, and the records that a pair
+// needs. Its successes are all among `rows`. Losing some of them can never turn this from false to
+// true.
 pub fn Evidence.has_grounds(self, draft: Draft, rows: [Row], min_support: Int) -> Bool {
-  if not draft.change.is_general() { return true }
+  if not draft.change.is_rework_or_fill() { return true }
   @is_needed(draft, min_support)
     and @grid.columns[draft.change.columns()[0]].has_variety(rows, min_support, row => {
       @outcome(draft.change, row) == :success and @matches(draft, row)
@@ -272,7 +275,7 @@ pub fn Evidence.add_rule(edit self, draft: Draft) {
   }
 
   for row in rows {
-    for feature in @features.of_row[row] { @changes[feature] += 1 }
+    for feature in @features.of_row[row] { @times_taken[feature] += 1 }
   }
 }
 

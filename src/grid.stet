@@ -14,7 +14,7 @@ pub inline fn is_among(row: Row, ascending: [Row]) -> Bool {
 
 pub data Column { name: Str, before: List<Value>, after: List<Value> }
 
-// Whether reviewers left enough different values for a general edit, in those of the rows that
+// Whether reviewers left enough different values for a rework or a fill, in those of the rows that
 // count.
 pub fn Column.has_variety(self, rows: [Row], min_support: Int, counts: fn(Row) -> Bool) -> Bool {
   var values = Set<Value>()
@@ -73,8 +73,8 @@ pub type Edit =
   | rework(column: Size, sighting: Size)
   | fill(column: Size, source: Size)
 
-// A general edit needs variety, and doesn't need a condition.
-pub fn Edit.is_general(self) -> Bool { self is :rework(_, _) | :fill(_, _) }
+// Only these need variety, and only these may have no condition.
+pub fn Edit.is_rework_or_fill(self) -> Bool { self is :rework(_, _) | :fill(_, _) }
 
 pub fn Edit.columns(self) -> List<Size> {
   match self {

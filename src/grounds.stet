@@ -11,7 +11,7 @@ import ./sieve { Sieve }
 pub fn all_have_grounds(rules: [Rule], reviews: [Review], min_support: Int) -> Bool {
   claim result == are_grounded(rules, reviews, min_support)
 
-  if not rules.any(rule => is_general(rule.action)) { return true }
+  if not rules.any(rule => is_rework_or_fill(rule.action)) { return true }
   for at, successes in successes_by_rule(rules, reviews) {
     if not has_grounds(rules[at].action, successes, min_support) { return false }
   }
@@ -19,7 +19,7 @@ pub fn all_have_grounds(rules: [Rule], reviews: [Review], min_support: Int) -> B
   true
 }
 
-fn is_general(action: Action) -> Bool { action is :rework(_, _) | :fill(_, _) }
+fn is_rework_or_fill(action: Action) -> Bool { action is :rework(_, _) | :fill(_, _) }
 
 fn successes_by_rule(rules: [Rule], reviews: [Review]) -> List<List<Review>> {
   claim result.size == rules.size

@@ -7,7 +7,7 @@ import ./evidence { Draft, Evidence }
 import ./features { Feature }
 import ./grid { Edit, Row, blank }
 import ./openings { Opening }
-import ./ranking { Found }
+import ./ranking { Scored }
 import ./search { Search, Workspace }
 import ./settings { Settings }
 
@@ -20,23 +20,24 @@ pub type Leads {
 }
 
 // Some of the rules that start with a feature. None of them has more than `successes`.
-type Lead { feature: Feature, kind: LeadKind, successes: Size, finding: Finding? = none }
+type Lead { feature: Feature, kind: LeadKind, successes: Size, memo: Memo? = none }
 
 type LeadKind =
   | lookup  // The rule that has just this feature, for as long as it isn't a fallback.
   | single  // That rule, even if it is.
   | longer  // All of the others.
 
-// Each of a lead's rules is below `bar` or no better than `best`, until its slack is used up.
-type Finding {
-  best: Found?,
+// What a lead's last search showed. Each of its rules is below `bar` or no better than `best`,
+// until that search's slack is used up.
+type Memo {
+  best: Scored?,
   bar: F64,
 
-  // These two are counts of the changes that the list makes to rows with the lead's feature.
+  // These two are times, as `Lead.now` tells them.
   searched_at: Size,
   holds_until: Int,
 
-  // After that, a longer lead's still holds if this many of those rows would be mistakes.
+  // After that, a longer lead's memo still holds if its feature has this many mistakes.
   fewest_mistakes: Int = 0,
 }
 
@@ -50,7 +51,7 @@ pub fn Leads.best_rule(
   evidence: Evidence,
   settings: Settings,
   edit work: Workspace,
-) -> Found? {
+) -> Scored? {
   @winner_of(Search { evidence, settings, change: @change }, edit work)
 }
 
@@ -61,12 +62,12 @@ pub fn Leads.best_rule_for(
   evidence: Evidence,
   settings: Settings,
   edit work: Workspace,
-) -> Found? {
+) -> Scored? {
   var afresh = Leads(@change, @fixes)
   afresh.winner_of(Search { evidence, settings, change: @change, opening }, edit work)
 }
 
-fn Leads.winner_of(edit self, take search: Search, edit work: Workspace) -> Found? {
+fn Leads.winner_of(edit self, take search: Search, edit work: Workspace) -> Scored? {
   (evidence, settings) = (search.evidence, search.settings)
   @fixes.retain(row => evidence.outcome(search.change, row) == :success)
   always = Draft { when: [], change: search.change }
@@ -83,7 +84,7 @@ fn Leads.winner_of(edit self, take search: Search, edit work: Workspace) -> Foun
   // goes ahead of any broader rule for the same edit.
   follow_all(edit @lookups, edit search, edit work)
   if search.best is none {
-    if @change.is_general() { search.try_always(edit work) }
+    if @change.is_rework_or_fill() { search.try_always(edit work) }
     follow_all(edit @others, edit search, edit work)
   }
 
@@ -133,25 +134,25 @@ fn is_lookup(evidence: Evidence, change: Edit, feature: Feature) -> Bool {
 fn follow_all(edit leads: [Lead], edit search: Search, edit work: Workspace) {
   // A rule whose rows haven't changed is as good as it was, so it sets a bar with no search.
   for lead in leads {
-    if lead.finding is some(finding) and finding.searched_at == lead.now(search.evidence) {
-      search.keep_if_better(finding.best)
+    if lead.memo is some(memo) and memo.searched_at == lead.now(search.evidence) {
+      search.keep_if_better(memo.best)
     }
   }
 
   for edit lead in leads {
     if not lead.could_win(search) or lead.is_known_to_lose(search) { continue }
-    finding = match lead.kind {
+    memo = match lead.kind {
       :lookup | :single => lead.search_single(search, edit work)
       :longer => lead.search_longer(search, edit work)
     }
 
-    search.keep_if_better(finding.best)
-    lead.finding = finding
+    search.keep_if_better(memo.best)
+    lead.memo = memo
   }
 }
 
-// A lead tells the time by how often the list has changed a row that has its feature.
-fn Lead.now(self, evidence: Evidence) -> Size { evidence.changes[@feature] }
+// A lead tells the time by how often the list has taken a row that has its feature.
+fn Lead.now(self, evidence: Evidence) -> Size { evidence.times_taken[@feature] }
 
 fn Lead.could_win(self, search: Search) -> Bool {
   if not search.could_win(@successes, if @kind == :longer { 2 } else { 1 }) { return false }
@@ -161,13 +162,11 @@ fn Lead.could_win(self, search: Search) -> Bool {
 }
 
 fn Lead.is_known_to_lose(self, search: Search) -> Bool {
-  @finding is some(finding)
-    and finding.loses_in(search)
-    and @now(search.evidence) <= finding.holds_until
+  @memo is some(memo) and memo.loses_in(search) and @now(search.evidence) <= memo.holds_until
 }
 
 // Whether none of its lead's rules could improve the search, for as long as it holds.
-fn Finding.loses_in(self, search: Search) -> Bool {
+fn Memo.loses_in(self, search: Search) -> Bool {
   @bar <= search.bar and not search.is_improved_by(@best)
 }
 
@@ -176,31 +175,31 @@ fn Finding.loses_in(self, search: Search) -> Bool {
 fn Lead.own_search(self, whole: Search) -> Search {
   from whole
 
-  if @finding is none { return Search { ..whole, best: none } }
+  if @memo is none { return Search { ..whole, best: none } }
   Search { ..whole, best: none, bar: whole.bar * 0.7, slack: @successes }
 }
 
-fn Lead.search_single(self, whole: Search, edit work: Workspace) -> Finding {
+fn Lead.search_single(self, whole: Search, edit work: Workspace) -> Memo {
   var search = @own_search(whole)
   (bar, now) = (search.bar, @now(whole.evidence))
   search.try_single(@feature, @successes, edit work)
   if @kind == :lookup and search.best?.is_fallback == true { search.best = none }
-  Finding { best: search.best, bar, searched_at: now, holds_until: now + search.slack }
+  Memo { best: search.best, bar, searched_at: now, holds_until: now + search.slack }
 }
 
-fn Lead.search_longer(edit self, whole: Search, edit work: Workspace) -> Finding {
+fn Lead.search_longer(edit self, whole: Search, edit work: Workspace) -> Memo {
   var search = @own_search(whole)
   (bar, now) = (search.bar, @now(whole.evidence))
   branch = search.first_branch([@feature])
   mistakes = branch.mistakes.size()
   @successes = branch.successes.size()
 
-  // If other rules have taken few of the mistakes, the last finding holds for a while longer.
-  if @finding is some(last) and last.loses_in(whole) and mistakes >= last.fewest_mistakes {
-    return Finding { ..last, holds_until: now + mistakes - last.fewest_mistakes }
+  // If other rules have taken few of the mistakes, the last memo holds for a while longer.
+  if @memo is some(last) and last.loses_in(whole) and mistakes >= last.fewest_mistakes {
+    return Memo { ..last, holds_until: now + mistakes - last.fewest_mistakes }
   }
 
   search.narrow(branch, edit work)
   (holds_until, fewest_mistakes) = (now + search.slack, mistakes - search.slack)
-  Finding { best: search.best, bar, searched_at: now, holds_until, fewest_mistakes }
+  Memo { best: search.best, bar, searched_at: now, holds_until, fewest_mistakes }
 }

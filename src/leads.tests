@@ -86,12 +86,12 @@ fn expect_no_effect_of_memory(muddle: Muddle, history: [Entry], edit rng: random
 
   var all_leads = edits.map((change, rows) => Leads(change, rows))
   for _ in 0..20 {
-    var choices = List<Found>()
+    var choices = List<Scored>()
     for edit leads in all_leads {
       var afresh = Leads(leads.change, edits[leads.change])
       best = leads.best_rule(evidence, settings, edit work)
       expect best == afresh.best_rule(evidence, settings, edit work)
-      if best is some(found) { choices.push(found) }
+      if best is some(scored) { choices.push(scored) }
     }
 
     // The smaller of two is added, so that the others are remembered for longer.

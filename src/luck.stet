@@ -28,7 +28,8 @@ pub fn is_more_than_luck(
 
     // With a condition that leaves out no record, it's just the shorter rule, and has to pass as
     // that. Otherwise 'starts with "12" and starts with "123"' would vouch for each other.
-    is_padded = broader == counts and (shorter.change.is_general() or not shorter.when.is_empty())
+    is_padded =
+      broader == counts and (shorter.change.is_rework_or_fill() or not shorter.when.is_empty())
     not is_padded and condition_passes(counts, broader, evidence.grid.row_count, settings)
   })
 }
@@ -52,12 +53,14 @@ fn condition_passes(rule: Counts, shorter: Counts, reviews: Size, settings: Sett
   // The table has the rule's successes and mistakes, and then the shorter rule's further ones.
   (a, b) = (rule.successes, rule.mistakes)
   (c, d) = (shorter.successes - a, shorter.mistakes - b)
-  lead = product([a, d]).sub(product([b, c]))
-  if lead.sign() <= 0 { return false }
+  difference = product([a, d]).sub(product([b, c]))
+  if difference.sign() <= 0 { return false }
 
-  // Chi-square is the table's total times lead squared, over the product of its four margins.
+  // Chi-square is the table's total times the difference squared, over the product of the sums
+  // of its rows and columns.
   needed = reviews.bit_width() - 1
-  lead.mul(lead).mul_int(a + b + c + d).compare(product([needed, a + b, c + d, a + c, b + d])) >= 0
+  numerator = difference.mul(difference).mul_int(a + b + c + d)
+  numerator.compare(product([needed, a + b, c + d, a + c, b + d])) >= 0
 }
 
 fn product(factors: [Int]) -> Integer {

@@ -2,23 +2,23 @@
 
 import ./evidence { Draft, Evidence }
 import ./grid { Edit, Row }
-import ./ranking { Found }
+import ./ranking { Scored }
 import ./row_sets { count_up_to }
 import ./settings { Settings }
 
 // Some of a broad rule's mistakes, which another edit would put right.
 pub data Opening {
   fixes: List<Row>,
-  broad_changes: Size,
+  breadth: Size,  // The broad rule's.
 
-  // Whether it's a general edit that repeats more of the broad rule's successes than it has fixes,
-  // as two pairs do if they both tidy spaces.
+  // Whether it's a rework or a fill that repeats more of the broad rule's successes than it has
+  // fixes, as two pairs do if they both tidy spaces.
   is_echo: Bool,
 }
 
 // Whether the broad rule has to wait for this one, if it's acceptable.
-pub fn Opening.admits(self, found: Found, evidence: Evidence, settings: Settings) -> Bool {
-  found.changes() < @broad_changes and @is_reached_by(found.draft, evidence, settings)
+pub fn Opening.admits(self, scored: Scored, evidence: Evidence, settings: Settings) -> Bool {
+  scored.breadth() < @breadth and @is_reached_by(scored.draft, evidence, settings)
 }
 
 // Whether the rule would put right the minimum support of them.
@@ -46,24 +46,24 @@ pub fn OpeningFinder.openings_in(
   var openings = Map<Edit, Opening>()
   if mistakes.size < min_support { return openings }
 
-  var candidates = evidence.grid.edits_in(mistakes)
+  var edits = evidence.grid.edits_in(mistakes)
   for column in broad.change.columns() {
     for change, rows in take @reworks_mending(column, mistakes, evidence, min_support) {
-      candidates[change] = rows
+      edits[change] = rows
     }
   }
 
-  for change, made_in in candidates {
+  for change, made_in in edits {
     if not change.overlaps(broad.change) { continue }
     fixes = made_in.filter(row => evidence.outcome(change, row) == :success)
     if fixes.size < min_support { continue }
-    is_echo = change.is_general()
+    is_echo = change.is_rework_or_fill()
       and count_up_to(fixes.size, changed, row => {
         evidence.outcome(broad.change, row) == :success
           and evidence.outcome(change, row) == :success
       }) is none
 
-    openings[change] = Opening { fixes, broad_changes: changed.size, is_echo }
+    openings[change] = Opening { fixes, breadth: changed.size, is_echo }
   }
 
   openings

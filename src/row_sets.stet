@@ -73,7 +73,7 @@ pub fn RowSet.count_on(self, side: Side, other: RowSet, limit: Int) -> Size? {
   if count > limit { none } else { count }
 }
 
-// Returns none as soon as the count passes the limit, which is how most rules are turned down.
+// Returns none as soon as the count passes the limit, which is how most rules are ruled out.
 pub fn count_up_to(limit: Int, rows: [Row], counts: fn(Row) -> Bool) -> Size? {
   var count = 0
   for row in rows {

@@ -7,7 +7,7 @@ import ./features { Feature }
 import ./grid { Edit, Row }
 import ./luck { AloneCache, is_more_than_luck }
 import ./openings { Opening }
-import ./ranking { Found }
+import ./ranking { Scored }
 import ./replay { Counts }
 import ./row_sets { RowSet, count_up_to }
 import ./settings { Settings }
@@ -35,22 +35,22 @@ pub data Search {
   // acceptable or better. The search lowers it as far as it has to.
   slack: Int = 0,
 
-  best: Found? = none,
+  best: Scored? = none,
 }
 
 // Whether the rule is better than the best so far.
-pub fn Search.is_improved_by(self, rule: Found?) -> Bool {
-  rule is some(found) and found.beats(@best, @evidence)
+pub fn Search.is_improved_by(self, rule: Scored?) -> Bool {
+  rule is some(scored) and scored.beats(@best, @evidence)
 }
 
 // Takes a rule that another search has accepted, if it's better than the best so far.
-pub fn Search.keep_if_better(edit self, rule: Found?) {
-  if rule is some(found) and found.beats(@best, @evidence) { @keep(found) }
+pub fn Search.keep_if_better(edit self, rule: Scored?) {
+  if rule is some(scored) and scored.beats(@best, @evidence) { @keep(scored) }
 }
 
-fn Search.keep(edit self, take found: Found) {
-  @bar = found.height()
-  @best = found
+fn Search.keep(edit self, take scored: Scored) {
+  @bar = scored.height()
+  @best = scored
 }
 
 // Tries the rule that has just this condition. It has at most `most` successes.
@@ -61,7 +61,7 @@ pub fn Search.try_single(edit self, feature: Feature, most: Size, edit work: Wor
     count_up_to(@limit(most), rows, row => @evidence.outcome_for(rest, row) == :mistake) else return
 
   successes = rows.count(row => @evidence.outcome_for(rest, row) == :success)
-  @offer(Found { draft, successes, mistakes }, edit work)
+  @offer(Scored { draft, successes, mistakes }, edit work)
 }
 
 // Some conditions, with the rows that a rule of just those would get right and wrong.
@@ -87,7 +87,7 @@ pub fn Search.try_always(edit self, edit work: Workspace) {
   branch = @first_branch([])
   draft = Draft { when: [], change: @change }
   @offer(
-    Found { draft, successes: branch.successes.size(), mistakes: branch.mistakes.size() },
+    Scored { draft, successes: branch.successes.size(), mistakes: branch.mistakes.size() },
     edit work,
   )
   if @could_win(branch.successes.size(), 1) { @try_exceptions(branch, edit work) }
@@ -110,7 +110,7 @@ pub fn Search.narrow(edit self, branch: Branch, edit work: Workspace) {
     if not @could_win(successes, length) { continue }
     if branch.mistakes.count_on(:inside, rows, @limit(successes)) is some(mistakes) {
       draft = Draft { when: branch.when + [feature], change: @change }
-      @offer(Found { draft, successes, mistakes }, edit work)
+      @offer(Scored { draft, successes, mistakes }, edit work)
     }
 
     if not @could_win(successes, length + 1) { continue }
@@ -177,7 +177,7 @@ fn Search.try_exceptions(edit self, branch: Branch, edit work: Workspace) {
     Counts { successes, mistakes } = @counts_without(feature, branch) else continue
     if branch.mistakes.size() - mistakes < @settings.min_support { continue }
     draft = Draft { when: branch.when, change: @change, unless: feature }
-    @offer(Found { draft, successes, mistakes }, edit work)
+    @offer(Scored { draft, successes, mistakes }, edit work)
   }
 }
 
@@ -196,7 +196,7 @@ const exception_sample_margin = 8
 
 // A rule with more mistakes than this is unacceptable, and stays so until the slack is used up.
 fn Search.limit(self, successes: Size) -> Int {
-  most = if @opening is some(opening) { min(successes, opening.broad_changes) } else { successes }
+  most = if @opening is some(opening) { min(successes, opening.breadth) } else { successes }
   @settings.max_mistakes(most) + @slack
 }
 
@@ -211,25 +211,25 @@ fn Search.has_grounds(self, draft: Draft, rows: [Row]) -> Bool {
   @evidence.has_grounds(draft, rows, @settings.min_support)
 }
 
-fn Search.would_be_best(self, found: Found) -> Bool {
-  found.height() >= @bar and found.beats(@best, @evidence)
+fn Search.would_be_best(self, scored: Scored) -> Bool {
+  scored.height() >= @bar and scored.beats(@best, @evidence)
 }
 
-fn Search.offer(edit self, take found: Found, edit work: Workspace) {
-  if found.mistakes > 0 {
-    @slack = (found.mistakes - @settings.max_mistakes(found.successes) - 1).clamp(0, @slack)
+fn Search.offer(edit self, take scored: Scored, edit work: Workspace) {
+  if scored.mistakes > 0 {
+    @slack = (scored.mistakes - @settings.max_mistakes(scored.successes) - 1).clamp(0, @slack)
   }
 
-  if not @settings.accepts(found.successes, found.mistakes) { return }
-  if @opening is some(opening) and not opening.admits(found, @evidence, @settings) { return }
+  if not @settings.accepts(scored.successes, scored.mistakes) { return }
+  if @opening is some(opening) and not opening.admits(scored, @evidence, @settings) { return }
 
   // Most rules lose even if they aren't fallbacks, which takes longer to find out.
-  if not @would_be_best(found) { return }
-  if not @has_grounds(found.draft, @evidence.scope_of(found.draft).rows) { return }
-  found.is_fallback = @evidence.is_fallback(found.draft, @settings.min_support)
-  if not @would_be_best(found) { return }
+  if not @would_be_best(scored) { return }
+  if not @has_grounds(scored.draft, @evidence.scope_of(scored.draft).rows) { return }
+  scored.is_fallback = @evidence.is_fallback(scored.draft, @settings.min_support)
+  if not @would_be_best(scored) { return }
 
   is_lucky = @settings.tests_for_luck
-    and not is_more_than_luck(found.draft, @evidence, @settings, edit work.alone)
-  if not is_lucky { @keep(found) }
+    and not is_more_than_luck(scored.draft, @evidence, @settings, edit work.alone)
+  if not is_lucky { @keep(scored) }
 }

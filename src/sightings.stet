@@ -19,7 +19,7 @@ pub data Sighting {
 pub fn sightings_in(grid: Grid, min_support: Int) -> List<Sighting> {
   var sightings = List<Sighting>()
   for at, column in grid.columns {
-    rows_by_rework = reworks_in(column, grid)
+    rows_by_rework = reworks_made_in(column, grid)
     for rework, needed_in in rows_by_rework {
       if needed_in.size < min_support { continue }
       var rows = copy needed_in
@@ -38,7 +38,7 @@ pub fn sightings_in(grid: Grid, min_support: Int) -> List<Sighting> {
   sightings
 }
 
-fn reworks_in(column: Column, grid: Grid) -> Map<Rework, List<Row>> {
+fn reworks_made_in(column: Column, grid: Grid) -> Map<Rework, List<Row>> {
   var rows_by_edit = Map<(Value, Value), List<Row>>()
   for row, before in column.before {
     after = column.after[row]

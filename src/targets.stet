@@ -6,7 +6,7 @@ import ./grid { Edit }
 import ./history { Review }
 import ./leads { Leads }
 import ./openings { Opening }
-import ./ranking { Flaws, Found }
+import ./ranking { Flaws, Scored }
 import ./reworks { place }
 import ./rules { Action, Rule }
 import ./search { Workspace }
@@ -23,7 +23,7 @@ pub type Targets {
 
 // An edit that reviewers made often enough to have a rule. Unless it's fresh, `best` is only a hint
 // of what it has to offer.
-type Target { leads: Leads, best: Candidate? = none, state: State = :stale }
+type Target { leads: Leads, best: Ranked? = none, state: State = :stale }
 
 type State =
   | guessed  // It's a rework that has yet to be run over the rows.
@@ -31,7 +31,7 @@ type State =
   | fresh
 
 // Its flaws are worked out once, since it's compared with the others for each rule in the list.
-type Candidate { found: Found, flaws: Flaws }
+type Ranked { scored: Scored, flaws: Flaws }
 
 pub fn Targets.new(reviews: [Review], settings: Settings) -> Targets {
   evidence = Evidence(reviews, settings.min_support)
@@ -59,10 +59,10 @@ fn targets_in(evidence: Evidence, settings: Settings) -> List<Target> {
   // each starts with the best that it could possibly do, and is searched only if that's enough.
   for number, sighting in evidence.sightings {
     draft = Draft { when: [], change: :rework(sighting.column, number) }
-    found = Found { draft, successes: sighting.most_successes, mistakes: 0 }
+    scored = Scored { draft, successes: sighting.most_successes, mistakes: 0 }
     targets.push(Target {
       leads: Leads(draft.change, sighting.needed_in),
-      best: Candidate { found, flaws: found.flaws(evidence) },
+      best: Ranked { scored, flaws: scored.flaws(evidence) },
       state: :guessed,
     })
   }
@@ -123,24 +123,24 @@ fn Targets.most_promising_by_hints(self, is_allowed: fn(Edit) -> Bool) -> Size? 
 fn Target.promises_more(self, other: Target) -> Bool {
   best = @best else return false
   rival = other.best else return true
-  lead = best.found.lead_over(rival.found)
-  if lead != 0 { lead > 0 } else { best.flaws < rival.flaws }
+  margin = best.scored.margin_over(rival.scored)
+  if margin != 0 { margin > 0 } else { best.flaws < rival.flaws }
 }
 
 pub fn Targets.change_of(self, at: Size) -> Edit { @all[at].leads.change }
 
 // Returns the target's best rule, if that's known without a search.
-pub fn Targets.known_best(self, at: Size) -> Found? {
-  if @all[at].state == :fresh { @all[at].best?.found } else { none }
+pub fn Targets.known_best(self, at: Size) -> Scored? {
+  if @all[at].state == :fresh { @all[at].best?.scored } else { none }
 }
 
-pub fn Targets.best_rule(edit self, at: Size) -> Found? {
+pub fn Targets.best_rule(edit self, at: Size) -> Scored? {
   if @all[at].state != :fresh { @refresh(at) }
   @known_best(at)
 }
 
 // Returns the best of the target's rules that the opening admits.
-pub fn Targets.best_rule_for(edit self, at: Size, opening: Opening) -> Found? {
+pub fn Targets.best_rule_for(edit self, at: Size, opening: Opening) -> Scored? {
   @all[at].leads.best_rule_for(opening, @evidence, @settings, edit @work)
 }
 
@@ -156,6 +156,6 @@ fn Targets.refresh(edit self, at: Size) {
   }
 
   target.best = target.leads.best_rule(@evidence, @settings, edit @work)
-    .map(found => Candidate { found, flaws: found.flaws(@evidence) })
+    .map(scored => Ranked { scored, flaws: scored.flaws(@evidence) })
   target.state = :fresh
 }

@@ -3,13 +3,13 @@
 import ./evidence { Draft }
 import ./grid { Edit }
 import ./openings { Opening, OpeningFinder }
-import ./ranking { Found }
+import ./ranking { Scored }
 import ./search { Search }
 import ./targets { Targets }
 
 type Queue {
-  waiting: List<Draft>,           // Each waits for the next.
-  aimed_rules: List<Found> = [],  // Those of the echoes that were met on the way.
+  waiting: List<Draft>,            // Each waits for the next.
+  aimed_rules: List<Scored> = [],  // Those of the echoes that were met on the way.
 }
 
 // Returns the rule to add next, if this one has to wait. The rule that goes ahead of it may have to
@@ -49,7 +49,7 @@ fn next_in_turn(openings: Map<Edit, Opening>, edit targets: Targets) -> Size? {
 
 // Returns none unless the target has a narrower rule for the opening. Then its best rule goes
 // ahead, unless that's another rule and is waiting already, which makes a circle.
-fn Queue.rule_through(edit self, opening: Opening, at: Size, edit targets: Targets) -> Found? {
+fn Queue.rule_through(edit self, opening: Opening, at: Size, edit targets: Targets) -> Scored? {
   aimed = if opening.is_echo { rule_aimed_at(opening, at, edit targets) } else { none }
   if aimed is some(rule) { @aimed_rules.push(rule) }
 
@@ -64,14 +64,14 @@ fn Queue.rule_through(edit self, opening: Opening, at: Size, edit targets: Targe
 }
 
 // The narrower rule goes ahead, unless an echo on the way round has one that's narrower still.
-fn Queue.way_out_of_circle(self, narrower: Found) -> Found {
-  narrowest = @aimed_rules.min_by(rule => rule.changes()) else return narrower
-  if narrowest.changes() < narrower.changes() { narrowest } else { narrower }
+fn Queue.way_out_of_circle(self, narrower: Scored) -> Scored {
+  narrowest = @aimed_rules.min_by(rule => rule.breadth()) else return narrower
+  if narrowest.breadth() < narrower.breadth() { narrowest } else { narrower }
 }
 
 // Returns an acceptable rule that the opening admits, whatever it's worth. It has the one condition
 // that reaches most of the fixes, and the first in the index if several do.
-fn rule_aimed_at(opening: Opening, at: Size, edit targets: Targets) -> Found? {
+fn rule_aimed_at(opening: Opening, at: Size, edit targets: Targets) -> Scored? {
   (evidence, settings, change) = (targets.evidence, targets.settings, targets.change_of(at))
 
   // This takes the first that's acceptable and not the best, so a repeat may be the one.
@@ -80,7 +80,7 @@ fn rule_aimed_at(opening: Opening, at: Size, edit targets: Targets) -> Found? {
   for (feature, _) in common.sorted_by(((feature, reached)) => (-reached, feature)) {
     var search = Search { evidence, settings, change, opening }
     search.try_single(feature, evidence.features.all[feature].rows.size(), edit targets.work)
-    if search.best is some(found) { return found }
+    if search.best is some(scored) { return scored }
   }
 
   none

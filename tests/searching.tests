@@ -44,8 +44,8 @@ fn kind_of(action: Action) -> (Int, Int, Int) {
 }
 
 fn Score.beats(self, other: Score) -> Bool {
-  lead = @net * max(other.length, 1) - other.net * max(@length, 1)
-  lead > 0 or (lead == 0 and @flaws() < other.flaws())
+  margin = @net * max(other.length, 1) - other.net * max(@length, 1)
+  margin > 0 or (margin == 0 and @flaws() < other.flaws())
 }
 
 fn Score.flaws(self) -> (Int, Int, Bool, Int, Bool, (Int, Int, Int)) {
