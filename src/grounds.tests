@@ -1,14 +1,12 @@
-import ./helpers { corrected, lookup }
+import ./helpers { always, corrected, lookup, rework }
 import ./history { Entry, reviews_in }
-
-fn always(take action: Action) -> Rule { Rule { when: [], action } }
 
 fn passes(rules: [Rule], history: [Entry], min_support: Int) -> Bool {
   all_have_grounds(rules, reviews_in(history), min_support)
 }
 
 test "variety is of the values that are left, by a rule's successes at its place" {
-  upper = always(:rework("a", Rework { first: :upper_case }))
+  upper = always(rework("a", :upper_case))
   history = [
     corrected("", "a=xy", "a=XY"),
     corrected("", "a=Xy", "a=XY"),
@@ -28,7 +26,7 @@ test "a fill needs variety too, and a replacement doesn't" {
 }
 
 test "a pair needs successes that neither half would get" {
-  pair = always(:rework("a", Rework { first: :tidy_spaces, then: :upper_case }))
+  pair = always(rework("a", :tidy_spaces, :upper_case))
   history = [
     corrected("", "a=x", "a=X"),
     corrected("", "a=Y ", "a=Y"),

@@ -1,13 +1,10 @@
-import ./helpers { corrected, equals, lookup }
+import ./helpers { always, corrected, equals, lookup, rework }
 import ./history { Entry, reviews_in }
-import ./reworks { Rework }
 
 fn without_first(rules: [Rule], history: [Entry]) -> List<Rule> {
   settings = Settings { min_support: 2, min_accuracy: 0.6, turned_down: [rules[0]] }
   sift(rules, reviews_in(history), settings)
 }
-
-fn always(take action: Action) -> Rule { Rule { when: [], action } }
 
 test "a rule isn't judged after one that has gone" {
   // Without the first rule, the second is mostly wrong, and would leave nothing to the third.
@@ -45,11 +42,11 @@ test "a rule goes if a swap takes its support" {
 }
 
 test "a rework goes if a swap takes its variety" {
-  last = always(:rework("a", Rework { first: :upper_case }))
+  last = always(rework("a", :upper_case))
   expect_last_needs(("y", "Y"), last, [spared("x", "X"), spared("x", "X")])
 }
 
 test "a pair goes if a swap takes the records that need both halves" {
-  last = always(:rework("a", Rework { first: :tidy_spaces, then: :upper_case }))
+  last = always(rework("a", :tidy_spaces, :upper_case))
   expect_last_needs(("z ", "Z"), last, [spared("x", "X"), spared("y ", "Y")])
 }

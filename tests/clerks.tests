@@ -1,4 +1,5 @@
-// Histories in which clerks fill in one field of each supplier's invoices.
+// Builds histories of invoices, and learns from a history. src/helpers.tests has the builders that
+// the tests in src/ share.
 
 import fixrules { Entry, Record, Settings }
 import ./model
@@ -30,20 +31,13 @@ pub fn filed_for_strangers(count: Size, account: Str) -> List<Entry> {
   unrelated_values(count).flat_map(name => filed(1, name, account))
 }
 
-// Reads a record that's written as "city=Leeds|fax=", with a number in place of each #.
-pub fn numbered(fields: Str, number: Int) -> Record {
-  Map.of_pairs(fields.replace("#", "{number}").split('|').map(pair => {
-    (field, value) = pair.cut('=')
-    (Text(field), Text(value else panic("a field needs an =")))
-  }))
+// Moves corrections to the cutoff.
+pub fn held_aside(history: [Entry]) -> List<Entry> {
+  history.map(entry => {
+    :corrected(_, after) = entry.status else panic("these were all corrected")
+    Entry { ..entry, status: :corrected(cutoff, after) }
+  })
 }
-
-// In these two, the # runs from 1 to the count.
-pub fn changed(count: Size, before: Str, after: Str) -> List<Entry> {
-  List.filled_by(count, n => reviewed(1, numbered(before, n + 1), numbered(after, n + 1))[0])
-}
-
-pub fn approved(count: Size, fields: Str) -> List<Entry> { changed(count, fields, fields) }
 
 // Returns each rule, with its counts on the earlier reviews.
 pub fn counted_rules(history: [Entry], settings: Settings = Settings {}) -> List<(Text, Int, Int)> {

@@ -1,11 +1,12 @@
 // Learning to fill in a blank field from another.
 
 import fixrules { Entry, Settings }
-import ./clerks { approved, changed, counted_rules, rules_from, unrelated_values }
+import /src/helpers { changed, unchanged }
+import ./clerks { counted_rules, rules_from, unrelated_values }
 
 test "a fill needs no condition, and the values that it leaves alone aren't its mistakes" {
   history = changed(10, "street=# High Street", "street=# High Street|ship_to=# High Street")
-    + approved(10, "street=# High Street|ship_to=Depot")
+    + unchanged(10, "street=# High Street|ship_to=Depot")
 
   expect counted_rules(history) == [("Always fill in ship_to from street.", 10, 0)]
 }
@@ -24,7 +25,7 @@ test "a fill has to leave two different values, whatever the minimum support" {
 
 test "a fill may have a condition, or just an exception" {
   fills = changed(10, "a=#|by=web", "a=#|b=#|by=web")
-  others = approved(10, "a=#|by=post")
+  others = unchanged(10, "a=#|by=post")
   expect rules_from(fills + others) == [`When by is "web", fill in b from a.`]
   expect rules_from(fills + others + changed(10, "a=#|by=fax", "a=#|b=#|by=fax"), Settings {
     max_conditions: 1,
@@ -34,7 +35,7 @@ test "a fill may have a condition, or just an exception" {
 test "variety is counted among the records that meet a rule's conditions" {
   history = changed(10, "a=1|by=web|n=#", "a=1|b=1|by=web|n=#")
     + changed(9, "a=#|by=post", "a=#|b=#|by=post")
-    + approved(9, "a=#|by=post")
+    + unchanged(9, "a=#|by=post")
 
   expect rules_from(history) == [`When by is "web", set b to "1".`]
 }

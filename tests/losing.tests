@@ -1,7 +1,8 @@
 // A rule can be right about its own field, and still erase a value that reviewers moved elsewhere.
 
-import fixrules { Entry, Report, Rule, Settings }
-import ./clerks { approved, changed, unrelated_values }
+import fixrules { Entry, Report, Settings }
+import /src/helpers { always, changed, unchanged }
+import ./clerks { held_aside, unrelated_values }
 import ./offices { cutoff }
 
 // Returns the report's lines about its proposals.
@@ -9,16 +10,9 @@ fn proposal_lines(report: Report) -> List<Text> {
   report.text().cut_text("\n\n").0.lines().map(line => Text(line))
 }
 
-fn held_aside(history: [Entry]) -> List<Entry> {
-  history.map(entry => {
-    :corrected(_, after) = entry.status else panic("these were all corrected")
-    Entry { ..entry, status: :corrected(cutoff, after) }
-  })
-}
-
 fn moved_emails(arrives_as: Str) -> List<Entry> {
   changed(20, "email={arrives_as}|notes=u#@x.org", "email=u#@x.org|notes=")
-    + approved(20, "email=v#@x.org|notes=call first")
+    + unchanged(20, "email=v#@x.org|notes=call first")
     + held_aside(changed(5, "email={arrives_as}|notes=w#@x.org", "email=w#@x.org|notes="))
 }
 
@@ -64,7 +58,7 @@ test "the warning comes after a fallback's line, and its counts have commas" {
 
 // Counts the losses of a rule that always clears a, in one review.
 fn losses_of_clearing(before: Str, after: Str) -> Int {
-  rule = Rule { when: [], action: :clear("a") }
+  rule = always(:clear("a"))
   fixrules.measure([rule], changed(1, before, after)).tallies[0].losses.size
 }
 
@@ -79,7 +73,7 @@ test losses_of_clearing {
 }
 
 test "two rules that erase both copies of a value lose it, but only if it was moved" {
-  rules = [Rule { when: [], action: :clear("a") }, Rule { when: [], action: :clear("b") }]
+  rules = [always(:clear("a")), always(:clear("b"))]
   (after, losses) = each(("c=x", 1), ("b=x", 0))
   tallies = fixrules.measure(rules, changed(1, "a=x|b=x", after)).tallies
   expect tallies.map(tally => tally.losses.size) == [losses, losses]
@@ -99,7 +93,7 @@ test "when an address moves up a line, only the rule that erases the town is bla
     town = ["Leeds", "York", "Hull", "Bath", "Ely"][n % 5]
     moved_up = "line1={n + 1} Mill Road|line2={town}|line3="
     history += changed(1, "line1=|line2={n + 1} Mill Road|line3={town}", moved_up)
-    history += approved(1, moved_up)
+    history += unchanged(1, moved_up)
   }
 
   expect proposal_lines(fixrules.learn(history, cutoff)) == [
@@ -115,7 +109,7 @@ test "when an address moves up a line, only the rule that erases the town is bla
 
 test "a value isn't lost if a later rule writes it, until that one is turned down" {
   history = changed(10, "priority=normal|notes=urgent", "priority=urgent|notes=")
-    + approved(10, "priority=normal|notes=none")
+    + unchanged(10, "priority=normal|notes=none")
 
   report = fixrules.learn(history, cutoff)
   expect not report.text().contains("Loses")

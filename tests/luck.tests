@@ -2,17 +2,21 @@
 
 import fixrules { Entry, Settings }
 import random
+import /src/helpers { changed, unchanged }
 import ./clerks { invoice, reviewed, rules_from }
 import ./model
 import ./offices { Demands, Office, cutoff, history_of, is_earlier, settings_of }
 import ./typists { Typists }
 
-// Clerks set the terms on all 30 of Acme's invoices, and on this many of Birch's 70.
+// Clerks set the terms on the first `fixed` of the invoices with these fields, and leave the rest.
+fn terms_set(fields: Str, fixed: Size, left: Size) -> List<Entry> {
+  changed(fixed, "{fields}|terms=none", "{fields}|terms=30 days")
+    + unchanged(left, "{fields}|terms=none")
+}
+
+// They set them on all 30 of Acme's invoices, and on this many of Birch's 70.
 fn terms_history(birch_fixed: Size) -> List<Entry> {
-  (acme, birch) = (invoice("Acme", "terms", "none"), invoice("Birch", "terms", "none"))
-  reviewed(30, acme, invoice("Acme", "terms", "30 days"))
-    + reviewed(birch_fixed, birch, invoice("Birch", "terms", "30 days"))
-    + reviewed(70 - birch_fixed, birch, birch)
+  terms_set("supplier=Acme", 30, 0) + terms_set("supplier=Birch", birch_fixed, 70 - birch_fixed)
 }
 
 const acme_rule = `When supplier is "Acme", set terms to "30 days".`
@@ -21,9 +25,9 @@ test "with 100 earlier reviews, a chi-square of 6.40 is enough" {
   expect rules_from(terms_history(57)) == [acme_rule]
 
   record = invoice("Acme", "terms", "none")
-  held_aside = List.filled(1000, Entry { id: "", record, status: :approved(cutoff) })
+  later = List.filled(1000, Entry { id: "", record, status: :approved(cutoff) })
   unreviewed = List.filled(1000, Entry { id: "", record, status: :unreviewed })
-  expect rules_from(terms_history(57) + held_aside + unreviewed) == [acme_rule]
+  expect rules_from(terms_history(57) + later + unreviewed) == [acme_rule]
 }
 
 test "a chi-square of 5.84 isn't" { expect rules_from(terms_history(58)).is_empty() }
@@ -39,39 +43,28 @@ test "a habit below the minimum accuracy shows when that's lowered" {
   expect (proposal.earlier.successes.size, proposal.earlier.mistakes.size) == (88, 12)
 }
 
-// Clerks set the terms on the first `fixed` of these invoices, and approve the rest.
-fn sent_by(supplier: Str, source: Str, fixed: Size, approved: Size) -> List<Entry> {
-  var record = invoice(supplier, "terms", "none")
-  record["source"] = source
-  var after = copy record
-  after["terms"] = "30 days"
-  reviewed(fixed, record, after) + reviewed(approved, record, record)
-}
-
 test "a rule that fails the test can't pass with a condition that leaves out no record" {
   // Each supplier has a source of its own, so either condition would vouch for the other.
-  history = sent_by("Acme", "web", 30, 0) + sent_by("Birch", "post", 58, 12)
+  history =
+    terms_set("supplier=Acme|source=web", 30, 0) + terms_set("supplier=Birch|source=post", 58, 12)
   expect rules_from(history).is_empty()
 }
 
 test "a rule can pass though a shorter one, with no mistakes, doesn't" {
   // Acme only stands out among the invoices that come by post.
-  history = sent_by("Acme", "post", 10, 0)
-    + sent_by("Acme", "web", 2, 0)
-    + sent_by("Birch", "post", 0, 10)
-    + sent_by("Birch", "web", 70, 8)
+  history = terms_set("supplier=Acme|source=post", 10, 0)
+    + terms_set("supplier=Acme|source=web", 2, 0)
+    + terms_set("supplier=Birch|source=post", 0, 10)
+    + terms_set("supplier=Birch|source=web", 70, 8)
 
   expect rules_from(history)
     == [`When supplier is "Acme" and source is "post", set terms to "30 days".`]
 }
 
-fn countries(copies: Size, before: Str, after: Str) -> List<Entry> {
-  (arrived, left) = ([(Text("country"), Text(before))], [(Text("country"), Text(after))])
-  reviewed(copies, Map.of_pairs(arrived), Map.of_pairs(left))
-}
-
 test "a rule that asks only for an exact value of its own field is exempt" {
-  history = countries(300, "UK", "GB") + countries(5, "U K", "GB") + countries(20, "FR", "FR")
+  history = changed(300, "country=UK", "country=GB")
+    + changed(5, "country=U K", "country=GB")
+    + unchanged(20, "country=FR")
   expect rules_from(history)
     == [`When country is "UK", set country to "GB".`, `When country is "U K", set country to "GB".`]
 }

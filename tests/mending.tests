@@ -2,7 +2,8 @@
 
 import fixrules { Entry, Settings }
 import random
-import ./clerks { approved, changed, counted_rules, numbered, reviewed, rules_from }
+import /src/helpers { changed, record, unchanged }
+import ./clerks { counted_rules, held_aside, rules_from }
 import ./offices { cutoff }
 
 test "a few values fixed many times get a rule each, until there's enough variety" {
@@ -15,19 +16,18 @@ test "a few values fixed many times get a rule each, until there's enough variet
   fifth = changed(1, "state=wa", "state=WA")[0]
   expect counted_rules(history + [fifth]) == [("Always make state upper case.", 41, 0)]
 
-  held_aside = Entry { ..fifth, status: :corrected(cutoff, numbered("state=WA", 0)) }
-  expect rules_from(history + [held_aside]) == lookups
+  expect rules_from(history + held_aside([fifth])) == lookups
   expect rules_from(history + [Entry { ..fifth, status: :unreviewed }]) == lookups
 }
 
 test "a word is replaced, with an exception if it needs one" {
   history = changed(10, "street=# High St", "street=# High Street")
     + changed(10, "street=# Mill St", "street=# Mill Street")
-    + approved(10, "street=# Station Road")
+    + unchanged(10, "street=# Station Road")
 
   rule = `Always replace the word "St" with "Street" in street`
   expect counted_rules(history) == [("{rule}.", 20, 0)]
-  expect counted_rules(history + approved(6, "street=# St Albans"))
+  expect counted_rules(history + unchanged(6, "street=# St Albans"))
     == [("{rule}, unless street has the word \"Albans\".", 20, 0)]
 }
 
@@ -62,7 +62,7 @@ test "removing a character wins a tie with keeping the digits, which never blank
   ]
 
   rules = fixrules.learn(history, cutoff).rules()
-  expect fixrules.apply(rules, numbered("phone=ask Ann", 0))["phone"] == "ask Ann"
+  expect fixrules.apply(rules, record("phone=ask Ann"))["phone"] == "ask Ann"
 }
 
 test "two removals are joined in code-point order" {
@@ -94,7 +94,7 @@ test "a pair's need is counted among the records that meet its rule's conditions
   by_web = changed(20, "a=x#|by=web", "a=X#|by=web")
     + changed(20, "a=X# |by=web", "a=X#|by=web")
     + changed(1, "a=x# |by=web", "a=X#|by=web")
-  by_post = changed(9, "a=x# |by=post", "a=X#|by=post") + approved(40, "a=x# |by=post")
+  by_post = changed(9, "a=x# |by=post", "a=X#|by=post") + unchanged(40, "a=x# |by=post")
   expect not rules_from(by_web + by_post).any(rule => rule.contains("and then"))
 }
 
@@ -154,7 +154,7 @@ test "ties go to single reworks in their order, then to fills, and then to pairs
 }
 
 test "an old action wins a tie with a new one" {
-  history = changed(10, "a=x#|by=web|z=#", "a=X#|by=web") + approved(10, "a=x#|by=post|z=#")
+  history = changed(10, "a=x#|by=web|z=#", "a=X#|by=web") + unchanged(10, "a=x#|by=post|z=#")
   expect rules_from(history)
     == [`When by is "web", clear z.`, `When by is "web", make a upper case.`]
 }

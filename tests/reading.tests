@@ -2,7 +2,8 @@
 
 import fixrules { Entry, Record, Rework, Rule, Tally }
 import unicode
-import ./clerks { approved, changed, rules_from }
+import /src/helpers { changed, unchanged }
+import ./clerks { rules_from }
 import ./model
 import ./offices { cutoff }
 
@@ -23,7 +24,7 @@ test rule_for {
 }
 
 test "the blank braille pattern is spelled out" {
-  history = changed(5, "country=GB\u{2800}", "country=GB") + approved(5, "country=GB")
+  history = changed(5, "country=GB\u{2800}", "country=GB") + unchanged(5, "country=GB")
   expect rules_from(history) == [`When country is "GB\u{2800}", set country to "GB".`]
 }
 

@@ -1,16 +1,13 @@
 // Reworks and fills, in rules that a user writes.
 
-import fixrules { Action, Entry, Record, Rework, Rule, Step, Tally }
+import fixrules { Entry, Record, Step, Tally }
+import /src/helpers { always, rework }
 import ./model
-
-fn always(take first: Step, take then: Step? = none) -> Rule {
-  Rule { when: [], action: :rework("a", Rework { first, then }) }
-}
 
 fn record_of(value: Str) -> Record { Map.of_pairs([(Text("a"), Text(value))]) }
 
 fn reworked(step: Step, value: Str) -> Text {
-  fixrules.apply([always(step)], record_of(value))["a"]
+  fixrules.apply([always(rework("a", step))], record_of(value))["a"]
 }
 
 test reworked {
@@ -39,7 +36,7 @@ test reworked {
 }
 
 test "a skipped rework is neither a success nor a mistake, and a later rule may have the field" {
-  rules = [always(:tidy_spaces), Rule { when: [], action: :clear("a") }]
+  rules = [always(rework("a", :tidy_spaces)), always(:clear("a"))]
   record = record_of(each("   ", "a b"))
   entry = Entry { id: "r", record, status: :corrected(model.moment_of(0), record_of("")) }
   expect fixrules.apply(rules, record)["a"] == ""
@@ -48,7 +45,7 @@ test "a skipped rework is neither a success nor a mistake, and a later rule may 
 }
 
 test "a joined pair is one action, which is skipped as a whole" {
-  rules = [always(:tidy_spaces, :keep_digits)]
+  rules = [always(rework("a", :tidy_spaces, :keep_digits))]
   expect fixrules.apply(rules, record_of(" a "))["a"] == " a "
 
   history = [" 1", " 1a", "2"].map(value => {
@@ -64,12 +61,12 @@ test "a joined pair is one action, which is skipped as a whole" {
 }
 
 test "the second half works on what the first leaves" {
-  rule = always(:capitalize, :replace_word("St", "Street"))
+  rule = always(rework("a", :capitalize, :replace_word("St", "Street")))
   expect fixrules.apply([rule], record_of("high st"))["a"] == "High Street"
 }
 
 test "a fill doesn't see what a rework did to its source" {
-  rules = [always(:replace_word("St", "Street")), Rule { when: [], action: :fill("b", "a") }]
+  rules = [always(rework("a", :replace_word("St", "Street"))), always(:fill("b", "a"))]
   fixed = fixrules.apply(rules, record_of("7 Mill St"))
   expect (fixed["a"], fixed["b"]) == ("7 Mill Street", "7 Mill St")
 }
@@ -93,7 +90,7 @@ test "a rework does what the model does" (pieces: List<Piece>, a: u8, b: u8) {
     + [Step.replace_word("1", "a"), :replace_word("A", "é1"), :replace_word("a", "A")]
 
   (first, then) = (steps[Int(a) % steps.size], steps[Int(b) % steps.size])
-  rule = if model.is_in_order(first, then) { always(first, then) } else { always(first) }
+  rule = always(rework("a", first, if model.is_in_order(first, then) { then } else { none }))
   record = record_of(pieces.map(piece => piece.written).join(""))
   expect fixrules.apply([rule], record) == model.run([rule], record)
 }

@@ -2,10 +2,9 @@
 
 import fixrules { Condition, Entry, Report, Rule, Settings }
 import json
-import ./clerks { approved, changed, filed, filed_for_strangers, rules_from, unrelated_values }
+import /src/helpers { changed, equals, unchanged }
+import ./clerks { filed, filed_for_strangers, held_aside, rules_from, unrelated_values }
 import ./offices { cutoff }
-
-fn equals(field: Str, value: Str) -> Condition { Condition { field, test: :equals(value) } }
 
 fn learn_without(turned_down: [Rule], history: [Entry]) -> Report {
   fixrules.learn(history, cutoff, Settings { turned_down })
@@ -18,7 +17,7 @@ fn fixes(countries: Size, phones: Size) -> List<Entry> {
   changed(countries, "country=UK", "country=GB") + changed(phones, "phone=N/A", "phone=")
 }
 
-fn addresses() -> List<Entry> { fixes(20, 10) + approved(10, "country=FR|phone=0113") }
+fn addresses() -> List<Entry> { fixes(20, 10) + unchanged(10, "country=FR|phone=0113") }
 
 test "a rule that's turned down is left out, and the totals take no credit for it" {
   expect fixrules.learn(addresses(), cutoff).rules() == [country_rule, phone_rule]
@@ -60,12 +59,7 @@ test "turning down rules that aren't proposed changes nothing" {
 }
 
 test "the held-aside totals take no credit either" {
-  later = fixes(4, 3).map(entry => {
-    :corrected(_, after) = entry.status else panic("these were all corrected")
-    Entry { ..entry, status: :corrected(cutoff, after) }
-  })
-
-  report = learn_without([country_rule], addresses() + later)
+  report = learn_without([country_rule], addresses() + held_aside(fixes(4, 3)))
   tally = report.proposals[0].held_aside
   expect report.rules() == [phone_rule] and (tally.successes.size, tally.mistakes.size) == (3, 0)
   expect report.held_aside
@@ -81,8 +75,8 @@ fn expect_only_rule_is_left_out(wording: Str, turned_down: Rule, history: [Entry
 
 test "the order of a rule's conditions doesn't matter" {
   history = changed(20, "source=web|supplier=Acme", "source=web|supplier=Acme|account=4100")
-    + approved(20, "source=post|supplier=Acme")
-    + approved(20, "source=web|supplier=Bolt")
+    + unchanged(20, "source=post|supplier=Acme")
+    + unchanged(20, "source=web|supplier=Bolt")
 
   expect_only_rule_is_left_out(
     `When source is "web" and supplier is "Acme", set account to "4100".`,
@@ -101,7 +95,8 @@ test "the order of a swap's fields doesn't matter" {
       when: [Condition { field: "phone", test: :has_word("x") }],
       action: :swap("phone", "email"),
     },
-    changed(10, "email=0#|phone=u#@x", "email=u#@x|phone=0#") + approved(10, "email=u#@x|phone=0#"),
+    changed(10, "email=0#|phone=u#@x", "email=u#@x|phone=0#")
+      + unchanged(10, "email=u#@x|phone=0#"),
   )
 }
 
@@ -116,7 +111,7 @@ test "a saved rule can be turned down, and doesn't come back in other words" {
 }
 
 fn phones() -> List<Entry> {
-  changed(10, "phone=N/A", "phone=") + approved(10, "phone=0113")
+  changed(10, "phone=N/A", "phone=") + unchanged(10, "phone=0113")
 }
 
 test "setting a field to nothing isn't the same action as clearing it" {
@@ -144,7 +139,7 @@ test "a match between two fields is turned down only in the form that's proposed
   for n in 0..10 {
     same = "a={values[n]}|b={values[n]}"
     history += changed(1, "{same}|c=x", "{same}|c=")
-    history += approved(1, "a={values[n]}|b={values[n + 1]}|c=x")
+    history += unchanged(1, "a={values[n]}|b={values[n + 1]}|c=x")
   }
 
   wording = "When a is the same as b, clear c."
