@@ -35,7 +35,7 @@ fn adopted_from(history: [Entry]) -> List<Rule> {
   rules_to_adopt(fixrules.learn(history, test_cutoff), history, test_cutoff)
 }
 
-test "turning down one supplier's rule doesn't put its invoices in another's account" {
+test "not adopting one supplier's rule doesn't put its invoices in another's account" {
   history = filed(20, "Acme", "41", false)
     + filed(10, "Birch", "99", false)
     + filed(5, "Acme", "42", true)
@@ -45,7 +45,7 @@ test "turning down one supplier's rule doesn't put its invoices in another's acc
     == ""
 }
 
-test "turning down a supplier's rule doesn't leave its invoices to a fallback" {
+test "not adopting a supplier's rule doesn't leave its invoices to a fallback" {
   history = filed(20, "Acme", "41", false)
     + filed(5, "Acme", "42", true)
     + ["P", "Q", "R", "S", "T"].flat_map(name => filed(1, name, "99", false))

@@ -1,6 +1,6 @@
 // A fallback is a rule that relies on those above it to take the records that it would get wrong.
 
-import fixrules { Settings }
+import fixrules { Counts, Settings }
 import ./clerks { filed, filed_for_strangers, invoice, rules_from }
 import ./model
 import ./offices { Demands, Office, cutoff, history_of, is_earlier, settings_of }
@@ -48,33 +48,15 @@ test "a real default stays, and is marked with its counts alone" {
   ]
 
   expect report.proposals.map(proposal => proposal.fallback)
-    == [none, none, fixrules.Counts { successes: 60, mistakes: 40 }]
+    == [none, none, Counts { successes: 60, mistakes: 40 }]
 }
 
 test "just the fallbacks are marked, with their counts alone" (office: Office, demands: Demands) {
   history = history_of(office)
-  report = fixrules.learn(history, cutoff, settings_of(demands))
-  var expected = List<Text>()
-  for at, proposal in report.proposals {
-    expected.push("{at + 1}. {proposal.rule}")
-    expected.push("   Earlier:    {proposal.earlier}")
-    expected.push("   Held aside: {proposal.held_aside}")
-
+  for proposal in fixrules.learn(history, cutoff, settings_of(demands)).proposals {
     alone = model.tally_after([], proposal.rule, history.filter(is_earlier))
-    (right, wrong) = (alone.successes.size, alone.mistakes.size)
-    if wrong >= proposal.earlier.mistakes.size + demands.support {
-      expected.push("   Fallback:   {right} right, {wrong} wrong without the rules above")
-    }
-
-    (earlier, later) = (proposal.earlier.losses.size, proposal.held_aside.losses.size)
-    if earlier + later > 0 {
-      expected.push(
-        "   Loses:      a value that reviewers moved, in {earlier} earlier and {later} held-aside reviews"
-      )
-    }
-  }
-
-  if not expected.is_empty() {
-    expect report.text().cut_text("\n\n").0 == expected.join("\n")
+    counts = Counts { successes: alone.successes.size, mistakes: alone.mistakes.size }
+    is_fallback = counts.mistakes >= proposal.earlier.mistakes.size + demands.support
+    expect proposal.fallback == if is_fallback { some(counts) } else { none }
   }
 }
