@@ -4,6 +4,8 @@
 import fixrules { Entry, Record, Settings }
 import random
 import ./invoices { arriving_record, supplier_number }
+import ./planted { finds_all }
+import ./timing { timed_learn }
 
 const supplier_count = 300
 
@@ -36,16 +38,11 @@ fn main() -> u8 {
     history.push(Entry { id: "{number}", record, status })
   }
 
-  start = Clock.monotonic()
   cutoff = fixrules.cutoff_for_latest(history, 0.2) else panic("there are reviews")
-  report = fixrules.learn(history, cutoff, Settings { min_support: 10, max_conditions: length })
+  settings = Settings { min_support: 10, max_conditions: length }
+  report = timed_learn("up to {length} conditions", history, cutoff, settings)
   Console.print("{report}")
-  Console.print("{report.proposals.size} rules in {Clock.monotonic() - start}")
-
-  found = Set.of(report.rules().map(rule => rule.text()))
-  missed = planted_rules().filter(rule => not found.has(rule))
-  for rule in missed { Log.line("missed: {rule}") }
-  u8(Int(not missed.is_empty()))
+  if finds_all(report, planted_rules()) { 0 } else { 1 }
 }
 
 fn planted_rules() -> List<Text> {

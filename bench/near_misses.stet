@@ -5,6 +5,7 @@ import fixrules { Entry, Settings }
 import random
 import ./forms { Forms }
 import ./orders { Orders }
+import ./timing { timed_learn }
 
 // The seed of a drawn history also chooses its size and its habits.
 type Kind = tick_boxes | drawn_forms | abbreviations | drawn_orders
@@ -30,9 +31,7 @@ fn main() -> u8 {
 
   var rng = random.new(seed)
   (history, settings) = case_of(kind, edit rng)
-  start = Clock.monotonic()
-  report = fixrules.learn(history, Moment.epoch() + 1m, settings)
-  Log.line("{kind.name} {seed}: {report.proposals.size} rules in {Clock.monotonic() - start}")
+  report = timed_learn("{kind.name} {seed}", history, Moment.epoch() + 1m, settings)
   for proposal in report.proposals { Console.print("{proposal.rule} {proposal.earlier}") }
   0
 }

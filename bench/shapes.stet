@@ -1,9 +1,11 @@
 // Learns, with the default settings, from a made-up history that's large in one particular way. It
 // fails unless it finds each habit that was planted, and few others. Its argument names a shape.
 
-import fixrules { Entry, Record }
+import fixrules { Entry, Record, Settings }
 import random
 import ./invoices { arriving_record, supplier_number }
+import ./planted { finds_all, finds_few_others }
+import ./timing { timed_learn }
 
 table Shape       | reviews: Size | suppliers: Size {
   // Thousands of rules share a few actions.
@@ -128,15 +130,9 @@ fn main() -> u8 {
     history.push(Entry { id: "{number}", record, status })
   }
 
-  start = Clock.monotonic()
   cutoff = fixrules.cutoff_for_latest(history, 0.2) else panic("there are reviews")
-  report = fixrules.learn(history, cutoff)
-  Console.print("{shape.name}: {report.proposals.size} rules in {Clock.monotonic() - start}")
-
-  found = Set.of(report.rules().map(rule => rule.text()))
-  missed = planted_rules(shape).filter(rule => not found.has(rule))
-  for rule in missed { Log.line("missed: {rule}") }
-  lucky = found.difference(Set.of(planted_rules(shape)))
-  for rule in lucky { Log.line("not planted: {rule}") }
-  u8(Int(not missed.is_empty() or lucky.size > 5))
+  report = timed_learn(shape.name, history, cutoff, Settings {})
+  planted = planted_rules(shape)
+  (has_all, has_few_others) = (finds_all(report, planted), finds_few_others(report, planted, 5))
+  if has_all and has_few_others { 0 } else { 1 }
 }

@@ -4,6 +4,7 @@
 import fixrules { Condition, Entry, Rule, Settings }
 import random
 import ./invoices { arriving_record, supplier_number }
+import ./timing { timed_learn }
 
 const supplier_count = 2000
 
@@ -33,14 +34,8 @@ fn filing(field: Str, value: Str, account: Str) -> Rule {
 
 // With one condition, no supplier's rule can have customs as an exception.
 fn timed_rules(history: [Entry], turned_down: [Rule]) -> List<Rule> {
-  start = Clock.monotonic()
   settings = Settings { max_conditions: 1, turned_down }
-  report = fixrules.learn(history, Moment.epoch() + 1m, settings)
-  Console.print(
-    "{report.proposals.size} rules and {report.left_out} left out in {Clock.monotonic() - start}"
-  )
-
-  report.rules()
+  timed_learn("{turned_down.size} turned down", history, Moment.epoch() + 1m, settings).rules()
 }
 
 fn main() -> u8 {
