@@ -30,43 +30,59 @@ table Shape       | reviews: Size | suppliers: Size {
   survey          | 5000          | 20
 }
 
-// Returns the record as it arrived, and as a clerk left it.
+// Returns the record as it arrived, and as a clerk left it. So does each shape's function below.
 fn review(shape: Shape, number: Int, edit rng: random.Rng) -> (Record, Record) {
   var record = arriving_record(number, shape.suppliers, edit rng)
   record["account"] = ""
   match shape {
-    :shared_accounts | :own_accounts | :big_default | :retyped_values => {}
-    :stray_default => if number % 2 == 0 { record["supplier"] = "Supplier {number * 10} Ltd" }
-    :missed_fixes => record["terms"] = "none"
-    :many_fields => for _ in 0..5 { record["extra{rng.below(3000)}"] = "{rng.below(20)}" }
-    :survey => {
-      for question in 1..80 { record["q{question}"] = "{rng.below(5)}" }
-      if rng.below(10) != 0 { record["q0"] = "{rng.below(5)}" }
-    }
-    :typing_faults => {
-      word = if rng.below(10) == 0 { 0 } else { rng.below(abbreviations) }
-      record["street"] = "{rng.below(200)} Road{rng.below(3000)} Long{word}"
-    }
-    :long_notes => {
-      record["note"] = List.filled_by(100, _ => "word{rng.below(1 + rng.below(5000))}").join(" ")
-    }
+    :shared_accounts | :own_accounts | :big_default => (record, usually_fixed(shape, record))
+    :stray_default => stray_default(record, number, edit rng)
+    :missed_fixes => missed_fixes(record, edit rng)
+    :many_fields => many_fields(record, edit rng)
+    :long_notes => long_notes(record, edit rng)
+    :retyped_values => retyped_values(record, number, edit rng)
+    :typing_faults => typing_faults(record, edit rng)
+    :survey => survey(record, edit rng)
   }
+}
 
+// Clerks make these fixes in every shape.
+fn usually_fixed(shape: Shape, record: Record) -> Record {
   var fixed = copy record
   if record["country"] == "UK" { fixed["country"] = "GB" }
   if account_of(shape, supplier_number(record)) is some(account) { fixed["account"] = account }
-  if shape == :stray_default and rng.below(100) < if fixed["account"] == "" { 90 } else { 2 } {
-    fixed["account"] = "99"
-  }
+  fixed
+}
 
-  if record.has("terms") and rng.below(10) != 0 { fixed["terms"] = "30 days" }
-  if shape == :survey and not record.has("q0") { fixed["q0"] = "{rng.below(5)}" }
-  if shape == :typing_faults { mistype(edit record, edit fixed, edit rng) }
-  if shape == :retyped_values {
-    other = arriving_record(number, shape.suppliers, edit rng)
-    for field in ["street", "postcode", "email", "amount"] {
-      if rng.below(4) == 0 { fixed[field] = other[field] }
-    }
+fn stray_default(take record: Record, number: Int, edit rng: random.Rng) -> (Record, Record) {
+  if number % 2 == 0 { record["supplier"] = "Supplier {number * 10} Ltd" }
+  var fixed = usually_fixed(:stray_default, record)
+  if rng.below(100) < if fixed["account"] == "" { 90 } else { 2 } { fixed["account"] = "99" }
+  (record, fixed)
+}
+
+fn missed_fixes(take record: Record, edit rng: random.Rng) -> (Record, Record) {
+  record["terms"] = "none"
+  var fixed = usually_fixed(:missed_fixes, record)
+  if rng.below(10) != 0 { fixed["terms"] = "30 days" }
+  (record, fixed)
+}
+
+fn many_fields(take record: Record, edit rng: random.Rng) -> (Record, Record) {
+  for _ in 0..5 { record["extra{rng.below(3000)}"] = "{rng.below(20)}" }
+  (record, usually_fixed(:many_fields, record))
+}
+
+fn long_notes(take record: Record, edit rng: random.Rng) -> (Record, Record) {
+  record["note"] = List.filled_by(100, _ => "word{rng.below(1 + rng.below(5000))}").join(" ")
+  (record, usually_fixed(:long_notes, record))
+}
+
+fn retyped_values(take record: Record, number: Int, edit rng: random.Rng) -> (Record, Record) {
+  var fixed = usually_fixed(:retyped_values, record)
+  other = arriving_record(number, Shape.retyped_values.suppliers, edit rng)
+  for field in ["street", "postcode", "email", "amount"] {
+    if rng.below(4) == 0 { fixed[field] = other[field] }
   }
 
   (record, fixed)
@@ -74,12 +90,26 @@ fn review(shape: Shape, number: Int, edit rng: random.Rng) -> (Record, Record) {
 
 const abbreviations = 20
 
-fn mistype(edit record: Record, edit fixed: Record, edit rng: random.Rng) {
+fn typing_faults(take record: Record, edit rng: random.Rng) -> (Record, Record) {
+  word = if rng.below(10) == 0 { 0 } else { rng.below(abbreviations) }
+  record["street"] = "{rng.below(200)} Road{rng.below(3000)} Long{word}"
+  var fixed = usually_fixed(:typing_faults, record)
+  fixed["reply_to"] = record["email"]
+
+  // The faults go in last, so the clerk's copy doesn't have them.
   if rng.below(10) == 0 { record["postcode"] = record["postcode"].lower_ascii() }
   if rng.below(10) == 0 { record["postcode"] += " " }
   if rng.below(30) == 0 { record["street"] = record["street"].replace("Long", "Short") }
   if rng.below(10) == 0 { record["street"] += " " }
-  fixed["reply_to"] = record["email"]
+  (record, fixed)
+}
+
+fn survey(take record: Record, edit rng: random.Rng) -> (Record, Record) {
+  for question in 1..80 { record["q{question}"] = "{rng.below(5)}" }
+  if rng.below(10) != 0 { record["q0"] = "{rng.below(5)}" }
+  var fixed = usually_fixed(:survey, record)
+  if not record.has("q0") { fixed["q0"] = "{rng.below(5)}" }
+  (record, fixed)
 }
 
 fn account_of(shape: Shape, supplier: Int) -> Text? {
