@@ -1,8 +1,12 @@
 # fixrules
-A Stet package that proposes correction rules from records that people have fixed by hand. The records that they approved unchanged are evidence against a rule, and later reviews are held aside to show how it holds up. You get an ordered list of readable rules, each with its successes, its mistakes and the edits that it would have saved.
+Clerks make the same corrections every week, and nobody writes them down. This Stet package reads records as they were before and after review, and proposes rules that would make those corrections. The records that reviewers approved unchanged are evidence against a rule, and later reviews are held aside to show how it holds up. You get an ordered list of readable rules, each with its successes, its mistakes and the edits that it would have saved.
 
-## Using it
+It's proved that those counts are exact. It's only tested that the search finds good rules. [What's proved, and what's only tested](#whats-proved-and-whats-only-tested) has the details.
+
+## Learning rules
 Add the package to your project with `stet add PATH/TO/THIS/FOLDER local/fixrules`. It uses no files, network or clock.
+
+Then give `learn` your history, which has an entry for each record, and a cutoff. It learns from the *earlier* reviews, which are those made before the cutoff, and holds aside those made at it or later. Save this program as src/main.stet, and run it with `stet run src/main.stet`.
 
 ```stet
 import local/fixrules { Entry, Record, Settings, Status }
@@ -29,8 +33,8 @@ fn main() {
   report = fixrules.learn(history, day(7), Settings { min_support: 2, min_accuracy: 0.9 })
   Console.print("{report}")
 
-  // Bad held-aside counts and lost values never filter the list, so choose what to adopt. Dropping
-  // a rule can change what the others do, so measure again each time that you drop one.
+  // Adopt only the rules that make no mistake and lose no value. Dropping a rule can change what
+  // the others do, so measure again each time that you drop one.
   var adopted = report.rules()
   loop {
     tallies = fixrules.measure(adopted, history).tallies
@@ -41,6 +45,7 @@ fn main() {
   Console.print("UK becomes {fixrules.apply(adopted, address("UK"))["country"]}")
 }
 ```
+It prints this:
 ```text
 1. When country is "UK", set country to "GB".
    Earlier:    2 right, 0 wrong, saves 2 edits
@@ -51,7 +56,11 @@ Held aside: 2 reviews, edits go from 1 to 1, 1 of 1 corrected records finished, 
 Not used:   1 unreviewed record
 UK becomes UK
 ```
-demo/main.stet is a larger example. To run it: `stet build demo/main.stet -o tmp/demo && tmp/demo`.
+The rule is wrong on a held-aside review, so this program doesn't adopt it. That choice is always yours. The minimums apply only to the earlier reviews, and a rule that does badly on the others is still proposed, with its bad counts beside it.
+
+demo/main.stet is a larger example. You can run it from this folder with `stet build demo/main.stet -o tmp/demo && tmp/demo`.
+
+The package has four calls.
 
 | Call | What it does |
 |-|-|
@@ -62,6 +71,8 @@ demo/main.stet is a larger example. To run it: `stet build demo/main.stet -o tmp
 
 A `Record` is a `Map<Text, Text>`, in which a missing field is the same as an empty one. So give `:corrected` the whole record, and not just the fields that changed. Leave out fields such as "edited by", which would make every review a correction. Rules can be saved with `json.encode`. Read them back with `json.decode_strict`, since `json.decode` would skip a misspelled `unless`.
 
+`Settings` says what you ask of a rule. The first two are called the *minimums*.
+
 | Setting | Default | Meaning |
 |-|-|-|
 | `min_support` | 5 | The fewest successes that a rule may have. |
@@ -70,51 +81,12 @@ A `Record` is a `Map<Text, Text>`, in which a missing field is the same as an em
 | `tests_for_luck` | true | Whether a rule has to pass the test for luck, below. |
 | `turned_down` | `[]` | The rules that you don't want to be shown again. |
 
-## Turning a rule down
-Put it in `turned_down`. It's an ordinary rule, so you can take it from an old report, read it back from JSON or write it yourself.
-```stet
-saved = json.encode([last_week.proposals[0].rule])
-turned_down = json.decode_strict<List<fixrules.Rule>>(saved)
-report = fixrules.learn(history, cutoff, Settings { turned_down })
-```
-A proposal is left out if it has the same action, conditions and exception as one of those. The order of the conditions doesn't matter, and nor does that of a swap's two fields. But `a is the same as b` and `b is the same as a` are different conditions, and either may be proposed, so **turn down both forms** of such a rule.
-
-Nothing is proposed in a left-out rule's place, and the other rules keep their order. `report.left_out` counts the proposals that matched, and if there are any, the printed report says so:
-```text
-Left out:   1 rule that was turned down
-```
-The counts, the totals and the fallback marks are those of the list that you're shown. A left-out rule's records pass to the rules after it, which may get them wrong. **If a later rule then misses your minimums, it's left out too,** as is one that no longer has the variety or the joining described below. That's usually a fallback. `report.also_out` counts such rules, unless they matched your list too. If there are any, the report ends with a line like this:
-```text
-Also out:   1 rule that relied on a turned-down one
-```
-
 ## Rules and their counts
 A rule replaces a field's whole value, clears it, swaps two fields, reworks a value or fills in a blank. Its conditions ask whether a field is some value, is blank or isn't, is the same as another field, has a word, starts with up to four characters, contains a punctuation mark or a space, or has some, only or no digits. It may have one exception, as in `When country is "UK", set country to "GB", unless source is "customs".` Text is compared exactly, and numbers are just text.
 
 Rules run in order. Each reads the record as it arrived, and is skipped if it would change nothing, or if an earlier rule has changed one of its fields.
 
-A rule doesn't take a place in the list while another acceptable rule, which changes fewer records there, would put right at least `min_support` of its mistakes. The narrower rule goes first. The order is settled before any rule is left out, so a broad rule may stay when you turn the narrower one down.
-
-A rule is a **fallback** if it makes at least `min_support` more mistakes alone, as the only rule, than at its place in the list. Its proposal's `fallback` has its `successes` and `mistakes` alone, on the earlier reviews, and is none for any other proposal. The report gives it one more line:
-```text
-3. When account is blank, set account to "99".
-   Earlier:    60 right, 0 wrong, saves 60 edits
-   Held aside: 0 right, 0 wrong, saves 0 edits
-   Fallback:   60 right, 40 wrong without the rules above
-```
-
-A rule can make no mistakes and still destroy data. Say that clerks move an address from notes to email, and the list only clears notes. A rule **loses** a value in a review if all of these are so:
-- It changes a field that wasn't blank, at its place in the list.
-- The reviewer changed another field to exactly the value that this one arrived with.
-- Once the whole list has run, no field has exactly that value.
-
-Such a rule is still proposed, with its usual counts. It gets a last line, after any `Fallback` line:
-```text
-1. When notes has the word "org", clear notes.
-   Earlier:    20 right, 0 wrong, saves 20 edits
-   Held aside: 5 right, 0 wrong, saves 5 edits
-   Loses:      a value that reviewers moved, in 20 earlier and 5 held-aside reviews
-```
+Each proposal has a `Tally` of the earlier reviews, and another of those held aside.
 
 | A `Tally` has | Which is |
 |-|-|
@@ -122,7 +94,7 @@ Such a rule is still proposed, with its usual counts. It gets a last line, after
 | `mistakes` | The ids of the other records that it changed. |
 | `overreaches` | The ids of those mistakes that were on records approved unchanged. |
 | `edits_saved` | The fields that it put right, less the right ones that it made wrong. |
-| `losses` | The ids of the reviews in which it loses a value, each once. They're among its successes and mistakes. |
+| `losses` | The ids of the reviews in which it loses a value, as described below, each once. They're among its successes and mistakes. |
 
 ## Reworks and fills
 These make the fixes in which every value differs. The first seven are **reworks**, and the last is a **fill**.
@@ -140,31 +112,117 @@ These make the fixes in which every value differs. The first seven are **reworks
 
 Any two reworks of one field may be **joined** by `and then`, and are then one action. They run in the order above. Two removals, or two word replacements, run in the code-point order of what they take out. A rework's action is written `:rework("postcode", Rework { first: :tidy_spaces, then: :upper_case })`, where `then` is optional. Halves that are out of order panic in code, and don't load from JSON.
 
-A rework or a fill is skipped if it would change nothing or leave the field blank. Its rule may have no condition, and then begins `Always`. To be proposed, it needs two more things, counted on the earlier reviews at its place in the list:
+A rework or a fill is skipped if it would change nothing or leave the field blank, and a later rule may then have that field. Its rule may have no condition, and then begins `Always`. To be proposed, it needs two more things, counted on the earlier reviews at its place in the list:
 - **Variety.** Its successes leave at least `min_support` different values in the field, and at least two.
 - **Joining.** If it's joined, at least `min_support` of its successes are ones that neither half would get alone.
 
+## Narrow rules and fallbacks
+A rule doesn't take a place in the list while another acceptable rule, which changes fewer records there, would put right at least `min_support` of its mistakes. It has to *wait*, and the narrower rule goes first.
+
+A rule is a **fallback** if it makes at least `min_support` more mistakes alone, as the only rule, than at its place in the list. Its proposal's `fallback` has its `successes` and `mistakes` alone, on the earlier reviews, and is none for any other proposal. The report gives it one more line:
+```text
+3. When account is blank, set account to "99".
+   Earlier:    60 right, 0 wrong, saves 60 edits
+   Held aside: 0 right, 0 wrong, saves 0 edits
+   Fallback:   60 right, 40 wrong without the rules above
+```
+
+## Lost values
+A rule can make no mistakes and still destroy data. Say that clerks move an address from notes to email, and the list only clears notes. A rule **loses** a value in a review if all of these are so:
+- It changes a field that wasn't blank, at its place in the list.
+- The reviewer changed another field to exactly the value that this one arrived with.
+- Once the whole list has run, no field has exactly that value.
+
+Such a rule is still proposed, with its usual counts. It gets a last line, after any `Fallback` line:
+```text
+1. When notes has the word "org", clear notes.
+   Earlier:    20 right, 0 wrong, saves 20 edits
+   Held aside: 5 right, 0 wrong, saves 5 edits
+   Loses:      a value that reviewers moved, in 20 earlier and 5 held-aside reviews
+```
+
 ## The test for luck
-The search tries a great many rules, so some meet the minimums by chance. Without this test, a fix that clerks make 9 times in 10 gives some 500 rules from 10,000 reviews. With it, that's usually none.
+The search tries a great many rules, so some meet the minimums by chance. Without this test, a fix that clerks make 9 times in 10 gives some 500 rules from 10,000 reviews. With it, that's usually none, unless another field goes with the fix, as Limits describes.
 
 Each of a rule's conditions, and its exception, is compared with the shorter rule that lacks it, even if that has no conditions left. Both rules are counted alone, on the earlier reviews.
 - The condition passes if the shorter rule meets the minimum accuracy.
 - Otherwise the rule has to be more accurate than the shorter one, and clearly so. Take the successes and mistakes in the records that it changes, and in the further ones that the shorter rule changes. Pearson's chi-square for that table, uncorrected, has to be at least the base-2 logarithm of the number of earlier reviews, rounded down.
 
-A rule is acceptable only if all of them pass. One with no exception, whose only condition is an exact value of a field that it changes, blank included, is exempt. A rule that fails can't pass by gaining a condition that leaves out no record.
+A rule is acceptable only if all of them pass. One with no exception, whose only condition is an exact value of a field that it changes, blank included, is exempt. A rule that fails can't pass by gaining a condition that leaves out no record, since it's then the same rule as the shorter one.
+
+## Turning a rule down
+If you don't want to be shown a rule again, put it in `turned_down`. It's an ordinary rule, so you can take it from an old report, read it back from JSON or write it yourself. This program saves the first rule that it's shown, and then learns again without it.
+
+```stet
+import json
+import local/fixrules { Entry, Record, Rule, Settings }
+
+// Clerks made this correction five times.
+fn fixes(field: Str, before: Str, after: Str) -> List<Entry> {
+  record: Record = Map.of_pairs([(Text(field), Text(before))])
+  fixed: Record = Map.of_pairs([(Text(field), Text(after))])
+  List.filled(5, Entry { id: field, record, status: :corrected(Moment.epoch(), fixed) })
+}
+
+fn main() {
+  history = fixes("country", "UK", "GB") + fixes("phone", "N/A", "")
+  cutoff = Moment.epoch() + 24h
+
+  unwanted = fixrules.learn(history, cutoff).proposals[0].rule
+  Console.print("Turning down: {unwanted}")
+  saved = json.encode([unwanted])
+
+  turned_down = json.decode_strict<List<Rule>>(saved)
+  Console.print("{fixrules.learn(history, cutoff, Settings { turned_down })}")
+}
+```
+It prints this:
+```text
+Turning down: When phone is "N/A", clear phone.
+1. When country is "UK", set country to "GB".
+   Earlier:    5 right, 0 wrong, saves 5 edits
+   Held aside: 0 right, 0 wrong, saves 0 edits
+
+Earlier:    10 reviews, edits go from 10 to 5, 5 of 10 corrected records finished, 0 of 0 approved records changed
+Held aside: 0 reviews, edits go from 0 to 0, 0 of 0 corrected records finished, 0 of 0 approved records changed
+Not used:   0 unreviewed records
+Left out:   1 rule that was turned down
+```
+A proposal is left out if it has the same action, conditions and exception as a rule that you've turned down. The order of the conditions doesn't matter, and nor does that of a swap's two fields. But `a is the same as b` and `b is the same as a` are different conditions, and either may be proposed, so **turn down both forms** of such a rule.
+
+Nothing is proposed in a left-out rule's place, and the other rules keep their order. That order is settled before any rule is left out, so a broad rule may stay when you turn the narrower one down. `report.left_out` counts the proposals that matched, and the `Left out` line is printed if there are any.
+
+The counts, the totals and the fallback marks are those of the list that you're shown. A left-out rule's records pass to the rules after it, which may get them wrong. **If a later rule then misses your minimums, it's left out too,** as is one that no longer has the variety or the joining that it needs. That's usually a fallback. `report.also_out` counts such rules, unless they matched your list too. If there are any, the report ends with a line like this:
+```text
+Also out:   1 rule that relied on a turned-down one
+```
 
 ## Limits
+A rule can do harm in these ways:
 - Only a whole value that's moved exactly is noticed as lost. If clerks move part of a value, or retype it as they move it, a rule may erase it with no warning. And a coincidence can look like a move, as when clerks untick one box and tick another.
-- No rule mends three faults in a value. The first rule to change a field keeps it, so a second rule can't finish the job.
-- A fill misses corrections to its source. If one rule makes the street "7 Mill Street", a fill still copies "7 Mill St".
-- Where one field has three or more kinds of fault, some of its rules may have conditions that mean nothing, since each pair has to wait for any narrower one. Their counts are still exact.
-- Three things aren't looked for. One is a pair whose second half replaces the word that its first half wrote. One is a pair that removes a character from outside ASCII, unless that's at the first or last difference, other than of case, between the values before and after, and is nowhere in the second. The last is a fill from a field that matches no more often than chance would, if over ten such fields could fill the same one and the test for luck is on.
-- Some lucky rules still pass, and more do with each condition that you allow. The held-aside counts are how you spot them.
-- Some small real rules don't pass. If clerks make a fix for all 30 of Acme's invoices, and for 58 of the other 70, Acme gets no rule.
 - A fallback is a guess about records unlike any seen. It will put a new supplier wherever the leftover ones went, and if you drop a rule above it, that rule's records too.
-- A habit below the minimum accuracy shows only when you lower that. At the default, a fix that's made 9 times in 10 usually gets no rule.
+- Capitalizing can spoil a name. It turns "o'brien's cafe" into "O'Brien'S Cafe", and "ΝΙΚΟΣ" into "Νικοσ", with the wrong last letter. An en dash doesn't start a word, so "jean–luc" becomes "Jean–luc".
+- A fill misses corrections to its source. If one rule makes the street "7 Mill Street", a fill still copies "7 Mill St".
 
-## What's proved, and what isn't
+You may be shown rules that you don't want:
+- Some lucky rules still pass, and more do with each condition that you allow. The held-aside counts are how you spot them.
+- A fix that's made 9 times in 10 can give dozens of lucky rules when another field goes with it, as a postcode does with a country. One history of 10,000 reviews gave 86. They're rules such as `When postcode starts with "SW3", set country to "GB"`.
+- Where one field has three or more kinds of fault, some of its rules may have conditions that mean nothing, as in `When currency is "USD", tidy the spaces in street and then capitalize the words in street`. That's because a rework has to wait for any narrower one, however arbitrary its condition. Their counts are still exact.
+- A turned-down rule can come back in broader words. Say that you turn down `When phone is "N/A", clear phone`. Once clerks also clear one "N/K", you may be shown `When phone has the word "N", clear phone`.
+- Setting a field to "" isn't the same action as clearing it. Turning down `set phone to ""` leaves `clear phone` in the report.
+
+Some real habits get no rule:
+- A habit below the minimum accuracy shows only when you lower that. At the default, a fix that's made 9 times in 10 usually gets no rule.
+- Some small real rules don't pass the test for luck. If clerks make a fix for all 30 of Acme's invoices, and for 58 of the other 70, Acme gets no rule.
+- If values often have two of many abbreviations, the default settings find next to nothing, though clerks fix them every time. A rule that writes out one word counts as wrong wherever it leaves another. A lower `min_accuracy` finds rules, but takes longer.
+- No rule mends three faults in a value. The first rule to change a field keeps it, so a second rule can't finish the job.
+
+Three things aren't looked for, though they run if you write them yourself:
+- The first is a joined action whose second half replaces the word that its first half wrote, and so only undoes or redoes it. If clerks change both "St" and "Str" to "Street", you get the two plain rules. You don't get one that turns "St" into "Str" and then "Str" into "Street", since no clerk wrote "Str".
+- The second is a joined action that removes a character from outside ASCII. That's found only if the character is at the first or last difference, other than of case, between the values before and after, and is nowhere in the second.
+- The last is a fill from a field that matches no more often than chance would, if over ten such fields could fill the same one and the test for luck is on. That keeps learning fast on a survey, but it may miss a small real fill.
+
+## What's proved, and what's only tested
 These are proved of the four calls above, for every call that returns:
 - A condition matches just the records that it describes, for every kind of condition and any text.
 - Each rule's successes, mistakes, overreaches and saved edits are exactly those of running the list in order, on the earlier and on the held-aside reviews, and in `measure`. Changing an approved record always counts as an overreach.
@@ -192,19 +250,17 @@ It isn't proved that the search finds good rules, or any at all. Nor is it prove
 - The default settings, the wording of rules and reports, and the JSON.
 
 ## Size
-With 12 fields and 103 rules to find, bench/main.stet learns from 100,000 reviews in about 2 seconds, or 4 with three conditions, and uses 400 MB with its history. A million take about a minute and 4 GB. A `min_support` of 1 or 2 is far slower, since nearly every edit then gets a search and a rule. Memory grows with the reviews times the number of different field names, to 1 GB for 20,000 reviews with 3,000 names.
+These times are rough, and are for a built program. With a dozen fields, 100,000 reviews usually take 2 to 7 seconds and about 400 MB, counting the history. A million take up to a minute and 5 GB. Allowing three conditions about doubles the time, and turning rules down adds little.
 
-With stray spaces, lower case, 20 abbreviations and a fill to find, 100,000 reviews take about 5 seconds, and a million take 40 and 5 GB.
+These shapes of history take much longer, or much more memory:
 
-If a value can have two of 20 abbreviations, each pair makes mistakes that another would put right. With 15 words in 100 abbreviated and a `min_accuracy` of 0.8, 100,000 reviews take about 7 seconds. With 25 in 100 and an accuracy of 0.7, they take 20 to 30. A million reviews, with 4 in 100 and the default settings, take about 25.
-
-A form with 60 tick boxes, and a fix that nothing predicts, takes about 2 seconds for 5,000 reviews.
-
-Turning rules down adds little. With 100,000 reviews and 2,000 rules, learning takes about 6 seconds, whether you turn down none, half of them, or one that nearly all the others rely on.
-
-These take much longer:
-- Hundreds of words that clerks replace, in a field that often has another fault too, since each makes a pair to search. With 100,000 reviews, 300 such words and a stray space in half of the values, that's from 25 seconds to two minutes.
-- Thousands of rules for a few actions. With 100,000 reviews, 3,000 rules that put suppliers in ten accounts take about 11 seconds, and twice as many of both take 40. With the test for luck off, thousands of lucky rules can do the same.
-- Hundreds of fields that share a few values, as on a survey, since any two may be the same. With 5,000 reviews and some fixes that nothing predicts, 100 such fields take 10 seconds, and 200 take over two minutes.
-- More tick boxes, or more reviews of them. With 5,000 reviews, 100 boxes take 10 seconds, and 200 take over five minutes. With 100,000 reviews, 60 boxes take 45 seconds and 5 GB. With three conditions, even 30 boxes take over a minute for 5,000 reviews.
-- A low `min_accuracy`, if it lets in hundreds of rules that wait for each other. Say that 50,000 invoices each carry 12 fields of their supplier's details, and clerks use the supplier's usual account about 7 times in 10. That takes 4 seconds at the default, a minute at 0.6 and four minutes at 0.5.
+| If you have | Expect |
+|-|-|
+| A `min_support` of 1 or 2 | It's far slower, since nearly every edit gets a search and a rule. |
+| Thousands of different field names | Memory grows with the reviews times the names. 20,000 reviews with 3,000 names take 1 GB. |
+| Thousands of rules for a few actions | With 100,000 reviews, 3,000 rules for ten accounts take about 11 seconds, and twice as many of both take 40. With the test for luck off, thousands of lucky rules can do the same. |
+| Hundreds of words that clerks replace, in a field that often has another fault too | With 100,000 reviews, 300 such words take from 25 seconds to two minutes. |
+| Values that often have two of many abbreviations, and a lowered `min_accuracy` | With 100,000 reviews and a quarter of the words abbreviated, an accuracy of 0.7 takes 20 to 30 seconds. |
+| Hundreds of fields that share a few values, as on a survey | Every pair of fields is compared. With 5,000 reviews, 100 fields take 10 seconds, and 200 take over two minutes. |
+| Many tick boxes, and a fix that nothing predicts | With 5,000 reviews, 60 boxes take 2 seconds, 100 take 10, and 200 take over five minutes. With 100,000 reviews, 60 boxes take 45 seconds and 5 GB. With three conditions, even 30 boxes take over a minute for 5,000 reviews. |
+| A low `min_accuracy`, which lets in hundreds of rules that wait for each other | If 50,000 invoices each carry 12 fields of their supplier's details, and 7 in 10 go to its usual account, learning takes 4 seconds at the default, a minute at 0.6 and four minutes at 0.5. |

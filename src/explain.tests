@@ -66,7 +66,7 @@ test "every rework is found from an edit that needs it, and nothing else is" (pi
       found = reworks_between(before, after)
       expect found.all(rework => rework.changed(before) == after)
 
-      // NOTES.md says why a word isn't replaced twice.
+      // README.md's Limits say why a word isn't replaced twice.
       is_redone = first is :replace_word(_, by) and then is :replace_word(word, _) and by == word
       is_needed = first.run(before) != after and then.run(before) != after
       expect found.has(Rework { first, then }) == (is_needed and not is_redone)

@@ -87,7 +87,7 @@ fn reworks_to_try(before: Str, after: Str) -> List<Rework> {
   for first in steps_to_try(before, after) {
     all.push(Rework { first })
     for then in steps_to_try(model.stepped(first, before), after) {
-      // NOTES.md says why a word isn't replaced twice.
+      // README.md's Limits say why a word isn't replaced twice.
       if first is :replace_word(_, by) and then is :replace_word(word, _) and by == word {
         continue
       }
