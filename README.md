@@ -250,7 +250,7 @@ It isn't proved that the search finds good rules, or any at all. Nor is it prove
 - The default settings, the wording of rules and reports, and the JSON.
 
 ## Size
-These times are rough, and are for a built program. With a dozen fields, 100,000 reviews usually take 2 to 7 seconds and about 400 MB, counting the history. A million take up to a minute and 5 GB. Allowing three conditions can double the time, and turning rules down adds little.
+These times are rough, and are for a built program. With a dozen fields, 100,000 reviews usually take 2 to 7 seconds and about 400 MB, counting the history. A million take from half a minute to two minutes, and up to 5 GB. Allowing three conditions can double the time, and turning rules down adds little.
 
 These shapes of history take much longer, or much more memory:
 
